@@ -1,0 +1,77 @@
+// Describes the machine, and says what can be believed of its sensors.
+
+// A length of time, in ticks of the counter that times the sensors and the laser. The limit keeps
+// the fixed-point arithmetic within 64 bits. At 1 GHz it's about a second.
+pub type Ticks = Int where 1 <= it <= 1 << 30
+
+// Every face and every dot takes at least a tick of a turn, so they have the same limit.
+pub type Count = Int where 1 <= it <= 1 << 30
+
+pub data Config {
+  faces: Count,
+  // One turn of the mirror at its proper speed, and how far from that a turn may be.
+  turn_ticks: Ticks,
+  turn_tolerance: Ticks,
+  // From the start sensor to the end sensor, at that speed. It only has to be roughly right.
+  sweep_ticks: Ticks,
+  // How far a pulse's time and level may be from what's expected of its face. Allow about four
+  // times the sensors' noise. Faults that are smaller than these go unnoticed.
+  timing_tolerance: Ticks,
+  level_tolerance: u16,
+  // In dots: the distance between the sensors, from the start sensor to the image, and across it.
+  span: Count,
+  margin: Count,
+  width: Count,
+  // The laser's setting for an average face, and the highest that it may ever be given.
+  power: u16,
+  max_power: u16,
+}
+
+pub type ConfigError =
+  | turn_tolerance_too_wide
+  | pulses_too_close
+  | clock_too_slow
+  | image_too_near_sensor
+  | power_above_limit
+
+ConfigError is Shown {
+  fn text(self) -> Text {
+    match self {
+      :turn_tolerance_too_wide => "turn_tolerance is over 1/32 of turn_ticks"
+      :pulses_too_close => "a sweep, and the gap after it, must each last 8 timing tolerances"
+      :clock_too_slow => "a dot must last at least 2 ticks"
+      :image_too_near_sensor => "the image must be 4 timing tolerances inside both sensors"
+      :power_above_limit => "power is above max_power"
+    }
+  }
+}
+
+pub fn Config.error(self) -> ConfigError? {
+  // A wider range of speeds could make a missed pulse look like a slow mirror.
+  if @turn_tolerance * 32 > @turn_ticks { return :turn_tolerance_too_wide }
+
+  // One pulse mustn't be mistaken for the next.
+  if min(@sweep_ticks, @flyback_ticks()) < 8 * @timing_tolerance { return :pulses_too_close }
+
+  // The fastest face, at the highest speed, still needs a tick for each dot.
+  if @sweep_ticks < 2 * @span { return :clock_too_slow }
+
+  // A start pulse is only known to be missing once it's overdue, and the first dot comes after
+  // that.
+  clearance = min(@margin, @span - @margin - @width)
+  if clearance * @sweep_ticks / @span < 4 * @timing_tolerance { return :image_too_near_sensor }
+
+  if @power > @max_power { :power_above_limit } else { none }
+}
+
+// From the end sensor to the next face's start sensor, at the proper speed.
+pub fn Config.flyback_ticks(self) -> Int { @turn_ticks / @faces - @sweep_ticks }
+
+pub fn Config.pulses_per_turn(self) -> Int { 2 * @faces }
+
+pub fn Config.is_at_speed(self, turn_ticks: Int) -> Bool {
+  @turn_ticks - @turn_tolerance <= turn_ticks <= @turn_ticks + @turn_tolerance
+}
+
+// The size of one bitmap row, at eight dots to a byte.
+pub fn Config.row_bytes(self) -> Size { @width.ceil_div(8) }
