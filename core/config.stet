@@ -47,6 +47,9 @@ ConfigError is Shown {
 }
 
 pub fn Config.error(self) -> ConfigError? {
+  claim never panics
+  claim if result is none { @margin + @width < @span and @span <= @sweep_ticks }
+
   // A wider range of speeds could make a missed pulse look like a slow mirror.
   if @turn_tolerance * 32 > @turn_ticks { return :turn_tolerance_too_wide }
 

@@ -20,7 +20,3 @@ test "a machine that's just within the limits is accepted" {
   expect Config { ..small, margin: 5, width: 34_990 }.error() is none
   expect Config { ..small, max_power: 30_000 }.error() is none
 }
-
-test "any numbers can be checked" (config: Config) {
-  if config.error() is none { expect config.margin + config.width < config.span }
-}
