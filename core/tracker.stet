@@ -1,0 +1,130 @@
+// Follows the mirror from pulse to pulse, once its faces are known.
+//
+// It goes by time and not by counting. It knows when each pulse is due, and moves on to the next
+// whether or not that one came, so neither a missed pulse nor a stray one changes which face is
+// which.
+
+import ./config { Config }
+import ./face_table { FaceTable }
+import ./pulse { Pulse, Sensor, Time, sensor_of }
+
+// Why the mirror can't be followed any longer.
+pub type Loss = off_speed | pulses_missed | pulse_moved | level_changed
+
+Loss is Shown {
+  fn text(self) -> Text {
+    match self {
+      :off_speed => "the mirror's speed left its range"
+      :pulses_missed => "two pulses in a row were missed"
+      :pulse_moved => "a pulse came at the wrong time"
+      :level_changed => "a face's brightness changed"
+    }
+  }
+}
+
+// What a pulse or a deadline did. After `lost`, the tracker is of no more use.
+pub type Step = seen | bridged | ignored | lost(Loss)
+
+// The latest thing that a sensor did.
+type Conduct = on_time | missed | strayed
+
+pub type Tracker {
+  // The latest pulse of the turn that the beam has passed, seen or not, and when that was.
+  pub readonly number: Size,
+  pub readonly time: Int,
+  // When the next pulse should come.
+  pub readonly due: Int,
+  turn_ticks: Int,
+  conduct: [Conduct; 2] = [:on_time; 2],
+  // The pulses that are still to be followed before the table can be trusted.
+  unconfirmed: Size,
+}
+
+// Begins at a face's start pulse.
+pub fn Tracker.new(
+  config: Config,
+  table: FaceTable,
+  face: Size,
+  time: Time,
+  turn_ticks: Int,
+) -> Tracker {
+  claim result.number == 2 * face and not result.is_confirmed()
+
+  due = time + table.ticks_after(2 * face, turn_ticks)
+  Tracker { number: 2 * face, time, due, turn_ticks, unconfirmed: config.pulses_per_turn() }
+}
+
+// Whether the table has predicted a whole turn.
+pub fn Tracker.is_confirmed(self) -> Bool { @unconfirmed == 0 }
+
+// The first moment at which the next pulse counts as missed.
+pub fn Tracker.deadline(self, config: Config) -> Int { @due + config.timing_tolerance + 1 }
+
+// Call `on_deadline` first, if the deadline has come.
+pub fn Tracker.on_pulse(edit self, config: Config, table: FaceTable, pulse: Pulse) -> Step {
+  // Only a pulse from the right sensor, at the right time, moves the tracker, and by just one.
+  claim if result is :seen {
+    @number == (old @number + 1) % (2 * config.faces)
+      and @time == pulse.time
+      and (pulse.sensor is :start) == (@number % 2 == 0)
+      and old @due - config.timing_tolerance <= pulse.time <= old @due + config.timing_tolerance
+      and config.turn_ticks - config.turn_tolerance <= @turn_ticks
+      and @turn_ticks <= config.turn_ticks + config.turn_tolerance
+  } else {
+    @number == old @number and @due == old @due and result is not :bridged
+  }
+
+  number = @next_number(config)
+  error = pulse.time - @due
+  if pulse.sensor != sensor_of(number) or error.abs() > config.timing_tolerance {
+    return @on_stray(pulse.sensor)
+  }
+
+  if table.level_error(number, pulse) > config.level_tolerance { return :lost(:level_changed) }
+
+  // The error built up over part of one face. Taking half of it follows a wandering motor closely,
+  // without following the sensors' noise.
+  turn_ticks = @turn_ticks + error * config.faces / 2
+  if not config.is_at_speed(turn_ticks) { return :lost(:off_speed) }
+
+  @turn_ticks = turn_ticks
+  @conduct[Int(pulse.sensor)] = :on_time
+  @pass(table, number, pulse.time)
+  :seen
+}
+
+// A stray pulse beside a good one is noise. Beside a missed one, it's the real pulse at the wrong
+// time, and bridging the gap would put a line in the wrong place.
+fn Tracker.on_stray(edit self, sensor: Sensor) -> Step {
+  if @conduct[Int(sensor)] is :missed { return :lost(:pulse_moved) }
+  @conduct[Int(sensor)] = :strayed
+  :ignored
+}
+
+// The next pulse didn't come, so the tracker goes on as if it had come when it was due.
+pub fn Tracker.on_deadline(edit self, config: Config, table: FaceTable) -> Step {
+  claim result is :bridged | :lost(_)
+  claim if result is :bridged {
+    @number == (old @number + 1) % (2 * config.faces) and @time == old @due
+  }
+
+  number = @next_number(config)
+  sensor = sensor_of(number)
+  if @conduct[Int(sensor)] is :strayed { return :lost(:pulse_moved) }
+
+  // A face that gives neither pulse may not be reflecting at all.
+  if @conduct[Int(sensor_of(@number))] is :missed { return :lost(:pulses_missed) }
+
+  @conduct[Int(sensor)] = :missed
+  @pass(table, number, @due)
+  :bridged
+}
+
+fn Tracker.next_number(self, config: Config) -> Size { (@number + 1) % config.pulses_per_turn() }
+
+fn Tracker.pass(edit self, table: FaceTable, number: Size, time: Int) {
+  @number = number
+  @time = time
+  @due = time + table.ticks_after(number, @turn_ticks)
+  if @unconfirmed > 0 { @unconfirmed -= 1 }
+}
