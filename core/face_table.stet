@@ -25,6 +25,8 @@ pub fn FaceTable.new(config: Config) -> FaceTable {
   }
 }
 
+pub fn FaceTable.forget(edit self) { @is_measured = false }
+
 pub fn FaceTable.power(self, face: Int) -> u16 { @powers[face] }
 
 // The time from the pulse with this number to the next one.

@@ -1,0 +1,111 @@
+// Locks on to the mirror, and turns its pulses into sweeps with their corrections.
+
+import ./config { Config }
+import ./face_table { FaceTable }
+import ./pulse { Pulse, Time, sensor_of }
+import ./survey { Survey }
+import ./tracker { Loss, Step, Tracker }
+
+pub type Lock =
+  // The mirror isn't at a steady, proper speed, or its pulses are too broken to tell.
+  | seeking_speed
+  // The speed is locked, and the faces are being measured, recognized or confirmed.
+  | seeking_faces
+  // When last measured, a face needed more than `max_power`. The driver keeps measuring.
+  | face_too_dim
+  | locked
+
+// One face's pass over the plate. `is_seen` is false if its start pulse was missed, so that `start`
+// is a prediction.
+pub data Sweep { face: Size, start: Int, ticks: Int, power: u16, is_seen: Bool }
+
+// Sweeps are only reported while the scanner is locked, and then each one is.
+pub type Event = began(Sweep) | ended(is_seen: Bool) | lost(Loss) | nothing
+
+pub type Scanner {
+  pub readonly config: Config,
+  survey: Survey,
+  table: FaceTable,
+  tracker: Tracker? = none,
+  is_too_dim: Bool = false,
+}
+
+pub fn Scanner.new(config: Config) -> Scanner {
+  claim result.lock() != :locked
+
+  Scanner { config, survey: Survey(config), table: FaceTable(config) }
+}
+
+pub fn Scanner.lock(self) -> Lock {
+  if @tracker is some(tracker) {
+    return if tracker.is_confirmed() { :locked } else { :seeking_faces }
+  }
+
+  if @is_too_dim { return :face_too_dim }
+  if @survey.is_steady(@config) { :seeking_faces } else { :seeking_speed }
+}
+
+pub fn Scanner.deadline(self) -> Int? { (try @tracker).deadline(@config) }
+
+// Call `on_deadline` first, if the deadline has come.
+pub fn Scanner.on_pulse(edit self, pulse: Pulse) -> Event {
+  claim if result is :began(_) { @lock() == :locked }
+
+  edit tracker = @tracker else {
+    @seek(pulse)
+    return :nothing
+  }
+
+  @report(tracker.on_pulse(@config, @table, pulse))
+}
+
+pub fn Scanner.on_deadline(edit self) -> Event {
+  claim if result is :began(_) { @lock() == :locked }
+
+  edit tracker = @tracker else return :nothing
+  @report(tracker.on_deadline(@config, @table))
+}
+
+// Faces that are in the table can be recognized as soon as the speed is steady. Otherwise they're
+// measured, which takes a full survey.
+fn Scanner.seek(edit self, pulse: Pulse) {
+  @survey.add(@config, pulse)
+  if @survey.is_full() {
+    @table.measure(@config, @survey.run())
+    @is_too_dim = not @table.is_measured
+    if @table.is_measured { @start_tracking(0) }
+  } else if @survey.is_steady(@config) and pulse.sensor is :start {
+    if @table.recognize(@config, @survey.run()) is some(face) { @start_tracking(face) }
+  }
+}
+
+// The survey's last pulse was the start of this face.
+fn Scanner.start_tracking(edit self, face: Size) {
+  run = @survey.run()
+  time = run[run.size - 1].time
+  turn_ticks = time - run[run.size - 1 - @config.pulses_per_turn()].time
+  @tracker = Tracker(@config, @table, face, time, turn_ticks)
+}
+
+fn Scanner.report(edit self, step: Step) -> Event {
+  if step is :lost(loss) {
+    @lose(loss)
+    return :lost(loss)
+  }
+
+  tracker = @tracker else return :nothing
+  if step is :ignored or not tracker.is_confirmed() { return :nothing }
+  is_seen = step is :seen
+  if sensor_of(tracker.number) is :end { return :ended(is_seen) }
+  face = tracker.number / 2
+  ticks = tracker.due - tracker.time
+  :began(Sweep { face, start: tracker.time, ticks, power: @table.power(face), is_seen })
+}
+
+fn Scanner.lose(edit self, loss: Loss) {
+  @tracker = none
+  @survey.clear()
+
+  // A face that has changed by about a tolerance could be recognized, and lost again, without end.
+  if loss is :pulse_moved | :level_changed { @table.forget() }
+}

@@ -1,0 +1,69 @@
+import ./helpers { small, unequal }
+import ../simulator { Face, Mirror }
+
+// Runs one sweep, and returns it if the scanner reported it.
+fn Scanner.step(edit self, edit mirror: Mirror) -> Sweep? {
+  var began: Sweep? = none
+  for pulse in mirror.next_sweep().pulses {
+    while @deadline() is some(deadline) and deadline <= pulse.time { _ = @on_deadline() }
+    if @on_pulse(pulse) is :began(sweep) { began = sweep }
+  }
+
+  began
+}
+
+// Returns how many sweeps went by before the first that was reported, and that one.
+fn Scanner.wait(edit self, edit mirror: Mirror) -> (Int, Sweep)? {
+  for count in 0..500 {
+    if @step(edit mirror) is some(sweep) { return (count, sweep) }
+  }
+
+  none
+}
+
+test "it locks on the speed, and then on the faces" {
+  var scanner = Scanner(small), mirror = Mirror(small, unequal)
+  for sweep in 0..80 {
+    expect (scanner.step(edit mirror) is none) == (sweep < 66)
+    expect scanner.lock()
+      == if sweep < 12 { :seeking_speed } else if sweep < 66 { :seeking_faces } else { :locked }
+  }
+}
+
+test "after an outage of any length, it recognizes the faces that it measured" {
+  var scanner = Scanner(small), mirror = Mirror(small, unequal)
+  expect scanner.wait(edit mirror) is some((66, Sweep { face: 0, .. }))
+  outage = each(1..15)
+  for _ in 0..outage { _ = mirror.next_sweep() }
+  expect scanner.wait(edit mirror) is some((18, sweep)) and sweep.face == (67 + outage + 18) % 6
+}
+
+test "faces that can't be told apart are measured again, and not guessed" {
+  var scanner = Scanner(small), mirror = Mirror(small, List.filled(6, Face {}))
+  _ = scanner.wait(edit mirror)
+  for _ in 0..4 { _ = mirror.next_sweep() }
+  expect scanner.wait(edit mirror) is some((66, _))
+}
+
+test "a face that gets dirty is measured again" {
+  var scanner = Scanner(small), mirror = Mirror(small, unequal)
+  _ = scanner.wait(edit mirror)
+  mirror.faces[1].reflectivity = 0.7
+  expect scanner.step(edit mirror) is none and scanner.lock() == :seeking_speed
+  expect scanner.wait(edit mirror) is some((66, _))
+  powers = List.filled_by(6, _ => scanner.step(edit mirror)?.power else 0)
+  expect powers.max() == 35_711
+}
+
+test "it doesn't lock while a face is too dim, and does once that's cleaned" {
+  var scanner = Scanner(small), mirror = Mirror(small, unequal)
+  mirror.faces[3].reflectivity = 0.3
+  expect scanner.wait(edit mirror) is none and scanner.lock() == :face_too_dim
+  mirror.faces[3].reflectivity = 0.9
+  expect scanner.wait(edit mirror) is not none and scanner.lock() == :locked
+}
+
+test "it doesn't lock on a mirror with another number of faces" {
+  var scanner = Scanner(small), mirror = Mirror(small, (unequal + unequal)[..each(5, 7, 8)])
+  expect scanner.wait(edit mirror) is none and scanner.lock() == :seeking_speed
+}
