@@ -1,9 +1,17 @@
 // A driver for a laser plate writer, which corrects for the unequal faces of its spinning mirror.
+//
+// It touches no hardware. The host tells it of each sensor pulse and timer, in order of time, and
+// gives the laser the lines and strokes that it returns.
 
 pub module
 
 import ./core/config
+import ./core/dot_clock { DotClock }
+import ./core/job
 import ./core/pulse
+import ./core/row_buffer
+import ./core/scanner
+import ./core/tracker
 
 pub type Config = config.Config
 pub type ConfigError = config.ConfigError
@@ -12,3 +20,154 @@ pub type Ticks = config.Ticks
 pub type Time = pulse.Time
 pub type Sensor = pulse.Sensor
 pub type Pulse = pulse.Pulse
+pub type Lock = scanner.Lock
+pub type Stroke = row_buffer.Stroke
+pub type Height = job.Height
+pub type Spoiled = job.Spoiled
+pub type Cause = job.Cause
+pub type Loss = tracker.Loss
+
+// One row's exposure. Set the laser to `power`, and time the row's strokes from `start`. The plate
+// has to start moving with row 0.
+pub data Line { row: Int, face: Size, start: Int, power: u16 }
+
+pub type Status = no_plate | waiting | writing | good | spoiled(Spoiled)
+
+// A call that was refused, and changed nothing.
+pub type Refusal = no_plate | plate_not_ended | no_row_wanted | wrong_row_size
+
+Refusal is Shown {
+  fn text(self) -> Text {
+    match self {
+      :no_plate => "no plate has been begun"
+      :plate_not_ended => "the last plate hasn't been ended"
+      :no_row_wanted => "both buffers are full, or every row has been loaded"
+      :wrong_row_size => "the row isn't the size of the image's width"
+    }
+  }
+}
+
+// The line that's under the beam. `is_sent` says that the host has fetched all of its strokes.
+type Exposure { line: Line, clock: DotClock, is_sent: Bool = false }
+
+pub type Driver {
+  scanner: scanner.Scanner,
+  // Row r goes through buffer r % 2.
+  buffers: [row_buffer.RowBuffer; 2],
+  job: job.Job? = none,
+  exposure: Exposure? = none,
+}
+
+// This is the only call that allocates.
+pub fn Driver.new(machine: Config) -> Driver fails ConfigError {
+  if machine.error() is some(error) { fail error }
+  Driver {
+    scanner: scanner.Scanner(machine),
+    buffers: [row_buffer.RowBuffer(machine.width), row_buffer.RowBuffer(machine.width)],
+  }
+}
+
+pub fn Driver.lock(self) -> Lock { @scanner.lock() }
+
+pub fn Driver.status(self) -> Status {
+  plate = @job else return :no_plate
+  match plate.phase {
+    :waiting => :waiting
+    :exposing | :between_rows => :writing
+    :good => :good
+    :spoiled(spoiled) => :spoiled(spoiled)
+  }
+}
+
+// Exposure starts by itself, once the mirror is locked and the first row is loaded.
+pub fn Driver.begin_plate(edit self, height: Height) fails Refusal {
+  if @job is not none { fail :plate_not_ended }
+  @job = job.Job(height)
+}
+
+// Makes way for the next plate, and fails unless this one is good. There's no other way to the
+// next, so a spoiled plate can't go unnoticed. It also stops a plate that isn't finished.
+pub fn Driver.end_plate(edit self) fails Spoiled | Refusal {
+  plate = @job.take() else fail Refusal.no_plate
+  @exposure = none
+  match plate.phase {
+    :good => {}
+    :spoiled(spoiled) => fail spoiled
+    :waiting | :exposing | :between_rows => fail Spoiled { row: plate.row, cause: :stopped }
+  }
+}
+
+// The row that `load_row` would take now. It isn't needed for at least a whole sweep after it's
+// first wanted.
+pub fn Driver.wanted_row(self) -> Int? { (try @job).wanted_row() }
+
+// Takes the wanted row, at eight dots to a byte with the first in the highest bit. A 1 is exposed.
+pub fn Driver.load_row(edit self, row: [u8]) fails Spoiled | Refusal {
+  edit plate = @job else fail Refusal.no_plate
+  if plate.phase is :spoiled(spoiled) { fail spoiled }
+  number = plate.wanted_row() else fail Refusal.no_row_wanted
+  if row.size != @scanner.config.row_bytes() { fail Refusal.wrong_row_size }
+  @buffers[number % 2].load(row)
+  plate.note_loaded()
+}
+
+// When to call `on_timer`, if no pulse has come by then. Any pulse or timer may change it.
+pub fn Driver.deadline(self) -> Int? { @scanner.deadline() }
+
+// Returns the line to expose, if one begins now.
+pub fn Driver.on_pulse(edit self, sensed: Pulse) -> Line? {
+  overdue = @on_timer(sensed.time)
+  begun = @apply(@scanner.on_pulse(sensed))
+  if @exposure is none { none } else { begun else overdue }
+}
+
+// Returns the line to expose, if one begins although its start pulse was missed. An early or extra
+// call does no harm.
+pub fn Driver.on_timer(edit self, now: Time) -> Line? {
+  // The second miss in a row loses the lock, so there are never more than two.
+  var begun: Line? = none
+  for _ in 0..2 {
+    if @deadline() is some(deadline) and deadline <= now { begun = @apply(@scanner.on_deadline()) }
+  }
+
+  begun
+}
+
+// Writes the line's next strokes to `out`, and returns how many. For each line, call it until it
+// returns 0. A stroke that's asked for after its time spoils the plate, and isn't returned.
+pub fn Driver.next_strokes(edit self, now: Time, edit out: [Stroke]) -> Size {
+  require out.size > 0
+
+  edit exposure = @exposure else return 0
+  edit buffer = @buffers[exposure.line.row % 2]
+  count = buffer.next_strokes(exposure.clock, @scanner.config.margin, edit out)
+  exposure.is_sent = buffer.strokes_left == 0
+  if count > 0 and exposure.line.start + out[0].on < now {
+    @spoil(:strokes_late)
+    return 0
+  }
+
+  count
+}
+
+fn Driver.apply(edit self, event: scanner.Event) -> Line? {
+  edit plate = try @job
+  match event {
+    :began(sweep) => {
+      if not plate.begin_sweep(sweep.is_seen) { return none }
+      line = Line { row: plate.row, face: sweep.face, start: sweep.start, power: sweep.power }
+      @exposure = Exposure { line, clock: DotClock(sweep.ticks, @scanner.config.span) }
+      return line
+    }
+    :ended(is_seen) => plate.end_sweep(is_seen, is_sent: @exposure.take()?.is_sent == true)
+    :lost(loss) => @spoil(:lock_lost(loss))
+    :nothing => {}
+  }
+
+  none
+}
+
+fn Driver.spoil(edit self, cause: Cause) {
+  if edit @job is some(plate) { plate.spoil(cause) }
+  @exposure = none
+}

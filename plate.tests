@@ -1,0 +1,114 @@
+import ./core/helpers { pulses_of, small, unequal }
+import ./simulator { Mirror }
+
+// The first and last of the 100 dots.
+const row: List<u8> = [0x80, 0, 0, 0, 0, 0, 0, 0, 0, 0, 0, 0, 0x10]
+
+// A driver that's locked, with a plate begun and its first row loaded. Face 1 comes next.
+fn ready(height: Height) -> (Driver, List<Pulse>) {
+  var driver = Driver(small), mirror = Mirror(small, unequal)
+  for sensed in pulses_of(edit mirror, 67) { _ = driver.on_pulse(sensed) }
+  driver.begin_plate(height)
+  driver.load_row(row)
+  (driver, pulses_of(edit mirror, 10))
+}
+
+fn Driver.fetch(edit self, now: Time, room: Size = 8) -> List<Stroke> {
+  var out = List.filled(room, Stroke {})
+  out.truncate(@next_strokes(now, edit out))
+  out
+}
+
+expect Driver(Config { ..small, power: 50_000 }) fails :power_above_limit
+
+test "a row is exposed with its face's timing and power" {
+  var (driver, pulses) = ready(1)
+  expect driver.lock() == :locked and driver.status() == :waiting
+  expect driver.on_pulse(pulses[0]) == Line { row: 0, face: 1, start: 67_150_120, power: 31_873 }
+
+  // This face's sweep is 60 ticks long, and the image is 97% of the way along it.
+  expect driver.fetch(pulses[0].time)
+    == [Stroke { on: 680_058, off: 680_078 }, Stroke { on: 682_038, off: 682_058 }]
+  expect driver.fetch(pulses[0].time).is_empty() and driver.status() == :writing
+  expect driver.on_pulse(pulses[1]) is none and driver.status() == :good
+  driver.end_plate()
+  expect driver.status() == :no_plate
+}
+
+test "calls out of turn are refused" {
+  var driver = Driver(small)
+  expect driver.load_row(row) fails Refusal.no_plate
+  expect driver.end_plate() fails Refusal.no_plate
+  driver.begin_plate(3)
+  expect driver.begin_plate(3) fails :plate_not_ended
+  expect driver.load_row(List.filled(each(0, 12, 14), u8(0))) fails Refusal.wrong_row_size
+  for number in 0..2 {
+    expect driver.wanted_row() == number
+    driver.load_row(row)
+  }
+
+  expect driver.load_row(row) fails Refusal.no_row_wanted
+}
+
+test "a late row is reported by every way of asking" {
+  var (driver, pulses) = ready(2)
+  _ = driver.on_pulse(pulses[0])
+  _ = driver.fetch(pulses[0].time)
+  for sensed in pulses[1..] { expect driver.on_pulse(sensed) is none }
+  expect driver.status() == :spoiled(Spoiled { row: 1, cause: :row_late })
+  expect driver.load_row(row) fails Spoiled { row: 1, cause: :row_late }
+  expect driver.begin_plate(1) fails :plate_not_ended
+  expect driver.end_plate() fails Spoiled { row: 1, cause: :row_late }
+  driver.begin_plate(1)
+}
+
+test "a stroke can be fetched up to its time, and no later" {
+  var (driver, pulses) = ready(1)
+  _ = driver.on_pulse(pulses[0])
+  expect driver.fetch(pulses[0].time + 680_058, room: 1).size == 1
+  expect driver.fetch(pulses[0].time + 682_039).is_empty()
+  expect driver.end_plate() fails Spoiled { row: 0, cause: :strokes_late }
+}
+
+test "strokes that are never fetched spoil the plate" {
+  var (driver, pulses) = ready(1)
+  _ = driver.on_pulse(pulses[0])
+  if each(true, false) { _ = driver.fetch(pulses[0].time, room: 1) }
+  _ = driver.on_pulse(pulses[1])
+  expect driver.end_plate() fails Spoiled { row: 0, cause: :strokes_late }
+}
+
+test "the timer begins a line whose start pulse is missed" {
+  var (driver, pulses) = ready(2)
+  driver.load_row(row)
+  _ = driver.on_pulse(pulses[0])
+  _ = driver.fetch(pulses[0].time)
+  _ = driver.on_pulse(pulses[1])
+  start = pulses[2].time
+  expect driver.deadline() == start + 25 and driver.on_timer(start + 24) is none
+
+  // A stray pulse may get in before the timer.
+  stray = Pulse { sensor: :end, time: start + 25, level: 900 }
+  line = if each(true, false) { driver.on_timer(start + 25) } else { driver.on_pulse(stray) }
+  expect line == Line { row: 1, face: 2, start, power: 30_003 }
+  expect driver.on_timer(start + 26) is none and driver.fetch(start + 26).size == 2
+  _ = driver.on_pulse(pulses[3])
+  expect driver.status() == :good
+}
+
+test "the timer notices that the pulses have stopped" {
+  var (driver, pulses) = ready(2)
+  driver.load_row(row)
+  _ = driver.on_pulse(pulses[0])
+  _ = driver.fetch(pulses[0].time)
+  expect driver.on_timer(1 << 62) is none and driver.deadline() is none
+  expect driver.end_plate() fails Spoiled { row: 1, cause: :lock_lost(:pulses_missed) }
+}
+
+test "ending a plate early stops it" {
+  var (driver, pulses) = ready(2)
+  _ = driver.on_pulse(pulses[0])
+  expect driver.end_plate() fails Spoiled { row: 0, cause: :stopped }
+  expect driver.fetch(pulses[0].time).is_empty()
+  for sensed in pulses[1..] { expect driver.on_pulse(sensed) is none }
+}
