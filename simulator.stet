@@ -1,4 +1,4 @@
-// A simulated mirror and its sensors, for trying the driver without a machine.
+// A simulated mirror, sensors and plate, for trying the driver without a machine.
 //
 // It works in floats, and shares none of the driver's arithmetic.
 
@@ -6,7 +6,7 @@ pub module
 
 import math { tau }
 import random
-import ./plate { Config, Pulse, Sensor }
+import ./plate { Config, Driver, Line, Pulse, Sensor, Stroke }
 
 // How one face differs from a perfect one.
 pub data Face {
@@ -49,6 +49,20 @@ pub data Sweep {
   pulses: List<Pulse>,
 }
 
+// What one line left on the plate.
+pub data Trace {
+  line: Line,
+  // The sweep and the face that really carried it.
+  sweep: Int,
+  face: Int,
+  // The energy in each dot. It's 1 for `config.power`, a perfect reflector and the proper speed.
+  energy: F64,
+  marks: List<Mark>,
+}
+
+// An exposed stretch of a line, in dots from the image's left edge.
+pub data Mark { from: F64, to: F64 }
+
 // A mirror that's already at a steady speed, with sensors that have no noise.
 pub fn Mirror.new(config: Config, take faces: List<Face>, seed: Int = 0) -> Mirror {
   require faces.size > 0
@@ -89,6 +103,57 @@ pub fn Mirror.next_sweep(edit self) -> Sweep {
     end,
     until: @time,
     pulses: [@sense(:start, start, face.reflectivity), @sense(:end, end, face.reflectivity)],
+  }
+}
+
+// Acts as the driver's host for one sweep: passes on its pulses, runs the timer, and exposes the
+// plate. Returns the lines that began, which is one at most unless something is badly wrong.
+pub fn Mirror.play(self, sweep: Sweep, edit driver: Driver) -> List<Trace> {
+  var traces = List<Trace>()
+  for pulse in sweep.pulses {
+    @run_timer(sweep, F64(pulse.time), edit driver, edit traces)
+    if driver.on_pulse(pulse) is some(line) {
+      traces.push(@burn(sweep, line, fetch_strokes(edit driver, pulse.time)))
+    }
+  }
+
+  @run_timer(sweep, sweep.until, edit driver, edit traces)
+  traces
+}
+
+fn Mirror.run_timer(self, sweep: Sweep, until: F64, edit driver: Driver, edit traces: List<Trace>) {
+  while driver.deadline() is some(now) and F64(now) <= until {
+    if driver.on_timer(now) is some(line) {
+      traces.push(@burn(sweep, line, fetch_strokes(edit driver, now)))
+    }
+  }
+}
+
+fn fetch_strokes(edit driver: Driver, now: Int) -> List<Stroke> {
+  var strokes = List<Stroke>(), queue = [Stroke {}; 64]
+  loop {
+    count = driver.next_strokes(now, edit queue)
+    if count == 0 { return strokes }
+    strokes.extend(queue[..count])
+  }
+}
+
+// Where these strokes land. The beam moves evenly from one sensor to the other.
+pub fn Mirror.burn(self, sweep: Sweep, line: Line, strokes: [Stroke]) -> Trace {
+  ticks = sweep.end - sweep.start
+  dots_per_tick = F64(@config.span) / ticks
+  origin = (F64(line.start) - sweep.start) * dots_per_tick - F64(@config.margin)
+  light = sweep.reflectivity * F64(line.power) / F64(@config.power)
+
+  Trace {
+    line,
+    sweep: sweep.number,
+    face: sweep.face,
+    energy: light * ticks / F64(@config.sweep_ticks),
+    marks: strokes.map(stroke => Mark {
+      from: origin + F64(stroke.on) * dots_per_tick,
+      to: origin + F64(stroke.off) * dots_per_tick,
+    }),
   }
 }
 

@@ -14,7 +14,7 @@ pub data Config {
   turn_tolerance: Ticks,
   // From the start sensor to the end sensor, at that speed. It only has to be roughly right.
   sweep_ticks: Ticks,
-  // How far a pulse's time and level may be from what's expected of its face. Allow about four
+  // How far a pulse's time and level may be from what's expected of its face. Allow about eight
   // times the sensors' noise. Faults that are smaller than these go unnoticed.
   timing_tolerance: Ticks,
   level_tolerance: u16,

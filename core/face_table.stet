@@ -63,9 +63,9 @@ fn average_mark(run: [Pulse], number: Int, faces: Int) -> Mark {
   for turn in 0..measured_turns {
     at = first + turn * 2 * faces
 
-    // Each interval is set against the turn that has it in the middle. Against a fixed turn, a
-    // mirror that was slowing down would seem to have longer faces toward the end.
-    turn_ticks = run[at + faces].time - run[at - faces].time
+    // Each interval is set against the turns that are centered on its two ends. Against a fixed
+    // turn, a mirror that was slowing down would seem to have longer faces toward the end.
+    turn_ticks = (turn_around(run, at, faces) + turn_around(run, at + 1, faces)) / 2
     shares += (run[at + 1].time - run[at].time) * whole_turn / turn_ticks
     levels += run[at].level
   }
@@ -74,6 +74,10 @@ fn average_mark(run: [Pulse], number: Int, faces: Int) -> Mark {
     level: u16((levels + measured_turns / 2) / measured_turns),
     share: shares / measured_turns,
   }
+}
+
+fn turn_around(run: [Pulse], at: Int, faces: Int) -> Int {
+  run[at + faces].time - run[at - faces].time
 }
 
 // The energy that a face gives a dot for each unit of power, on an arbitrary scale. A face gives

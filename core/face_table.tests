@@ -43,7 +43,7 @@ test "a mirror that's slowing down isn't taken to have unequal faces" {
   }
 
   table.measure(small, pulses[..121])
-  expect (table.ticks_after(0, 6_000_000) - table.ticks_after(2 * each(1..6), 6_000_000)).abs() <= 1
+  expect table.ticks_after(2 * each(0..6), 6_000_000) == 700_000
 }
 
 test "a face that's too dim to correct leaves the table unmeasured" {

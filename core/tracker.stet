@@ -25,6 +25,9 @@ Loss is Shown {
 // What a pulse or a deadline did. After `lost`, the tracker is of no more use.
 pub type Step = seen | bridged | ignored | lost(Loss)
 
+// The estimate of the speed takes about this many pulses to settle.
+const settling_pulses = 12
+
 // The latest thing that a sensor did.
 type Conduct = on_time | missed | strayed
 
@@ -51,10 +54,12 @@ pub fn Tracker.new(
   claim result.number == 2 * face and not result.is_confirmed()
 
   due = time + table.ticks_after(2 * face, turn_ticks)
-  Tracker { number: 2 * face, time, due, turn_ticks, unconfirmed: config.pulses_per_turn() }
+  Tracker { number: 2 * face, time, due, turn_ticks, unconfirmed: pulses_to_confirm(config) }
 }
 
-// Whether the table has predicted a whole turn.
+fn pulses_to_confirm(config: Config) -> Size { max(config.pulses_per_turn(), settling_pulses) }
+
+// Whether the table has closely predicted at least a whole turn.
 pub fn Tracker.is_confirmed(self) -> Bool { @unconfirmed == 0 }
 
 // The first moment at which the next pulse counts as missed.
@@ -80,7 +85,8 @@ pub fn Tracker.on_pulse(edit self, config: Config, table: FaceTable, pulse: Puls
     return @on_stray(pulse.sensor)
   }
 
-  if table.level_error(number, pulse) > config.level_tolerance { return :lost(:level_changed) }
+  level_error = table.level_error(number, pulse)
+  if level_error > config.level_tolerance { return :lost(:level_changed) }
 
   // The error built up over part of one face. Taking half of it follows a wandering motor closely,
   // without following the sensors' noise.
@@ -90,6 +96,14 @@ pub fn Tracker.on_pulse(edit self, config: Config, table: FaceTable, pulse: Puls
   @turn_ticks = turn_ticks
   @conduct[Int(pulse.sensor)] = :on_time
   @pass(table, number, pulse.time)
+
+  // A lock is harder to gain than to keep, or a plate could start on one that's about to be lost.
+  is_close =
+    2 * error.abs() <= config.timing_tolerance and 2 * level_error <= config.level_tolerance
+  if @unconfirmed > 0 {
+    @unconfirmed = if is_close { @unconfirmed - 1 } else { pulses_to_confirm(config) }
+  }
+
   :seen
 }
 
@@ -126,5 +140,4 @@ fn Tracker.pass(edit self, table: FaceTable, number: Size, time: Int) {
   @number = number
   @time = time
   @due = time + table.ticks_after(number, @turn_ticks)
-  if @unconfirmed > 0 { @unconfirmed -= 1 }
 }

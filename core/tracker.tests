@@ -30,6 +30,19 @@ test "the table is confirmed by a whole turn" {
   expect bench.tracker.is_confirmed() and bench.tracker.number == 0
 }
 
+test "a pulse that only just fits starts the confirmation again" {
+  var bench = Bench()
+  (late, brighter) = each((13, 0), (0, 101))
+  for at in 0..11 { _ = bench.send(at) }
+  expect bench.send(11, late, brighter) == :seen
+  for at in 12..23 {
+    expect bench.send(at) == :seen and not bench.tracker.is_confirmed()
+  }
+
+  for at in 23..36 { _ = bench.send(at) }
+  expect bench.tracker.is_confirmed()
+}
+
 test "a missed pulse is bridged at the time when it would have come" {
   var bench = Bench()
   missed = each(0..12)

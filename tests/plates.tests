@@ -1,0 +1,253 @@
+// Writes whole plates on the simulator, and checks the rules in NOTES.md against what really
+// happened there.
+
+import random
+import ../core/helpers { small, unequal }
+import ../plate { Config, Driver, Pulse, Sensor, Spoiled }
+import ../simulator { Face, Mirror, Sweep, Trace }
+
+type Rig { mirror: Mirror, driver: Driver, rows: List<List<u8>>, traces: List<Trace> = [] }
+
+fn Rig.new(take mirror: Mirror, height: Size) -> Rig {
+  var driver = Driver(mirror.config), rng = random.new(height)
+  driver.begin_plate(height)
+  rows = List.filled_by(height, _ => rng.bytes(mirror.config.row_bytes()))
+  Rig { mirror, driver, rows }
+}
+
+fn Rig.feed(edit self) {
+  while @driver.wanted_row() is some(row) { @driver.load_row(@rows[row]) }
+}
+
+fn Rig.play(edit self, sweep: Sweep) { @traces.append(@mirror.play(sweep, edit @driver)) }
+
+fn Rig.step(edit self, missed: [Sensor] = []) {
+  @feed()
+  var sweep = @mirror.next_sweep()
+  sweep.pulses.retain(pulse => not missed.has(pulse.sensor))
+  @play(sweep)
+}
+
+fn Rig.is_busy(self) -> Bool { @driver.status() is :waiting | :writing }
+
+// Runs until this many rows have been exposed, or the plate has its verdict.
+fn Rig.run(edit self, rows: Int = 1_000_000) {
+  for _ in 0..@rows.size + 2000 {
+    if @traces.size == rows or not @is_busy() { return }
+    @step()
+  }
+}
+
+// The dots that a trace exposed, taking each end of a mark to the nearest boundary between dots.
+fn dots_of(trace: Trace) -> List<Int> {
+  var dots = List<Int>()
+  for mark in trace.marks {
+    for dot in nearest(mark.from)..nearest(mark.to) { dots.push(dot) }
+  }
+
+  dots
+}
+
+fn nearest(x: F64) -> Int { x.round().to_int() else panic("a mark is nowhere") }
+
+fn Rig.wanted_dots(self, row: Int) -> List<Int> {
+  dots = List.filled_by(@mirror.config.width, dot => dot)
+  dots.filter(dot => ((@rows[row][dot / 8] >> (7 - dot % 8)) & 1) == 1)
+}
+
+fn Rig.expect_true_rows(self, most_error: F64) {
+  for row, trace in @traces {
+    expect dots_of(trace) == @wanted_dots(row)
+    for mark in trace.marks {
+      expect (mark.from - mark.from.round()).abs() < most_error
+      expect (mark.to - mark.to.round()).abs() < most_error
+    }
+  }
+}
+
+// This much holds of a spoiled plate too.
+fn Rig.expect_order(self) {
+  faces = @mirror.config.faces
+  for row, trace in @traces {
+    first = @traces[0]
+    expect trace.line.row == row and trace.sweep == first.sweep + row
+    expect (trace.line.face - first.line.face - trace.face + first.face) % faces == 0
+    expect trace.line.power <= @mirror.config.max_power
+  }
+}
+
+// `most_error` is in dots, and `most_ripple` is a fraction of a dot's energy.
+fn Rig.expect_good(self, most_error: F64 = 0.35, most_ripple: F64 = 0.002) {
+  expect @driver.status() == :good and @traces.size == @rows.size
+  @expect_order()
+  @expect_true_rows(most_error)
+  for trace in @traces {
+    expect (trace.energy / @traces[0].energy - 1.0).abs() < most_ripple
+  }
+}
+
+test "a realistic mirror writes a true and even plate, from a standing start" {
+  var rig = Rig(Mirror.realistic(small, each(0..20)), 500)
+  rig.run()
+  rig.expect_good()
+}
+
+test "without noise, dots are within a tick and a half of their places" {
+  var rig = Rig(Mirror(small, each(unequal, List.filled(6, Face {}))), 30)
+  rig.run()
+  rig.expect_good(most_error: 0.075, most_ripple: 0.0001)
+}
+
+test "a mirror may have any number of faces" {
+  faces = each(1, 2, 3, 5, 8, 24)
+
+  // A mirror with few faces locks while its motor is still settling, as soon as lines are within
+  // half of the timing tolerance. That has to be less than the error that `expect_good` allows.
+  config = Config {
+    ..small,
+    faces,
+    turn_ticks: faces * 1_000_000,
+    turn_tolerance: faces * 1000,
+    timing_tolerance: 12,
+  }
+
+  var rig = Rig(Mirror.realistic(config, each(0..10)), 60)
+  rig.run()
+  rig.expect_good()
+}
+
+test "nothing is exposed while the speed is wrong" {
+  var rig = Rig(Mirror.realistic(small, 1), 10)
+  rig.mirror.target_speed = each(0.5, 0.998, 1.002, 2.0)
+  rig.run()
+  expect rig.traces.is_empty() and rig.driver.status() == :waiting
+  rig.mirror.target_speed = 1.0
+  rig.run()
+  rig.expect_good()
+}
+
+test "every pattern of missed pulses is bridged, or else spoils the plate" {
+  var rig = Rig(Mirror.realistic(small, 2), 6)
+  rig.run(rows: 1)
+  pattern = each(0..1024)
+  for sweep in 0..5 {
+    rig.step(Sensor.all.filter(sensor => ((pattern >> (2 * sweep + Int(sensor))) & 1) == 1))
+  }
+
+  rig.run()
+  rig.expect_order()
+  if (pattern & (pattern >> 1)) == 0 {
+    rig.expect_good()
+  } else {
+    expect rig.driver.end_plate() fails Spoiled { cause: :lock_lost(:pulses_missed), .. }
+  }
+}
+
+test "a plate survives the death of either sensor" {
+  var rig = Rig(Mirror.realistic(small, 3), 200)
+  rig.run(rows: 1)
+  dead = each(Sensor.all)
+  for _ in 0..199 { rig.step([dead]) }
+  rig.run()
+  rig.expect_good()
+}
+
+test "one sweep is enough time to load a row" {
+  var rig = Rig(Mirror.realistic(small, 4), 20)
+  rig.run(rows: 5)
+  rig.feed()
+  idle = each(2, 3)
+  for _ in 0..idle { rig.play(rig.mirror.next_sweep()) }
+  rig.run()
+  if idle == 2 {
+    rig.expect_good()
+  } else {
+    expect rig.driver.end_plate() fails Spoiled { row: 7, cause: :row_late }
+  }
+}
+
+test "a change that would show as a stripe spoils the plate" {
+  var rig = Rig(Mirror.realistic(small, 5), 40)
+  rig.run(rows: 10)
+  edit face = rig.mirror.faces[each(0..6)]
+  sign = each(-1.0, 1.0)
+  match each(0..4) {
+    0 => face.reflectivity += sign * 0.015
+    1 => face.stretch += sign * 40.0
+    2 => face.delay += sign * 40.0
+    else => rig.mirror.speed += sign * 0.0002
+  }
+
+  rig.run()
+  rig.expect_order()
+  expect rig.driver.end_plate() fails Spoiled { cause: :lock_lost(_), .. }
+}
+
+type Mishap =
+  | calm
+  | miss(Sensor)
+  | stray(sensor: Sensor, place: u8, level: u16)
+  | shift(sensor: Sensor, ticks: i8)
+  | skip_loading
+  | outage(u8)
+
+fn Rig.suffer(edit self, mishap: Mishap) {
+  if mishap is not :skip_loading { @feed() }
+  var sweep = @mirror.next_sweep()
+  match mishap {
+    :calm | :skip_loading => {}
+    :miss(sensor) => sweep.pulses.retain(pulse => pulse.sensor != sensor)
+    :stray(sensor, place, level) => {
+      time = nearest(sweep.until) - 1000 - Int(place) * 3900
+      sweep.pulses.push(Pulse { sensor, time, level })
+      sweep.pulses.sort_by(pulse => pulse.time)
+    }
+    :shift(sensor, ticks) => sweep.pulses[Int(sensor)].time += ticks
+    :outage(more) => {
+      for _ in 0..more % 8 {
+        sweep.pulses.clear()
+        @play(sweep)
+        sweep = @mirror.next_sweep()
+      }
+    }
+  }
+
+  @play(sweep)
+}
+
+test "whatever goes wrong, a plate that's called good is good" (
+  seed: u8,
+  first: u8,
+  mishaps: [Mishap],
+) {
+  var rig = Rig(Mirror.realistic(small, seed), 12)
+  rig.mirror.speed = 1.0
+  for _ in 0..80 - first % 80 { rig.play(rig.mirror.next_sweep()) }
+  for mishap in mishaps { rig.suffer(mishap) }
+  rig.run()
+  rig.expect_order()
+  expect not rig.is_busy()
+  if rig.driver.status() is :good {
+    if mishaps.any(mishap => mishap is :shift(_, _)) {
+      // A sensor that lies by less than the tolerance is believed, and moves that line.
+      expect rig.traces.size == 12
+      for row, trace in rig.traces {
+        expect trace.marks.sum(mark => nearest(mark.to - mark.from)) == rig.wanted_dots(row).size
+      }
+    } else {
+      rig.expect_good()
+    }
+  }
+}
+
+test "no pulses can crash the driver" (noise: [(Sensor, u32, u16)], is_backward: Bool) {
+  var rig = Rig(Mirror(small, unequal), 50)
+  rig.run(rows: 3)
+  var time = rig.traces[2].line.start
+  for (sensor, gap, level) in noise {
+    time = if is_backward { gap } else { time + gap }
+    _ = rig.driver.on_pulse(Pulse { sensor, time, level })
+  }
+
+  expect rig.driver.status() is :writing | :spoiled(_)
+}
