@@ -21,6 +21,7 @@ pub type Time = pulse.Time
 pub type Sensor = pulse.Sensor
 pub type Pulse = pulse.Pulse
 pub type Lock = scanner.Lock
+pub type Correction = scanner.Correction
 pub type Stroke = row_buffer.Stroke
 pub type Height = job.Height
 pub type Spoiled = job.Spoiled
@@ -68,6 +69,10 @@ pub fn Driver.new(machine: Config) -> Driver fails ConfigError {
 }
 
 pub fn Driver.lock(self) -> Lock { @scanner.lock() }
+
+// Returns none until the faces have been measured. The mirror has no index mark, so face 0 is just
+// the one that the measuring began with.
+pub fn Driver.correction(self, face: Int) -> Correction? { @scanner.correction(face) }
 
 pub fn Driver.status(self) -> Status {
   plate = @job else return :no_plate
@@ -117,7 +122,7 @@ pub fn Driver.deadline(self) -> Int? { @scanner.deadline() }
 // Returns the line to expose, if one begins now.
 pub fn Driver.on_pulse(edit self, sensed: Pulse) -> Line? {
   overdue = @on_timer(sensed.time)
-  begun = @apply(@scanner.on_pulse(sensed))
+  begun = @apply(@scanner.on_pulse(sensed, holds_table: @status() is :writing))
   if @exposure is none { none } else { begun else overdue }
 }
 

@@ -35,6 +35,12 @@ test "a row is exposed with its face's timing and power" {
   expect driver.status() == :no_plate
 }
 
+test "the correction table can be read once it's measured" {
+  (driver, _) = ready(1)
+  expect driver.correction(1) == Correction { sweep_ticks: 700_060, power: 31_873 }
+  expect driver.correction(each(-1, 6)) is none and Driver(small).correction(0) is none
+}
+
 test "calls out of turn are refused" {
   var driver = Driver(small)
   expect driver.load_row(row) fails Refusal.no_plate

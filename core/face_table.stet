@@ -39,12 +39,14 @@ pub fn FaceTable.level_error(self, number: Int, pulse: Pulse) -> Int {
   (Int(pulse.level) - @marks[number].level).abs()
 }
 
-// Fills the table from a full survey, whose first face becomes face 0. If some face would need more
-// power than the laser may have, the table is left unmeasured.
-pub fn FaceTable.measure(edit self, config: Config, run: [Pulse]) {
+// Fills the table from a full survey, which begins and ends at `first_face`. If some face would
+// need more power than the laser may have, the table is left unmeasured.
+pub fn FaceTable.measure(edit self, config: Config, run: [Pulse], first_face: Size = 0) {
   require @powers.size == config.faces, run.size == survey.turns * @marks.size + 1
 
-  for number, edit mark in @marks { mark = average_mark(run, number, config.faces) }
+  for at in 0..@marks.size {
+    @marks[(2 * first_face + at) % @marks.size] = average_mark(run, at, config.faces)
+  }
 
   var total: i128 = 0
   for face in 0..config.faces { total += @dose(face) }

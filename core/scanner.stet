@@ -22,6 +22,9 @@ pub data Sweep { face: Size, start: Int, ticks: Int, power: u16, is_seen: Bool }
 // Sweeps are only reported while the scanner is locked, and then each one is.
 pub type Event = began(Sweep) | ended(is_seen: Bool) | lost(Loss) | nothing
 
+// A face's row of the correction table. `sweep_ticks` is for the proper speed.
+pub data Correction { sweep_ticks: Int, power: u16 }
+
 pub type Scanner {
   pub readonly config: Config,
   survey: Survey,
@@ -45,18 +48,30 @@ pub fn Scanner.lock(self) -> Lock {
   if @survey.is_steady(@config) { :seeking_faces } else { :seeking_speed }
 }
 
+pub fn Scanner.correction(self, face: Int) -> Correction? {
+  if not @table.is_measured or not (0 <= face < @config.faces) { return none }
+  Correction {
+    sweep_ticks: @table.ticks_after(2 * face, @config.turn_ticks),
+    power: @table.power(face),
+  }
+}
+
 pub fn Scanner.deadline(self) -> Int? { (try @tracker).deadline(@config) }
 
-// Call `on_deadline` first, if the deadline has come.
-pub fn Scanner.on_pulse(edit self, pulse: Pulse) -> Event {
+// Call `on_deadline` first, if the deadline has come. Unless `holds_table` is set, the faces are
+// measured again with each full survey, so that the table follows a machine that's warming up.
+pub fn Scanner.on_pulse(edit self, pulse: Pulse, holds_table: Bool = false) -> Event {
   claim if result is :began(_) { @lock() == :locked }
 
+  @survey.add(@config, pulse)
   edit tracker = @tracker else {
     @seek(pulse)
     return :nothing
   }
 
-  @report(tracker.on_pulse(@config, @table, pulse))
+  step = tracker.on_pulse(@config, @table, pulse)
+  if step is :seen and @survey.is_full() and not holds_table { @measure(tracker.number / 2) }
+  @report(step)
 }
 
 pub fn Scanner.on_deadline(edit self) -> Event {
@@ -69,14 +84,19 @@ pub fn Scanner.on_deadline(edit self) -> Event {
 // Faces that are in the table can be recognized as soon as the speed is steady. Otherwise they're
 // measured, which takes a full survey.
 fn Scanner.seek(edit self, pulse: Pulse) {
-  @survey.add(@config, pulse)
   if @survey.is_full() {
-    @table.measure(@config, @survey.run())
-    @is_too_dim = not @table.is_measured
+    @measure(0)
     if @table.is_measured { @start_tracking(0) }
   } else if @survey.is_steady(@config) and pulse.sensor is :start {
     if @table.recognize(@config, @survey.run()) is some(face) { @start_tracking(face) }
   }
+}
+
+// The survey is full, and its last pulse was the start of this face.
+fn Scanner.measure(edit self, face: Size) {
+  @table.measure(@config, @survey.run(), face)
+  @is_too_dim = not @table.is_measured
+  if @is_too_dim { @tracker = none }
 }
 
 // The survey's last pulse was the start of this face.

@@ -55,6 +55,29 @@ test "a face that gets dirty is measured again" {
   expect powers.max() == 35_711
 }
 
+test "a face that dims slowly is followed, under the same number, until it's too dim" {
+  var scanner = Scanner(small), mirror = Mirror(small, unequal)
+  _ = scanner.wait(edit mirror)
+  var number = 67, power: u16 = 0
+  while scanner.step(edit mirror) is some(sweep) {
+    expect sweep.face == number % 6 and mirror.faces[4].reflectivity > 0.6
+    if sweep.face == 4 { power = sweep.power }
+    mirror.faces[4].reflectivity -= 5e-5
+    number += 1
+  }
+
+  expect scanner.lock() == :face_too_dim and 39_800 < power <= 40_000
+}
+
+test "a face that only just fits the table is measured again before the lock" {
+  var scanner = Scanner(small), mirror = Mirror(small, unequal)
+  _ = scanner.wait(edit mirror)
+  for _ in 0..5 { _ = mirror.next_sweep() }
+  mirror.faces[1].stretch += 18.0
+  expect scanner.wait(edit mirror) is some((count, _)) and 60 < count <= 66
+  expect scanner.correction(1)?.sweep_ticks == 700_078
+}
+
 test "it doesn't lock while a face is too dim, and does once that's cleaned" {
   var scanner = Scanner(small), mirror = Mirror(small, unequal)
   mirror.faces[3].reflectivity = 0.3

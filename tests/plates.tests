@@ -183,6 +183,17 @@ test "a change that would show as a stripe spoils the plate" {
   expect rig.driver.end_plate() fails Spoiled { cause: :lock_lost(_), .. }
 }
 
+test "a laser that fades during a plate spoils it, however slowly it fades" {
+  var rig = Rig(Mirror.realistic(small, 6), 1000)
+  rig.run(rows: 1)
+  while rig.is_busy() {
+    for edit face in rig.mirror.faces { face.reflectivity -= 2e-5 }
+    rig.step()
+  }
+
+  expect rig.driver.end_plate() fails Spoiled { cause: :lock_lost(:level_changed), .. }
+}
+
 type Mishap =
   | calm
   | miss(Sensor)
