@@ -116,6 +116,27 @@ test "a mirror may have any number of faces" {
   rig.expect_good()
 }
 
+test "the longest turn works at both ends of its range, with one face or a thousand" {
+  faces = each(1, 1000)
+  sweep_ticks = (1 << 30) / faces - 4000
+  config = Config {
+    ..small,
+    faces,
+    turn_ticks: 1 << 30,
+    turn_tolerance: 1 << 25,
+    sweep_ticks,
+    span: sweep_ticks / 20,
+    margin: sweep_ticks / 20 - 200,
+  }
+
+  var rig = Rig(Mirror(config, List.filled(faces, Face {})), 5)
+  rig.mirror.speed = each(0.97, 1.032)
+  rig.mirror.target_speed = rig.mirror.speed
+  for _ in 0..11 * faces { rig.step() }
+  rig.run()
+  rig.expect_good()
+}
+
 test "nothing is exposed while the speed is wrong" {
   var rig = Rig(Mirror.realistic(small, 1), 10)
   rig.mirror.target_speed = each(0.5, 0.998, 1.002, 2.0)

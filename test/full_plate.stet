@@ -1,0 +1,56 @@
+// Writes plates of 14 by 20 inches at 2,400 dots to the inch, checks that each is good and has all
+// its strokes, and prints how long the driver took for a row. A sweep comes every millisecond.
+
+import ../plate { Config, Driver, Stroke }
+import ../simulator { Mirror }
+
+const machine = Config {
+  faces: 6,
+  turn_ticks: 6_000_000,
+  turn_tolerance: 6000,
+  sweep_ticks: 700_000,
+  timing_tolerance: 12,
+  level_tolerance: 200,
+  span: 35_000,
+  margin: 700,
+  width: 33_600,
+  power: 30_000,
+  max_power: 40_000,
+}
+
+const height = 48_000
+
+// Each row repeats `pattern`.
+fn write(name: Str, pattern: [u8], strokes_per_row: Int) {
+  row = List.filled_by(machine.row_bytes(), at => pattern[at % pattern.size])
+  var driver = Driver(machine), mirror = Mirror.realistic(machine, seed: 1)
+  var queue = [Stroke {}; 512], strokes = 0, rows = 0
+  driver.begin_plate(height)
+  began = Clock.monotonic()
+  while driver.status() is :waiting | :writing {
+    while driver.wanted_row() is not none { driver.load_row(row) }
+    for pulse in mirror.next_sweep().pulses {
+      line = driver.on_pulse(pulse) else continue
+      if line.row != rows { panic("row {line.row} came out of order") }
+      rows += 1
+      loop {
+        count = driver.next_strokes(pulse.time, edit queue)
+        if count == 0 { break }
+        strokes += count
+      }
+    }
+  }
+
+  took = Clock.monotonic() - began
+  driver.end_plate()
+  if strokes != height * strokes_per_row { panic("{name} had {strokes} strokes") }
+  Console.print(
+    "{name}: {(took.float_seconds() * 1e6 / F64(height)).to_fixed(1)} microseconds a row"
+  )
+}
+
+fn main() {
+  write("solid", [0xff], strokes_per_row: 1)
+  write("150-line tint", [0x0f, 0xf0], strokes_per_row: machine.width / 16)
+  write("every other dot", [0xaa], strokes_per_row: machine.width / 2)
+}
