@@ -58,9 +58,38 @@ pub type Driver {
   job: job.Job? = none,
   exposure: Exposure? = none,
 }
+  claim every pub method {
+    if (old self).is_sound() { @is_sound() }
+  }
+
+  // A verdict stands until the caller ends the plate, and so hears it.
+  claim every pub method except [end_plate] {
+    if (old self).status() is :good | :spoiled(_) { @status() == (old self).status() }
+  }
+
+// A plate only moves while the mirror is locked, and the line under the beam is its current row.
+spec fn Driver.is_sound(self) -> Bool {
+  (@status() is not :writing or @lock() == :locked)
+    and if @exposure is some(exposure) {
+      @may_expose(exposure.line)
+    } else {
+      @job?.phase != :exposing
+    }
+}
+
+spec fn Driver.may_expose(self, line: Line) -> Bool {
+  @lock() == :locked
+    and line.power <= @scanner.config.max_power
+    and @job is some(plate)
+    and plate.phase is :exposing
+    and line.row == plate.row
+}
 
 // This is the only call that allocates.
 pub fn Driver.new(machine: Config) -> Driver fails ConfigError {
+  claim fails == (machine.error() is not none)
+  claim if succeeds { result.is_sound() and result.scanner.config == machine }
+
   if machine.error() is some(error) { fail error }
   Driver {
     scanner: scanner.Scanner(machine),
@@ -86,6 +115,9 @@ pub fn Driver.status(self) -> Status {
 
 // Exposure starts by itself, once the mirror is locked and the first row is loaded.
 pub fn Driver.begin_plate(edit self, height: Height) fails Refusal {
+  claim never allocates
+  claim succeeds == ((old self).status() is :no_plate)
+
   if @job is not none { fail :plate_not_ended }
   @job = job.Job(height)
 }
@@ -93,6 +125,9 @@ pub fn Driver.begin_plate(edit self, height: Height) fails Refusal {
 // Makes way for the next plate, and fails unless this one is good. There's no other way to the
 // next, so a spoiled plate can't go unnoticed. It also stops a plate that isn't finished.
 pub fn Driver.end_plate(edit self) fails Spoiled | Refusal {
+  claim never allocates
+  claim succeeds == ((old self).status() is :good)
+
   plate = @job.take() else fail Refusal.no_plate
   @exposure = none
   match plate.phase {
@@ -108,6 +143,13 @@ pub fn Driver.wanted_row(self) -> Int? { (try @job).wanted_row() }
 
 // Takes the wanted row, at eight dots to a byte with the first in the highest bit. A 1 is exposed.
 pub fn Driver.load_row(edit self, row: [u8]) fails Spoiled | Refusal {
+  claim never allocates
+
+  // The row that's under the beam is never overwritten.
+  claim if @is_sound() and @exposure is some(exposure) {
+    identical(@buffers[exposure.line.row % 2], (old @buffers)[exposure.line.row % 2])
+  }
+
   edit plate = @job else fail Refusal.no_plate
   if plate.phase is :spoiled(spoiled) { fail spoiled }
   number = plate.wanted_row() else fail Refusal.no_row_wanted
@@ -121,6 +163,9 @@ pub fn Driver.deadline(self) -> Int? { @scanner.deadline() }
 
 // Returns the line to expose, if one begins now.
 pub fn Driver.on_pulse(edit self, sensed: Pulse) -> Line? {
+  claim never allocates
+  claim if (old self).is_sound() and result is some(line) { @may_expose(line) }
+
   overdue = @on_timer(sensed.time)
   begun = @apply(@scanner.on_pulse(sensed, holds_table: @status() is :writing))
   if @exposure is none { none } else { begun else overdue }
@@ -129,6 +174,9 @@ pub fn Driver.on_pulse(edit self, sensed: Pulse) -> Line? {
 // Returns the line to expose, if one begins although its start pulse was missed. An early or extra
 // call does no harm.
 pub fn Driver.on_timer(edit self, now: Time) -> Line? {
+  claim never allocates
+  claim if (old self).is_sound() and result is some(line) { @may_expose(line) }
+
   // The second miss in a row loses the lock, so there are never more than two.
   var begun: Line? = none
   for _ in 0..2 {
@@ -142,6 +190,8 @@ pub fn Driver.on_timer(edit self, now: Time) -> Line? {
 // returns 0. A stroke that's asked for after its time spoils the plate, and isn't returned.
 pub fn Driver.next_strokes(edit self, now: Time, edit out: [Stroke]) -> Size {
   require out.size > 0
+  claim never allocates
+  claim if (old self).is_sound() and result > 0 { @lock() == :locked and @status() is :writing }
 
   edit exposure = @exposure else return 0
   edit buffer = @buffers[exposure.line.row % 2]

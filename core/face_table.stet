@@ -25,6 +25,10 @@ pub fn FaceTable.new(config: Config) -> FaceTable {
   }
 }
 
+pub spec fn FaceTable.is_within(self, max_power: Int) -> Bool {
+  every power in @powers { power <= max_power }
+}
+
 pub fn FaceTable.forget(edit self) { @is_measured = false }
 
 pub fn FaceTable.power(self, face: Int) -> u16 { @powers[face] }
@@ -43,6 +47,7 @@ pub fn FaceTable.level_error(self, number: Int, pulse: Pulse) -> Int {
 // need more power than the laser may have, the table is left unmeasured.
 pub fn FaceTable.measure(edit self, config: Config, run: [Pulse], first_face: Size = 0) {
   require @powers.size == config.faces, run.size == survey.turns * @marks.size + 1
+  claim if (old self).is_within(config.max_power) { @is_within(config.max_power) }
 
   for at in 0..@marks.size {
     @marks[(2 * first_face + at) % @marks.size] = average_mark(run, at, config.faces)

@@ -32,6 +32,8 @@ pub type Scanner {
   tracker: Tracker? = none,
   is_too_dim: Bool = false,
 }
+  claim @table.is_within(@config.max_power)
+  claim every pub method { @config == old @config }
 
 pub fn Scanner.new(config: Config) -> Scanner {
   claim result.lock() != :locked
@@ -61,7 +63,8 @@ pub fn Scanner.deadline(self) -> Int? { (try @tracker).deadline(@config) }
 // Call `on_deadline` first, if the deadline has come. Unless `holds_table` is set, the faces are
 // measured again with each full survey, so that the table follows a machine that's warming up.
 pub fn Scanner.on_pulse(edit self, pulse: Pulse, holds_table: Bool = false) -> Event {
-  claim if result is :began(_) { @lock() == :locked }
+  claim if result is :began(sweep) { @lock() == :locked and sweep.power <= @config.max_power }
+  claim if (old self).lock() == :locked and holds_table { @lock() == :locked or result is :lost(_) }
 
   @survey.add(@config, pulse)
   edit tracker = @tracker else {
@@ -75,7 +78,8 @@ pub fn Scanner.on_pulse(edit self, pulse: Pulse, holds_table: Bool = false) -> E
 }
 
 pub fn Scanner.on_deadline(edit self) -> Event {
-  claim if result is :began(_) { @lock() == :locked }
+  claim if result is :began(sweep) { @lock() == :locked and sweep.power <= @config.max_power }
+  claim if (old self).lock() == :locked { @lock() == :locked or result is :lost(_) }
 
   edit tracker = @tracker else return :nothing
   @report(tracker.on_deadline(@config, @table))
