@@ -10,13 +10,12 @@ test "a buffer is free again when its row's sweep ends" {
   expect job.wanted_row() == 2
 }
 
-test "a plate waits for its first row, and for a real start pulse" {
+test "a plate waits for its first row, unharmed by a lost lock" {
   var job = Job(1)
   expect not job.begin_sweep(true)
   job.spoil(:lock_lost(:off_speed))
   job.load_all_wanted()
-  expect not job.begin_sweep(false) and job.phase == :waiting
-  expect job.begin_sweep(true)
+  expect job.phase == :waiting and job.begin_sweep(each(true, false))
 }
 
 test "a plate isn't good until a pulse has come after its last row" {

@@ -164,12 +164,12 @@ test "every pattern of missed pulses is bridged, or else spoils the plate" {
   }
 }
 
-test "a plate survives the death of either sensor" {
+test "a plate survives the death of either sensor, before or after its first row" {
   var rig = Rig(Mirror.realistic(small, 3), 200)
-  rig.run(rows: 1)
+  while rig.driver.lock() != :locked { rig.play(rig.mirror.next_sweep()) }
+  rig.run(rows: each(0, 1))
   dead = each(Sensor.all)
-  for _ in 0..199 { rig.step([dead]) }
-  rig.run()
+  for _ in 0..201 { rig.step([dead]) }
   rig.expect_good()
 }
 
