@@ -16,3 +16,19 @@
 5. If my plate is spoiled, I'm told, and it's never called good afterward.
 6. An even tint comes out even: every face puts its dots in the same places, with the same energy.
 7. The laser is never driven above its limit, or left on.
+
+## Other rules
+- The first lock needs ten turns with no missed or stray pulse, and then a turn (at least 12 pulses)
+  within half the tolerances. Until then the plate waits, however long that takes.
+- After missed pulses or a wrong speed, the faces are recognized from the table in about three turns.
+  If they're too alike to tell apart, or a pulse's time or level was wrong, they're measured again, and
+  their numbers may change.
+- The table is measured again every ten clean turns between plates, and never during one.
+- Once locked, one missed pulse is bridged, however often, so plates go on if one sensor dies.
+- A stray pulse is ignored, unless that sensor's pulse before or after it is missed. Then it counts as
+  the real pulse at the wrong time.
+- A plate isn't good until a pulse has come on time after its last row began.
+- If a face would need more than `max_power`, the driver doesn't lock, and says `:face_too_dim`.
+- Ending a plate that isn't finished reports it as spoiled, even if no row was exposed.
+- A row's bits after its last dot are ignored. A row with the wrong number of bytes is refused.
+- A turn can't be set to more than 2^30 ticks, or its tolerance to more than 1/32 of that setting.

@@ -1,2 +1,112 @@
 # plate
-A driver for a laser plate writer with a spinning mirror. SPEC.md says what it's for.
+A driver for a laser plate writer whose spinning mirror has slightly unequal faces. It times a sensor
+at each end of the sweep, learns each face's length and brightness, and corrects the dot clock and the
+laser's power for every line, so that tints show no stripes.
+
+It touches no hardware, and allocates nothing after `Driver.new`. A simulated mirror comes with it.
+
+    stet run demo/main.stet    # saves tint.bmp: one tint without the driver, and with it
+
+In the demo, the energy of a dot varies by 7.11% from line to line without the driver and by 0.05%
+with it. Edges that were up to 3.82 dots out of place come within 0.21.
+
+## Using it
+Add the package with `stet add PATH/TO/THIS/FOLDER press/plate`. This writes a plate on the simulator:
+
+```stet
+import press/plate { Config, Driver, Line, Stroke }
+import press/plate/simulator { Mirror }
+
+// Times are in ticks of your counter, which is 1 GHz here.
+const machine = Config {
+  faces: 6,
+  turn_ticks: 6_000_000,  // 10,000 rpm
+  turn_tolerance: 6000,
+  sweep_ticks: 700_000,   // from sensor to sensor, roughly
+  timing_tolerance: 12,   // about eight times the sensors' noise
+  level_tolerance: 200,
+  span: 35_000,           // dots from sensor to sensor
+  margin: 700,            // dots from the start sensor to the image
+  width: 33_600,
+  power: 30_000,
+  max_power: 40_000,
+}
+
+fn expose(edit driver: Driver, line: Line, now: Int) {
+  var queue = [Stroke {}; 256], strokes = 0
+  loop {
+    count = driver.next_strokes(now, edit queue)
+    if count == 0 { break }
+    strokes += count  // A real host gives the laser queue[..count], timed from line.start.
+  }
+
+  Console.print("row {line.row}: face {line.face}, power {line.power}, {strokes} strokes")
+}
+
+fn main() {
+  var driver = Driver(machine), mirror = Mirror.realistic(machine, seed: 1)
+  tint = List.filled(machine.row_bytes(), u8(0xf0))
+  driver.begin_plate(height: 8)
+  while driver.status() is :waiting | :writing {
+    while driver.wanted_row() is not none { driver.load_row(tint) }
+    for pulse in mirror.next_sweep().pulses {
+      // A real host sets a timer for the deadline, after each pulse and each timer.
+      while driver.deadline() is some(now) and now <= pulse.time {
+        if driver.on_timer(now) is some(line) { expose(edit driver, line, now) }
+      }
+
+      if driver.on_pulse(pulse) is some(line) { expose(edit driver, line, pulse.time) }
+    }
+  }
+
+  driver.end_plate()  // This fails, with the row and the cause, unless the plate is good.
+}
+```
+
+| Call | What it does |
+|-|-|
+| `on_pulse(pulse)` | Takes a sensor's time and level. Returns a `Line` if a row begins. |
+| `deadline()`, `on_timer(now)` | Notice a missed pulse, and begin its row from the table instead. |
+| `next_strokes(now, edit out)` | Gives the row's on and off times. Call it until it returns 0. |
+| `begin_plate(height)`, `end_plate()` | Begin a plate, and hear whether it's good. |
+| `wanted_row()`, `load_row(row)` | Fill the two buffers. You have at least one sweep for each row. |
+| `status()`, `lock()`, `correction(face)` | Report on the plate, the mirror and the table. |
+
+Give it pulses and timers in order of time, one call at a time. Start the plate moving with row 0.
+core/config.stet explains each setting.
+
+A plate is spoiled by a row or stroke that's late, two missed pulses in a row, a speed that's out of
+range, or a pulse whose time or level is beyond its tolerance. Smaller faults go unnoticed, so the
+tolerances set how good a good plate is. These sensors can't see a face that's tilted up or down, and
+that isn't corrected.
+
+## Speed
+test/full_plate.stet writes plates of 33,600 by 48,000 dots. On one x86-64 core, a row took about 5
+microseconds for a 150-line tint, and 30 at worst, with every other dot on. A sweep takes 1,000.
+
+## What's proved
+These hold for calls that return.
+- A line or a stroke is only returned while `lock()` says `:locked`, and a line's power is never
+  above `max_power`.
+- A line is always for the plate's current row, and loading a row never changes the one that's being
+  exposed.
+- The count of rows moves on by one for each sweep whose row was sent. A sweep in the middle of a plate
+  either gets the next row or spoils the plate, and a plate is only good once the count is its height.
+- A good or spoiled plate stays so until `end_plate`, which succeeds only for a good one. No other
+  plate can begin before that.
+- A pulse is only accepted from the sensor that's due, within the timing tolerance. The driver's place
+  in the turn moves on by exactly one for a pulse that's accepted or bridged, and not at all for one
+  that's ignored.
+- The dot clock fills a sweep exactly. Each dot starts within a tick of its ideal time, lasts at least
+  a tick, and is within a tick of any other's length.
+- Beginning and ending a plate, loading rows, pulses, timers and fetching strokes never allocate.
+
+## What's only tested
+- That strokes have exactly the row's dots. They're compared with a plain version, a dot at a time.
+- That the lock is gained, kept and lost when it should be, and that recognition finds the right face.
+- That these parts are joined up rightly: on the simulated plate, rows land once, in order, in place
+  and with even energy, and the corrections stay on their faces. That includes all 1,024 ways to miss
+  pulses in five sweeps, and generated mixes of outages, stray pulses and late rows.
+- That no input makes the driver panic. Its indexes and sums are checked at run time.
+
+It hasn't been tried on a real machine.
