@@ -111,6 +111,40 @@ test "the timer notices that the pulses have stopped" {
   expect driver.end_plate() fails Spoiled { row: 1, cause: :lock_lost(:pulses_missed) }
 }
 
+// A plate whose only row has been sent, but whose end pulse was missed. A start pulse comes next.
+fn unconfirmed() -> (Driver, Pulse) {
+  var (driver, pulses) = ready(1)
+  _ = driver.on_pulse(pulses[0])
+  _ = driver.fetch(pulses[0].time)
+  _ = driver.on_timer(pulses[1].time + 25)
+  (driver, pulses[2])
+}
+
+test "a plate isn't good until a pulse has come on time after its last row began" {
+  var (driver, next) = unconfirmed()
+  expect driver.status() == :writing
+  match each(0..4) {
+    0 => expect driver.on_pulse(next) is none and driver.status() == :good
+    1 => {
+      _ = driver.on_pulse(Pulse { ..next, time: next.time - 25 })
+      expect driver.status() == :writing
+    }
+    2 => {
+      _ = driver.on_timer(next.time + 25)
+      expect driver.end_plate() fails Spoiled { row: 1, cause: :lock_lost(:pulses_missed) }
+    }
+    else => expect driver.end_plate() fails Spoiled { row: 1, cause: :stopped }
+  }
+}
+
+// No pulses lead here, since the scanner doesn't bridge two in a row. The verdict shouldn't depend
+// on that, so the event is made up.
+test "a bridged start pulse doesn't vouch for the last row" {
+  var (driver, next) = unconfirmed()
+  sweep = scanner.Sweep { face: 2, start: next.time, ticks: 700_000, power: 1, is_seen: false }
+  expect driver.apply(:began(sweep)) is none and driver.status() == :writing
+}
+
 test "ending a plate early stops it" {
   var (driver, pulses) = ready(2)
   _ = driver.on_pulse(pulses[0])

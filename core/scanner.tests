@@ -55,6 +55,32 @@ test "a face that gets dirty is measured again" {
   expect powers.max() == 35_711
 }
 
+test "after a pulse at the wrong time, the faces are measured again, though they'd still fit" {
+  var scanner = Scanner(small), mirror = Mirror(small, unequal)
+  _ = scanner.wait(edit mirror)
+  mirror.faces[1].stretch += each(-40.0, 40.0)
+  _ = scanner.step(edit mirror)
+  mirror.faces = unequal
+  _ = scanner.step(edit mirror)
+  expect scanner.lock() == :seeking_speed and scanner.correction(0) is none
+  expect scanner.wait(edit mirror) is some((65, _))
+}
+
+test "after a wrong speed, the table is kept and the faces are recognized" {
+  var scanner = Scanner(small), mirror = Mirror(small, unequal)
+  _ = scanner.wait(edit mirror)
+  while scanner.lock() == :locked {
+    mirror.speed -= 5e-6
+    mirror.target_speed = mirror.speed
+    _ = scanner.step(edit mirror)
+  }
+
+  expect mirror.speed < 0.99901 and scanner.correction(0) is not none
+  mirror.speed = 1.0
+  mirror.target_speed = 1.0
+  expect scanner.wait(edit mirror) is some((count, _)) and count < 24
+}
+
 test "a face that dims slowly is followed, under the same number, until it's too dim" {
   var scanner = Scanner(small), mirror = Mirror(small, unequal)
   _ = scanner.wait(edit mirror)
