@@ -27,6 +27,8 @@
 - Once locked, one missed pulse is bridged, however often, so plates go on if one sensor dies.
 - A stray pulse is ignored, unless that sensor's pulse before or after it is missed. Then it counts as
   the real pulse at the wrong time.
+- A plate that has had no line can't be spoiled, except by ending it. It lets a sweep go by whose start
+  pulse was missed, unless the timer notices that first, and a pulse has come since row 0 was loaded.
 - A plate isn't good until a pulse has come on time after its last row began.
 - If a face would need more than `max_power`, the driver doesn't lock, and says `:face_too_dim`.
 - Ending a plate that isn't finished reports it as spoiled, even if no row was exposed.

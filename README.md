@@ -75,6 +75,15 @@ fn main() {
 Give it pulses and timers in order of time, one call at a time. Start the plate moving with row 0.
 core/config.stet explains each setting.
 
+Between plates, after `end_plate`, do one of these:
+- Keep passing on the pulses and timers. The lock is kept, the table follows the machine as it warms
+  up, and the next plate starts as soon as its first row is loaded.
+- Stop calling, for as long as you like. `lock()` and `deadline()` are then out of date until the
+  next pulse, and the next plate waits for the lock again. Throw away any pulses that queued up
+  meanwhile, since the driver would take them for the present.
+
+Either way, pass on every pulse and timer from the time that you load row 0.
+
 A plate is spoiled by a row or stroke that's late, two missed pulses in a row, a speed that's out of
 range, or a pulse whose time or level is beyond its tolerance. Smaller faults go unnoticed, so the
 tolerances set how good a good plate is. These sensors can't see a face that's tilted up or down, and

@@ -57,6 +57,9 @@ pub type Driver {
   buffers: [row_buffer.RowBuffer; 2],
   job: job.Job? = none,
   exposure: Exposure? = none,
+  // Whether a pulse has come since row 0 was loaded. Until then, the deadline may be left over from
+  // before a pause, and its sweep may be long gone.
+  is_deadline_fresh: Bool = false,
 }
   claim every pub method {
     if (old self).is_sound() { @is_sound() }
@@ -156,6 +159,7 @@ pub fn Driver.load_row(edit self, row: [u8]) fails Spoiled | Refusal {
   if row.size != @scanner.config.row_bytes() { fail Refusal.wrong_row_size }
   @buffers[number % 2].load(row)
   plate.note_loaded()
+  if number == 0 { @is_deadline_fresh = false }
 }
 
 // When to call `on_timer`, if no pulse has come by then. Any pulse or timer may change it.
@@ -166,7 +170,14 @@ pub fn Driver.on_pulse(edit self, sensed: Pulse) -> Line? {
   claim never allocates
   claim if (old self).is_sound() and result is some(line) { @may_expose(line) }
 
-  overdue = @on_timer(sensed.time)
+  // A plate that has had no line is never spoiled, and starts with the first that's returned.
+  claim if (old self).is_sound() and (old self).status() is :waiting {
+    if result is none { @status() is :waiting } else { @status() is :writing }
+  }
+
+  // This pulse may end an overdue sweep, or lose the lock, so a plate can't start on that one.
+  overdue = @catch_up(sensed.time, may_start_plate: false)
+  @is_deadline_fresh = true
   begun = @apply(@scanner.on_pulse(sensed, holds_table: @status() is :writing))
   if @exposure is none { none } else { begun else overdue }
 }
@@ -177,14 +188,31 @@ pub fn Driver.on_timer(edit self, now: Time) -> Line? {
   claim never allocates
   claim if (old self).is_sound() and result is some(line) { @may_expose(line) }
 
+  // A plate that has had no line is never spoiled, and starts with the first that's returned.
+  claim if (old self).is_sound() and (old self).status() is :waiting {
+    if result is none { @status() is :waiting } else { @status() is :writing }
+  }
+
+  @catch_up(now, may_start_plate: @is_deadline_fresh)
+}
+
+// Handles the deadlines that have come. A plate that's waiting lets their sweeps go by, unless it
+// may start, and the sweep is still under way.
+fn Driver.catch_up(edit self, now: Time, may_start_plate: Bool) -> Line? {
   // The second miss in a row loses the lock, so there are never more than two.
   var begun: Line? = none
   for _ in 0..2 {
-    if @deadline() is some(deadline) and deadline <= now { begun = @apply(@scanner.on_deadline()) }
+    if not @is_overdue(now) { break }
+    event = @scanner.on_deadline()
+    if @status() is not :waiting or (may_start_plate and not @is_overdue(now)) {
+      begun = @apply(event)
+    }
   }
 
   begun
 }
+
+fn Driver.is_overdue(self, now: Time) -> Bool { @deadline() is some(deadline) and deadline <= now }
 
 // Writes the line's next strokes to `out`, and returns how many. For each line, call it until it
 // returns 0. A stroke that's asked for after its time spoils the plate, and isn't returned.

@@ -145,6 +145,26 @@ test "a bridged start pulse doesn't vouch for the last row" {
   expect driver.apply(:began(sweep)) is none and driver.status() == :writing
 }
 
+test "a plate that has had no line isn't spoiled by a sweep that's already over" {
+  var (driver, pulses) = ready(1)
+  _ = driver.on_pulse(Pulse { sensor: :end, time: pulses[0].time - 1000, level: 900 })
+  line = match each(0..4) {
+    0 => driver.on_timer(pulses[1].time + 25)
+    1 => driver.on_pulse(pulses[1])
+    2 => driver.on_pulse(Pulse { ..pulses[0], time: pulses[0].time + 25 })
+    else => driver.on_pulse(pulses[4])
+  }
+
+  expect line is none and driver.status() == :waiting
+}
+
+test "the timer only begins row 0 once a pulse has come since it was loaded" {
+  var (driver, pulses) = ready(1)
+  expect driver.on_timer(pulses[0].time + 25) is none and driver.status() == :waiting
+  _ = driver.on_pulse(pulses[1])
+  expect driver.on_timer(pulses[2].time + 25)?.row == 0
+}
+
 test "ending a plate early stops it" {
   var (driver, pulses) = ready(2)
   _ = driver.on_pulse(pulses[0])

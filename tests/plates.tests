@@ -173,6 +173,43 @@ test "a plate survives the death of either sensor, before or after its first row
   rig.expect_good()
 }
 
+// Ends a good plate, and begins another with the same rows.
+fn Rig.begin_again(edit self) {
+  @driver.end_plate()
+  @driver.begin_plate(@rows.size)
+  @traces.clear()
+}
+
+test "a second plate waits for the lock after a pause, whichever call ends the pause" {
+  var rig = Rig(Mirror.realistic(small, 7), 8)
+  rig.run()
+  for _ in 0..each(1, 2, 6, 5000) { _ = rig.mirror.next_sweep() }
+  rig.begin_again()
+  rig.feed()
+  sweep = rig.mirror.next_sweep()
+  match each(0..3) {
+    0 => for pulse in sweep.pulses { expect rig.driver.on_pulse(pulse) is none }
+    1 => expect rig.driver.on_timer(sweep.pulses[0].time) is none
+    // As README's loop does, this calls the timer with a deadline that's long gone.
+    else => rig.play(sweep)
+  }
+
+  expect rig.traces.is_empty() and rig.driver.status() == :waiting
+  rig.run()
+  rig.expect_good()
+}
+
+test "a second plate starts at once if the pulses never stopped" {
+  var rig = Rig(Mirror.realistic(small, 7), 8)
+  rig.run()
+  for _ in 0..each(0, 1, 200) { rig.step() }
+  rig.begin_again()
+  rig.step()
+  expect rig.traces.size == 1
+  rig.run()
+  rig.expect_good()
+}
+
 test "one sweep is enough time to load a row" {
   var rig = Rig(Mirror.realistic(small, 4), 20)
   rig.run(rows: 5)
