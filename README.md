@@ -85,9 +85,14 @@ Between plates, after `end_plate`, do one of these:
 Either way, pass on every pulse and timer from the time that you load row 0.
 
 A plate is spoiled by a row or stroke that's late, two missed pulses in a row, a speed that's out of
-range, or a pulse whose time or level is beyond its tolerance. Smaller faults go unnoticed, so the
-tolerances set how good a good plate is. These sensors can't see a face that's tilted up or down, and
-that isn't corrected.
+range, or a pulse whose time or level is beyond its tolerance. These faults go unnoticed:
+- **Any that's smaller than the tolerances,** so they set how good a good plate is.
+- **A change of any size at a pulse that's missed.** That pulse's time comes from the table. If the
+  end sensor dies during a plate and a face's sweep then grows by 400 ticks, its dots are up to 20
+  places out on the machine above, and the plate is still good. A dead start sensor likewise hides a
+  sweep that starts early or late. The driver doesn't report a dead sensor, so if that matters, count
+  each sensor's pulses in the host.
+- **A face that's tilted up or down, or flawed between the sensors.** Neither is corrected.
 
 ## Speed
 test/full_plate.stet writes plates of 33,600 by 48,000 dots. On one x86-64 core, a row took about 5
