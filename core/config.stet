@@ -46,9 +46,18 @@ ConfigError is Shown {
   }
 }
 
+// What the rest of the driver relies on, of a machine that has no error.
+pub spec fn Config.is_workable(self) -> Bool {
+  32 * @turn_tolerance <= @turn_ticks
+    and @sweep_ticks >= 8
+    and @flyback_ticks() >= 8
+    and 2 * @span <= @sweep_ticks
+    and @margin + @width < @span
+}
+
 pub fn Config.error(self) -> ConfigError? {
   claim never panics
-  claim if result is none { @margin + @width < @span and @span <= @sweep_ticks }
+  claim if result is none { @is_workable() }
 
   // A wider range of speeds could make a missed pulse look like a slow mirror.
   if @turn_tolerance * 32 > @turn_ticks { return :turn_tolerance_too_wide }

@@ -32,10 +32,12 @@ pub type Scanner {
   tracker: Tracker? = none,
   is_too_dim: Bool = false,
 }
+  claim @config.is_workable() and @survey.suits(@config)
   claim @table.is_within(@config.max_power)
   claim every pub method { @config == old @config }
 
 pub fn Scanner.new(config: Config) -> Scanner {
+  proved require config.is_workable()
   claim result.lock() != :locked
 
   Scanner { config, survey: Survey(config), table: FaceTable(config) }

@@ -3,6 +3,8 @@
 // Nothing is known of the faces yet, so a missed pulse can't be bridged. Anything odd starts the
 // run again, which is what makes a pulse's place in the run tell which face it came from.
 
+must not panic
+
 import ./config { Config }
 import ./pulse { Pulse, sensor_of }
 
@@ -12,7 +14,35 @@ pub const turns = 10
 // The run is `pulses[..size]`. It begins with a start pulse, and a full one ends with one.
 pub type Survey { pulses: List<Pulse>, size: Size = 0 } where size <= pulses.size
 
+// The sensors take turns, no interval has room for a missed sweep, and every turn is at speed.
+pub spec fn is_unbroken(config: Config, run: [Pulse]) -> Bool {
+  turn = 2 * config.faces
+  (every at, pulse in run { (pulse.sensor is :start) == (at % 2 == 0) })
+    and (every at in 1..run.size { is_usual(config, at, run[at].time - run[at - 1].time) })
+    and (every at in turn..run.size { config.is_at_speed(run[at].time - run[at - turn].time) })
+}
+
+// Whether this is about the right time from the run's pulse before `at` to that one.
+spec fn is_usual(config: Config, at: Int, interval: Int) -> Bool {
+  usual = if at % 2 == 1 { config.sweep_ticks } else { config.flyback_ticks() }
+  7 * usual <= 8 * interval <= 9 * usual
+}
+
+pub proof fn time_goes_on(config: Config, run: [Pulse], from: Int, to: Int) {
+  require config.is_workable(), is_unbroken(config, run), 0 <= from <= to < run.size
+  decreases to - from
+  claim run[from].time <= run[to].time
+
+  if from < to { time_goes_on(config, run, from, to - 1) }
+}
+
+pub spec fn Survey.suits(self, config: Config) -> Bool {
+  @pulses.size == turns * 2 * config.faces + 1 and is_unbroken(config, @run())
+}
+
 pub fn Survey.new(config: Config) -> Survey {
+  claim result.suits(config)
+
   unused = Pulse { sensor: :start, time: 0, level: 0 }
   Survey { pulses: List.filled(turns * config.pulses_per_turn() + 1, unused) }
 }
@@ -27,6 +57,10 @@ pub fn Survey.is_steady(self, config: Config) -> Bool { @size > 2 * config.pulse
 pub fn Survey.clear(edit self) { @size = 0 }
 
 pub fn Survey.add(edit self, config: Config, pulse: Pulse) {
+  proved require config.is_workable(), @suits(config)
+  claim @suits(config)
+  claim if @run().last() is some(last) { last == pulse }
+
   if @is_full() or not continues(config, @run(), pulse) { @size = 0 }
   if pulse.sensor != sensor_of(@size) { return }
   @pulses[@size] = pulse
