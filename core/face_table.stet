@@ -1,8 +1,11 @@
 // The correction table: what each face's pulses look like, and how much power it needs.
 
+must not panic
+
 import ./config { Config }
+import ./dot_clock { max_sweep_ticks }
 import ./pulse { Pulse }
-import ./survey
+import ./survey { is_unbroken, time_goes_on }
 
 // Times are kept as shares of a turn, so that they hold at any speed.
 const whole_turn = 1 << 32
@@ -19,27 +22,58 @@ pub type FaceTable { marks: List<Mark>, powers: List<u16>, pub readonly is_measu
   where marks.size == 2 * powers.size
 
 pub fn FaceTable.new(config: Config) -> FaceTable {
+  claim result.suits(config) and not result.is_measured
+
   FaceTable {
     marks: List.filled(config.pulses_per_turn(), Mark {}),
     powers: List.filled(config.faces, u16(0)),
   }
 }
 
-pub spec fn FaceTable.is_within(self, max_power: Int) -> Bool {
-  every power in @powers { power <= max_power }
+// No face has too much power, and each one's sweep has a tick for every dot, at any proper speed.
+pub spec fn FaceTable.suits(self, config: Config) -> Bool {
+  @powers.size == config.faces
+    and (every power in @powers { power <= config.max_power })
+    and if @is_measured {
+      every number, mark in @marks { number % 2 == 1 or mark.share >= least_share(config) }
+    } else {
+      true
+    }
 }
+
+// The share of the shortest turn that has a tick for each dot.
+spec fn least_share(config: Config) -> Int {
+  (config.span * whole_turn).ceil_div(max(config.turn_ticks - config.turn_tolerance, 1))
+}
+
+pub spec fn FaceTable.faces(self) -> Int { @powers.size }
 
 pub fn FaceTable.forget(edit self) { @is_measured = false }
 
-pub fn FaceTable.power(self, face: Int) -> u16 { @powers[face] }
+pub fn FaceTable.power(self, face: Int) -> u16 {
+  require 0 <= face < @powers.size
+
+  @powers[face]
+}
 
 // The time from the pulse with this number to the next one.
 pub fn FaceTable.ticks_after(self, number: Int, turn_ticks: Int) -> Int {
+  require 0 <= number < @marks.size, 0 <= turn_ticks <= max_sweep_ticks
+  claim 0 <= result <= turn_ticks
+
   (@marks[number].share * turn_ticks + whole_turn / 2) >> 32
+}
+
+pub proof fn sweep_has_room(table: FaceTable, config: Config, face: Int, turn_ticks: Int) {
+  require config.is_workable(), table.suits(config), table.is_measured
+  require 0 <= face < config.faces, config.is_at_speed(turn_ticks)
+  claim table.ticks_after(2 * face, turn_ticks) >= config.span
 }
 
 // How much brighter or dimmer a pulse is than the one with this number should be.
 pub fn FaceTable.level_error(self, number: Int, pulse: Pulse) -> Int {
+  require 0 <= number < @marks.size
+
   (Int(pulse.level) - @marks[number].level).abs()
 }
 
@@ -47,14 +81,26 @@ pub fn FaceTable.level_error(self, number: Int, pulse: Pulse) -> Int {
 // need more power than the laser may have, the table is left unmeasured.
 pub fn FaceTable.measure(edit self, config: Config, run: [Pulse], first_face: Size = 0) {
   require @powers.size == config.faces, run.size == survey.turns * @marks.size + 1
-  claim if (old self).is_within(config.max_power) { @is_within(config.max_power) }
+  proved require config.is_workable(), @suits(config), is_unbroken(config, run)
+  proved require first_face < config.faces
+  claim @suits(config)
 
   for at in 0..@marks.size {
-    @marks[(2 * first_face + at) % @marks.size] = average_mark(run, at, config.faces)
+    invariant every number, mark in @marks {
+      if number % 2 == 0 and (number + @marks.size - 2 * first_face) % @marks.size < at {
+        mark.share >= least_share(config)
+      }
+    }
+
+    @marks[(2 * first_face + at) % @marks.size] = average_mark(config, run, at)
   }
 
   var total: i128 = 0
-  for face in 0..config.faces { total += @dose(face) }
+  for face in 0..config.faces {
+    invariant 0 <= total <= face * max_dose
+
+    total += @dose(face)
+  }
 
   @is_measured = false
   for face in 0..config.faces {
@@ -64,16 +110,20 @@ pub fn FaceTable.measure(edit self, config: Config, run: [Pulse], first_face: Si
   @is_measured = true
 }
 
-fn average_mark(run: [Pulse], number: Int, faces: Int) -> Mark {
+fn average_mark(config: Config, run: [Pulse], number: Int) -> Mark {
+  proved require config.is_workable(), is_unbroken(config, run)
+  proved require run.size == survey.turns * 2 * config.faces + 1, 0 <= number < 2 * config.faces
+  claim if number % 2 == 0 { result.share >= least_share(config) }
+
+  faces = config.faces
   first = if number < faces { number + 2 * faces } else { number }
   var levels = 0, shares = 0
   for turn in 0..measured_turns {
-    at = first + turn * 2 * faces
+    invariant 0 <= levels <= turn * 0xffff and 0 <= shares <= turn * whole_turn
+    invariant if number % 2 == 0 { shares >= turn * least_share(config) }
 
-    // Each interval is set against the turns that are centered on its two ends. Against a fixed
-    // turn, a mirror that was slowing down would seem to have longer faces toward the end.
-    turn_ticks = (turn_around(run, at, faces) + turn_around(run, at + 1, faces)) / 2
-    shares += (run[at + 1].time - run[at].time) * whole_turn / turn_ticks
+    at = first + turn * 2 * faces
+    shares += share_after(config, run, at)
     levels += run[at].level
   }
 
@@ -83,18 +133,58 @@ fn average_mark(run: [Pulse], number: Int, faces: Int) -> Mark {
   }
 }
 
+// The time from the run's pulse at `at` to the next.
+fn share_after(config: Config, run: [Pulse], at: Int) -> Share {
+  proved require config.is_workable(), is_unbroken(config, run)
+  proved require config.faces <= at, at + 1 + config.faces < run.size
+  claim if at % 2 == 0 { result >= least_share(config) }
+
+  faces = config.faces
+  proof time_goes_on(config, run, at - faces, at)
+  proof time_goes_on(config, run, at + 1 - faces, at)
+  proof time_goes_on(config, run, at + 1, at + faces)
+  proof time_goes_on(config, run, at + 1, at + 1 + faces)
+
+  // Each interval is set against the turns that are centered on its two ends. Against a fixed turn,
+  // a mirror that was slowing down would seem to have longer faces toward the end.
+  turn_ticks = (turn_around(run, at, faces) + turn_around(run, at + 1, faces)) / 2
+  ticks = run[at + 1].time - run[at].time
+  proof if at % 2 == 0 { share_is_enough(config, ticks, turn_ticks) }
+  ticks * whole_turn / turn_ticks
+}
+
+// A dot has 2 ticks at the proper speed, which leaves room for a short sweep in a long turn.
+proof fn share_is_enough(config: Config, ticks: Int, turn_ticks: Int) {
+  require config.is_workable(), config.is_at_speed(turn_ticks), 8 * ticks >= 7 * config.sweep_ticks
+  claim ticks * whole_turn / turn_ticks >= least_share(config)
+
+  least = least_share(config)
+  shortest = config.turn_ticks - config.turn_tolerance
+  prove least >= 0 and least * shortest < config.span * whole_turn + shortest
+  prove 31 * least * turn_ticks <= 33 * least * shortest
+  prove least * turn_ticks <= ticks * whole_turn
+}
+
 fn turn_around(run: [Pulse], at: Int, faces: Int) -> Int {
+  require 0 <= faces <= at, at < run.size - faces
+
   run[at + faces].time - run[at - faces].time
 }
+
+const max_dose = 2 * 0xffff * whole_turn
 
 // The energy that a face gives a dot for each unit of power, on an arbitrary scale. A face gives
 // more if it's brighter, and if it sweeps more slowly.
 fn FaceTable.dose(self, face: Int) -> Int {
+  require 0 <= face < @powers.size
+  claim 0 <= result <= max_dose
+
   (Int(@marks[2 * face].level) + @marks[2 * face + 1].level) * @marks[2 * face].share
 }
 
 // The power at which a face exposes as an average one does, or none if that's over the limit.
 fn even_power(config: Config, dose: Int, average_dose: i128) -> u16? {
+  require 0 <= average_dose <= max_dose
   claim if result is some(power) { power <= config.max_power }
 
   if dose <= 0 { return none }
@@ -106,6 +196,8 @@ fn even_power(config: Config, dose: Int, average_dose: i128) -> u16? {
 // unless the run's last turn fits the table in just one position, and is well off in all others.
 pub fn FaceTable.recognize(self, config: Config, run: [Pulse]) -> Int? {
   require run.size > @marks.size, run.size % 2 == 1
+  proved require config.is_workable(), @suits(config), is_unbroken(config, run)
+  claim if result is some(face) { @is_measured and 0 <= face < config.faces }
 
   if not @is_measured { return none }
   turn = run[run.size - @marks.size - 1..]
@@ -121,6 +213,9 @@ pub fn FaceTable.recognize(self, config: Config, run: [Pulse]) -> Int? {
 
 // Whether a turn that begins and ends at this face matches the table, within `slack` tolerances.
 fn FaceTable.fits(self, config: Config, turn: [Pulse], face: Int, slack: Int) -> Bool {
+  proved require turn.size == @marks.size + 1, 0 <= face < @powers.size, 1 <= slack <= 2
+  proved require 0 <= turn[@marks.size].time - turn[0].time <= max_sweep_ticks
+
   turn_ticks = turn[@marks.size].time - turn[0].time
   for at in 0..@marks.size {
     number = (2 * face + at) % @marks.size

@@ -32,8 +32,8 @@ pub type Scanner {
   tracker: Tracker? = none,
   is_too_dim: Bool = false,
 }
-  claim @config.is_workable() and @survey.suits(@config)
-  claim @table.is_within(@config.max_power)
+  claim @config.is_workable() and @survey.suits(@config) and @table.suits(@config)
+  claim if @tracker is some(tracker) { tracker.number < 2 * @config.faces }
   claim every pub method { @config == old @config }
 
 pub fn Scanner.new(config: Config) -> Scanner {
@@ -100,6 +100,8 @@ fn Scanner.seek(edit self, pulse: Pulse) {
 
 // The survey is full, and its last pulse was the start of this face.
 fn Scanner.measure(edit self, face: Size) {
+  proved require @survey.is_full(), face < @config.faces
+
   @table.measure(@config, @survey.run(), face)
   @is_too_dim = not @table.is_measured
   if @is_too_dim { @tracker = none }
@@ -107,6 +109,8 @@ fn Scanner.measure(edit self, face: Size) {
 
 // The survey's last pulse was the start of this face.
 fn Scanner.start_tracking(edit self, face: Size) {
+  proved require face < @config.faces
+
   run = @survey.run()
   time = run[run.size - 1].time
   turn_ticks = time - run[run.size - 1 - @config.pulses_per_turn()].time
