@@ -105,6 +105,7 @@ fn Scanner.measure(edit self, face: Size) {
   @table.measure(@config, @survey.run(), face)
   @is_too_dim = not @table.is_measured
   if @is_too_dim { @tracker = none }
+  if edit @tracker is some(tracker) { tracker.adopt(@table) }
 }
 
 // The survey's last pulse was the start of this face.

@@ -95,6 +95,24 @@ test "a face that dims slowly is followed, under the same number, until it's too
   expect scanner.lock() == :face_too_dim and 39_800 < power <= 40_000
 }
 
+test "the sweep that has the table measured again gets its timing and its power from the new one" {
+  var scanner = Scanner(small), mirror = Mirror(small, unequal)
+  _ = scanner.wait(edit mirror)
+  for edit face in mirror.faces { face.stretch += 8.0 }
+  for _ in 0..70 {
+    before = scanner.correction(1)
+    [start, end] = mirror.next_sweep().pulses else panic("a sweep has two pulses")
+    :began(sweep) = scanner.on_pulse(start) else panic("the lock was lost")
+    turn_ticks = scanner.tracker?.turn_ticks else 0
+    expect sweep.ticks == scanner.table.ticks_after(2 * sweep.face, turn_ticks)
+    expect sweep.power == scanner.table.power(sweep.face)
+    if scanner.correction(1) != before { return }
+    _ = scanner.on_pulse(end)
+  }
+
+  panic("the table was never measured again")
+}
+
 test "a face that only just fits the table is measured again before the lock" {
   var scanner = Scanner(small), mirror = Mirror(small, unequal)
   _ = scanner.wait(edit mirror)

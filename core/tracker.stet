@@ -37,7 +37,7 @@ pub type Tracker {
   pub readonly time: Int,
   // When the next pulse should come.
   pub readonly due: Int,
-  turn_ticks: Int,
+  pub readonly turn_ticks: Int,
   conduct: [Conduct; 2] = [:on_time; 2],
   // The pulses that are still to be followed before the table can be trusted.
   unconfirmed: Size,
@@ -133,6 +133,9 @@ pub fn Tracker.on_deadline(edit self, config: Config, table: FaceTable) -> Step 
   @pass(table, number, @due)
   :bridged
 }
+
+// The table has been measured again, so the next pulse is due when the new one says.
+pub fn Tracker.adopt(edit self, table: FaceTable) { @pass(table, @number, @time) }
 
 fn Tracker.next_number(self, config: Config) -> Size { (@number + 1) % config.pulses_per_turn() }
 
