@@ -195,7 +195,7 @@ fn even_power(config: Config, dose: Int, average_dose: i128) -> u16? {
 // Returns the face that gave the run's last pulse, which has to be a start pulse. It returns none
 // unless the run's last turn fits the table in just one position, and is well off in all others.
 pub fn FaceTable.recognize(self, config: Config, run: [Pulse]) -> Int? {
-  require run.size > @marks.size, run.size % 2 == 1
+  require run.size > 2 * config.faces, run.size % 2 == 1
   proved require config.is_workable(), @suits(config), is_unbroken(config, run)
   claim if result is some(face) { @is_measured and 0 <= face < config.faces }
 

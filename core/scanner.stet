@@ -1,5 +1,7 @@
 // Locks on to the mirror, and turns its pulses into sweeps with their corrections.
 
+must not panic
+
 import ./config { Config }
 import ./face_table { FaceTable }
 import ./pulse { Pulse, Time, sensor_of }
@@ -33,7 +35,8 @@ pub type Scanner {
   is_too_dim: Bool = false,
 }
   claim @config.is_workable() and @survey.suits(@config) and @table.suits(@config)
-  claim if @tracker is some(tracker) { tracker.number < 2 * @config.faces }
+  // The mirror is only followed at a proper speed, and by a table that has been measured.
+  claim if @tracker is some(tracker) { @table.is_measured and tracker.follows(@config, @table) }
   claim every pub method { @config == old @config }
 
 pub fn Scanner.new(config: Config) -> Scanner {
@@ -90,6 +93,8 @@ pub fn Scanner.on_deadline(edit self) -> Event {
 // Faces that are in the table can be recognized as soon as the speed is steady. Otherwise they're
 // measured, which takes a full survey.
 fn Scanner.seek(edit self, pulse: Pulse) {
+  proved require if @survey.run().last() is some(last) { last == pulse }
+
   if @survey.is_full() {
     @measure(0)
     if @table.is_measured { @start_tracking(0) }
@@ -110,7 +115,7 @@ fn Scanner.measure(edit self, face: Size) {
 
 // The survey's last pulse was the start of this face.
 fn Scanner.start_tracking(edit self, face: Size) {
-  proved require face < @config.faces
+  proved require face < @config.faces, @table.is_measured, @survey.is_steady(@config)
 
   run = @survey.run()
   time = run[run.size - 1].time

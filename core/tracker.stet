@@ -4,6 +4,8 @@
 // whether or not that one came, so neither a missed pulse nor a stray one changes which face is
 // which.
 
+must not panic
+
 import ./config { Config }
 import ./face_table { FaceTable }
 import ./pulse { Pulse, Sensor, Time, sensor_of }
@@ -43,6 +45,24 @@ pub type Tracker {
   unconfirmed: Size,
 }
 
+// The speed is a proper one, and the next pulse is due when the table says.
+pub spec fn Tracker.follows(self, config: Config, table: FaceTable) -> Bool {
+  @is_in_range(config)
+    and table.faces() == config.faces
+    and @due == @time + table.ticks_after(@number, @turn_ticks)
+}
+
+// Only a bridged pulse can be after the counter's last reading, and then by less than a turn.
+pub spec fn Tracker.is_in_range(self, config: Config) -> Bool {
+  config.is_workable()
+    and @number < 2 * config.faces
+    and config.is_at_speed(@turn_ticks)
+    and @unconfirmed <= pulses_to_confirm(config)
+    and 0 <= @time <= (1 << 62) + if @has_just_bridged() { 1 << 31 } else { 0 }
+}
+
+pub spec fn Tracker.has_just_bridged(self) -> Bool { @conduct[@number % 2] is :missed }
+
 // Begins at a face's start pulse.
 pub fn Tracker.new(
   config: Config,
@@ -51,7 +71,11 @@ pub fn Tracker.new(
   time: Time,
   turn_ticks: Int,
 ) -> Tracker {
+  proved require config.is_workable(), table.suits(config)
+  proved require face < config.faces, config.is_at_speed(turn_ticks)
+  claim result.follows(config, table)
   claim result.number == 2 * face and not result.is_confirmed()
+  claim result.unconfirmed >= max(2 * config.faces, 12)
 
   due = time + table.ticks_after(2 * face, turn_ticks)
   Tracker { number: 2 * face, time, due, turn_ticks, unconfirmed: pulses_to_confirm(config) }
@@ -63,10 +87,17 @@ fn pulses_to_confirm(config: Config) -> Size { max(config.pulses_per_turn(), set
 pub fn Tracker.is_confirmed(self) -> Bool { @unconfirmed == 0 }
 
 // The first moment at which the next pulse counts as missed.
-pub fn Tracker.deadline(self, config: Config) -> Int { @due + config.timing_tolerance + 1 }
+pub fn Tracker.deadline(self, config: Config) -> Int {
+  proved require @due <= (1 << 62) + (1 << 32)
+
+  @due + config.timing_tolerance + 1
+}
 
 // Call `on_deadline` first, if the deadline has come.
 pub fn Tracker.on_pulse(edit self, config: Config, table: FaceTable, pulse: Pulse) -> Step {
+  proved require @follows(config, table)
+  claim @follows(config, table)
+
   // Only a pulse from the right sensor, at the right time, moves the tracker, and by just one.
   claim if result is :seen {
     @number == (old @number + 1) % (2 * config.faces)
@@ -76,8 +107,18 @@ pub fn Tracker.on_pulse(edit self, config: Config, table: FaceTable, pulse: Puls
       and config.turn_ticks - config.turn_tolerance <= @turn_ticks
       and @turn_ticks <= config.turn_ticks + config.turn_tolerance
   } else {
-    @number == old @number and @due == old @due and result is not :bridged
+    @number == old @number
+      and @due == old @due
+      and result is not :bridged
+      and @time == old @time
+      and @turn_ticks == old @turn_ticks
   }
+
+  // Only a pulse that's within half the timing tolerance brings the lock nearer, and by just one.
+  claim @unconfirmed >= old @unconfirmed
+    or (@unconfirmed == old @unconfirmed - 1
+      and result is :seen
+      and 2 * (pulse.time - old @due).abs() <= config.timing_tolerance)
 
   number = @next_number(config)
   error = pulse.time - @due
@@ -117,10 +158,15 @@ fn Tracker.on_stray(edit self, sensor: Sensor) -> Step {
 
 // The next pulse didn't come, so the tracker goes on as if it had come when it was due.
 pub fn Tracker.on_deadline(edit self, config: Config, table: FaceTable) -> Step {
+  proved require @follows(config, table)
+  claim @follows(config, table) and @unconfirmed == old @unconfirmed
   claim result is :bridged | :lost(_)
   claim if result is :bridged {
     @number == (old @number + 1) % (2 * config.faces) and @time == old @due
   }
+
+  // Two pulses in a row are never bridged.
+  claim if result is :bridged { @has_just_bridged() and not (old self).has_just_bridged() }
 
   number = @next_number(config)
   sensor = sensor_of(number)
@@ -135,11 +181,21 @@ pub fn Tracker.on_deadline(edit self, config: Config, table: FaceTable) -> Step 
 }
 
 // The table has been measured again, so the next pulse is due when the new one says.
-pub fn Tracker.adopt(edit self, table: FaceTable) { @pass(table, @number, @time) }
+pub fn Tracker.adopt(edit self, table: FaceTable) {
+  proved require @can_pass(table, @number, @time)
+
+  @pass(table, @number, @time)
+}
 
 fn Tracker.next_number(self, config: Config) -> Size { (@number + 1) % config.pulses_per_turn() }
 
+pub spec fn Tracker.can_pass(self, table: FaceTable, number: Int, time: Int) -> Bool {
+  number < 2 * table.faces() and 0 <= @turn_ticks < 1 << 31 and time <= (1 << 62) + (1 << 31)
+}
+
 fn Tracker.pass(edit self, table: FaceTable, number: Size, time: Int) {
+  proved require @can_pass(table, number, time)
+
   @number = number
   @time = time
   @due = time + table.ticks_after(number, @turn_ticks)
