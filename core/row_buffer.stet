@@ -1,5 +1,10 @@
 // Holds one bitmap row, and turns it into the times when the laser goes on and off.
 
+must not panic
+
+part proofs/row_buffer
+
+import ./bitmap { Row, edge_is_listed, edges_alternate, rank_grows, rank_stays }
 import ./dot_clock { DotClock }
 
 // A run of exposed dots, in ticks after its line's start. The laser is only ever told to go on
@@ -16,32 +21,79 @@ pub type RowBuffer {
   word: Size = 0,
   unread: u64 = 0,
   pub readonly strokes_left: Size = 0,
-} where edges.size == width / 64 + 1
+  // The row that was last loaded.
+  pub readonly row: ProofOnly<Row>,
+} where edges.size == width / 64 + 1, word < edges.size
+  claim @row.width == @width and holds_edges(@edges, @row)
+  claim is_cursor(@edges, @word, @unread)
+  claim @row.rank(position(@word, @unread)) + 2 * @strokes_left == @row.rank(@width + 1)
 
 pub fn RowBuffer.new(width: Size) -> RowBuffer {
-  RowBuffer { width, edges: List.filled(width / 64 + 1, u64(0)) }
+  claim result.width == width
+
+  spec blank = Row { bytes: [], width }
+  proof rank_stays(blank, 0, width + 1)
+  proof rank_stays(blank, 0, 64)
+  RowBuffer { width, edges: List.filled(width / 64 + 1, u64(0)), row: proof_only(blank) }
 }
 
 // Takes a row of eight dots to a byte, with the first in the highest bit. Bits after the last dot
 // are ignored.
 pub fn RowBuffer.load(edit self, row: [u8]) {
   require row.size == @width.ceil_div(8)
+  claim @row == Row { bytes: row, width: @width } and @width == old @width
+  claim 2 * @strokes_left == @row.edges().size
 
+  spec loaded = Row { bytes: row, width: @width }
   last = @width / 64
   var before: u64 = 0, edge_count = 0
   for at in 0..last {
-    dots = row.load_be64(at * 8).reverse_bits()
+    invariant every done in 0..at { has_edges(@edges[done], loaded, 64 * done) }
+    invariant bit(before, 63) == loaded.is_on(64 * at - 1)
+    invariant edge_count == loaded.rank(64 * at) and 0 <= edge_count <= 64 * at
+
+    dots = whole_word(row, @width, at)
     edges = edges_of(dots, before)
+    proof edges_of_dots(loaded, 64 * at, dots, before)
+    proof count_from(edges, loaded, 64 * at, 0)
     @edges[at] = edges
     edge_count += edges.count_ones()
     before = dots
   }
 
-  tail = row[last * 8..].load_le64_padded().swap_bytes().reverse_bits()
-  @edges[last] = edges_of(tail & ((u64(1) << (@width % 64)) - 1), before)
+  tail = last_word(row, @width)
+  @edges[last] = edges_of(tail, before)
+  proof edges_of_dots(loaded, 64 * last, tail, before)
+  proof count_from(@edges[last], loaded, 64 * last, 0)
+  proof rank_stays(loaded, @width + 1, 64 * last + 64)
+  proof edges_alternate(loaded, @width + 1)
   @strokes_left = (edge_count + @edges[last].count_ones()) / 2
   @word = 0
   @unread = @edges[0]
+  @row = proof_only(loaded)
+  proof start_of_word(loaded, 0, @unread)
+}
+
+inline fn whole_word(row: [u8], width: Size, at: Size) -> u64 {
+  require row.size == width.ceil_div(8), at < width / 64
+  claim has_dots(result, Row { bytes: row, width }, 64 * at)
+
+  bytes = row.load_be64(at * 8)
+  prove every k in 0..8 { byte_of(bytes, k) == row[8 * at + k] } by { cases k }
+  proof dots_of_bytes(Row { bytes: row, width }, at, bytes)
+  bytes.reverse_bits()
+}
+
+// The dots after the last whole word, without the row's padding.
+inline fn last_word(row: [u8], width: Size) -> u64 {
+  require row.size == width.ceil_div(8)
+  claim has_dots(result, Row { bytes: row, width }, width / 64 * 64)
+
+  bytes = row[width / 64 * 8..].load_le64_padded()
+  proof swapping(bytes)
+  proof dots_of_bytes(Row { bytes: row, width }, width / 64, bytes.swap_bytes())
+  proof masking(bytes.swap_bytes().reverse_bits(), width % 64)
+  bytes.swap_bytes().reverse_bits() & ((u64(1) << (width % 64)) - 1)
 }
 
 // Both words have their first dot in the lowest bit.
@@ -57,12 +109,24 @@ pub fn RowBuffer.next_strokes(
 ) -> Size {
   require margin + @width <= clock.span
   claim result == min(out.size, old @strokes_left) and @strokes_left == old @strokes_left - result
+  claim @row == old @row and @width == old @width
+
+  // These are the row's next strokes, with none left out.
+  claim every at in 0..result {
+    @row.has_stroke(@row.edges().size / 2 - old @strokes_left + at, out[at], clock, margin)
+  }
 
   count = min(out.size, @strokes_left)
   var word = @word, unread = @unread
-  for edit stroke in out[..count] {
-    on = next_edge(@edges, edit word, edit unread)
-    off = next_edge(@edges, edit word, edit unread)
+  spec first = @row.edges().size / 2 - @strokes_left
+  proof edges_alternate(@row, @width + 1)
+  for at, edit stroke in out[..count] {
+    invariant is_cursor(@edges, word, unread)
+    invariant @row.rank(position(word, unread)) == 2 * (first + at)
+    invariant every done in 0..at { @row.has_stroke(first + done, out[done], clock, margin) }
+
+    on = next_edge(@edges, edit word, edit unread, @row)
+    off = next_edge(@edges, edit word, edit unread, @row)
     stroke = Stroke { on: clock.tick_of(margin + on), off: clock.tick_of(margin + off) }
   }
 
@@ -73,13 +137,37 @@ pub fn RowBuffer.next_strokes(
 }
 
 // Returns the dot that has the next edge. There has to be one.
-inline fn next_edge(edges: [u64], edit word: Size, edit unread: u64) -> Int {
+inline fn next_edge(edges: [u64], edit word: Size, edit unread: u64, row: ProofOnly<Row>) -> Int {
+  spec number = row.rank(position(old word, old unread))
+
+  require word < edges.size
+  proved require row.width >= 0, holds_edges(edges, row), is_cursor(edges, word, unread)
+  proved require number < row.rank(row.width + 1)
+  claim is_cursor(edges, word, unread) and row.rank(position(word, unread)) == number + 1
+  claim 0 <= result <= row.width and result == row.edges()[number]
+
   while unread == 0 {
+    invariant is_cursor(edges, word, unread) and row.rank(position(word, unread)) == number
+    decreases edges.size - word
+
+    prove position(word, unread) == 64 * (word + 1)
+    proof if word + 1 == edges.size { rank_grows(row, row.width + 1, 64 * (word + 1)) }
     word += 1
     unread = edges[word]
+    proof start_of_word(row, word, unread)
   }
 
   dot = word * 64 + unread.trailing_zeros()
+  proof lowest_bit(unread)
+  proof clearing_lowest(unread)
+  prove row.is_edge(dot)
+  proof edge_is_listed(row, dot, row.width + 1)
   unread &= unread - 1
+  proof lowest_bit(unread)
+  prove every later in dot + 1..position(word, unread) { not row.is_edge(later) } by {
+    prove not bit(edges[word], later - 64 * word)
+  }
+
+  proof rank_stays(row, dot + 1, position(word, unread))
   dot
 }
