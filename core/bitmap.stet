@@ -1,7 +1,7 @@
 // What it means for strokes to expose a row. Only proofs use this, and it shares nothing with the
 // code that makes the strokes except the dot clock.
 
-import ./dot_clock { DotClock }
+import ./dot_clock { DotClock, ticks_are_in_order }
 import ./row_buffer { Stroke }
 
 // One row of the bitmap, as the host loaded it.
@@ -11,6 +11,29 @@ pub spec data Row { bytes: List<u8>, width: Int }
 pub spec fn Row.is_on(self, dot: Int) -> Bool {
   0 <= dot < @width and (((@bytes.get(dot / 8) else 0) >> (7 - dot % 8)) & 1) == 1
 }
+
+// The strokes are in order and apart, and stay inside the image. The laser is on for every tick of
+// each dot that's on, and for no tick of any other.
+pub spec fn Row.is_exposed_by(self, strokes: [Stroke], clock: DotClock, margin: Int) -> Bool {
+  opaque
+
+  0 <= margin <= margin + @width <= clock.span
+    and (every at in 1..strokes.size { strokes[at - 1].off < strokes[at].on })
+    and (every stroke in strokes {
+      clock.tick_of(margin) <= stroke.on < stroke.off <= clock.tick_of(margin + @width)
+    })
+    and every dot in 0..@width {
+      every tick in Int(clock.tick_of(margin + dot))..Int(clock.tick_of(margin + dot + 1)) {
+        is_lit(strokes, tick) == @is_on(dot)
+      }
+    }
+}
+
+spec fn is_lit(strokes: [Stroke], tick: Int) -> Bool {
+  any stroke in strokes { stroke.on <= tick < stroke.off }
+}
+
+// The rest of this file shows that strokes from edge to edge do that.
 
 pub spec fn Row.is_edge(self, dot: Int) -> Bool { @is_on(dot) != @is_on(dot - 1) }
 
@@ -45,6 +68,11 @@ pub spec fn Row.has_stroke(
     and stroke.off == clock.tick_of(margin + @edges()[2 * number + 1])
 }
 
+// Whether these are the row's first strokes.
+pub spec fn Row.starts_with(self, strokes: [Stroke], clock: DotClock, margin: Int) -> Bool {
+  every number, stroke in strokes { @has_stroke(number, stroke, clock, margin) }
+}
+
 pub proof fn rank_grows(row: Row, from: Int, to: Int) {
   require from <= to
   decreases to - from
@@ -73,4 +101,101 @@ pub proof fn edge_is_listed(row: Row, dot: Int, end: Int) {
   claim row.rank(dot) < row.rank(end) and row.edges_before(end)[row.rank(dot)] == dot
 
   if dot < end - 1 { edge_is_listed(row, dot, end - 1) }
+}
+
+proof fn rank_of_listed(row: Row, number: Int, end: Int) {
+  require 0 <= number < row.rank(end)
+  claim row.is_edge(row.edges_before(end)[number])
+  claim row.rank(row.edges_before(end)[number]) == number
+
+  if number < row.rank(end - 1) { rank_of_listed(row, number, end - 1) }
+}
+
+proof fn listed_before(row: Row, number: Int, dot: Int) {
+  require 0 <= number < row.edges().size
+  claim (row.edges()[number] < dot) == (number < row.rank(dot))
+
+  edge = row.edges()[number]
+  rank_of_listed(row, number, row.width + 1)
+  if edge < dot { rank_grows(row, edge + 1, dot) } else { rank_grows(row, dot, edge) }
+}
+
+// Edges come at different times, in order, and inside the image.
+proof fn edges_are_in_order(row: Row, clock: DotClock, margin: Int, number: Int) {
+  require 0 <= margin <= margin + row.width <= clock.span, 1 <= number < row.edges().size
+  claim clock.tick_of(margin)
+    <= clock.tick_of(margin + row.edges()[number - 1])
+    < clock.tick_of(margin + row.edges()[number])
+    <= clock.tick_of(margin + row.width)
+
+  rank_of_listed(row, number, row.width + 1)
+  listed_before(row, number - 1, row.edges()[number])
+  ticks_are_in_order(clock, margin, margin + row.edges()[number - 1])
+  ticks_are_in_order(clock, margin + row.edges()[number - 1], margin + row.edges()[number])
+  ticks_are_in_order(clock, margin + row.edges()[number], margin + row.width)
+}
+
+// An edge has come by some tick of a dot just if it's one of those up to that dot.
+proof fn edge_has_come(row: Row, clock: DotClock, margin: Int, number: Int, dot: Int, tick: Int) {
+  require 0 <= margin <= margin + row.width <= clock.span, 0 <= number < row.edges().size
+  require 0 <= dot < row.width,
+    clock.tick_of(margin + dot) <= tick < clock.tick_of(margin + dot + 1)
+  claim (clock.tick_of(margin + row.edges()[number]) <= tick) == (number < row.rank(dot + 1))
+
+  listed_before(row, number, dot + 1)
+  ticks_are_in_order(clock, margin + dot, margin + row.edges()[number])
+  ticks_are_in_order(clock, margin + dot + 1, margin + row.edges()[number])
+}
+
+proof fn dot_is_exposed(
+  row: Row,
+  strokes: [Stroke],
+  clock: DotClock,
+  margin: Int,
+  dot: Int,
+  tick: Int,
+) {
+  require 0 <= margin <= margin + row.width <= clock.span
+  require row.starts_with(strokes, clock, margin), 2 * strokes.size == row.edges().size
+  require 0 <= dot < row.width,
+    clock.tick_of(margin + dot) <= tick < clock.tick_of(margin + dot + 1)
+  claim is_lit(strokes, tick) == row.is_on(dot)
+
+  rank = row.rank(dot + 1)
+  prove every number, stroke in strokes {
+    (stroke.on <= tick < stroke.off) == (rank == 2 * number + 1)
+  } by {
+    edge_has_come(row, clock, margin, 2 * number, dot, tick)
+    edge_has_come(row, clock, margin, 2 * number + 1, dot, tick)
+  }
+
+  edges_alternate(row, dot + 1)
+  rank_grows(row, dot + 1, row.width + 1)
+  if rank % 2 == 1 { prove strokes[rank / 2].on <= tick < strokes[rank / 2].off }
+}
+
+pub proof fn all_strokes_expose_the_row(row: Row, strokes: [Stroke], clock: DotClock, margin: Int) {
+  require 0 <= margin <= margin + row.width <= clock.span
+  require row.starts_with(strokes, clock, margin), 2 * strokes.size == row.edges().size
+  claim row.is_exposed_by(strokes, clock, margin)
+
+  prove every at in 1..strokes.size { strokes[at - 1].off < strokes[at].on } by {
+    edges_are_in_order(row, clock, margin, 2 * at)
+  }
+
+  prove every at, stroke in strokes {
+    clock.tick_of(margin) <= stroke.on < stroke.off <= clock.tick_of(margin + row.width)
+  } by {
+    edges_are_in_order(row, clock, margin, 2 * at + 1)
+  }
+
+  prove every dot in 0..row.width {
+    every tick in Int(clock.tick_of(margin + dot))..Int(clock.tick_of(margin + dot + 1)) {
+      is_lit(strokes, tick) == row.is_on(dot)
+    }
+  } by {
+    dot_is_exposed(row, strokes, clock, margin, dot, tick)
+  }
+
+  unfold row.is_exposed_by(strokes, clock, margin)
 }

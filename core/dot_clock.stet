@@ -36,6 +36,14 @@ pub proof fn dots_are_even(clock: DotClock, a: Int, b: Int) {
   claim clock.tick_of(a + 1) - clock.tick_of(a) <= clock.tick_of(b + 1) - clock.tick_of(b) + 1
 }
 
+pub proof fn ticks_are_in_order(clock: DotClock, a: Int, b: Int) {
+  require 0 <= a <= clock.span, 0 <= b <= clock.span
+  claim (clock.tick_of(a) < clock.tick_of(b)) == (a < b)
+
+  if a < b { prove a * clock.step + clock.step <= b * clock.step }
+  if b <= a { prove b * clock.step <= a * clock.step }
+}
+
 // Every dot is within a tick of its ideal time, which is dot * sweep_ticks / span.
 pub proof fn dots_do_not_drift(sweep_ticks: Int, span: Int, dot: Int) {
   require 1 <= span <= sweep_ticks <= max_sweep_ticks, 0 <= dot <= span
