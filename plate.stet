@@ -5,8 +5,11 @@
 
 pub module
 
+// A panic would stop a machine in the middle of a plate.
+must not panic
+
 import ./core/config
-import ./core/dot_clock { DotClock }
+import ./core/dot_clock { DotClock, max_sweep_ticks }
 import ./core/job
 import ./core/pulse
 import ./core/row_buffer
@@ -61,9 +64,8 @@ pub type Driver {
   // before a pause, and its sweep may be long gone.
   is_deadline_fresh: Bool = false,
 }
-  claim every pub method {
-    if (old self).is_sound() { @is_sound() }
-  }
+  claim @is_sound()
+  claim every buffer in @buffers { buffer.width == @scanner.config.width }
 
   // A verdict stands until the caller ends the plate, and so hears it.
   claim every pub method except [end_plate] {
@@ -75,6 +77,10 @@ spec fn Driver.is_sound(self) -> Bool {
   (@status() is not :writing or @lock() == :locked)
     and if @exposure is some(exposure) {
       @may_expose(exposure.line)
+        and exposure.clock.span == @scanner.config.span
+        and @scanner.tracker is some(tracker)
+        and tracker.number == 2 * exposure.line.face
+        and tracker.time == exposure.line.start
     } else {
       @job?.phase != :exposing
     }
@@ -91,7 +97,7 @@ spec fn Driver.may_expose(self, line: Line) -> Bool {
 // This is the only call that allocates.
 pub fn Driver.new(machine: Config) -> Driver fails ConfigError {
   claim fails == (machine.error() is not none)
-  claim if succeeds { result.is_sound() and result.scanner.config == machine }
+  claim if succeeds { result.scanner.config == machine }
 
   if machine.error() is some(error) { fail error }
   Driver {
@@ -149,7 +155,7 @@ pub fn Driver.load_row(edit self, row: [u8]) fails Spoiled | Refusal {
   claim never allocates
 
   // The row that's under the beam is never overwritten.
-  claim if @is_sound() and @exposure is some(exposure) {
+  claim if @exposure is some(exposure) {
     identical(@buffers[exposure.line.row % 2], (old @buffers)[exposure.line.row % 2])
   }
 
@@ -168,17 +174,18 @@ pub fn Driver.deadline(self) -> Int? { @scanner.deadline() }
 // Returns the line to expose, if one begins now.
 pub fn Driver.on_pulse(edit self, sensed: Pulse) -> Line? {
   claim never allocates
-  claim if (old self).is_sound() and result is some(line) { @may_expose(line) }
+  claim if result is some(line) { @may_expose(line) }
 
   // A plate that has had no line is never spoiled, and starts with the first that's returned.
-  claim if (old self).is_sound() and (old self).status() is :waiting {
+  claim if (old self).status() is :waiting {
     if result is none { @status() is :waiting } else { @status() is :writing }
   }
 
   // This pulse may end an overdue sweep, or lose the lock, so a plate can't start on that one.
   overdue = @catch_up(sensed.time, may_start_plate: false)
   @is_deadline_fresh = true
-  begun = @apply(@scanner.on_pulse(sensed, holds_table: @status() is :writing))
+  event = @scanner.on_pulse(sensed, holds_table: @status() is :writing)
+  begun = apply(event, @scanner.config, edit @job, edit @exposure)
   if @exposure is none { none } else { begun else overdue }
 }
 
@@ -186,10 +193,10 @@ pub fn Driver.on_pulse(edit self, sensed: Pulse) -> Line? {
 // call does no harm.
 pub fn Driver.on_timer(edit self, now: Time) -> Line? {
   claim never allocates
-  claim if (old self).is_sound() and result is some(line) { @may_expose(line) }
+  claim if result is some(line) { @may_expose(line) }
 
   // A plate that has had no line is never spoiled, and starts with the first that's returned.
-  claim if (old self).is_sound() and (old self).status() is :waiting {
+  claim if (old self).status() is :waiting {
     if result is none { @status() is :waiting } else { @status() is :writing }
   }
 
@@ -202,55 +209,65 @@ fn Driver.catch_up(edit self, now: Time, may_start_plate: Bool) -> Line? {
   // The second miss in a row loses the lock, so there are never more than two.
   var begun: Line? = none
   for _ in 0..2 {
-    if not @is_overdue(now) { break }
+    if not @scanner.is_overdue(now) { break }
+    is_waiting = @status() is :waiting
     event = @scanner.on_deadline()
-    if @status() is not :waiting or (may_start_plate and not @is_overdue(now)) {
-      begun = @apply(event)
+    if not is_waiting or (may_start_plate and not @scanner.is_overdue(now)) {
+      begun = apply(event, @scanner.config, edit @job, edit @exposure)
     }
   }
 
   begun
 }
 
-fn Driver.is_overdue(self, now: Time) -> Bool { @deadline() is some(deadline) and deadline <= now }
-
 // Writes the line's next strokes to `out`, and returns how many. For each line, call it until it
 // returns 0. A stroke that's asked for after its time spoils the plate, and isn't returned.
 pub fn Driver.next_strokes(edit self, now: Time, edit out: [Stroke]) -> Size {
   require out.size > 0
   claim never allocates
-  claim if (old self).is_sound() and result > 0 { @lock() == :locked and @status() is :writing }
+  claim if result > 0 { @lock() == :locked and @status() is :writing }
 
   edit exposure = @exposure else return 0
   edit buffer = @buffers[exposure.line.row % 2]
   count = buffer.next_strokes(exposure.clock, @scanner.config.margin, edit out)
   exposure.is_sent = buffer.strokes_left == 0
   if count > 0 and exposure.line.start + out[0].on < now {
-    @spoil(:strokes_late)
+    spoil(:strokes_late, edit @job, edit @exposure)
     return 0
   }
 
   count
 }
 
-fn Driver.apply(edit self, event: scanner.Event) -> Line? {
-  edit plate = try @job
+// Brings the plate up to date with the scanner. The driver's claims don't hold until that's done,
+// so this takes just the fields that it needs.
+fn apply(
+  event: scanner.Event,
+  machine: Config,
+  edit current: job.Job?,
+  edit exposure: Exposure?,
+) -> Line? {
+  proved require if event is :began(sweep) {
+    current?.phase != :exposing and machine.span <= sweep.ticks <= max_sweep_ticks
+  }
+
+  edit plate = try current
   match event {
     :began(sweep) => {
       if not plate.begin_sweep(sweep.is_seen) { return none }
       line = Line { row: plate.row, face: sweep.face, start: sweep.start, power: sweep.power }
-      @exposure = Exposure { line, clock: DotClock(sweep.ticks, @scanner.config.span) }
+      exposure = Exposure { line, clock: DotClock(sweep.ticks, machine.span) }
       return line
     }
-    :ended(is_seen) => plate.end_sweep(is_seen, is_sent: @exposure.take()?.is_sent == true)
-    :lost(loss) => @spoil(:lock_lost(loss))
+    :ended(is_seen) => plate.end_sweep(is_seen, is_sent: exposure.take()?.is_sent == true)
+    :lost(loss) => spoil(:lock_lost(loss), edit current, edit exposure)
     :nothing => {}
   }
 
   none
 }
 
-fn Driver.spoil(edit self, cause: Cause) {
-  if edit @job is some(plate) { plate.spoil(cause) }
-  @exposure = none
+fn spoil(cause: Cause, edit current: job.Job?, edit exposure: Exposure?) {
+  if edit current is some(plate) { plate.spoil(cause) }
+  exposure = none
 }

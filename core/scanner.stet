@@ -3,7 +3,7 @@
 must not panic
 
 import ./config { Config }
-import ./face_table { FaceTable }
+import ./face_table { FaceTable, sweep_has_room }
 import ./pulse { Pulse, Time, sensor_of }
 import ./survey { Survey }
 import ./tracker { Loss, Step, Tracker }
@@ -30,14 +30,25 @@ pub data Correction { sweep_ticks: Int, power: u16 }
 pub type Scanner {
   pub readonly config: Config,
   survey: Survey,
-  table: FaceTable,
-  tracker: Tracker? = none,
+  pub readonly table: FaceTable,
+  pub readonly tracker: Tracker? = none,
   is_too_dim: Bool = false,
 }
   claim @config.is_workable() and @survey.suits(@config) and @table.suits(@config)
   // The mirror is only followed at a proper speed, and by a table that has been measured.
   claim if @tracker is some(tracker) { @table.is_measured and tracker.follows(@config, @table) }
   claim every pub method { @config == old @config }
+
+// Whether this is the sweep that's under way, with that face's own entry of the table.
+pub spec fn Scanner.is_under_way(self, sweep: Sweep) -> Bool {
+  @tracker is some(tracker)
+    and tracker.is_confirmed()
+    and tracker.number == 2 * sweep.face
+    and sweep.start == tracker.time
+    and sweep.ticks == @table.ticks_after(2 * sweep.face, tracker.turn_ticks)
+    and sweep.ticks >= @config.span
+    and sweep.power == @table.power(sweep.face)
+}
 
 pub fn Scanner.new(config: Config) -> Scanner {
   proved require config.is_workable()
@@ -65,10 +76,17 @@ pub fn Scanner.correction(self, face: Int) -> Correction? {
 
 pub fn Scanner.deadline(self) -> Int? { (try @tracker).deadline(@config) }
 
+pub fn Scanner.is_overdue(self, now: Time) -> Bool {
+  @deadline() is some(deadline) and deadline <= now
+}
+
 // Call `on_deadline` first, if the deadline has come. Unless `holds_table` is set, the faces are
 // measured again with each full survey, so that the table follows a machine that's warming up.
 pub fn Scanner.on_pulse(edit self, pulse: Pulse, holds_table: Bool = false) -> Event {
-  claim if result is :began(sweep) { @lock() == :locked and sweep.power <= @config.max_power }
+  claim if result is :began(sweep) {
+    @lock() == :locked and sweep.power <= @config.max_power and @is_under_way(sweep)
+  }
+
   claim if (old self).lock() == :locked and holds_table { @lock() == :locked or result is :lost(_) }
 
   @survey.add(@config, pulse)
@@ -83,7 +101,10 @@ pub fn Scanner.on_pulse(edit self, pulse: Pulse, holds_table: Bool = false) -> E
 }
 
 pub fn Scanner.on_deadline(edit self) -> Event {
-  claim if result is :began(sweep) { @lock() == :locked and sweep.power <= @config.max_power }
+  claim if result is :began(sweep) {
+    @lock() == :locked and sweep.power <= @config.max_power and @is_under_way(sweep)
+  }
+
   claim if (old self).lock() == :locked { @lock() == :locked or result is :lost(_) }
 
   edit tracker = @tracker else return :nothing
@@ -134,6 +155,7 @@ fn Scanner.report(edit self, step: Step) -> Event {
   is_seen = step is :seen
   if sensor_of(tracker.number) is :end { return :ended(is_seen) }
   face = tracker.number / 2
+  proof sweep_has_room(@table, @config, face, tracker.turn_ticks)
   ticks = tracker.due - tracker.time
   :began(Sweep { face, start: tracker.time, ticks, power: @table.power(face), is_seen })
 }
