@@ -67,6 +67,18 @@ pub type Driver {
   claim @is_sound()
   claim every buffer in @buffers { buffer.width == @scanner.config.width }
 
+  // The table doesn't change from a plate's first line to its last.
+  claim every pub method {
+    if (old self).status() is :writing and @status() is :writing | :good {
+      identical(@scanner.table, (old self).scanner.table)
+    }
+  }
+
+  // Only a pulse makes a plate good.
+  claim every pub method except [on_pulse] {
+    if @status() is :good { (old self).status() is :good }
+  }
+
   // A verdict stands until the caller ends the plate, and so hears it.
   claim every pub method except [end_plate] {
     if (old self).status() is :good | :spoiled(_) { @status() == (old self).status() }
@@ -76,11 +88,7 @@ pub type Driver {
 spec fn Driver.is_sound(self) -> Bool {
   (@status() is not :writing or @lock() == :locked)
     and if @exposure is some(exposure) {
-      @may_expose(exposure.line)
-        and exposure.clock.span == @scanner.config.span
-        and @scanner.tracker is some(tracker)
-        and tracker.number == 2 * exposure.line.face
-        and tracker.time == exposure.line.start
+      @may_expose(exposure.line) and @is_from_table(exposure.line, exposure.clock)
     } else {
       @job?.phase != :exposing
     }
@@ -92,6 +100,22 @@ spec fn Driver.may_expose(self, line: Line) -> Bool {
     and @job is some(plate)
     and plate.phase is :exposing
     and line.row == plate.row
+}
+
+// The line is for the face that the tracker has reached, and starts when that face did. Its power
+// is that face's, and its dots are spread over that face's sweep, at the mirror's present speed.
+spec fn Driver.is_from_table(self, line: Line, clock: DotClock) -> Bool {
+  tracker = @scanner.tracker else return false
+  if tracker.number != 2 * line.face { return false }
+  ticks = @scanner.table.ticks_after(2 * line.face, tracker.turn_ticks)
+  line.start == tracker.time
+    and @correction(line.face)?.power == line.power
+    and @scanner.config.span <= ticks
+    and clock == DotClock(ticks, @scanner.config.span)
+}
+
+spec fn Driver.is_exposing(self, line: Line) -> Bool {
+  @exposure is some(exposure) and exposure.line == line
 }
 
 // This is the only call that allocates.
@@ -106,11 +130,28 @@ pub fn Driver.new(machine: Config) -> Driver fails ConfigError {
   }
 }
 
-pub fn Driver.lock(self) -> Lock { @scanner.lock() }
+pub fn Driver.lock(self) -> Lock {
+  spec machine = @scanner.config
+
+  // Locked means that every face has been measured, that the table has been confirmed, and that the
+  // tracker's estimate of a turn is within its tolerance.
+  claim if result is :locked {
+    @scanner.table.is_measured
+      and @scanner.tracker is some(tracker)
+      and tracker.is_confirmed()
+      and (tracker.turn_ticks - machine.turn_ticks).abs() <= machine.turn_tolerance
+  }
+
+  @scanner.lock()
+}
 
 // Returns none until the faces have been measured. The mirror has no index mark, so face 0 is just
 // the one that the measuring began with.
-pub fn Driver.correction(self, face: Int) -> Correction? { @scanner.correction(face) }
+pub fn Driver.correction(self, face: Int) -> Correction? {
+  claim (result is not none) == (@scanner.table.is_measured and 0 <= face < @scanner.config.faces)
+
+  @scanner.correction(face)
+}
 
 pub fn Driver.status(self) -> Status {
   plate = @job else return :no_plate
@@ -174,7 +215,20 @@ pub fn Driver.deadline(self) -> Int? { @scanner.deadline() }
 // Returns the line to expose, if one begins now.
 pub fn Driver.on_pulse(edit self, sensed: Pulse) -> Line? {
   claim never allocates
-  claim if result is some(line) { @may_expose(line) }
+  claim if result is some(line) { @may_expose(line) and @is_exposing(line) }
+
+  // A line starts at this pulse, or else when its missed start pulse was due.
+  claim if result is some(line) {
+    (sensed.sensor is :start and line.start == sensed.time)
+      or line.start == (old self).scanner.tracker?.due
+  }
+
+  // A plate only becomes good at a pulse that the tracker took as the one that was due.
+  claim if @status() is :good and (old self).status() is not :good {
+    @scanner.tracker is some(tracker)
+      and tracker.time == sensed.time
+      and not tracker.has_just_bridged()
+  }
 
   // A plate that has had no line is never spoiled, and starts with the first that's returned.
   claim if (old self).status() is :waiting {
@@ -193,7 +247,11 @@ pub fn Driver.on_pulse(edit self, sensed: Pulse) -> Line? {
 // call does no harm.
 pub fn Driver.on_timer(edit self, now: Time) -> Line? {
   claim never allocates
-  claim if result is some(line) { @may_expose(line) }
+  claim if result is some(line) { @may_expose(line) and @is_exposing(line) }
+  claim if result is some(line) { line.start == (old self).scanner.tracker?.due }
+
+  // One call catches up, however late it is.
+  claim if @deadline() is some(deadline) { now < deadline }
 
   // A plate that has had no line is never spoiled, and starts with the first that's returned.
   claim if (old self).status() is :waiting {
