@@ -8,8 +8,12 @@ pub module
 // A panic would stop a machine in the middle of a plate.
 must not panic
 
+part proofs/plate
+
+import ./core/bitmap { Row, all_strokes_expose_the_row }
 import ./core/config
 import ./core/dot_clock { DotClock, max_sweep_ticks }
+import ./core/history { History }
 import ./core/job
 import ./core/pulse
 import ./core/row_buffer
@@ -63,9 +67,24 @@ pub type Driver {
   // Whether a pulse has come since row 0 was loaded. Until then, the deadline may be left over from
   // before a pause, and its sweep may be long gone.
   is_deadline_fresh: Bool = false,
+  // Each method's claims say that this is just what it took from the host, or returned.
+  history: ProofOnly<History> = proof_only(History {}),
 }
+  // A plate is only good if every row that was loaded has been exposed truly.
+  claim if @status() is :good {
+    @job is some(plate) and @history.is_true_plate(@scanner.config, plate.height)
+  }
+
+  claim if @job is some(plate) and plate.phase is not :spoiled(_) { @is_on_course(plate) }
   claim @is_sound()
   claim every buffer in @buffers { buffer.width == @scanner.config.width }
+
+  // The history and what it's judged by only change where a method's own claims say how.
+  claim every pub method { @scanner.config == (old self).scanner.config }
+  claim every pub method except [begin_plate, end_plate] { @job?.height == (old @job)?.height }
+  claim every pub method except [begin_plate, load_row, on_pulse, on_timer, next_strokes] {
+    @history == old @history
+  }
 
   // The table doesn't change from a plate's first line to its last.
   claim every pub method {
@@ -114,8 +133,13 @@ spec fn Driver.is_from_table(self, line: Line, clock: DotClock) -> Bool {
     and clock == DotClock(ticks, @scanner.config.span)
 }
 
-spec fn Driver.is_exposing(self, line: Line) -> Bool {
-  @exposure is some(exposure) and exposure.line == line
+// Whether the history has gained just the line that's returned. A line that's overtaken before it
+// can be returned spoils the plate.
+spec fn Driver.has_noted(self, before: History, returned: Line?) -> Bool {
+  line = returned else return @history == before or @status() is :spoiled(_)
+  @exposure is some(exposure)
+    and exposure.line == line
+    and @history == before.with_line(line, exposure.clock)
 }
 
 // This is the only call that allocates.
@@ -167,9 +191,15 @@ pub fn Driver.status(self) -> Status {
 pub fn Driver.begin_plate(edit self, height: Height) fails Refusal {
   claim never allocates
   claim succeeds == ((old self).status() is :no_plate)
+  claim if succeeds {
+    @job?.height == height and @history == History {}
+  } else {
+    identical(self, old self)
+  }
 
   if @job is not none { fail :plate_not_ended }
   @job = job.Job(height)
+  @history = proof_only(History {})
 }
 
 // Makes way for the next plate, and fails unless this one is good. There's no other way to the
@@ -195,6 +225,15 @@ pub fn Driver.wanted_row(self) -> Int? { (try @job).wanted_row() }
 pub fn Driver.load_row(edit self, row: [u8]) fails Spoiled | Refusal {
   claim never allocates
 
+  claim succeeds
+    == ((old self).wanted_row() is not none and row.size == @scanner.config.row_bytes())
+  claim if succeeds {
+    @history == (old @history).with_row(Row { bytes: row, width: @scanner.config.width })
+      and (old self).wanted_row() == (old @history).rows.size
+  } else {
+    identical(self, old self)
+  }
+
   // The row that's under the beam is never overwritten.
   claim if @exposure is some(exposure) {
     identical(@buffers[exposure.line.row % 2], (old @buffers)[exposure.line.row % 2])
@@ -207,6 +246,7 @@ pub fn Driver.load_row(edit self, row: [u8]) fails Spoiled | Refusal {
   @buffers[number % 2].load(row)
   plate.note_loaded()
   if number == 0 { @is_deadline_fresh = false }
+  @history = proof_only(@history.with_row(@buffers[number % 2].row))
 }
 
 // When to call `on_timer`, if no pulse has come by then. Any pulse or timer may change it.
@@ -215,7 +255,8 @@ pub fn Driver.deadline(self) -> Int? { @scanner.deadline() }
 // Returns the line to expose, if one begins now.
 pub fn Driver.on_pulse(edit self, sensed: Pulse) -> Line? {
   claim never allocates
-  claim if result is some(line) { @may_expose(line) and @is_exposing(line) }
+  claim if result is some(line) { @may_expose(line) }
+  claim @has_noted(old @history, result)
 
   // A line starts at this pulse, or else when its missed start pulse was due.
   claim if result is some(line) {
@@ -239,7 +280,7 @@ pub fn Driver.on_pulse(edit self, sensed: Pulse) -> Line? {
   overdue = @catch_up(sensed.time, may_start_plate: false)
   @is_deadline_fresh = true
   event = @scanner.on_pulse(sensed, holds_table: @status() is :writing)
-  begun = apply(event, @scanner.config, edit @job, edit @exposure)
+  begun = apply(event, @scanner.config, edit @job, edit @exposure, edit @history)
   if @exposure is none { none } else { begun else overdue }
 }
 
@@ -247,7 +288,8 @@ pub fn Driver.on_pulse(edit self, sensed: Pulse) -> Line? {
 // call does no harm.
 pub fn Driver.on_timer(edit self, now: Time) -> Line? {
   claim never allocates
-  claim if result is some(line) { @may_expose(line) and @is_exposing(line) }
+  claim if result is some(line) { @may_expose(line) }
+  claim @has_noted(old @history, result)
   claim if result is some(line) { line.start == (old self).scanner.tracker?.due }
 
   // One call catches up, however late it is.
@@ -271,7 +313,7 @@ fn Driver.catch_up(edit self, now: Time, may_start_plate: Bool) -> Line? {
     is_waiting = @status() is :waiting
     event = @scanner.on_deadline()
     if not is_waiting or (may_start_plate and not @scanner.is_overdue(now)) {
-      begun = apply(event, @scanner.config, edit @job, edit @exposure)
+      begun = apply(event, @scanner.config, edit @job, edit @exposure, edit @history)
     }
   }
 
@@ -284,6 +326,12 @@ pub fn Driver.next_strokes(edit self, now: Time, edit out: [Stroke]) -> Size {
   require out.size > 0
   claim never allocates
   claim if result > 0 { @lock() == :locked and @status() is :writing }
+  claim result <= out.size and @history == (old @history).with_strokes(out[..result])
+
+  // No stroke is returned after its time. The first is the earliest.
+  claim if result > 0 {
+    @exposure is some(exposure) and now <= exposure.line.start + out[0].on
+  }
 
   edit exposure = @exposure else return 0
   edit buffer = @buffers[exposure.line.row % 2]
@@ -292,6 +340,16 @@ pub fn Driver.next_strokes(edit self, now: Time, edit out: [Stroke]) -> Size {
   if count > 0 and exposure.line.start + out[0].on < now {
     spoil(:strokes_late, edit @job, edit @exposure)
     return 0
+  }
+
+  @history = proof_only(@history.with_strokes(out[..count]))
+  proof if exposure.is_sent {
+    all_strokes_expose_the_row(
+      buffer.row,
+      @history.lines[exposure.line.row].strokes,
+      exposure.clock,
+      @scanner.config.margin,
+    )
   }
 
   count
@@ -304,6 +362,7 @@ fn apply(
   machine: Config,
   edit current: job.Job?,
   edit exposure: Exposure?,
+  edit history: ProofOnly<History>,
 ) -> Line? {
   proved require if event is :began(sweep) {
     current?.phase != :exposing and machine.span <= sweep.ticks <= max_sweep_ticks
@@ -314,7 +373,9 @@ fn apply(
     :began(sweep) => {
       if not plate.begin_sweep(sweep.is_seen) { return none }
       line = Line { row: plate.row, face: sweep.face, start: sweep.start, power: sweep.power }
-      exposure = Exposure { line, clock: DotClock(sweep.ticks, machine.span) }
+      clock = DotClock(sweep.ticks, machine.span)
+      exposure = Exposure { line, clock }
+      history = proof_only(history.with_line(line, clock))
       return line
     }
     :ended(is_seen) => plate.end_sweep(is_seen, is_sent: exposure.take()?.is_sent == true)

@@ -142,7 +142,8 @@ test "a plate isn't good until a pulse has come on time after its last row began
 test "a bridged start pulse doesn't vouch for the last row" {
   var (driver, next) = unconfirmed()
   sweep = scanner.Sweep { face: 2, start: next.time, ticks: 700_000, power: 1, is_seen: false }
-  expect apply(:began(sweep), small, edit driver.job, edit driver.exposure) is none
+  expect apply(:began(sweep), small, edit driver.job, edit driver.exposure, edit driver.history)
+    is none
   expect driver.status() == :writing
 }
 
