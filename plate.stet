@@ -12,7 +12,7 @@ part proofs/plate
 
 import ./core/bitmap { Row, all_strokes_expose_the_row }
 import ./core/config
-import ./core/dot_clock { DotClock, max_sweep_ticks }
+import ./core/dot_clock { DotClock, max_sweep_ticks, ticks_are_in_order }
 import ./core/history { History }
 import ./core/job
 import ./core/pulse
@@ -190,6 +190,7 @@ pub fn Driver.status(self) -> Status {
 // Exposure starts by itself, once the mirror is locked and the first row is loaded.
 pub fn Driver.begin_plate(edit self, height: Height) fails Refusal {
   claim never allocates
+  claim terminates
   claim succeeds == ((old self).status() is :no_plate)
   claim if succeeds {
     @job?.height == height and @history == History {}
@@ -206,6 +207,7 @@ pub fn Driver.begin_plate(edit self, height: Height) fails Refusal {
 // next, so a spoiled plate can't go unnoticed. It also stops a plate that isn't finished.
 pub fn Driver.end_plate(edit self) fails Spoiled | Refusal {
   claim never allocates
+  claim terminates
   claim succeeds == ((old self).status() is :good)
 
   plate = @job.take() else fail Refusal.no_plate
@@ -224,6 +226,7 @@ pub fn Driver.wanted_row(self) -> Int? { (try @job).wanted_row() }
 // Takes the wanted row, at eight dots to a byte with the first in the highest bit. A 1 is exposed.
 pub fn Driver.load_row(edit self, row: [u8]) fails Spoiled | Refusal {
   claim never allocates
+  claim terminates
 
   claim succeeds
     == ((old self).wanted_row() is not none and row.size == @scanner.config.row_bytes())
@@ -255,6 +258,7 @@ pub fn Driver.deadline(self) -> Int? { @scanner.deadline() }
 // Returns the line to expose, if one begins now.
 pub fn Driver.on_pulse(edit self, sensed: Pulse) -> Line? {
   claim never allocates
+  claim terminates
   claim if result is some(line) { @may_expose(line) }
   claim @has_noted(old @history, result)
 
@@ -288,6 +292,7 @@ pub fn Driver.on_pulse(edit self, sensed: Pulse) -> Line? {
 // call does no harm.
 pub fn Driver.on_timer(edit self, now: Time) -> Line? {
   claim never allocates
+  claim terminates
   claim if result is some(line) { @may_expose(line) }
   claim @has_noted(old @history, result)
   claim if result is some(line) { line.start == (old self).scanner.tracker?.due }
@@ -325,12 +330,19 @@ fn Driver.catch_up(edit self, now: Time, may_start_plate: Bool) -> Line? {
 pub fn Driver.next_strokes(edit self, now: Time, edit out: [Stroke]) -> Size {
   require out.size > 0
   claim never allocates
+  claim terminates
   claim if result > 0 { @lock() == :locked and @status() is :writing }
   claim result <= out.size and @history == (old @history).with_strokes(out[..result])
 
-  // No stroke is returned after its time. The first is the earliest.
-  claim if result > 0 {
-    @exposure is some(exposure) and now <= exposure.line.start + out[0].on
+  // It only returns 0 once the row has been sent, or can't be.
+  claim if result == 0 and @exposure is some(exposure) { exposure.is_sent }
+
+  // Even on a plate that's later spoiled, no stroke is returned after its time, and each one turns
+  // the laser off again before the end sensor.
+  claim every stroke in out[..result] {
+    @exposure is some(exposure)
+      and now <= exposure.line.start + stroke.on
+      and stroke.on < stroke.off < exposure.clock.tick_of(exposure.clock.span)
   }
 
   edit exposure = @exposure else return 0
@@ -342,6 +354,11 @@ pub fn Driver.next_strokes(edit self, now: Time, edit out: [Stroke]) -> Size {
     return 0
   }
 
+  proof ticks_are_in_order(
+    exposure.clock,
+    @scanner.config.margin + buffer.width,
+    exposure.clock.span,
+  )
   @history = proof_only(@history.with_strokes(out[..count]))
   proof if exposure.is_sent {
     all_strokes_expose_the_row(

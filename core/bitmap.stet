@@ -121,7 +121,7 @@ proof fn listed_before(row: Row, number: Int, dot: Int) {
 }
 
 // Edges come at different times, in order, and inside the image.
-proof fn edges_are_in_order(row: Row, clock: DotClock, margin: Int, number: Int) {
+pub proof fn edges_are_in_order(row: Row, clock: DotClock, margin: Int, number: Int) {
   require 0 <= margin <= margin + row.width <= clock.span, 1 <= number < row.edges().size
   claim clock.tick_of(margin)
     <= clock.tick_of(margin + row.edges()[number - 1])
@@ -133,6 +133,17 @@ proof fn edges_are_in_order(row: Row, clock: DotClock, margin: Int, number: Int)
   ticks_are_in_order(clock, margin, margin + row.edges()[number - 1])
   ticks_are_in_order(clock, margin + row.edges()[number - 1], margin + row.edges()[number])
   ticks_are_in_order(clock, margin + row.edges()[number], margin + row.width)
+}
+
+pub proof fn edges_never_go_back(row: Row, clock: DotClock, margin: Int, a: Int, b: Int) {
+  require 0 <= margin <= margin + row.width <= clock.span, 0 <= a <= b < row.edges().size
+  decreases b - a
+  claim clock.tick_of(margin + row.edges()[a]) <= clock.tick_of(margin + row.edges()[b])
+
+  if a < b {
+    edges_never_go_back(row, clock, margin, a, b - 1)
+    edges_are_in_order(row, clock, margin, b)
+  }
 }
 
 // An edge has come by some tick of a dot just if it's one of those up to that dot.

@@ -61,6 +61,9 @@ pub fn FaceTable.ticks_after(self, number: Int, turn_ticks: Int) -> Int {
   require 0 <= number < @marks.size, 0 <= turn_ticks <= max_sweep_ticks
   claim 0 <= result <= turn_ticks
 
+  // It's that pulse's own share of the turn, to the nearest tick.
+  claim 2 * (result * whole_turn - @marks[number].share * turn_ticks).abs() <= whole_turn
+
   (@marks[number].share * turn_ticks + whole_turn / 2) >> 32
 }
 

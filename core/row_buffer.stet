@@ -4,7 +4,10 @@ must not panic
 
 part proofs/row_buffer
 
-import ./bitmap { Row, edge_is_listed, edges_alternate, rank_grows, rank_stays }
+import ./bitmap {
+  Row, edge_is_listed, edges_alternate, edges_are_in_order, edges_never_go_back, rank_grows,
+  rank_stays,
+}
 import ./dot_clock { DotClock }
 
 // A run of exposed dots, in ticks after its line's start. The laser is only ever told to go on
@@ -116,6 +119,10 @@ pub fn RowBuffer.next_strokes(
     @row.has_stroke(@row.edges().size / 2 - old @strokes_left + at, out[at], clock, margin)
   }
 
+  claim every stroke in out[..result] {
+    out[0].on <= stroke.on < stroke.off <= clock.tick_of(margin + @width)
+  }
+
   count = min(out.size, @strokes_left)
   var word = @word, unread = @unread
   spec first = @row.edges().size / 2 - @strokes_left
@@ -128,6 +135,13 @@ pub fn RowBuffer.next_strokes(
     on = next_edge(@edges, edit word, edit unread, @row)
     off = next_edge(@edges, edit word, edit unread, @row)
     stroke = Stroke { on: clock.tick_of(margin + on), off: clock.tick_of(margin + off) }
+  }
+
+  prove every at in 0..count {
+    out[0].on <= out[at].on < out[at].off <= clock.tick_of(margin + @width)
+  } by {
+    edges_are_in_order(@row, clock, margin, 2 * (first + at) + 1)
+    edges_never_go_back(@row, clock, margin, 2 * first, 2 * (first + at))
   }
 
   @word = word

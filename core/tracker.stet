@@ -114,6 +114,17 @@ pub fn Tracker.on_pulse(edit self, config: Config, table: FaceTable, pulse: Puls
       and @turn_ticks == old @turn_ticks
   }
 
+  // Such a pulse is always taken, unless its level or the speed is wrong.
+  spec next = (old @number + 1) % (2 * config.faces)
+  claim if (pulse.sensor is :start) == (next % 2 == 0)
+      and (pulse.time - old @due).abs() <= config.timing_tolerance {
+    if table.level_error(next, pulse) > config.level_tolerance {
+      result == :lost(:level_changed)
+    } else {
+      result is :seen | :lost(:off_speed)
+    }
+  }
+
   // Only a pulse that's within half the timing tolerance brings the lock nearer, and by just one.
   claim @unconfirmed >= old @unconfirmed
     or (@unconfirmed == old @unconfirmed - 1
