@@ -308,21 +308,23 @@ pub fn Driver.on_timer(edit self, now: Time) -> Line? {
   @catch_up(now, may_start_plate: @is_deadline_fresh)
 }
 
-// Handles the deadlines that have come. A plate that's waiting lets their sweeps go by, unless it
-// may start, and the sweep is still under way.
+// Handles the deadlines that have come.
 fn Driver.catch_up(edit self, now: Time, may_start_plate: Bool) -> Line? {
   // The second miss in a row loses the lock, so there are never more than two.
   var begun: Line? = none
   for _ in 0..2 {
-    if not @scanner.is_overdue(now) { break }
-    is_waiting = @status() is :waiting
-    event = @scanner.on_deadline()
-    if not is_waiting or (may_start_plate and not @scanner.is_overdue(now)) {
-      begun = apply(event, @scanner.config, edit @job, edit @exposure, edit @history)
-    }
+    if @scanner.is_overdue(now) { begun = @on_deadline(now, may_start_plate) }
   }
 
   begun
+}
+
+// A plate that's waiting lets the sweep go by, unless it may start, and the sweep isn't over.
+fn Driver.on_deadline(edit self, now: Time, may_start_plate: Bool) -> Line? {
+  is_waiting = @status() is :waiting
+  event = @scanner.on_deadline()
+  if is_waiting and (not may_start_plate or @scanner.is_overdue(now)) { return none }
+  apply(event, @scanner.config, edit @job, edit @exposure, edit @history)
 }
 
 // Writes the line's next strokes to `out`, and returns how many. For each line, call it until it

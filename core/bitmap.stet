@@ -115,9 +115,7 @@ proof fn listed_before(row: Row, number: Int, dot: Int) {
   require 0 <= number < row.edges().size
   claim (row.edges()[number] < dot) == (number < row.rank(dot))
 
-  edge = row.edges()[number]
   rank_of_listed(row, number, row.width + 1)
-  if edge < dot { rank_grows(row, edge + 1, dot) } else { rank_grows(row, dot, edge) }
 }
 
 // Edges come at different times, in order, and inside the image.
@@ -130,9 +128,7 @@ pub proof fn edges_are_in_order(row: Row, clock: DotClock, margin: Int, number: 
 
   rank_of_listed(row, number, row.width + 1)
   listed_before(row, number - 1, row.edges()[number])
-  ticks_are_in_order(clock, margin, margin + row.edges()[number - 1])
   ticks_are_in_order(clock, margin + row.edges()[number - 1], margin + row.edges()[number])
-  ticks_are_in_order(clock, margin + row.edges()[number], margin + row.width)
 }
 
 pub proof fn edges_never_go_back(row: Row, clock: DotClock, margin: Int, a: Int, b: Int) {
@@ -154,7 +150,6 @@ proof fn edge_has_come(row: Row, clock: DotClock, margin: Int, number: Int, dot:
   claim (clock.tick_of(margin + row.edges()[number]) <= tick) == (number < row.rank(dot + 1))
 
   listed_before(row, number, dot + 1)
-  ticks_are_in_order(clock, margin + dot, margin + row.edges()[number])
   ticks_are_in_order(clock, margin + dot + 1, margin + row.edges()[number])
 }
 
@@ -207,6 +202,4 @@ pub proof fn all_strokes_expose_the_row(row: Row, strokes: [Stroke], clock: DotC
   } by {
     dot_is_exposed(row, strokes, clock, margin, dot, tick)
   }
-
-  unfold row.is_exposed_by(strokes, clock, margin)
 }

@@ -39,9 +39,6 @@ pub proof fn dots_are_even(clock: DotClock, a: Int, b: Int) {
 pub proof fn ticks_are_in_order(clock: DotClock, a: Int, b: Int) {
   require 0 <= a <= clock.span, 0 <= b <= clock.span
   claim (clock.tick_of(a) < clock.tick_of(b)) == (a < b)
-
-  if a < b { prove a * clock.step + clock.step <= b * clock.step }
-  if b <= a { prove b * clock.step <= a * clock.step }
 }
 
 // Every dot is within a tick of its ideal time, which is dot * sweep_ticks / span.

@@ -99,11 +99,7 @@ pub fn FaceTable.measure(edit self, config: Config, run: [Pulse], first_face: Si
   }
 
   var total: i128 = 0
-  for face in 0..config.faces {
-    invariant 0 <= total <= face * max_dose
-
-    total += @dose(face)
-  }
+  for face in 0..config.faces { total += @dose(face) }
 
   @is_measured = false
   for face in 0..config.faces {
@@ -122,7 +118,6 @@ fn average_mark(config: Config, run: [Pulse], number: Int) -> Mark {
   first = if number < faces { number + 2 * faces } else { number }
   var levels = 0, shares = 0
   for turn in 0..measured_turns {
-    invariant 0 <= levels <= turn * 0xffff and 0 <= shares <= turn * whole_turn
     invariant if number % 2 == 0 { shares >= turn * least_share(config) }
 
     at = first + turn * 2 * faces
@@ -143,10 +138,14 @@ fn share_after(config: Config, run: [Pulse], at: Int) -> Share {
   claim if at % 2 == 0 { result >= least_share(config) }
 
   faces = config.faces
-  proof time_goes_on(config, run, at - faces, at)
-  proof time_goes_on(config, run, at + 1 - faces, at)
-  proof time_goes_on(config, run, at + 1, at + faces)
-  proof time_goes_on(config, run, at + 1, at + 1 + faces)
+
+  // The interval lies inside both of the turns below, so its share is at most a whole turn.
+  proof {
+    time_goes_on(config, run, at - faces, at)
+    time_goes_on(config, run, at + 1 - faces, at)
+    time_goes_on(config, run, at + 1, at + faces)
+    time_goes_on(config, run, at + 1, at + 1 + faces)
+  }
 
   // Each interval is set against the turns that are centered on its two ends. Against a fixed turn,
   // a mirror that was slowing down would seem to have longer faces toward the end.
@@ -160,12 +159,6 @@ fn share_after(config: Config, run: [Pulse], at: Int) -> Share {
 proof fn share_is_enough(config: Config, ticks: Int, turn_ticks: Int) {
   require config.is_workable(), config.is_at_speed(turn_ticks), 8 * ticks >= 7 * config.sweep_ticks
   claim ticks * whole_turn / turn_ticks >= least_share(config)
-
-  least = least_share(config)
-  shortest = config.turn_ticks - config.turn_tolerance
-  prove least >= 0 and least * shortest < config.span * whole_turn + shortest
-  prove 31 * least * turn_ticks <= 33 * least * shortest
-  prove least * turn_ticks <= ticks * whole_turn
 }
 
 fn turn_around(run: [Pulse], at: Int, faces: Int) -> Int {

@@ -35,8 +35,6 @@ pub fn RowBuffer.new(width: Size) -> RowBuffer {
   claim result.width == width
 
   spec blank = Row { bytes: [], width }
-  proof rank_stays(blank, 0, width + 1)
-  proof rank_stays(blank, 0, 64)
   RowBuffer { width, edges: List.filled(width / 64 + 1, u64(0)), row: proof_only(blank) }
 }
 
@@ -82,7 +80,6 @@ inline fn whole_word(row: [u8], width: Size, at: Size) -> u64 {
   claim has_dots(result, Row { bytes: row, width }, 64 * at)
 
   bytes = row.load_be64(at * 8)
-  prove every k in 0..8 { byte_of(bytes, k) == row[8 * at + k] } by { cases k }
   proof dots_of_bytes(Row { bytes: row, width }, at, bytes)
   bytes.reverse_bits()
 }
@@ -93,9 +90,7 @@ inline fn last_word(row: [u8], width: Size) -> u64 {
   claim has_dots(result, Row { bytes: row, width }, width / 64 * 64)
 
   bytes = row[width / 64 * 8..].load_le64_padded()
-  proof swapping(bytes)
   proof dots_of_bytes(Row { bytes: row, width }, width / 64, bytes.swap_bytes())
-  proof masking(bytes.swap_bytes().reverse_bits(), width % 64)
   bytes.swap_bytes().reverse_bits() & ((u64(1) << (width % 64)) - 1)
 }
 
@@ -164,8 +159,6 @@ inline fn next_edge(edges: [u64], edit word: Size, edit unread: u64, row: ProofO
     invariant is_cursor(edges, word, unread) and row.rank(position(word, unread)) == number
     decreases edges.size - word
 
-    prove position(word, unread) == 64 * (word + 1)
-    proof if word + 1 == edges.size { rank_grows(row, row.width + 1, 64 * (word + 1)) }
     word += 1
     unread = edges[word]
     proof start_of_word(row, word, unread)

@@ -50,6 +50,22 @@ pub spec fn Scanner.is_under_way(self, sweep: Sweep) -> Bool {
     and sweep.power == @table.power(sweep.face)
 }
 
+// Whether the event tells the whole of how a locked scanner has moved on from `before`.
+spec fn Scanner.has_moved_on(self, before: Scanner, event: Event) -> Bool {
+  was = before.tracker else return false
+  now = @tracker else return event is :lost(_)
+  identical(@table, before.table) and now.is_confirmed() and match event {
+    :began(sweep) => was.number % 2 == 1 and sweep.face == (was.number / 2 + 1) % @config.faces
+    :ended(is_seen) =>
+      was.number % 2 == 0 and now.number == was.number + 1 and now.has_just_bridged() == not is_seen
+    :nothing => now.number == was.number
+      and now.time == was.time
+      and now.turn_ticks == was.turn_ticks
+      and now.has_just_bridged() == was.has_just_bridged()
+    :lost(_) => false
+  }
+}
+
 pub fn Scanner.new(config: Config) -> Scanner {
   proved require config.is_workable()
   claim result.lock() != :locked
@@ -88,6 +104,7 @@ pub fn Scanner.on_pulse(edit self, pulse: Pulse, holds_table: Bool = false) -> E
   }
 
   claim if (old self).lock() == :locked and holds_table { @lock() == :locked or result is :lost(_) }
+  claim if (old self).lock() == :locked and holds_table { @has_moved_on(old self, result) }
 
   @survey.add(@config, pulse)
   edit tracker = @tracker else {
@@ -106,6 +123,7 @@ pub fn Scanner.on_deadline(edit self) -> Event {
   }
 
   claim if (old self).lock() == :locked { @lock() == :locked or result is :lost(_) }
+  claim if (old self).lock() == :locked { @has_moved_on(old self, result) }
 
   edit tracker = @tracker else return :nothing
   @report(tracker.on_deadline(@config, @table))

@@ -33,17 +33,6 @@ spec fn byte_of(word: u64, at: Int) -> u8 {
   u8.wrap(word >> (56 - 8 * at))
 }
 
-proof fn swapping(word: u64) {
-  claim every at in 0..8 { byte_of(word.swap_bytes(), at) == u8.wrap(word >> (8 * at)) } by bits
-}
-
-proof fn masking(word: u64, count: Int) {
-  require 0 <= count < 64
-  claim every at in 0..64 {
-    bit(word & ((u64(1) << count) - 1), at) == (at < count and bit(word, at))
-  } by bits
-}
-
 proof fn reversing(word: u64, at: Int) {
   require 0 <= at < 64
   claim bit(word.reverse_bits(), at) == (((byte_of(word, at / 8) >> (7 - at % 8)) & 1) == 1) by bits
@@ -56,24 +45,12 @@ proof fn dots_of_bytes(row: Row, word: Int, bytes: u64) {
     row.is_on(64 * word + at) == (64 * word + at < row.width and bit(bytes.reverse_bits(), at))
   } by {
     reversing(bytes, at)
-    prove (64 * word + at) / 8 == 8 * word + at / 8 and (64 * word + at) % 8 == at % 8
-    prove byte_of(bytes, at / 8) == (row.bytes.get(8 * word + at / 8) else 0)
   }
 }
 
 proof fn edges_of_dots(row: Row, first: Int, dots: u64, before: u64) {
   require has_dots(dots, row, first), bit(before, 63) == row.is_on(first - 1)
   claim has_edges(edges_of(dots, before), row, first)
-
-  prove every at in 0..64 {
-    bit(edges_of(dots, before), at)
-      == (bit(dots, at) != if at == 0 { bit(before, 63) } else { bit(dots, at - 1) })
-  } by bits
-}
-
-proof fn one_more_bit(word: u64, at: Int) {
-  require 0 <= at < 63
-  claim (word >> at).count_ones() == Int(bit(word, at)) + (word >> (at + 1)).count_ones() by bits
 }
 
 proof fn count_from(word: u64, row: Row, first: Int, at: Int) {
@@ -81,14 +58,7 @@ proof fn count_from(word: u64, row: Row, first: Int, at: Int) {
   decreases 64 - at
   claim row.rank(first + at) + (word >> at).count_ones() == row.rank(first + 64)
 
-  prove row.rank(first + at + 1) == row.rank(first + at) + Int(bit(word, at))
-
-  if at < 63 {
-    one_more_bit(word, at)
-    count_from(word, row, first, at + 1)
-  } else {
-    prove (word >> 63).count_ones() == Int(bit(word, 63)) by bits
-  }
+  if at < 63 { count_from(word, row, first, at + 1) }
 }
 
 proof fn lowest_bit(word: u64) {
@@ -111,11 +81,6 @@ proof fn clearing_lowest(word: u64) {
 proof fn start_of_word(row: Row, word: Int, unread: u64) {
   require has_edges(unread, row, 64 * word)
   claim row.rank(position(word, unread)) == row.rank(64 * word)
-
-  lowest_bit(unread)
-  prove every dot in 64 * word..position(word, unread) { not row.is_edge(dot) } by {
-    prove not bit(unread, dot - 64 * word)
-  }
 
   rank_stays(row, 64 * word, position(word, unread))
 }
