@@ -161,9 +161,10 @@ test "a plate that has had no line isn't spoiled by a sweep that's already over"
 }
 
 test "the timer only begins row 0 once a pulse has come since it was loaded" {
-  var (driver, pulses) = ready(1)
+  var (driver, pulses) = ready(2)
   expect driver.on_timer(pulses[0].time + 25) is none and driver.status() == :waiting
   _ = driver.on_pulse(pulses[1])
+  driver.load_row(row)
   expect driver.on_timer(pulses[2].time + 25)?.row == 0
 }
 

@@ -132,6 +132,7 @@ pub fn Scanner.on_deadline(edit self) -> Event {
 // Faces that are in the table can be recognized as soon as the speed is steady. Otherwise they're
 // measured, which takes a full survey.
 fn Scanner.seek(edit self, pulse: Pulse) {
+  proved require @tracker is none
   proved require if @survey.run().last() is some(last) { last == pulse }
 
   if @survey.is_full() {
@@ -145,6 +146,7 @@ fn Scanner.seek(edit self, pulse: Pulse) {
 // The survey is full, and its last pulse was the start of this face.
 fn Scanner.measure(edit self, face: Size) {
   proved require @survey.is_full(), face < @config.faces
+  proved require if @tracker is some(tracker) { tracker.number == 2 * face }
 
   @table.measure(@config, @survey.run(), face)
   @is_too_dim = not @table.is_measured

@@ -55,10 +55,12 @@ test "a face that gets dirty is measured again" {
   expect powers.max() == 35_711
 }
 
-test "after a pulse at the wrong time, the faces are measured again, though they'd still fit" {
+test "after a wrong time or level, the faces are measured again, though they'd still fit" {
   var scanner = Scanner(small), mirror = Mirror(small, unequal)
   _ = scanner.wait(edit mirror)
-  mirror.faces[1].stretch += each(-40.0, 40.0)
+  (stretch, dimming) = each((-40.0, 0.0), (40.0, 0.0), (0.0, 0.015))
+  mirror.faces[1].stretch += stretch
+  mirror.faces[1].reflectivity -= dimming
   _ = scanner.step(edit mirror)
   mirror.faces = unequal
   _ = scanner.step(edit mirror)

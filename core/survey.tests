@@ -43,6 +43,16 @@ test "a run never holds a stray pulse" {
   expect not survey.run().has(stray) and survey.run().size >= 78 - at
 }
 
+test "a pulse may differ from the last turn's by twice the tolerances, and no more" {
+  var mirror = Mirror(small, unequal)
+  var pulses = pulses_of(edit mirror, 10)
+  (late, brighter, is_kept) = each((48, 400, true), (49, 0, false), (0, 401, false))
+  sign = each(-1, 1)
+  pulses[19].time += sign * late
+  pulses[19].level = u16(sign * brighter + pulses[19].level)
+  expect survey_of(pulses).run().size == if is_kept { 20 } else { 0 }
+}
+
 test "the speed has to be within its tolerance" {
   (speed, is_right) = each((0.9989, false), (0.9991, true), (1.0009, true), (1.0011, false))
   var mirror = Mirror(small, unequal)

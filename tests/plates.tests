@@ -231,6 +231,19 @@ test "a second plate starts at once if the pulses never stopped" {
   rig.expect_good()
 }
 
+test "a face that dims a little is measured again between plates, and not during one" {
+  var rig = Rig(Mirror(small, unequal), 200)
+  rig.run(rows: 1)
+  before = rig.driver.correction(4)
+  rig.mirror.faces[4].reflectivity -= 0.004
+  rig.run()
+  expect rig.driver.status() == :good and rig.driver.correction(4) == before
+  for _ in 0..130 { rig.step() }
+  rig.begin_again()
+  rig.run()
+  rig.expect_good(most_ripple: 0.0001)
+}
+
 test "one sweep is enough time to load a row" {
   var rig = Rig(Mirror.realistic(small, 4), 20)
   rig.run(rows: 5)
