@@ -7,6 +7,9 @@
 - **Do the sensors report brightness?** Timing alone can't show how well a face reflects. We assume
   that each pulse comes with its height, and that the beam crosses the sensors at a fixed power.
 - **Who drives the motor?** We assume that it has its own controller. The driver only judges its speed.
+- **Should a dead sensor spoil a plate?** SPEC.md only says that a missed pulse mustn't shift the
+  corrections, so plates go on. But a face that then changes at that end of its sweep goes unnoticed,
+  and a plate with misplaced dots is called good. README.md gives the limit.
 
 ## Rules that must always hold
 1. On a good plate, every row of my bitmap was exposed once, in order, on consecutive sweeps.
@@ -16,6 +19,7 @@
 5. If my plate is spoiled, I'm told, and it's never called good afterward.
 6. An even tint comes out even: every face puts its dots in the same places, with the same energy.
 7. The laser is never driven above its limit, or left on.
+8. No pulses, timers or order of calls can crash the driver in the middle of a plate.
 
 ## Other rules
 - The first lock needs ten turns with no missed or stray pulse, and then a turn (at least 12 pulses)
@@ -27,8 +31,8 @@
 - Once locked, one missed pulse is bridged, however often, so plates go on if one sensor dies.
 - A stray pulse is ignored, unless that sensor's pulse before or after it is missed. Then it counts as
   the real pulse at the wrong time.
-- A plate that has had no line can't be spoiled, except by ending it. It lets a sweep go by whose start
-  pulse was missed, unless the timer notices that first, and a pulse has come since row 0 was loaded.
+- Row 0 only begins on a missed start pulse if the timer notices that before the sweep is over or any
+  other pulse comes, and a pulse has come since the row was loaded. Otherwise the plate waits.
 - A plate isn't good until a pulse has come on time after its last row began.
 - If a face would need more than `max_power`, the driver doesn't lock, and says `:face_too_dim`.
 - Ending a plate that isn't finished reports it as spoiled, even if no row was exposed.

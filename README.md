@@ -67,7 +67,7 @@ fn main() {
 |-|-|
 | `on_pulse(pulse)` | Takes a sensor's time and level. Returns a `Line` if a row begins. |
 | `deadline()`, `on_timer(now)` | Notice a missed pulse, and begin its row from the table instead. |
-| `next_strokes(now, edit out)` | Gives the row's on and off times. Call it until it returns 0. |
+| `next_strokes(now, edit out)` | Gives the row's on and off times. Call it until it returns 0. `out` can't be empty. |
 | `begin_plate(height)`, `end_plate()` | Begin a plate, and hear whether it's good. |
 | `wanted_row()`, `load_row(row)` | Fill the two buffers. You have at least one sweep for each row. |
 | `status()`, `lock()`, `correction(face)` | Report on the plate, the mirror and the table. |
@@ -99,28 +99,60 @@ test/full_plate.stet writes plates of 33,600 by 48,000 dots. On one x86-64 core,
 microseconds for a 150-line tint, and 30 at worst, with every other dot on. A sweep takes 1,000.
 
 ## What's proved
-These hold for calls that return.
-- A line or a stroke is only returned while `lock()` says `:locked`, and a line's power is never
-  above `max_power`.
-- A line is always for the plate's current row, and loading a row never changes the one that's being
-  exposed.
-- The count of rows moves on by one for each sweep whose row was sent. A sweep in the middle of a plate
-  either gets the next row or spoils the plate, and a plate is only good once the count is its height.
-- A good or spoiled plate stays so until `end_plate`, which succeeds only for a good one. No other
-  plate can begin before that.
-- A pulse is only accepted from the sensor that's due, within the timing tolerance. The driver's place
-  in the turn moves on by exactly one for a pulse that's accepted or bridged, and not at all for one
-  that's ignored.
+These hold for every machine that `Driver.new` accepts, and for any calls in any order. They're about
+what the driver takes and returns. That the laser and the plate do as they're told is up to the host.
+
+**A good plate is your bitmap** (core/history.stet and core/bitmap.stet say this exactly).
+- It had one line for each row that you loaded, in order, and as many rows as its height.
+- Each line's strokes are in order, apart and inside the image. By that line's dot clock, they light
+  every tick of each dot that's on in its row, and no tick of any other.
 - The dot clock fills a sweep exactly. Each dot starts within a tick of its ideal time, lasts at least
   a tick, and is within a tick of any other's length.
-- Beginning and ending a plate, loading rows, pulses, timers and fetching strokes never allocate.
+
+**Corrections stay with their faces.**
+- A line's face, power and dot clock all come from one entry of the table, whether its start pulse was
+  seen or missed. It starts at that pulse, or when that was due.
+- On a plate that isn't spoiled, no sweep that the driver counts is skipped, each line is on the face
+  after the last one's, and the table doesn't change from the first line to the last.
+- The driver's place in the turn moves on by one for a pulse that's accepted or bridged, and not at all
+  for one that's ignored. A pulse is only accepted from the sensor that's due, within the tolerances,
+  and such a pulse is never ignored. Two in a row are never bridged.
+- The proof stops at the driver's own count of the faces. That it matches the real mirror's is only
+  tested.
+
+**Exposure waits for the lock.**
+- A line or a stroke is only returned while `lock()` says `:locked`.
+- Then the table has been measured, and the driver's estimate of a turn is within `turn_tolerance`.
+  Since it last found the faces, at least a turn's worth of pulses, and at least 12, have come within
+  half the timing tolerance.
+- The table is only measured from ten turns in which the sensors took turns, every interval was within
+  an eighth of its usual length, and every turn was at the proper speed.
+- That the estimate follows the real speed, and that the table's numbers are right, are only tested.
+
+**You hear the verdict.**
+- A good or spoiled plate stays so until `end_plate`, which succeeds only for a good one. No other
+  plate can begin before that.
+- A plate only becomes good at a pulse that's accepted, and never at a timer.
+- No pulse or timer spoils a plate that has had no line.
+
+**The laser is safe.** A line's power is never above `max_power`. No stroke is returned after its time,
+and each one goes off again before the end of its line's sweep.
+
+**No call panics.** Beginning and ending a plate, loading rows, pulses, timers and fetching strokes
+also always end, and never allocate. The simulator and the demo aren't covered.
+
+## What's checked at run time
+The caller's arguments: an empty `out`, or a number outside its type's range, such as a negative time
+or a height of 0, panics unless your own code is proved to rule it out. `Driver.new` can also run out
+of memory.
 
 ## What's only tested
-- That strokes have exactly the row's dots. They're compared with a plain version, a dot at a time.
-- That the lock is gained, kept and lost when it should be, and that recognition finds the right face.
-- That these parts are joined up rightly: on the simulated plate, rows land once, in order, in place
-  and with even energy, and the corrections stay on their faces. That includes all 1,024 ways to miss
-  pulses in five sweeps, and generated mixes of outages, stray pulses and late rows.
-- That no input makes the driver panic. Its indexes and sums are checked at run time.
+- That plates get written at all. A driver that never locked would meet most of the claims above. So
+  the tests check that the lock is gained, kept and lost when it should be, also after a pause.
+- That recognition finds the right face, and that measuring gives each face the right length and power.
+- That on the simulated plate, rows land on consecutive sweeps, in place and with even energy, and the
+  corrections stay on the real faces. That includes all 1,024 ways to miss pulses in five sweeps, and
+  generated mixes of outages, stray pulses and late rows.
+- The row and the cause that a spoiled plate reports, and that you have a whole sweep to load a row.
 
 It hasn't been tried on a real machine.
