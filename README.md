@@ -114,9 +114,9 @@ what the driver takes and returns. That the laser and the plate do as they're to
   seen or missed. It starts at that pulse, or when that was due.
 - On a plate that isn't spoiled, no sweep that the driver counts is skipped, each line is on the face
   after the last one's, and the table doesn't change from the first line to the last.
-- The driver's place in the turn moves on by one for a pulse that's accepted or bridged, and not at all
-  for one that's ignored. A pulse is only accepted from the sensor that's due, within the tolerances,
-  and such a pulse is never ignored. Two in a row are never bridged.
+- The tracker, which keeps the driver's place in the turn, moves on by one for a pulse that's accepted
+  or bridged, and not at all for one that's ignored. It only accepts a pulse from the sensor that's due,
+  within the tolerances, and never ignores such a pulse. It never bridges two in a row.
 - The proof stops at the driver's own count of the faces. That it matches the real mirror's is only
   tested.
 
@@ -125,8 +125,8 @@ what the driver takes and returns. That the laser and the plate do as they're to
 - Then the table has been measured, and the driver's estimate of a turn is within `turn_tolerance`.
   Since it last found the faces, at least a turn's worth of pulses, and at least 12, have come within
   half the timing tolerance.
-- The table is only measured from ten turns in which the sensors took turns, every interval was within
-  an eighth of its usual length, and every turn was at the proper speed.
+- The table is only measured from an unbroken run of pulses: the sensors alternated, every interval was
+  within an eighth of its usual length, and every turn was at the proper speed.
 - That the estimate follows the real speed, and that the table's numbers are right, are only tested.
 
 **You hear the verdict.**

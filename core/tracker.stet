@@ -44,6 +44,8 @@ pub type Tracker {
   // The pulses that are still to be followed before the table can be trusted.
   unconfirmed: Size,
 }
+  // Only a pulse brings the lock nearer.
+  claim every pub method except [on_pulse] { @unconfirmed == old @unconfirmed }
 
 // The speed is a proper one, and the next pulse is due when the table says.
 pub spec fn Tracker.follows(self, config: Config, table: FaceTable) -> Bool {
@@ -84,7 +86,11 @@ pub fn Tracker.new(
 fn pulses_to_confirm(config: Config) -> Size { max(config.pulses_per_turn(), settling_pulses) }
 
 // Whether the table has closely predicted at least a whole turn.
-pub fn Tracker.is_confirmed(self) -> Bool { @unconfirmed == 0 }
+pub fn Tracker.is_confirmed(self) -> Bool {
+  claim if result { @unconfirmed == 0 }
+
+  @unconfirmed == 0
+}
 
 // The first moment at which the next pulse counts as missed.
 pub fn Tracker.deadline(self, config: Config) -> Int {
