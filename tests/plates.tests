@@ -173,25 +173,26 @@ test "a plate survives the death of either sensor, before or after its first row
   rig.expect_good()
 }
 
-// README.md gives this limit. The pulses that still come are the same as on a sound mirror.
-test "a dead sensor hides a change at its own end of a sweep, and no other" {
+test "a face that changes behind a dead sensor spoils the plate" {
   var rig = Rig(Mirror(small, unequal), 30)
   rig.run(rows: 10)
   (dead, moved) = (each(Sensor.all), each(Sensor.all))
   rig.mirror.faces[2].stretch += 400.0
   if moved is :start { rig.mirror.faces[2].delay -= 400.0 }
   while rig.is_busy() { rig.step([dead]) }
-  if moved != dead {
-    expect rig.driver.end_plate() fails Spoiled { cause: :lock_lost(_), .. }
-    return
+  expect rig.driver.end_plate() fails Spoiled { cause: :lock_lost(_), .. }
+}
+
+// Dimming it by 2% would spoil the plate, so dimming it until its sensor sees nothing has to.
+test "a face that goes dark at one end spoils the plate" {
+  var rig = Rig(Mirror(small, unequal), 30)
+  rig.run(rows: 6)
+  dark = each(Sensor.all)
+  while rig.is_busy() {
+    rig.step(if rig.traces.size % 6 == 2 { [dark] } else { [] })
   }
 
-  // The image is 97% of the way to the end sensor, and 400 ticks are 20 dots.
-  expect rig.driver.status() == :good
-  for row, trace in rig.traces {
-    error = nearest(trace.marks[0].from) - rig.wanted_dots(row)[0]
-    expect error == if row < 10 or trace.face != 2 { 0 } else if dead is :end { -19 } else { 1 }
-  }
+  expect rig.driver.end_plate() fails Spoiled { cause: :lock_lost(_), .. }
 }
 
 // Ends a good plate, and begins another with the same rows.
