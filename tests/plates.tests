@@ -195,6 +195,37 @@ test "a face that goes dark at one end spoils the plate" {
   expect rig.driver.end_plate() fails Spoiled { cause: :lock_lost(_), .. }
 }
 
+// For four turns, one end of the last face is 400 ticks out, and its pulse is missed, as the bits
+// of `flawed` and `missed` say. Then the plate is finished with a sound mirror.
+fn rig_with_flaw(faces: Int, sensor: Sensor, flawed: Int, missed: Int) -> Rig {
+  config = Config { ..small, faces, turn_ticks: faces * 1_000_000, margin: 17_000 }
+  var rig = Rig(Mirror(config, unequal[..faces]), 6 * faces)
+  rig.run(rows: faces)
+  for turn in 0..4 {
+    for _ in 1..faces { rig.step() }
+    if ((flawed >> turn) & 1) == 1 {
+      rig.mirror.faces[faces - 1].stretch += 400.0
+      if sensor is :start { rig.mirror.faces[faces - 1].delay -= 400.0 }
+    }
+
+    rig.step(if ((missed >> turn) & 1) == 1 { [sensor] } else { [] })
+    rig.mirror.faces = unequal[..faces]
+  }
+
+  rig.run()
+  rig
+}
+
+test "no missed pulses hide a flaw for two turns running" {
+  faces = each(1, 2, 6)
+  rig = rig_with_flaw(faces, each(Sensor.all), flawed: each(0..16), missed: each(0..16))
+  expect not rig.is_busy()
+  if rig.driver.status() is :good {
+    is_true = rig.traces.map(trace => dots_of(trace) == rig.wanted_dots(trace.line.row))
+    for row in faces..is_true.size { expect is_true[row] or is_true[row - faces] }
+  }
+}
+
 // Ends a good plate, and begins another with the same rows.
 fn Rig.begin_again(edit self) {
   @driver.end_plate()
