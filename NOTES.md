@@ -7,9 +7,9 @@
 - **Do the sensors report brightness?** Timing alone can't show how well a face reflects. We assume
   that each pulse comes with its height, and that the beam crosses the sensors at a fixed power.
 - **Who drives the motor?** We assume that it has its own controller. The driver only judges its speed.
-- **Should a dead sensor spoil a plate?** SPEC.md only says that a missed pulse mustn't shift the
-  corrections, so plates go on. But a face that then changes at that end of its sweep goes unnoticed,
-  and a plate with misplaced dots is called good. README.md gives the limit.
+- **How many missed pulses should a plate survive?** SPEC.md doesn't say. A missed pulse leaves one end
+  of one line unchecked. We allow that, but not for the same pulse in two turns running, so a dead
+  sensor spoils the plate. Allowing more would save some plates, and call some striped ones good.
 
 ## Rules that must always hold
 1. On a good plate, every row of my bitmap was exposed once, in order, on consecutive sweeps.
@@ -28,7 +28,7 @@
   If they're too alike to tell apart, or a pulse's time or level was wrong, they're measured again, and
   their numbers may change.
 - The table is measured again every ten clean turns between plates, and never during one.
-- Once locked, one missed pulse is bridged, however often, so plates go on if one sensor dies.
+- A dead sensor loses the lock, and `lock()` says `:seeking_speed` until it's mended.
 - A stray pulse is ignored, unless that sensor's pulse before or after it is missed. Then it counts as
   the real pulse at the wrong time.
 - Row 0 only begins on a missed start pulse if the timer notices that before the sweep is over or any

@@ -84,14 +84,12 @@ Between plates, after `end_plate`, do one of these:
 
 Either way, pass on every pulse and timer from the time that you load row 0.
 
-A plate is spoiled by a row or stroke that's late, two missed pulses in a row, a speed that's out of
-range, or a pulse whose time or level is beyond its tolerance. These faults go unnoticed:
+A plate is spoiled by a row or stroke that's late, two missed pulses in a row, the same pulse missed
+for two turns running (as when a sensor dies), a speed that's out of range, or a pulse whose time or
+level is beyond its tolerance. These faults go unnoticed:
 - **Any that's smaller than the tolerances,** so they set how good a good plate is.
-- **A change of any size at a pulse that's missed.** That pulse's time comes from the table. If the
-  end sensor dies during a plate and a face's sweep then grows by 400 ticks, its dots are up to 20
-  places out on the machine above, and the plate is still good. A dead start sensor likewise hides a
-  sweep that starts early or late. The driver doesn't report a dead sensor, so if that matters, count
-  each sensor's pulses in the host.
+- **A change of any size at a pulse that's missed,** if it's gone or the plate is finished by the next
+  turn. That pulse's time comes from the table, so one line may be wrong.
 - **A face that's tilted up or down, or flawed between the sensors.** Neither is corrected.
 
 ## Speed
@@ -117,6 +115,7 @@ what the driver takes and returns. That the laser and the plate do as they're to
 - The tracker, which keeps the driver's place in the turn, moves on by one for a pulse that's accepted
   or bridged, and not at all for one that's ignored. It only accepts a pulse from the sensor that's due,
   within the tolerances, and never ignores such a pulse. It never bridges two in a row.
+- The lock is lost if a pulse is missed again before it has been accepted.
 - The proof stops at the driver's own count of the faces. That it matches the real mirror's is only
   tested.
 

@@ -32,8 +32,10 @@ pub type Scanner {
   survey: Survey,
   pub readonly table: FaceTable,
   pub readonly tracker: Tracker? = none,
+  // For each pulse of the turn, whether the tracker bridged it when it was last due.
+  was_missed: List<Bool>,
   is_too_dim: Bool = false,
-}
+} where was_missed.size == config.pulses_per_turn()
   claim @config.is_workable() and @survey.suits(@config) and @table.suits(@config)
   // The mirror is only followed at a proper speed, and by a table that has been measured.
   claim if @tracker is some(tracker) { @table.is_measured and tracker.follows(@config, @table) }
@@ -70,7 +72,8 @@ pub fn Scanner.new(config: Config) -> Scanner {
   proved require config.is_workable()
   claim result.lock() != :locked
 
-  Scanner { config, survey: Survey(config), table: FaceTable(config) }
+  was_missed = List.filled(config.pulses_per_turn(), false)
+  Scanner { config, survey: Survey(config), table: FaceTable(config), was_missed }
 }
 
 pub fn Scanner.lock(self) -> Lock {
@@ -106,6 +109,13 @@ pub fn Scanner.on_pulse(edit self, pulse: Pulse, holds_table: Bool = false) -> E
   claim if (old self).lock() == :locked and holds_table { @lock() == :locked or result is :lost(_) }
   claim if (old self).lock() == :locked and holds_table { @has_moved_on(old self, result) }
 
+  // A miss is only forgotten when that very pulse is accepted.
+  claim if old @tracker is some(was) and @tracker is some(now) {
+    @was_missed == old @was_missed
+      or (now.number != was.number
+        and @was_missed == (old @was_missed).with_item_at(now.number, false))
+  }
+
   @survey.add(@config, pulse)
   edit tracker = @tracker else {
     @seek(pulse)
@@ -113,6 +123,7 @@ pub fn Scanner.on_pulse(edit self, pulse: Pulse, holds_table: Bool = false) -> E
   }
 
   step = tracker.on_pulse(@config, @table, pulse)
+  if step is :seen { @was_missed[tracker.number] = false }
   if step is :seen and @survey.is_full() and not holds_table { @measure(tracker.number / 2) }
   @report(step)
 }
@@ -125,8 +136,21 @@ pub fn Scanner.on_deadline(edit self) -> Event {
   claim if (old self).lock() == :locked { @lock() == :locked or result is :lost(_) }
   claim if (old self).lock() == :locked { @has_moved_on(old self, result) }
 
+  // No pulse is bridged for two turns running.
+  claim if @tracker is some(now) {
+    not (old @was_missed)[now.number]
+      and @was_missed == (old @was_missed).with_item_at(now.number, true)
+  }
+
   edit tracker = @tracker else return :nothing
-  @report(tracker.on_deadline(@config, @table))
+  step = tracker.on_deadline(@config, @table)
+  if step is :bridged {
+    // Its sensor may be dead or its face dark, and nothing else would check that end of the sweep.
+    if @was_missed[tracker.number] { return @report(:lost(:pulse_missed_again)) }
+    @was_missed[tracker.number] = true
+  }
+
+  @report(step)
 }
 
 // Faces that are in the table can be recognized as soon as the speed is steady. Otherwise they're
@@ -162,6 +186,7 @@ fn Scanner.start_tracking(edit self, face: Size) {
   time = run[run.size - 1].time
   turn_ticks = time - run[run.size - 1 - @config.pulses_per_turn()].time
   @tracker = Tracker(@config, @table, face, time, turn_ticks)
+  @was_missed.fill(false)
 }
 
 fn Scanner.report(edit self, step: Step) -> Event {

@@ -11,7 +11,7 @@ import ./face_table { FaceTable }
 import ./pulse { Pulse, Sensor, Time, sensor_of }
 
 // Why the mirror can't be followed any longer.
-pub type Loss = off_speed | pulses_missed | pulse_moved | level_changed
+pub type Loss = off_speed | pulses_missed | pulse_moved | level_changed | pulse_missed_again
 
 Loss is Shown {
   fn text(self) -> Text {
@@ -20,6 +20,7 @@ Loss is Shown {
       :pulses_missed => "two pulses in a row were missed"
       :pulse_moved => "a pulse came at the wrong time"
       :level_changed => "a face's brightness changed"
+      :pulse_missed_again => "the same pulse was missed for two turns running"
     }
   }
 }

@@ -164,12 +164,29 @@ test "every pattern of missed pulses is bridged, or else spoils the plate" {
   }
 }
 
-test "a plate survives the death of either sensor, before or after its first row" {
+test "a sensor that dies spoils the plate within a turn" {
   var rig = Rig(Mirror.realistic(small, 3), 200)
-  while rig.driver.lock() != :locked { rig.play(rig.mirror.next_sweep()) }
-  rig.run(rows: each(0, 1))
+  rig.run(rows: 1)
   dead = each(Sensor.all)
-  for _ in 0..201 { rig.step([dead]) }
+  for _ in 0..7 { rig.step([dead]) }
+  rig.expect_order()
+  expect rig.driver.end_plate() fails Spoiled { row: 7, cause: :lock_lost(:pulse_missed_again) }
+}
+
+test "nothing is exposed while a sensor is dead, and plates are written once it's mended" {
+  var rig = Rig(Mirror.realistic(small, 3), 20)
+  rig.run()
+  dead = each(Sensor.all)
+  for _ in 0..7 + each(0..6) { rig.step([dead]) }
+  rig.begin_again()
+  for _ in 0..200 { rig.step([dead]) }
+  expect rig.traces.is_empty() and rig.driver.lock() == :seeking_speed
+
+  // The old misses aren't held against the new lock, even before a pulse has been seen again.
+  while rig.driver.deadline() is none { rig.step() }
+  for _ in 0..6 { rig.step([dead]) }
+  expect rig.driver.deadline() is not none
+  rig.run()
   rig.expect_good()
 }
 
@@ -224,6 +241,23 @@ test "no missed pulses hide a flaw for two turns running" {
     is_true = rig.traces.map(trace => dots_of(trace) == rig.wanted_dots(trace.line.row))
     for row in faces..is_true.size { expect is_true[row] or is_true[row - faces] }
   }
+}
+
+test "a pulse may be missed in any turns, so long as no two are together" {
+  missed = each(0..16)
+  var rig = rig_with_flaw(each(1, 2, 6), each(Sensor.all), flawed: 0, missed: missed)
+  if (missed & (missed >> 1)) == 0 {
+    rig.expect_good()
+  } else {
+    expect rig.driver.end_plate() fails Spoiled { cause: :lock_lost(:pulse_missed_again), .. }
+  }
+}
+
+// README.md gives this limit. The pulses that come are the same as on a sound mirror.
+test "a flaw that comes and goes with one missed pulse is hidden, and harms one line" {
+  rig = rig_with_flaw(6, each(Sensor.all), flawed: 1, missed: 1)
+  expect rig.driver.status() == :good
+  expect rig.traces.count(trace => dots_of(trace) != rig.wanted_dots(trace.line.row)) == 1
 }
 
 // Ends a good plate, and begins another with the same rows.
