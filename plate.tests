@@ -160,6 +160,16 @@ test "a plate that has had no line isn't spoiled by a sweep that's already over"
   expect line is none and driver.status() == :waiting
 }
 
+test "a plate isn't begun on a start pulse that hasn't come" {
+  var (driver, pulses) = ready(1)
+  _ = driver.on_pulse(Pulse { sensor: :end, time: pulses[0].time - 1000, level: 900 })
+
+  // The mirror may have stopped or been jolted. At the later time, the first dot has gone by too.
+  expect driver.on_timer(pulses[0].time + each(25, 690_000)) is none
+  _ = driver.on_timer(1 << 62)
+  expect driver.status() == :waiting
+}
+
 test "the timer only begins row 0 once a pulse has come since it was loaded" {
   var (driver, pulses) = ready(2)
   expect driver.on_timer(pulses[0].time + 25) is none and driver.status() == :waiting
