@@ -93,6 +93,11 @@ pub type Driver {
     }
   }
 
+  // Only a pulse starts a plate, so a blank one is never risked on a guess.
+  claim every pub method except [on_pulse, end_plate] {
+    if (old self).status() is :waiting { @status() is :waiting }
+  }
+
   // Only a pulse makes a plate good.
   claim every pub method except [on_pulse] {
     if @status() is :good { (old self).status() is :good }
@@ -268,8 +273,8 @@ pub fn Driver.on_pulse(edit self, sensed: Pulse) -> Line? {
       or line.start == (old self).scanner.tracker?.due
   }
 
-  // A plate only becomes good at a pulse that the tracker took as the one that was due.
-  claim if @status() is :good and (old self).status() is not :good {
+  // A plate only starts, or becomes good, at a pulse that the tracker took as the one that was due.
+  claim if @status() != (old self).status() and @status() is :writing | :good {
     @scanner.tracker is some(tracker)
       and tracker.time == sensed.time
       and not tracker.has_just_bridged()
