@@ -31,8 +31,7 @@
 - A dead sensor loses the lock, and `lock()` says `:seeking_speed` until it's mended.
 - A stray pulse is ignored, unless that sensor's pulse before or after it is missed. Then it counts as
   the real pulse at the wrong time.
-- Row 0 only begins on a missed start pulse if the timer notices that before the sweep is over or any
-  other pulse comes, and a pulse has come since the row was loaded. Otherwise the plate waits.
+- Row 0 never begins on a missed start pulse. The plate waits for one that's seen.
 - A plate isn't good until a pulse has come on time after its last row began.
 - If a face would need more than `max_power`, the driver doesn't lock, and says `:face_too_dim`.
 - Ending a plate that isn't finished reports it as spoiled, even if no row was exposed.

@@ -66,7 +66,7 @@ fn main() {
 | Call | What it does |
 |-|-|
 | `on_pulse(pulse)` | Takes a sensor's time and level. Returns a `Line` if a row begins. |
-| `deadline()`, `on_timer(now)` | Notice a missed pulse, and begin its row from the table instead. |
+| `deadline()`, `on_timer(now)` | Notice a missed pulse, and begin its row from the table, except row 0. |
 | `next_strokes(now, edit out)` | Gives the row's on and off times. Call it until it returns 0. `out` can't be empty. |
 | `begin_plate(height)`, `end_plate()` | Begin a plate, and hear whether it's good. |
 | `wanted_row()`, `load_row(row)` | Fill the two buffers. You have at least one sweep for each row. |
@@ -120,7 +120,8 @@ what the driver takes and returns. That the laser and the plate do as they're to
   tested.
 
 **Exposure waits for the lock.**
-- A line or a stroke is only returned while `lock()` says `:locked`.
+- A line or a stroke is only returned while `lock()` says `:locked`, and a plate only starts at a
+  pulse that's accepted.
 - Then the table has been measured, and the driver's estimate of a turn is within `turn_tolerance`.
   Since it last found the faces, at least a turn's worth of pulses, and at least 12, have come within
   half the timing tolerance.

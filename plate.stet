@@ -64,9 +64,6 @@ pub type Driver {
   buffers: [row_buffer.RowBuffer; 2],
   job: job.Job? = none,
   exposure: Exposure? = none,
-  // Whether a pulse has come since row 0 was loaded. Until then, the deadline may be left over from
-  // before a pause, and its sweep may be long gone.
-  is_deadline_fresh: Bool = false,
   // Each method's claims say that this is just what it took from the host, or returned.
   history: ProofOnly<History> = proof_only(History {}),
 }
@@ -192,7 +189,7 @@ pub fn Driver.status(self) -> Status {
   }
 }
 
-// Exposure starts by itself, once the mirror is locked and the first row is loaded.
+// Exposure starts by itself, at the first start pulse with the mirror locked and row 0 loaded.
 pub fn Driver.begin_plate(edit self, height: Height) fails Refusal {
   claim never allocates
   claim terminates
@@ -253,7 +250,6 @@ pub fn Driver.load_row(edit self, row: [u8]) fails Spoiled | Refusal {
   if row.size != @scanner.config.row_bytes() { fail Refusal.wrong_row_size }
   @buffers[number % 2].load(row)
   plate.note_loaded()
-  if number == 0 { @is_deadline_fresh = false }
   @history = proof_only(@history.with_row(@buffers[number % 2].row))
 }
 
@@ -285,9 +281,7 @@ pub fn Driver.on_pulse(edit self, sensed: Pulse) -> Line? {
     if result is none { @status() is :waiting } else { @status() is :writing }
   }
 
-  // This pulse may end an overdue sweep, or lose the lock, so a plate can't start on that one.
-  overdue = @catch_up(sensed.time, may_start_plate: false)
-  @is_deadline_fresh = true
+  overdue = @catch_up(sensed.time)
   event = @scanner.on_pulse(sensed, holds_table: @status() is :writing)
   begun = apply(event, @scanner.config, edit @job, edit @exposure, edit @history)
   if @exposure is none { none } else { begun else overdue }
@@ -305,30 +299,22 @@ pub fn Driver.on_timer(edit self, now: Time) -> Line? {
   // One call catches up, however late it is.
   claim if @deadline() is some(deadline) { now < deadline }
 
-  // A plate that has had no line is never spoiled, and starts with the first that's returned.
-  claim if (old self).status() is :waiting {
-    if result is none { @status() is :waiting } else { @status() is :writing }
-  }
-
-  @catch_up(now, may_start_plate: @is_deadline_fresh)
+  @catch_up(now)
 }
 
 // Handles the deadlines that have come.
-fn Driver.catch_up(edit self, now: Time, may_start_plate: Bool) -> Line? {
+fn Driver.catch_up(edit self, now: Time) -> Line? {
   // The second miss in a row loses the lock, so there are never more than two.
   var begun: Line? = none
   for _ in 0..2 {
-    if @scanner.is_overdue(now) { begun = @on_deadline(now, may_start_plate) }
+    if @scanner.is_overdue(now) { begun = @on_deadline() }
   }
 
   begun
 }
 
-// A plate that's waiting lets the sweep go by, unless it may start, and the sweep isn't over.
-fn Driver.on_deadline(edit self, now: Time, may_start_plate: Bool) -> Line? {
-  is_waiting = @status() is :waiting
+fn Driver.on_deadline(edit self) -> Line? {
   event = @scanner.on_deadline()
-  if is_waiting and (not may_start_plate or @scanner.is_overdue(now)) { return none }
   apply(event, @scanner.config, edit @job, edit @exposure, edit @history)
 }
 

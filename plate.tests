@@ -170,12 +170,11 @@ test "a plate isn't begun on a start pulse that hasn't come" {
   expect driver.status() == :waiting
 }
 
-test "the timer only begins row 0 once a pulse has come since it was loaded" {
+test "a plate whose first start pulse is missed begins at the next" {
   var (driver, pulses) = ready(2)
   expect driver.on_timer(pulses[0].time + 25) is none and driver.status() == :waiting
   _ = driver.on_pulse(pulses[1])
-  driver.load_row(row)
-  expect driver.on_timer(pulses[2].time + 25)?.row == 0
+  expect driver.on_pulse(pulses[2])?.row == 0
 }
 
 test "ending a plate early stops it" {

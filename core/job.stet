@@ -62,14 +62,14 @@ pub fn Job.begin_sweep(edit self, is_seen: Bool) -> Bool {
   require @phase is not :exposing
   claim result == (@phase is :exposing) and @row == old @row
 
-  // A plate that's ready starts at once.
-  claim if old @phase is :waiting { result == (@loaded > 0) }
+  // A plate that's ready starts at the first start pulse that's seen.
+  claim if old @phase is :waiting { result == (@loaded > 0 and is_seen) }
 
   // No sweep is skipped in the middle of a plate that isn't spoiled.
   claim if old @phase is :between_rows and @row < @height { result or @phase is :spoiled(_) }
 
   match @phase {
-    :waiting if @loaded > 0 => @phase = :exposing
+    :waiting if @loaded > 0 and is_seen => @phase = :exposing
     // The last row's end pulse was missed, so this pulse vouches for it instead.
     :between_rows if @row == @height => if is_seen { @phase = :good }
     :between_rows => if @row < @loaded { @phase = :exposing } else { @spoil(:row_late) }

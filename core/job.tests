@@ -15,7 +15,7 @@ test "a plate waits for its first row, unharmed by a lost lock" {
   expect not job.begin_sweep(true)
   job.spoil(:lock_lost(:off_speed))
   job.load_all_wanted()
-  expect job.phase == :waiting and job.begin_sweep(each(true, false))
+  expect not job.begin_sweep(false) and job.phase == :waiting and job.begin_sweep(true)
 }
 
 test "a plate isn't good until a pulse has come after its last row" {
