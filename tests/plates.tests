@@ -137,6 +137,33 @@ test "the longest turn works at both ends of its range, with one face or a thous
   rig.expect_good()
 }
 
+// The counter runs at 50 MHz, and the sensors' noise is within an eighth of the timing tolerance.
+fn fast_machine(faces: Int, turn_tolerance: Int) -> Config {
+  Config {
+    ..small,
+    faces,
+    turn_ticks: 100_000,
+    turn_tolerance,
+    sweep_ticks: 70_000 / faces,
+    timing_tolerance: 8,
+    span: 200,
+    margin: 50,
+  }
+}
+
+// Unless the machine is refused, a mirror at exactly the proper speed has to write a good plate.
+fn expect_refused_or_good(config: Config, seed: Int) {
+  if config.error() is not none { return }
+  var rig = Rig(Mirror(config, List.filled(config.faces, Face {}), seed), 1000)
+  rig.mirror.jitter = 0.5
+  rig.run()
+  rig.expect_good()
+}
+
+test "twelve faces and a motor that's held to 0.01% don't spoil plates" {
+  expect_refused_or_good(fast_machine(faces: 12, turn_tolerance: 10), seed: 0)
+}
+
 test "nothing is exposed while the speed is wrong" {
   var rig = Rig(Mirror.realistic(small, 1), 10)
   rig.mirror.target_speed = each(0.5, 0.998, 1.002, 2.0)
