@@ -132,6 +132,9 @@ pub fn Tracker.on_pulse(edit self, config: Config, table: FaceTable, pulse: Puls
     }
   }
 
+  // No one pulse can make a mirror at its proper speed seem to be out of range.
+  claim if old @turn_ticks == config.turn_ticks { result != :lost(:off_speed) }
+
   // Only a pulse that's within half the timing tolerance brings the lock nearer, and by just one.
   claim @unconfirmed >= old @unconfirmed
     or (@unconfirmed == old @unconfirmed - 1

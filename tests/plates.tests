@@ -164,6 +164,11 @@ test "twelve faces and a motor that's held to 0.01% don't spoil plates" {
   expect_refused_or_good(fast_machine(faces: 12, turn_tolerance: 10), seed: 0)
 }
 
+test "no machine that's accepted takes its sensors' noise for a wrong speed" {
+  config = fast_machine(each(1, 2, 6, 12, 24, 48), each(1, 2, 4, 8, 12, 24, 48, 96, 192))
+  expect_refused_or_good(config, seed: each(0..2))
+}
+
 test "nothing is exposed while the speed is wrong" {
   var rig = Rig(Mirror.realistic(small, 1), 10)
   rig.mirror.target_speed = each(0.5, 0.998, 1.002, 2.0)
