@@ -36,4 +36,5 @@
 - If a face would need more than `max_power`, the driver doesn't lock, and says `:face_too_dim`.
 - Ending a plate that isn't finished reports it as spoiled, even if no row was exposed.
 - A row's bits after its last dot are ignored. A row with the wrong number of bytes is refused.
-- A turn can't be set to more than 2^30 ticks, or its tolerance to more than 1/32 of that setting.
+- A turn can't be set to more than 2^30 ticks, or its tolerance to more than 1/32 of that setting
+  or less than `faces * timing_tolerance / 2`.

@@ -9,7 +9,9 @@ pub type Count = Int where 1 <= it <= 1 << 30
 
 pub data Config {
   faces: Count,
-  // One turn of the mirror at its proper speed, and how far from that a turn may be.
+  // One turn of the mirror at its proper speed, and how far from that a turn may be. The
+  // driver's estimate of a turn has to stay within that too, and has `faces` times the sensors'
+  // noise.
   turn_ticks: Ticks,
   turn_tolerance: Ticks,
   // From the start sensor to the end sensor, at that speed. It only has to be roughly right.
@@ -33,6 +35,7 @@ pub type ConfigError =
   | clock_too_slow
   | image_too_near_sensor
   | power_above_limit
+  | turn_tolerance_too_narrow
 
 ConfigError is Shown {
   fn text(self) -> Text {
@@ -42,6 +45,7 @@ ConfigError is Shown {
       :clock_too_slow => "a dot must last at least 2 ticks"
       :image_too_near_sensor => "the image must be 4 timing tolerances inside both sensors"
       :power_above_limit => "power is above max_power"
+      :turn_tolerance_too_narrow => "turn_tolerance must be at least faces * timing_tolerance / 2"
     }
   }
 }
@@ -49,6 +53,7 @@ ConfigError is Shown {
 // What the rest of the driver relies on, of a machine that has no error.
 pub spec fn Config.is_workable(self) -> Bool {
   32 * @turn_tolerance <= @turn_ticks
+    and @faces * @timing_tolerance <= 2 * @turn_tolerance
     and @sweep_ticks >= 8
     and @flyback_ticks() >= 8
     and 2 * @span <= @sweep_ticks
@@ -64,6 +69,9 @@ pub fn Config.error(self) -> ConfigError? {
 
   // One pulse mustn't be mistaken for the next.
   if min(@sweep_ticks, @flyback_ticks()) < 8 * @timing_tolerance { return :pulses_too_close }
+
+  // One pulse can move the estimate of a turn this far, so noise would pass for a wrong speed.
+  if @faces * @timing_tolerance > 2 * @turn_tolerance { return :turn_tolerance_too_narrow }
 
   // The fastest face, at the highest speed, still needs a tick for each dot.
   if @sweep_ticks < 2 * @span { return :clock_too_slow }

@@ -138,8 +138,9 @@ test "the longest turn works at both ends of its range, with one face or a thous
 }
 
 // The counter runs at 50 MHz, and the sensors' noise is within an eighth of the timing tolerance.
-fn fast_machine(faces: Int, turn_tolerance: Int) -> Config {
-  Config {
+test "no machine that's accepted takes its sensors' noise for a wrong speed" {
+  (faces, turn_tolerance) = (each(1, 2, 6, 12, 24, 48), each(1, 2, 4, 8, 10, 12, 24, 48, 96, 192))
+  config = Config {
     ..small,
     faces,
     turn_ticks: 100_000,
@@ -149,24 +150,16 @@ fn fast_machine(faces: Int, turn_tolerance: Int) -> Config {
     span: 200,
     margin: 50,
   }
-}
 
-// Unless the machine is refused, a mirror at exactly the proper speed has to write a good plate.
-fn expect_refused_or_good(config: Config, seed: Int) {
-  if config.error() is not none { return }
-  var rig = Rig(Mirror(config, List.filled(config.faces, Face {}), seed), 1000)
+  if turn_tolerance < 4 * faces {
+    expect Driver(config) fails :turn_tolerance_too_narrow
+    return
+  }
+
+  var rig = Rig(Mirror(config, List.filled(faces, Face {}), seed: each(0..2)), 1000)
   rig.mirror.jitter = 0.5
   rig.run()
   rig.expect_good()
-}
-
-test "twelve faces and a motor that's held to 0.01% don't spoil plates" {
-  expect_refused_or_good(fast_machine(faces: 12, turn_tolerance: 10), seed: 0)
-}
-
-test "no machine that's accepted takes its sensors' noise for a wrong speed" {
-  config = fast_machine(each(1, 2, 6, 12, 24, 48), each(1, 2, 4, 8, 12, 24, 48, 96, 192))
-  expect_refused_or_good(config, seed: each(0..2))
 }
 
 test "nothing is exposed while the speed is wrong" {
