@@ -19,3 +19,16 @@ test "a realistic mirror starts slowly, and comes up to speed" {
   expect sweeps[6].start - sweeps[0].start > 9e6
   expect (sweeps[299].start - sweeps[293].start - 6e6).abs() < 400.0
 }
+
+test "a mirror that coasts to a stop gives no more pulses" {
+  var mirror = Mirror(small, List.filled(6, Face {}))
+  mirror.target_speed = 0.0
+  for _ in 0..each(1000, 20_000) { _ = mirror.next_sweep() }
+  expect mirror.next_sweep().pulses.is_empty()
+}
+
+test "a pulse from before the counter started is missed" {
+  var mirror =
+    Mirror(Config { ..small, sweep_ticks: 999_800 }, List.filled(6, Face { delay: -150.0 }))
+  expect mirror.next_sweep().pulses.map(pulse => pulse.sensor) == [:end]
+}
