@@ -4,6 +4,9 @@
 
 pub module
 
+// Users try odd machines on it, and a crash here would look like the driver's.
+must only panic explicitly
+
 import math { tau }
 import random
 import ./plate { Config, Driver, Line, Pulse, Sensor, Stroke }
