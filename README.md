@@ -139,7 +139,8 @@ what the driver takes and returns. That the laser and the plate do as they're to
 and each one goes off again before the end of its line's sweep.
 
 **No call panics.** Beginning and ending a plate, loading rows, pulses, timers and fetching strokes
-also always end, and never allocate. The simulator and the demo aren't covered.
+also always end, and never allocate. The simulator's indexes and ranges are proved safe too, for a
+mirror with at least one face. The demo isn't covered.
 
 ## What's checked at run time
 The caller's arguments: an empty `out`, or a number outside its type's range, such as a negative time

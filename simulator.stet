@@ -9,7 +9,7 @@ must only panic explicitly
 
 import math { tau }
 import random
-import ./plate { Config, Driver, Line, Pulse, Sensor, Stroke }
+import ./plate { Config, Driver, Line, Pulse, Sensor, Stroke, Time }
 
 // How one face differs from a perfect one.
 pub data Face {
@@ -37,7 +37,7 @@ pub type Mirror {
   sweeps: Int = 0,
   time: F64 = 0.0,
   rng: random.Rng,
-}
+} where faces.size > 0, sweeps >= 0
 
 // What really happened in one sweep.
 pub data Sweep {
@@ -48,7 +48,8 @@ pub data Sweep {
   start: F64,
   end: F64,
   until: F64,
-  // What the sensors made of it, in order. Remove one to have it missed, or add a stray one.
+  // What the sensors made of it, in order. Remove one to have it missed, or add a stray one. A
+  // crossing outside the counter's range gives none, as once the mirror has stopped.
   pulses: List<Pulse>,
 }
 
@@ -98,6 +99,10 @@ pub fn Mirror.next_sweep(edit self) -> Sweep {
   @time += period / speed
   @speed += (@target_speed - @speed) * 0.05
 
+  var pulses = List<Pulse>()
+  if @sense(:start, start, face.reflectivity) is some(pulse) { pulses.push(pulse) }
+  if @sense(:end, end, face.reflectivity) is some(pulse) { pulses.push(pulse) }
+
   Sweep {
     number,
     face: number % @faces.size,
@@ -105,7 +110,7 @@ pub fn Mirror.next_sweep(edit self) -> Sweep {
     start,
     end,
     until: @time,
-    pulses: [@sense(:start, start, face.reflectivity), @sense(:end, end, face.reflectivity)],
+    pulses,
   }
 }
 
@@ -125,14 +130,14 @@ pub fn Mirror.play(self, sweep: Sweep, edit driver: Driver) -> List<Trace> {
 }
 
 fn Mirror.run_timer(self, sweep: Sweep, until: F64, edit driver: Driver, edit traces: List<Trace>) {
-  while driver.deadline() is some(now) and F64(now) <= until {
+  while driver.deadline() is some(due) and Time.of(due) is some(now) and F64(now) <= until {
     if driver.on_timer(now) is some(line) {
       traces.push(@burn(sweep, line, fetch_strokes(edit driver, now)))
     }
   }
 }
 
-fn fetch_strokes(edit driver: Driver, now: Int) -> List<Stroke> {
+fn fetch_strokes(edit driver: Driver, now: Time) -> List<Stroke> {
   var strokes = List<Stroke>(), queue = [Stroke {}; 64]
   loop {
     count = driver.next_strokes(now, edit queue)
@@ -160,8 +165,8 @@ pub fn Mirror.burn(self, sweep: Sweep, line: Line, strokes: [Stroke]) -> Trace {
   }
 }
 
-fn Mirror.sense(edit self, sensor: Sensor, time: F64, reflectivity: F64) -> Pulse {
-  ticks = (time + noise(edit @rng, @jitter)).round().to_int() else panic("the mirror has stopped")
+fn Mirror.sense(edit self, sensor: Sensor, time: F64, reflectivity: F64) -> Pulse? {
+  ticks = try Time.of(try (time + noise(edit @rng, @jitter)).round().to_int())
   level = full_level * reflectivity + noise(edit @rng, @level_noise)
 
   // A real sensor saturates too.

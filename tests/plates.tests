@@ -172,6 +172,15 @@ test "nothing is exposed while the speed is wrong" {
   rig.expect_good()
 }
 
+test "a motor that's switched off spoils the plate" {
+  var rig = Rig(Mirror.realistic(small, 1), 10)
+  rig.run(rows: 3)
+  rig.mirror.target_speed = 0.0
+  for _ in 0..1000 { rig.step() }
+  expect rig.driver.lock() == :seeking_speed
+  expect rig.driver.end_plate() fails Spoiled { row: 4, cause: :lock_lost(:pulse_moved) }
+}
+
 test "every pattern of missed pulses is bridged, or else spoils the plate" {
   var rig = Rig(Mirror.realistic(small, 2), 6)
   rig.run(rows: 1)
