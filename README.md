@@ -115,7 +115,8 @@ what the driver takes and returns. That the laser and the plate do as they're to
 - The tracker, which keeps the driver's place in the turn, moves on by one for a pulse that's accepted
   or bridged, and not at all for one that's ignored. It only accepts a pulse from the sensor that's due,
   within the tolerances, and never ignores such a pulse. It never bridges two in a row.
-- The lock is lost if a pulse is missed again before it has been accepted.
+- The lock is lost whenever the tracker finds a fault, or a pulse is missed again before it has been
+  accepted. A plate that's being written is then spoiled.
 - The proof stops at the driver's own count of the faces. That it matches the real mirror's is only
   tested.
 
@@ -136,7 +137,7 @@ what the driver takes and returns. That the laser and the plate do as they're to
 - No pulse or timer spoils a plate that has had no line.
 
 **The laser is safe.** A line's power is never above `max_power`. No stroke is returned after its time,
-and each one goes off again before the end of its line's sweep.
+and each one goes off again before its line's end pulse is due.
 
 **No call panics.** Beginning and ending a plate, loading rows, pulses, timers and fetching strokes
 also always end, and never allocate. The simulator's indexes and ranges are proved safe too, for a
@@ -154,6 +155,8 @@ of memory.
 - That on the simulated plate, rows land on consecutive sweeps, in place and with even energy, and the
   corrections stay on the real faces. That includes all 1,024 ways to miss pulses in five sweeps, and
   generated mixes of outages, stray pulses and late rows.
+- That a pulse counts as missed just after its tolerance, and that strokes are over by the earliest
+  time when the end pulse would be accepted.
 - The row and the cause that a spoiled plate reports, and that you have a whole sweep to load a row.
 
 It hasn't been tried on a real machine.

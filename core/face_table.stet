@@ -18,8 +18,11 @@ const measured_turns = survey.turns - 1
 // One of a turn's pulses, and the time from it to the next.
 type Mark { level: u16 = 0, share: Share = 0 }
 
-pub type FaceTable { marks: List<Mark>, powers: List<u16>, pub readonly is_measured: Bool = false }
-  where marks.size == 2 * powers.size
+pub type FaceTable {
+  marks: List<Mark>,
+  pub readonly powers: List<u16>,
+  pub readonly is_measured: Bool = false,
+} where marks.size == 2 * powers.size
 
 pub fn FaceTable.new(config: Config) -> FaceTable {
   claim result.suits(config) and not result.is_measured
@@ -47,6 +50,8 @@ spec fn least_share(config: Config) -> Int {
 }
 
 pub spec fn FaceTable.faces(self) -> Int { @powers.size }
+
+pub spec fn FaceTable.level(self, number: Int) -> Int { @marks.get(number)?.level else 0 }
 
 pub fn FaceTable.forget(edit self) { @is_measured = false }
 

@@ -49,7 +49,7 @@ pub spec fn Scanner.is_under_way(self, sweep: Sweep) -> Bool {
     and sweep.start == tracker.time
     and sweep.ticks == @table.ticks_after(2 * sweep.face, tracker.turn_ticks)
     and sweep.ticks >= @config.span
-    and sweep.power == @table.power(sweep.face)
+    and sweep.power == @table.powers.get(sweep.face)
 }
 
 // Whether the event tells the whole of how a locked scanner has moved on from `before`.
@@ -109,6 +109,9 @@ pub fn Scanner.on_pulse(edit self, pulse: Pulse, holds_table: Bool = false) -> E
   claim if (old self).lock() == :locked and holds_table { @lock() == :locked or result is :lost(_) }
   claim if (old self).lock() == :locked and holds_table { @has_moved_on(old self, result) }
 
+  // A loss that the tracker finds is never kept back.
+  claim if Tracker.on_pulse returned :lost(_) { result is :lost(_) and @tracker is none }
+
   // A miss is only forgotten when that very pulse is accepted.
   claim if old @tracker is some(was) and @tracker is some(now) {
     @was_missed == old @was_missed
@@ -135,6 +138,8 @@ pub fn Scanner.on_deadline(edit self) -> Event {
 
   claim if (old self).lock() == :locked { @lock() == :locked or result is :lost(_) }
   claim if (old self).lock() == :locked { @has_moved_on(old self, result) }
+
+  claim if Tracker.on_deadline returned :lost(_) { result is :lost(_) and @tracker is none }
 
   // No pulse is bridged for two turns running.
   claim if @tracker is some(now) {

@@ -111,6 +111,7 @@ pub fn Tracker.on_pulse(edit self, config: Config, table: FaceTable, pulse: Puls
       and @time == pulse.time
       and (pulse.sensor is :start) == (@number % 2 == 0)
       and old @due - config.timing_tolerance <= pulse.time <= old @due + config.timing_tolerance
+      and (Int(pulse.level) - table.level(@number)).abs() <= config.level_tolerance
       and config.turn_ticks - config.turn_tolerance <= @turn_ticks
       and @turn_ticks <= config.turn_ticks + config.turn_tolerance
   } else {
@@ -125,11 +126,16 @@ pub fn Tracker.on_pulse(edit self, config: Config, table: FaceTable, pulse: Puls
   spec next = (old @number + 1) % (2 * config.faces)
   claim if (pulse.sensor is :start) == (next % 2 == 0)
       and (pulse.time - old @due).abs() <= config.timing_tolerance {
-    if table.level_error(next, pulse) > config.level_tolerance {
+    if (Int(pulse.level) - table.level(next)).abs() > config.level_tolerance {
       result == :lost(:level_changed)
     } else {
       result is :seen | :lost(:off_speed)
     }
+  }
+
+  // A stray pulse is noted, and is only ignored if its sensor's last pulse wasn't missed.
+  claim if result is :ignored {
+    (old @conduct)[Int(pulse.sensor)] is not :missed and @conduct[Int(pulse.sensor)] is :strayed
   }
 
   // No one pulse can make a mirror at its proper speed seem to be out of range.
@@ -185,6 +191,9 @@ pub fn Tracker.on_deadline(edit self, config: Config, table: FaceTable) -> Step 
   claim if result is :bridged {
     @number == (old @number + 1) % (2 * config.faces) and @time == old @due
   }
+
+  // A pulse isn't bridged after a stray one from its sensor, which may have been the real one.
+  claim if result is :bridged { (old @conduct)[@number % 2] is not :strayed }
 
   // Two pulses in a row are never bridged.
   claim if result is :bridged { @has_just_bridged() and not (old self).has_just_bridged() }

@@ -61,7 +61,15 @@ fn Host.receive(edit self, line: Line?) {
 fn Host.fetch(edit self, now: Int, room: Size) -> Size {
   var out = List.filled(room, Stroke {})
   count = @driver.next_strokes(now, edit out)
-  if count > 0 { @given[@given.size - 1].strokes.extend(out[..count]) }
+  if count > 0 {
+    edit given = @given[@given.size - 1]
+    given.strokes.extend(out[..count])
+
+    // The row is over by the earliest time when its end pulse would be accepted.
+    deadline = @driver.deadline() else panic("strokes only come while it's locked")
+    expect given.line.start + out[count - 1].off < deadline - 2 * @machine.timing_tolerance
+  }
+
   count
 }
 
