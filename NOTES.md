@@ -6,6 +6,12 @@
   its row spoils the plate.
 - **Do the sensors report brightness?** Timing alone can't show how well a face reflects. We assume
   that each pulse comes with its height, and that the beam crosses the sensors at a fixed power.
+  If every level is 0, the driver says `:face_too_dim` and never locks.
+- **Should the driver judge the overall light?** It has no setting for a proper level, so a laser that
+  fades between plates, or a sensor that saturates, gives a bad plate that's called good. With a range
+  of levels in `Config`, it could refuse to lock.
+- **Should a plate wait for a fresh table?** It starts at once, so plates with no time between them
+  can be spoiled by slow drift. Waiting would add about ten turns to each plate.
 - **Who drives the motor?** We assume that it has its own controller. The driver only judges its speed.
 - **How many missed pulses should a plate survive?** SPEC.md doesn't say. A missed pulse leaves one end
   of one line unchecked. We allow that, but not for the same pulse in two turns running, so a dead
@@ -23,14 +29,15 @@
 
 ## Other rules
 - The first lock needs ten turns with no missed or stray pulse, and then a turn (at least 12 pulses)
-  within half the tolerances. Until then the plate waits, however long that takes.
+  within half the timing and level tolerances. Until then the plate waits, however long that takes.
 - After missed pulses or a wrong speed, the faces are recognized from the table in about three turns.
   If they're too alike to tell apart, or a pulse's time or level was wrong, they're measured again, and
   their numbers may change.
 - The table is measured again every ten clean turns between plates, and never during one.
 - A dead sensor loses the lock, and `lock()` says `:seeking_speed` until it's mended.
 - A stray pulse is ignored, unless that sensor's pulse before or after it is missed. Then it counts as
-  the real pulse at the wrong time.
+  the real pulse at the wrong time. One that comes first within the timing tolerance is taken for the
+  real pulse.
 - Row 0 never begins on a missed start pulse. The plate waits for one that's seen.
 - A plate isn't good until a pulse has come on time after its last row began.
 - If a face would need more than `max_power`, the driver doesn't lock, and says `:face_too_dim`.

@@ -76,8 +76,9 @@ Give it pulses and timers in order of time, one call at a time. Start the plate 
 core/config.stet explains each setting.
 
 Between plates, after `end_plate`, do one of these:
-- Keep passing on the pulses and timers. The lock is kept, the table follows the machine as it warms
-  up, and the next plate starts as soon as its first row is loaded.
+- Keep passing on the pulses and timers. The lock is kept, and the next plate starts as soon as its
+  first row is loaded. Leave eleven clean turns before that, so that the table follows the machine
+  as it warms up. Otherwise small changes add up from plate to plate, until one is spoiled.
 - Stop calling, for as long as you like. `lock()` and `deadline()` are then out of date until the
   next pulse, and the next plate waits for the lock again. Throw away any pulses that queued up
   meanwhile, since the driver would take them for the present.
@@ -90,6 +91,9 @@ level is beyond its tolerance. These faults go unnoticed:
 - **Any that's smaller than the tolerances,** so they set how good a good plate is.
 - **A change of any size at a pulse that's missed,** if it's gone or the plate is finished by the next
   turn. That pulse's time comes from the table, so one line may be wrong.
+- **Light that all the faces lose between plates.** The driver only evens out the faces, so a laser at
+  half its brightness gives a good plate with half the energy.
+- **A sensor that saturates.** Faces that give the same level get the same power, however they differ.
 - **A face that's tilted up or down, or flawed between the sensors.** Neither is corrected.
 
 ## Speed

@@ -9,12 +9,13 @@ pub type Count = Int where 1 <= it <= 1 << 30
 
 pub data Config {
   faces: Count,
-  // One turn of the mirror at its proper speed, and how far from that a turn may be. The
-  // driver's estimate of a turn has to stay within that too, and has `faces` times the sensors'
-  // noise.
+  // One turn of the mirror at its proper speed, and how far from that a turn may be. The driver's
+  // estimate has to stay within that too, and it has `faces` times the sensors' noise.
   turn_ticks: Ticks,
   turn_tolerance: Ticks,
-  // From the start sensor to the end sensor, at that speed. It only has to be roughly right.
+  // From the start sensor to the end sensor, at that speed. The driver only locks if every real
+  // sweep is within an eighth of this, and every gap between sweeps within an eighth of what's left
+  // of a face's time. So if sweeps take 90% of a turn, it has to be right to about 1%.
   sweep_ticks: Ticks,
   // How far a pulse's time and level may be from what's expected of its face. Allow about eight
   // times the sensors' noise. Faults that are smaller than these go unnoticed.

@@ -162,6 +162,16 @@ test "no machine that's accepted takes its sensors' noise for a wrong speed" {
   rig.expect_good()
 }
 
+test "the setting for a sweep may be out by an eighth of the gap after it, and no more" {
+  mirror = Mirror.realistic(Config { ..small, sweep_ticks: 900_000 }, 1)
+  (sweep_ticks, locks) = each((885_000, false), (887_000, true), (910_000, true), (912_000, false))
+  var rig = Rig(mirror, 10)
+  rig.driver = Driver(Config { ..small, sweep_ticks })
+  rig.driver.begin_plate(10)
+  rig.run()
+  if locks { rig.expect_good() } else { expect rig.driver.lock() == :seeking_speed }
+}
+
 test "nothing is exposed while the speed is wrong" {
   var rig = Rig(Mirror.realistic(small, 1), 10)
   rig.mirror.target_speed = each(0.5, 0.998, 1.002, 2.0)
@@ -342,6 +352,44 @@ test "a face that dims a little is measured again between plates, and not during
   rig.begin_again()
   rig.run()
   rig.expect_good(most_ripple: 0.0001)
+}
+
+// README.md gives the limits in the next three tests.
+test "small changes add up over plates that have no time between them" {
+  var rig = Rig(Mirror(small, unequal), 200)
+  idle = each(0, 11 * 6)
+  for _ in 0..2 {
+    rig.run(rows: 1)
+    rig.mirror.faces[4].reflectivity -= 0.006
+    rig.run()
+    if rig.driver.status() is not :good { break }
+    for _ in 0..idle { rig.step() }
+    rig.begin_again()
+  }
+
+  if idle == 0 {
+    expect rig.driver.end_plate() fails Spoiled { cause: :lock_lost(:level_changed), .. }
+  } else {
+    expect rig.driver.status() == :waiting
+  }
+}
+
+test "light that all the faces lose between plates isn't made up" {
+  var rig = Rig(Mirror(small, unequal), 10)
+  rig.run()
+  energy = rig.traces[0].energy
+  for edit face in rig.mirror.faces { face.reflectivity /= 2.0 }
+  rig.begin_again()
+  rig.run()
+  rig.expect_good()
+  expect (rig.traces[0].energy / energy - 0.5).abs() < 0.001
+}
+
+test "faces that saturate the sensors aren't evened out" {
+  var rig =
+    Rig(Mirror(small, List.filled(5, Face { reflectivity: 4.0 }) + [Face { reflectivity: 3.4 }]), 6)
+  rig.run()
+  expect rig.driver.status() == :good and rig.traces.all(trace => trace.line.power == small.power)
 }
 
 test "one sweep is enough time to load a row" {
