@@ -304,6 +304,10 @@ pub fn Driver.on_timer(edit self, now: Time) -> Line? {
 
 // Handles the deadlines that have come.
 fn Driver.catch_up(edit self, now: Time) -> Line? {
+  claim if @status() is not :spoiled(_) { @status() == (old self).status() }
+  claim if (old self).status() is :waiting { @status() is :waiting and result is none }
+  claim @has_noted(old @history, result)
+
   // The second miss in a row loses the lock, so there are never more than two.
   var begun: Line? = none
   for _ in 0..2 {
