@@ -1,21 +1,11 @@
 # Notes
 
 ## Open questions
-- **Can the plate wait for a late row?** SPEC.md doesn't say how the plate moves. We assume that it
-  moves one line for each sweep from the first row on, and can't stop. So a sweep that goes by without
-  its row spoils the plate.
-- **Do the sensors report brightness?** Timing alone can't show how well a face reflects. We assume
-  that each pulse comes with its height, and that the beam crosses the sensors at a fixed power.
-  If every level is 0, the driver says `:face_too_dim` and never locks.
 - **Should the driver judge the overall light?** It has no setting for a proper level, so a laser that
   fades between plates, or a sensor that saturates, gives a bad plate that's called good. With a range
   of levels in `Config`, it could refuse to lock.
 - **Should a plate wait for a fresh table?** It starts at once, so plates with no time between them
   can be spoiled by slow drift. Waiting would add about ten turns to each plate.
-- **Who drives the motor?** We assume that it has its own controller. The driver only judges its speed.
-- **How many missed pulses should a plate survive?** SPEC.md doesn't say. A missed pulse leaves one end
-  of one line unchecked. We allow that, but not for the same pulse in two turns running, so a dead
-  sensor spoils the plate. Allowing more would save some plates, and call some striped ones good.
 
 ## Rules that must always hold
 1. On a good plate, every row of my bitmap was exposed once, in order, on consecutive sweeps.
@@ -28,6 +18,12 @@
 8. No pulses, timers or order of calls can crash the driver in the middle of a plate.
 
 ## Other rules
+- The plate moves one line for each sweep from row 0 on, and can't pause. So a late row spoils it.
+- Each pulse reports its brightness, and the beam crosses the sensors at a fixed power. If every level
+  is 0, the driver says `:face_too_dim` and never locks.
+- The motor has its own controller. The driver only judges its speed.
+- Each pulse may be missed for one turn, which leaves one end of one line unchecked, but not for two
+  turns running.
 - The first lock needs ten turns with no missed or stray pulse, and then a turn (at least 12 pulses)
   within half the timing and level tolerances. Until then the plate waits, however long that takes.
 - After missed pulses or a wrong speed, the faces are recognized from the table in about three turns.
