@@ -21,6 +21,10 @@ pub data Config {
   // times the sensors' noise. Faults that are smaller than these go unnoticed.
   timing_tolerance: Ticks,
   level_tolerance: u16,
+  // The range of a pulse's proper levels, including both ends. Put `max_level` below the level at
+  // which the sensors saturate, since faces that reach it all look alike.
+  min_level: u16 = 0,
+  max_level: u16 = 65_534,
   // In dots: the distance between the sensors, from the start sensor to the image, and across it.
   span: Count,
   margin: Count,
@@ -37,6 +41,7 @@ pub type ConfigError =
   | image_too_near_sensor
   | power_above_limit
   | turn_tolerance_too_narrow
+  | level_range_empty
 
 ConfigError is Shown {
   fn text(self) -> Text {
@@ -47,6 +52,7 @@ ConfigError is Shown {
       :image_too_near_sensor => "the image must be 4 timing tolerances inside both sensors"
       :power_above_limit => "power is above max_power"
       :turn_tolerance_too_narrow => "turn_tolerance must be at least faces * timing_tolerance / 2"
+      :level_range_empty => "min_level is above max_level"
     }
   }
 }
@@ -82,7 +88,8 @@ pub fn Config.error(self) -> ConfigError? {
   clearance = min(@margin, @span - @margin - @width)
   if clearance * @sweep_ticks / @span < 4 * @timing_tolerance { return :image_too_near_sensor }
 
-  if @power > @max_power { :power_above_limit } else { none }
+  if @power > @max_power { return :power_above_limit }
+  if @min_level > @max_level { :level_range_empty } else { none }
 }
 
 // From the end sensor to the next face's start sensor, at the proper speed.

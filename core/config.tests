@@ -21,3 +21,12 @@ test "a machine that's just within the limits is accepted" {
   expect Config { ..small, margin: 5, width: 34_990 }.error() is none
   expect Config { ..small, max_power: 30_000 }.error() is none
 }
+
+expect small.min_level == 0 and small.max_level == 65_534
+
+test "a range of levels needs at least one in it, which is checked last" {
+  empty = Config { ..small, min_level: 17_001, max_level: 17_000 }
+  expect empty.error() == :level_range_empty
+  expect Config { ..empty, min_level: 17_000 }.error() is none
+  expect Config { ..empty, max_power: 29_999 }.error() == :power_above_limit
+}
