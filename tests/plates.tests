@@ -4,9 +4,16 @@
 import random
 import ../core/helpers { small, unequal }
 import ../plate { Config, Driver, Pulse, Sensor, Spoiled }
-import ../simulator { Face, Mirror, Sweep, Trace }
+import ../simulator { Face, Mirror, Sweep, Trace, full_level }
 
-type Rig { mirror: Mirror, driver: Driver, rows: List<List<u8>>, traces: List<Trace> = [] }
+type Rig {
+  mirror: Mirror,
+  driver: Driver,
+  rows: List<List<u8>>,
+  traces: List<Trace> = [],
+  // The level at which the sensors saturate.
+  top_level: u16 = 65_535,
+}
 
 fn Rig.new(take mirror: Mirror, height: Size) -> Rig {
   var driver = Driver(mirror.config), rng = random.new(height)
@@ -25,7 +32,12 @@ fn Rig.step(edit self, missed: [Sensor] = []) {
   @feed()
   var sweep = @mirror.next_sweep()
   sweep.pulses.retain(pulse => not missed.has(pulse.sensor))
+  for edit pulse in sweep.pulses { pulse.level = min(pulse.level, @top_level) }
   @play(sweep)
+}
+
+fn Rig.turn(edit self, turns: Int) {
+  for _ in 0..turns * @mirror.faces.size { @step() }
 }
 
 fn Rig.is_busy(self) -> Bool { @driver.status() is :waiting | :writing }
@@ -501,4 +513,60 @@ test "no pulses can crash the driver" (noise: [(Sensor, u32, u16)], is_backward:
   }
 
   expect rig.driver.status() is :writing | :spoiled(_)
+}
+
+const readme_machine = Config {
+  ..small,
+  timing_tolerance: 12,
+  min_level: 15_000,
+  max_level: 19_000,
+  margin: 700,
+  width: 33_600,
+}
+
+// A mirror with no noise, whose faces differ in their timing and all give the level 17,000. The
+// rows have few dots, since they're wide.
+fn Rig.plain(height: Size, machine: Config = readme_machine) -> Rig {
+  var rig = Rig(Mirror(machine, unequal.map(face => Face { ..face, reflectivity: 0.85 })), height)
+  for edit row in rig.rows { row[4..row.size - 4].fill(0) }
+  rig
+}
+
+fn Rig.set_level(edit self, face: Int, level: Int) {
+  @mirror.faces[face].reflectivity = F64(level) / full_level
+}
+
+fn Rig.set_levels(edit self, level: Int) {
+  for face in 0..@mirror.faces.size { @set_level(face, level) }
+}
+
+fn Rig.expect_blank(self) { expect @traces.is_empty() and @driver.status() == :waiting }
+
+test "nothing is exposed while the sensors are saturated" {
+  (machine, top_level, bright, dim) = each(
+    (Config { ..small, timing_tolerance: 12, margin: 700, width: 33_600 }, 65_535, 80_000, 68_000),
+    (Config { ..readme_machine, min_level: 10_000, max_level: 16_382 }, 16_383, 18_000, 16_600),
+  )
+
+  var rig = Rig.plain(12, machine)
+  rig.top_level = u16(top_level)
+  rig.set_levels(bright)
+  rig.set_level(5, dim)
+  rig.turn(30)
+  rig.expect_blank()
+}
+
+test "a plate waits while the laser has faded, and has its full energy once that's mended" {
+  var rig = Rig.plain(12)
+  rig.run()
+  rig.expect_good()
+  energy = rig.traces[0].energy
+  rig.set_levels(8500)
+  rig.begin_again()
+  rig.turn(30)
+  rig.expect_blank()
+  rig.set_levels(17_000)
+  rig.run()
+  rig.expect_good()
+  for trace in rig.traces { expect (trace.energy / energy - 1.0).abs() < 0.0001 }
 }
