@@ -274,6 +274,7 @@ pub fn Driver.on_pulse(edit self, sensed: Pulse) -> Line? {
     @scanner.tracker is some(tracker)
       and tracker.time == sensed.time
       and not tracker.has_just_bridged()
+      and @scanner.config.min_level <= sensed.level <= @scanner.config.max_level
   }
 
   // A plate that has had no line is never spoiled, and starts with the first that's returned.

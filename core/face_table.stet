@@ -5,7 +5,7 @@ must not panic
 import ./config { Config }
 import ./dot_clock { max_sweep_ticks }
 import ./pulse { Pulse }
-import ./survey { is_unbroken, time_goes_on }
+import ./survey { is_unbroken, is_well_lit, time_goes_on }
 
 // Times are kept as shares of a turn, so that they hold at any speed.
 const whole_turn = 1 << 32
@@ -90,7 +90,7 @@ pub fn FaceTable.level_error(self, number: Int, pulse: Pulse) -> Int {
 pub fn FaceTable.measure(edit self, config: Config, run: [Pulse], first_face: Size = 0) {
   require @powers.size == config.faces, run.size == survey.turns * @marks.size + 1
   proved require config.is_workable(), @suits(config), is_unbroken(config, run)
-  proved require first_face < config.faces
+  proved require first_face < config.faces, is_well_lit(config, run)
   claim @suits(config)
 
   for at in 0..@marks.size {

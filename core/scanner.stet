@@ -112,6 +112,11 @@ pub fn Scanner.on_pulse(edit self, pulse: Pulse, holds_table: Bool = false) -> E
   // A loss that the tracker finds is never kept back.
   claim if Tracker.on_pulse returned :lost(_) { result is :lost(_) and @tracker is none }
 
+  // The mirror is never found or followed by a pulse whose light is out of range.
+  claim if not (@config.min_level <= pulse.level <= @config.max_level) and @tracker is some(now) {
+    old @tracker is some(was) and now.number == was.number and now.time == was.time
+  }
+
   // A miss is only forgotten when that very pulse is accepted.
   claim if old @tracker is some(was) and @tracker is some(now) {
     @was_missed == old @was_missed

@@ -22,6 +22,10 @@ pub spec fn is_unbroken(config: Config, run: [Pulse]) -> Bool {
     and (every at in turn..run.size { config.is_at_speed(run[at].time - run[at - turn].time) })
 }
 
+pub spec fn is_well_lit(config: Config, run: [Pulse]) -> Bool {
+  every pulse in run { config.min_level <= pulse.level <= config.max_level }
+}
+
 // Whether this is about the right time from the run's pulse before `at` to that one.
 spec fn is_usual(config: Config, at: Int, interval: Int) -> Bool {
   usual = if at % 2 == 1 { config.sweep_ticks } else { config.flyback_ticks() }

@@ -112,6 +112,7 @@ pub fn Tracker.on_pulse(edit self, config: Config, table: FaceTable, pulse: Puls
       and (pulse.sensor is :start) == (@number % 2 == 0)
       and old @due - config.timing_tolerance <= pulse.time <= old @due + config.timing_tolerance
       and (Int(pulse.level) - table.level(@number)).abs() <= config.level_tolerance
+      and config.min_level <= pulse.level <= config.max_level
       and config.turn_ticks - config.turn_tolerance <= @turn_ticks
       and @turn_ticks <= config.turn_ticks + config.turn_tolerance
   } else {

@@ -40,6 +40,11 @@ fn Rig.turn(edit self, turns: Int) {
   for _ in 0..turns * @mirror.faces.size { @step() }
 }
 
+// The mirror spins on, and the host makes no calls.
+fn Rig.pause(edit self, sweeps: Int) {
+  for _ in 0..sweeps { _ = @mirror.next_sweep() }
+}
+
 fn Rig.is_busy(self) -> Bool { @driver.status() is :waiting | :writing }
 
 // Runs until this many rows have been exposed, or the plate has its verdict.
@@ -569,4 +574,48 @@ test "a plate waits while the laser has faded, and has its full energy once that
   rig.run()
   rig.expect_good()
   for trace in rig.traces { expect (trace.energy / energy - 1.0).abs() < 0.0001 }
+}
+
+// Levels on both sides of each end of README's range, and far outside it.
+const odd_levels = [0, 8500, 14_950, 15_000, 15_050, 17_000, 18_950, 19_000, 19_050, 80_000]
+
+type LevelPick = Int where 0 <= it < odd_levels.size
+type LightEvent = all_faces(LevelPick) | one_face(face: u8, LevelPick) | pause(u8) | next_plate
+
+test "whenever the light changes, no row is exposed by light that's out of range" (
+  first: LevelPick,
+  events: [(LightEvent, u8)],
+) {
+  var rig = Rig.plain(12, Config { ..small, min_level: 15_000, max_level: 19_000 })
+  rig.set_levels(odd_levels[first])
+  for (event, sweeps) in events {
+    match event {
+      :all_faces(pick) => rig.set_levels(odd_levels[pick])
+      :one_face(face, pick) => rig.set_level(face % 6, odd_levels[pick])
+      :pause(length) => if rig.driver.status() is not :writing { rig.pause(length) }
+      :next_plate => if not rig.is_busy() {
+        rig.driver.end_plate() catch _ {}
+        rig.driver.begin_plate(12)
+        rig.traces.clear()
+      }
+    }
+
+    for _ in 0..sweeps % 100 {
+      rows = rig.traces.size
+      rig.step()
+      for trace in rig.traces[rows..] {
+        level = nearest(full_level * rig.mirror.faces[trace.face].reflectivity)
+        expect 15_000 <= level <= 19_000
+      }
+    }
+
+    if rig.traces.is_empty() { rig.expect_blank() }
+  }
+
+  // Good light is all that a waiting plate needs.
+  if rig.traces.is_empty() {
+    rig.set_levels(17_000)
+    rig.run()
+    expect not rig.traces.is_empty()
+  }
 }
