@@ -1,9 +1,6 @@
 # Notes
 
 ## Open questions
-- **Should the driver judge the overall light?** It has no setting for a proper level, so a laser that
-  fades between plates, or a sensor that saturates, gives a bad plate that's called good. With a range
-  of levels in `Config`, it could refuse to lock.
 - **Should a plate wait for a fresh table?** It starts at once, so plates with no time between them
   can be spoiled by slow drift. Waiting would add about ten turns to each plate.
 
@@ -16,24 +13,29 @@
 6. An even tint comes out even: every face puts its dots in the same places, with the same energy.
 7. The laser is never driven above its limit, or left on.
 8. No pulses, timers or order of calls can crash the driver in the middle of a plate.
+9. A good plate's table, and every pulse accepted while it was written, had light within my range.
+10. Waiting for light never spoils a plate.
 
 ## Other rules
 - The plate moves one line for each sweep from row 0 on, and can't pause. So a late row spoils it.
 - Each pulse reports its brightness, and the beam crosses the sensors at a fixed power. If every level
-  is 0, the driver says `:face_too_dim` and never locks.
+  is 0, and the range allows that, the driver says `:face_too_dim` and never locks.
 - The motor has its own controller. The driver only judges its speed.
 - Each pulse may be missed for one turn, which leaves one end of one line unchecked, but not for two
   turns running.
-- The first lock needs ten turns with no missed or stray pulse, and then a turn (at least 12 pulses)
-  within half the timing and level tolerances. Until then the plate waits, however long that takes.
+- The first lock needs ten turns with no missed or stray pulse and no level outside the range, and then
+  a turn (at least 12 pulses) within half the timing and level tolerances. Until then the plate waits,
+  however long that takes.
 - After missed pulses or a wrong speed, the faces are recognized from the table in about three turns.
   If they're too alike to tell apart, or a pulse's time or level was wrong, they're measured again, and
   their numbers may change.
 - The table is measured again every ten clean turns between plates, and never during one.
+- A pulse that would have been accepted but for the range loses the lock, as `:level_out_of_range`.
+  If it's also beyond `level_tolerance` that's `:level_changed`, and at a wrong speed it's `:off_speed`.
 - A dead sensor loses the lock, and `lock()` says `:seeking_speed` until it's mended.
-- A stray pulse is ignored, unless that sensor's pulse before or after it is missed. Then it counts as
-  the real pulse at the wrong time. One that comes first within the timing tolerance is taken for the
-  real pulse.
+- A stray pulse is ignored, whatever its level, unless that sensor's pulse before or after it is missed.
+  Then it counts as the real pulse at the wrong time. One that comes first within the timing tolerance
+  is taken for the real pulse.
 - Row 0 never begins on a missed start pulse. The plate waits for one that's seen.
 - A plate isn't good until a pulse has come on time after its last row began.
 - If a face would need more than `max_power`, the driver doesn't lock, and says `:face_too_dim`.

@@ -101,5 +101,7 @@ pub fn Config.is_at_speed(self, turn_ticks: Int) -> Bool {
   @turn_ticks - @turn_tolerance <= turn_ticks <= @turn_ticks + @turn_tolerance
 }
 
+pub fn Config.is_proper_level(self, level: u16) -> Bool { @min_level <= level <= @max_level }
+
 // The size of one bitmap row, at eight dots to a byte.
 pub fn Config.row_bytes(self) -> Size { @width.ceil_div(8) }

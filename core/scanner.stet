@@ -132,7 +132,10 @@ pub fn Scanner.on_pulse(edit self, pulse: Pulse, holds_table: Bool = false) -> E
 
   step = tracker.on_pulse(@config, @table, pulse)
   if step is :seen { @was_missed[tracker.number] = false }
-  if step is :seen and @survey.is_full() and not holds_table { @measure(tracker.number / 2) }
+  if step is :seen and @survey.is_full() and not @survey.has_bad_light and not holds_table {
+    @measure(tracker.number / 2)
+  }
+
   @report(step)
 }
 
@@ -169,6 +172,7 @@ fn Scanner.seek(edit self, pulse: Pulse) {
   proved require @tracker is none
   proved require if @survey.run().last() is some(last) { last == pulse }
 
+  if @survey.has_bad_light { return }
   if @survey.is_full() {
     @measure(0)
     if @table.is_measured { @start_tracking(0) }
@@ -179,7 +183,7 @@ fn Scanner.seek(edit self, pulse: Pulse) {
 
 // The survey is full, and its last pulse was the start of this face.
 fn Scanner.measure(edit self, face: Size) {
-  proved require @survey.is_full(), face < @config.faces
+  proved require @survey.is_full(), not @survey.has_bad_light, face < @config.faces
   proved require if @tracker is some(tracker) { tracker.number == 2 * face }
 
   @table.measure(@config, @survey.run(), face)
@@ -220,5 +224,5 @@ fn Scanner.lose(edit self, loss: Loss) {
   @survey.clear()
 
   // A face that has changed by about a tolerance could be recognized, and lost again, without end.
-  if loss is :pulse_moved | :level_changed { @table.forget() }
+  if loss is :pulse_moved | :level_changed | :level_out_of_range { @table.forget() }
 }

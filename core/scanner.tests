@@ -1,4 +1,4 @@
-import ./helpers { small, unequal }
+import ./helpers { pulses_of, small, unequal }
 import ../simulator { Face, Mirror }
 
 // Runs one sweep, and returns it if the scanner reported it.
@@ -135,4 +135,37 @@ test "it doesn't lock while a face is too dim, and does once that's cleaned" {
 test "it doesn't lock on a mirror with another number of faces" {
   var scanner = Scanner(small), mirror = Mirror(small, (unequal + unequal)[..each(5, 7, 8)])
   expect scanner.wait(edit mirror) is none and scanner.lock() == :seeking_speed
+}
+
+const ranged = Config { ..small, min_level: 15_000, max_level: 19_000 }
+
+test "after a level outside the range, the faces are measured again, though they'd still fit" {
+  var scanner = Scanner(ranged), mirror = Mirror(ranged, unequal)
+  _ = scanner.wait(edit mirror)
+  mirror.faces[3].reflectivity = 0.951
+  for _ in 0..3 { _ = scanner.step(edit mirror) }
+  expect scanner.lock() == :seeking_speed and scanner.correction(0) is none
+  mirror.faces = unequal
+  expect scanner.wait(edit mirror) is some((count, _)) and 66 <= count <= 78
+}
+
+test "faces aren't recognized by light that's outside the range, though they'd fit" {
+  var scanner = Scanner(ranged), mirror = Mirror(ranged, unequal)
+  _ = scanner.wait(edit mirror)
+  for _ in 0..each(1..7) { _ = mirror.next_sweep() }
+  mirror.faces[4].reflectivity = 0.749
+  for _ in 0..100 {
+    expect scanner.step(edit mirror) is none and scanner.tracker is none
+  }
+}
+
+test "one pulse outside the range keeps its whole survey out of the table" {
+  config = Config { ..small, min_level: 18_000, max_level: 18_000 }
+  var scanner = Scanner(config), mirror = Mirror(config, List.filled(6, Face {}))
+  var pulses = pulses_of(edit mirror, 61)
+  pulses[each(0..121)].level = each(17_999, 18_001)
+  for pulse in pulses {
+    _ = scanner.on_pulse(pulse)
+    expect scanner.correction(0) is none
+  }
 }

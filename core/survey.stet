@@ -12,7 +12,12 @@ import ./pulse { Pulse, sensor_of }
 pub const turns = 10
 
 // The run is `pulses[..size]`. It begins with a start pulse, and a full one ends with one.
-pub type Survey { pulses: List<Pulse>, size: Size = 0 } where size <= pulses.size
+pub type Survey {
+  pulses: List<Pulse>,
+  size: Size = 0,
+  // Whether a level in the run is outside the proper range. Such a run says nothing of the faces.
+  pub readonly has_bad_light: Bool = false,
+} where size <= pulses.size
 
 // The sensors take turns, no interval has room for a missed sweep, and every turn is at speed.
 pub spec fn is_unbroken(config: Config, run: [Pulse]) -> Bool {
@@ -41,7 +46,9 @@ pub proof fn time_goes_on(config: Config, run: [Pulse], from: Int, to: Int) {
 }
 
 pub spec fn Survey.suits(self, config: Config) -> Bool {
-  @pulses.size == turns * 2 * config.faces + 1 and is_unbroken(config, @run())
+  @pulses.size == turns * 2 * config.faces + 1
+    and is_unbroken(config, @run())
+    and (@has_bad_light or is_well_lit(config, @run()))
 }
 
 pub fn Survey.new(config: Config) -> Survey {
@@ -58,17 +65,23 @@ pub fn Survey.is_full(self) -> Bool { @size == @pulses.size }
 // Whether a whole turn has repeated the one before it, at the proper speed.
 pub fn Survey.is_steady(self, config: Config) -> Bool { @size > 2 * config.pulses_per_turn() }
 
-pub fn Survey.clear(edit self) { @size = 0 }
+pub fn Survey.clear(edit self) {
+  @size = 0
+  @has_bad_light = false
+}
 
 pub fn Survey.add(edit self, config: Config, pulse: Pulse) {
   proved require config.is_workable(), @suits(config)
   claim @suits(config)
   claim if @run().last() is some(last) { last == pulse }
 
-  if @is_full() or not continues(config, @run(), pulse) { @size = 0 }
+  // A run with bad light is cut short, so that a good one can begin soon after the light is mended.
+  is_over = @is_full() or (@has_bad_light and @is_steady(config))
+  if is_over or not continues(config, @run(), pulse) { @clear() }
   if pulse.sensor != sensor_of(@size) { return }
   @pulses[@size] = pulse
   @size += 1
+  if not config.is_proper_level(pulse.level) { @has_bad_light = true }
 }
 
 fn continues(config: Config, run: [Pulse], pulse: Pulse) -> Bool {

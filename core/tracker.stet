@@ -11,7 +11,13 @@ import ./face_table { FaceTable }
 import ./pulse { Pulse, Sensor, Time, sensor_of }
 
 // Why the mirror can't be followed any longer.
-pub type Loss = off_speed | pulses_missed | pulse_moved | level_changed | pulse_missed_again
+pub type Loss =
+  | off_speed
+  | pulses_missed
+  | pulse_moved
+  | level_changed
+  | pulse_missed_again
+  | level_out_of_range
 
 Loss is Shown {
   fn text(self) -> Text {
@@ -21,6 +27,7 @@ Loss is Shown {
       :pulse_moved => "a pulse came at the wrong time"
       :level_changed => "a face's brightness changed"
       :pulse_missed_again => "the same pulse was missed for two turns running"
+      :level_out_of_range => "a pulse's level was outside the proper range"
     }
   }
 }
@@ -129,8 +136,10 @@ pub fn Tracker.on_pulse(edit self, config: Config, table: FaceTable, pulse: Puls
       and (pulse.time - old @due).abs() <= config.timing_tolerance {
     if (Int(pulse.level) - table.level(next)).abs() > config.level_tolerance {
       result == :lost(:level_changed)
-    } else {
+    } else if config.min_level <= pulse.level <= config.max_level {
       result is :seen | :lost(:off_speed)
+    } else {
+      result is :lost(:level_out_of_range) | :lost(:off_speed)
     }
   }
 
@@ -161,6 +170,7 @@ pub fn Tracker.on_pulse(edit self, config: Config, table: FaceTable, pulse: Puls
   // without following the sensors' noise.
   turn_ticks = @turn_ticks + error * config.faces / 2
   if not config.is_at_speed(turn_ticks) { return :lost(:off_speed) }
+  if not config.is_proper_level(pulse.level) { return :lost(:level_out_of_range) }
 
   @turn_ticks = turn_ticks
   @conduct[Int(pulse.sensor)] = :on_time

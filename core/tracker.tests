@@ -104,3 +104,11 @@ test "a mirror that slows gently is followed until it leaves its range" {
 
   expect step == :lost(:off_speed) and 0.99898 < mirror.speed < 0.99901
 }
+
+test "a pulse that's out of range and shows a wrong speed is lost for the speed" {
+  var bench = Bench()
+  bench.tracker.turn_ticks = 6_006_000
+  pulse = Pulse { ..bench.pulses[0], time: bench.pulses[0].time + 10 }
+  config = Config { ..small, max_level: pulse.level - 1 }
+  expect bench.tracker.on_pulse(config, bench.table, pulse) == :lost(:off_speed)
+}

@@ -25,6 +25,8 @@ fn machine_of(shape: Shape) -> Config {
     sweep_ticks,
     timing_tolerance,
     level_tolerance: u16([0, 1, 200, 65_535][shape.power]),
+    min_level: u16([65_535, 65_535, 65_500, 0][shape.power]),
+    max_level: 65_535,
     span,
     margin,
     width: min([1, 63, 64, 129][shape.width], span - 2 * margin),

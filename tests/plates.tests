@@ -3,7 +3,7 @@
 
 import random
 import ../core/helpers { small, unequal }
-import ../plate { Config, Driver, Pulse, Sensor, Spoiled }
+import ../plate { Config, Driver, Loss, Pulse, Sensor, Spoiled }
 import ../simulator { Face, Mirror, Sweep, Trace, full_level }
 
 type Rig {
@@ -391,7 +391,7 @@ test "small changes add up over plates that have no time between them" {
   }
 }
 
-test "light that all the faces lose between plates isn't made up" {
+test "light that all the faces lose between plates, within the range, isn't made up" {
   var rig = Rig(Mirror(small, unequal), 10)
   rig.run()
   energy = rig.traces[0].energy
@@ -402,9 +402,9 @@ test "light that all the faces lose between plates isn't made up" {
   expect (rig.traces[0].energy / energy - 0.5).abs() < 0.001
 }
 
-test "faces that saturate the sensors aren't evened out" {
-  var rig =
-    Rig(Mirror(small, List.filled(5, Face { reflectivity: 4.0 }) + [Face { reflectivity: 3.4 }]), 6)
+test "faces that saturate the sensors within the range aren't evened out" {
+  faces = List.filled(5, Face { reflectivity: 4.0 }) + [Face { reflectivity: 3.4 }]
+  var rig = Rig(Mirror(Config { ..small, max_level: 65_535 }, faces), 6)
   rig.run()
   expect rig.driver.status() == :good and rig.traces.all(trace => trace.line.power == small.power)
 }
@@ -574,6 +574,62 @@ test "a plate waits while the laser has faded, and has its full energy once that
   rig.run()
   rig.expect_good()
   for trace in rig.traces { expect (trace.energy / energy - 1.0).abs() < 0.0001 }
+}
+
+test "the range of levels includes both of its ends" {
+  var rig = Rig.plain(12)
+  rig.set_level(1, 15_000)
+  rig.set_level(4, 19_000)
+  rig.run()
+  rig.expect_good()
+}
+
+test "a range may have just one level" {
+  expect Driver(Config {
+    ..readme_machine,
+    min_level: 17_001,
+    max_level: 17_000,
+  }) fails :level_range_empty
+
+  var rig = Rig.plain(12, Config { ..readme_machine, min_level: 17_000, max_level: 17_000 })
+  rig.run()
+  rig.expect_good()
+}
+
+test "a face that leaves the range spoils the plate" {
+  (from, to, loss) = each<(Int, Int, Loss?)>(
+    (15_050, 15_000, none),
+    (15_050, 14_999, :level_out_of_range),
+    (15_050, 14_000, :level_changed),
+    (18_950, 19_000, none),
+    (18_950, 19_001, :level_out_of_range),
+    (18_950, 20_000, :level_changed),
+  )
+
+  var rig = Rig.plain(60)
+  face = each(0..6)
+  rig.set_level(face, from)
+  rig.run(rows: 1)
+  rig.set_level(face, to)
+  rig.run()
+  if loss is some(why) {
+    expect rig.driver.status() is :spoiled(spoiled) and spoiled.cause == :lock_lost(why)
+    expect rig.traces[1..].all(trace => trace.face != face)
+  } else {
+    rig.expect_good(most_ripple: 0.004)
+  }
+}
+
+test "a stray pulse is ignored, whatever its level" {
+  var rig = Rig.plain(60)
+  rig.run(rows: 10)
+  rig.feed()
+  var sweep = rig.mirror.next_sweep()
+  time = sweep.pulses[0].time + each(1, 350_000)
+  sweep.pulses.insert(1, Pulse { sensor: each(Sensor.all), time, level: each(0, 65_535) })
+  rig.play(sweep)
+  rig.run()
+  rig.expect_good()
 }
 
 // Levels on both sides of each end of README's range, and far outside it.
