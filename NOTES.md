@@ -32,6 +32,8 @@
 - The table is measured again every ten clean turns between plates, and never during one.
 - A pulse that would have been accepted but for the range loses the lock, as `:level_out_of_range`.
   If it's also beyond `level_tolerance` that's `:level_changed`, and at a wrong speed it's `:off_speed`.
+- Until it's locked, the driver judges the light whenever the speed has been steady for two turns.
+  `lock()` goes on saying `:light_too_low` or `:light_too_high` until the next such judgment.
 - A dead sensor loses the lock, and `lock()` says `:seeking_speed` until it's mended.
 - A stray pulse is ignored, whatever its level, unless that sensor's pulse before or after it is missed.
   Then it counts as the real pulse at the wrong time. One that comes first within the timing tolerance

@@ -5,7 +5,7 @@ must not panic
 import ./config { Config }
 import ./face_table { FaceTable, sweep_has_room }
 import ./pulse { Pulse, Time, sensor_of }
-import ./survey { Survey }
+import ./survey { Light, Survey }
 import ./tracker { Loss, Step, Tracker }
 
 pub type Lock =
@@ -13,6 +13,10 @@ pub type Lock =
   | seeking_speed
   // The speed is locked, and the faces are being measured, recognized or confirmed.
   | seeking_faces
+  // When the speed was last steady, a pulse was above `max_level`, or else one was below
+  // `min_level`. The driver keeps looking. Either is said in place of `face_too_dim`.
+  | light_too_high
+  | light_too_low
   // When last measured, a face needed more than `max_power`. The driver keeps measuring.
   | face_too_dim
   | locked
@@ -34,6 +38,7 @@ pub type Scanner {
   pub readonly tracker: Tracker? = none,
   // For each pulse of the turn, whether the tracker bridged it when it was last due.
   was_missed: List<Bool>,
+  light: Light = :proper,
   is_too_dim: Bool = false,
 } where was_missed.size == config.pulses_per_turn()
   claim @config.is_workable() and @survey.suits(@config) and @table.suits(@config)
@@ -81,6 +86,8 @@ pub fn Scanner.lock(self) -> Lock {
     return if tracker.is_confirmed() { :locked } else { :seeking_faces }
   }
 
+  if @light is :too_high { return :light_too_high }
+  if @light is :too_low { return :light_too_low }
   if @is_too_dim { return :face_too_dim }
   if @survey.is_steady(@config) { :seeking_faces } else { :seeking_speed }
 }
@@ -172,11 +179,13 @@ fn Scanner.seek(edit self, pulse: Pulse) {
   proved require @tracker is none
   proved require if @survey.run().last() is some(last) { last == pulse }
 
+  if not @survey.is_steady(@config) { return }
+  @light = @survey.light(@config)
   if @survey.has_bad_light { return }
   if @survey.is_full() {
     @measure(0)
     if @table.is_measured { @start_tracking(0) }
-  } else if @survey.is_steady(@config) and pulse.sensor is :start {
+  } else if pulse.sensor is :start {
     if @table.recognize(@config, @survey.run()) is some(face) { @start_tracking(face) }
   }
 }

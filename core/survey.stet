@@ -11,11 +11,13 @@ import ./pulse { Pulse, sensor_of }
 // A full run has this many turns. Averaging over them takes out most of the sensors' noise.
 pub const turns = 10
 
+pub type Light = proper | too_low | too_high
+
 // The run is `pulses[..size]`. It begins with a start pulse, and a full one ends with one.
 pub type Survey {
   pulses: List<Pulse>,
   size: Size = 0,
-  // Whether a level in the run is outside the proper range. Such a run says nothing of the faces.
+  // Whether a level in the run is outside the proper range. Then it only shows the speed.
   pub readonly has_bad_light: Bool = false,
 } where size <= pulses.size
 
@@ -65,6 +67,17 @@ pub fn Survey.is_full(self) -> Bool { @size == @pulses.size }
 // Whether a whole turn has repeated the one before it, at the proper speed.
 pub fn Survey.is_steady(self, config: Config) -> Bool { @size > 2 * config.pulses_per_turn() }
 
+// How the run's levels lie against the range. Its first pulse is left out, since that may be a
+// stray one that broke the run before.
+pub fn Survey.light(self, config: Config) -> Light {
+  require @size > 0
+
+  if not @has_bad_light { return :proper }
+  pulses = @run()[1..]
+  if pulses.any(pulse => pulse.level > config.max_level) { return :too_high }
+  if pulses.any(pulse => pulse.level < config.min_level) { :too_low } else { :proper }
+}
+
 pub fn Survey.clear(edit self) {
   @size = 0
   @has_bad_light = false
@@ -75,16 +88,16 @@ pub fn Survey.add(edit self, config: Config, pulse: Pulse) {
   claim @suits(config)
   claim if @run().last() is some(last) { last == pulse }
 
-  // A run with bad light is cut short, so that a good one can begin soon after the light is mended.
+  // A run with bad light ends once it has shown the speed, to make way for a good one.
   is_over = @is_full() or (@has_bad_light and @is_steady(config))
-  if is_over or not continues(config, @run(), pulse) { @clear() }
+  if is_over or not continues(config, @run(), pulse, @has_bad_light) { @clear() }
   if pulse.sensor != sensor_of(@size) { return }
   @pulses[@size] = pulse
   @size += 1
   if not config.is_proper_level(pulse.level) { @has_bad_light = true }
 }
 
-fn continues(config: Config, run: [Pulse], pulse: Pulse) -> Bool {
+fn continues(config: Config, run: [Pulse], pulse: Pulse, has_bad_light: Bool) -> Bool {
   last = run.last() else return true
   if pulse.sensor == last.sensor { return false }
 
@@ -98,7 +111,10 @@ fn continues(config: Config, run: [Pulse], pulse: Pulse) -> Bool {
   at = run.size - config.pulses_per_turn()
   earlier = run.get(at) else return true
   if not config.is_at_speed(pulse.time - earlier.time) { return false }
-  if (Int(pulse.level) - earlier.level).abs() > 2 * Int(config.level_tolerance) { return false }
+
+  // Bad light needn't be steady, or a failing laser would be reported as a wrong speed.
+  level_change = (Int(pulse.level) - earlier.level).abs()
+  if level_change > 2 * Int(config.level_tolerance) and not has_bad_light { return false }
   before_earlier = run.get(at - 1) else return true
   (interval - (earlier.time - before_earlier.time)).abs() <= 2 * config.timing_tolerance
 }

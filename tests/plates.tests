@@ -3,7 +3,7 @@
 
 import random
 import ../core/helpers { small, unequal }
-import ../plate { Config, Driver, Loss, Pulse, Sensor, Spoiled }
+import ../plate { Config, Driver, Lock, Loss, Pulse, Sensor, Spoiled }
 import ../simulator { Face, Mirror, Sweep, Trace, full_level }
 
 type Rig {
@@ -559,6 +559,7 @@ test "nothing is exposed while the sensors are saturated" {
   rig.set_level(5, dim)
   rig.turn(30)
   rig.expect_blank()
+  expect rig.driver.lock() == :light_too_high
 }
 
 test "a plate waits while the laser has faded, and has its full energy once that's mended" {
@@ -570,6 +571,7 @@ test "a plate waits while the laser has faded, and has its full energy once that
   rig.begin_again()
   rig.turn(30)
   rig.expect_blank()
+  expect rig.driver.lock() == :light_too_low
   rig.set_levels(17_000)
   rig.run()
   rig.expect_good()
@@ -581,6 +583,86 @@ test "the range of levels includes both of its ends" {
   rig.set_level(1, 15_000)
   rig.set_level(4, 19_000)
   rig.run()
+  rig.expect_good()
+}
+
+// Within twelve turns `lock()` says this, and then goes on saying it.
+fn Rig.expect_refusal(edit self, why: Lock) {
+  @turn(12)
+  for _ in 0..18 * 6 {
+    expect @driver.lock() == why
+    @step()
+  }
+
+  @expect_blank()
+}
+
+test "the driver says which way the light is wrong" {
+  // At 0, a face is also too dim to correct.
+  (low, high, why) = each(
+    (14_999, 19_000, Lock.light_too_low),
+    (15_000, 19_001, Lock.light_too_high),
+    (14_999, 19_001, Lock.light_too_high),
+    (0, 19_000, Lock.light_too_low),
+    (0, 19_001, Lock.light_too_high),
+  )
+
+  var rig = Rig.plain(12)
+  face = each(0..6)
+  rig.set_level(face, low)
+  rig.set_level((face + each(1, 5)) % 6, high)
+  rig.expect_refusal(why)
+}
+
+test "the driver says what's wrong with the light now, whatever was wrong before" {
+  var rig = Rig.plain(12, Config { ..small, min_level: 5000, max_level: 19_000 })
+  faults = [(4999, Lock.light_too_low), (5000, Lock.face_too_dim), (19_001, Lock.light_too_high)]
+  (first, _) = each(faults)
+  rig.set_level(2, first)
+  for _ in 0..each(61, 64, 70, 115) { rig.step() }
+  (level, why) = each(faults)
+  rig.set_level(2, level)
+
+  // A face is only known to be too dim once it has been measured.
+  if why is :face_too_dim { rig.turn(1) }
+  rig.expect_refusal(why)
+  rig.set_level(2, 17_000)
+  rig.turn(16)
+  rig.expect_good()
+}
+
+test "bad light is reported although it flickers, and pulses are missed" {
+  var rig = Rig.plain(12)
+  flickering = each(0, 3)
+  for sweep in 0..180 {
+    rig.set_level(3, 9000)
+    rig.mirror.faces[flickering].reflectivity += 0.03 * F64(sweep / 6 % 2) - 0.015
+    rig.step(if sweep % 25 == 24 { [Sensor.end] } else { [] })
+    rig.set_level(0, 17_000)
+    if sweep >= 72 { expect rig.driver.lock() == :light_too_low }
+  }
+}
+
+test "the light isn't judged at a wrong speed" {
+  var rig = Rig.plain(12)
+  rig.set_levels(8500)
+  rig.mirror.speed = 0.99
+  rig.mirror.target_speed = 0.99
+  rig.expect_refusal(:seeking_speed)
+}
+
+test "a stray pulse isn't reported as bad light" {
+  var rig = Rig.plain(12)
+  for _ in 0..each(0, 5, 30) { rig.step() }
+  var sweep = rig.mirror.next_sweep()
+  time = sweep.pulses[0].time + each(1, 350_000)
+  sweep.pulses.insert(1, Pulse { sensor: each(Sensor.all), time, level: each(0, 65_535) })
+  rig.play(sweep)
+  for _ in 0..16 * 6 {
+    expect rig.driver.lock() is :seeking_speed | :seeking_faces | :locked
+    rig.step()
+  }
+
   rig.expect_good()
 }
 
@@ -668,8 +750,14 @@ test "whenever the light changes, no row is exposed by light that's out of range
     if rig.traces.is_empty() { rig.expect_blank() }
   }
 
-  // Good light is all that a waiting plate needs.
+  // A plate that's kept waiting is told why, and good light is all that it needs.
+  rig.turn(12)
   if rig.traces.is_empty() {
+    levels = rig.mirror.faces.map(face => nearest(full_level * face.reflectivity))
+    is_high = levels.any(level => level > 19_000)
+    is_low = levels.any(level => level < 15_000)
+    expect (rig.driver.lock() == :light_too_high) == is_high
+    expect (rig.driver.lock() == :light_too_low) == (is_low and not is_high)
     rig.set_levels(17_000)
     rig.run()
     expect not rig.traces.is_empty()
