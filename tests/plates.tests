@@ -763,3 +763,42 @@ test "whenever the light changes, no row is exposed by light that's out of range
     expect not rig.traces.is_empty()
   }
 }
+
+test "small changes don't add up over plates that have no time between them" {
+  var rig = Rig.plain(200)
+  for _ in 0..2 {
+    rig.run(rows: 1)
+    rig.mirror.faces[4].reflectivity -= 0.006
+    rig.run()
+    rig.expect_good(most_ripple: 0.008)
+    rig.begin_again()
+    for _ in 0..11 * 6 {
+      if rig.traces.is_empty() { rig.step() }
+      expect rig.driver.lock() == :locked
+    }
+
+    expect rig.traces.size == 1
+  }
+}
+
+// The most by which the energy varies between lines, as a fraction.
+fn Rig.ripple(self) -> F64 {
+  var least = F64.infinity(), most = 0.0
+  for trace in @traces {
+    least = min(least, trace.energy)
+    most = max(most, trace.energy)
+  }
+
+  most / least - 1.0
+}
+
+test "a face that dims during a pause leaves no stripe on the next plate" {
+  var rig = Rig.plain(200)
+  rig.run()
+  rig.pause(1000 * 6)
+  rig.mirror.faces[4].reflectivity = 0.846
+  rig.begin_again()
+  rig.run()
+  expect rig.ripple() < 0.0001
+  rig.expect_good()
+}
