@@ -277,6 +277,11 @@ pub fn Driver.on_pulse(edit self, sensed: Pulse) -> Line? {
       and @scanner.config.min_level <= sensed.level <= @scanner.config.max_level
   }
 
+  // No plate starts on a table that's more than twenty turns old.
+  claim if result is some(line) and line.row == 0 {
+    0 <= line.start - @scanner.table.measured_at <= 20 * @scanner.config.turn_ticks
+  }
+
   // A plate that has had no line is never spoiled, and starts with the first that's returned.
   claim if (old self).status() is :waiting {
     if result is none { @status() is :waiting } else { @status() is :writing }

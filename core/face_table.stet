@@ -4,7 +4,7 @@ must not panic
 
 import ./config { Config }
 import ./dot_clock { max_sweep_ticks }
-import ./pulse { Pulse }
+import ./pulse { Pulse, Time }
 import ./survey { is_unbroken, is_well_lit, time_goes_on }
 
 // Times are kept as shares of a turn, so that they hold at any speed.
@@ -22,7 +22,11 @@ pub type FaceTable {
   marks: List<Mark>,
   pub readonly powers: List<u16>,
   pub readonly is_measured: Bool = false,
+  // The time of the last pulse that it was measured from.
+  pub readonly measured_at: Time = 0,
 } where marks.size == 2 * powers.size
+  // Only measuring makes it younger.
+  claim every pub method except [measure] { @measured_at == old @measured_at }
 
 pub fn FaceTable.new(config: Config) -> FaceTable {
   claim result.suits(config) and not result.is_measured
@@ -92,7 +96,9 @@ pub fn FaceTable.measure(edit self, config: Config, run: [Pulse], first_face: Si
   proved require config.is_workable(), @suits(config), is_unbroken(config, run)
   proved require first_face < config.faces, is_well_lit(config, run)
   claim @suits(config)
+  claim @measured_at == run[run.size - 1].time
 
+  @measured_at = run[run.size - 1].time
   for at in 0..@marks.size {
     invariant every number, mark in @marks {
       if number % 2 == 0 and (number + @marks.size - 2 * first_face) % @marks.size < at {

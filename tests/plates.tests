@@ -802,3 +802,46 @@ test "a face that dims during a pause leaves no stripe on the next plate" {
   expect rig.ripple() < 0.0001
   rig.expect_good()
 }
+
+type Delay = plate(u8) | pause(u8) | idle(u8) | idle_with_misses(u8)
+type Delays = List<Delay> where it.size <= 8
+
+// The face's level falls by 2 in each turn, so a stripe shows how old the table is.
+fn Rig.fade(edit self) { @mirror.faces[4].reflectivity -= 2.0 / 6.0 / full_level }
+
+fn Rig.write_while_fading(edit self, height: Int) {
+  @rows = List.filled(height, @rows[0])
+  @driver.begin_plate(height)
+  for _ in 0..height + 15 * 6 {
+    if not @is_busy() { break }
+    @fade()
+    @step()
+  }
+
+  // A table may be twenty turns old. It's an average over the ten before, and these rows take one.
+  @driver.end_plate()
+  @traces.truncate(6)
+  expect @ripple() < (20.0 + 5.0 + 1.0) * 2.0 / 16_000.0
+  @traces.clear()
+}
+
+test "whatever came before it, a plate doesn't start with a stripe from long ago" (delays: Delays) {
+  var rig = Rig.plain(1, small)
+  rig.run()
+  rig.driver.end_plate()
+  rig.traces.clear()
+  for delay in delays + [Delay.plate(0)] {
+    match delay {
+      :plate(rows) => rig.write_while_fading(6 + Int(rows))
+      :pause(sweeps) | :idle(sweeps) | :idle_with_misses(sweeps) => for sweep in 0..sweeps {
+        rig.fade()
+        is_missed = delay is :idle_with_misses(_) and sweep % 25 == 0
+        if delay is :pause(_) {
+          rig.pause(1)
+        } else {
+          rig.step(if is_missed { [Sensor.end] } else { [] })
+        }
+      }
+    }
+  }
+}
