@@ -1,8 +1,7 @@
 # Notes
 
 ## Open questions
-- **Should a plate wait for a fresh table?** It starts at once, so plates with no time between them
-  can be spoiled by slow drift. Waiting would add about ten turns to each plate.
+None.
 
 ## Rules that must always hold
 1. On a good plate, every row of my bitmap was exposed once, in order, on consecutive sweeps.
@@ -14,7 +13,8 @@
 7. The laser is never driven above its limit, or left on.
 8. No pulses, timers or order of calls can crash the driver in the middle of a plate.
 9. A good plate's table, and every pulse accepted while it was written, had light within my range.
-10. Waiting for light never spoils a plate.
+10. No plate starts on a table that's more than twenty turns old.
+11. Waiting for light or for a table never spoils a plate.
 
 ## Other rules
 - The plate moves one line for each sweep from row 0 on, and can't pause. So a late row spoils it.
@@ -30,6 +30,9 @@
   If they're too alike to tell apart, or a pulse's time or level was wrong, they're measured again, and
   their numbers may change.
 - The table is measured again every ten clean turns between plates, and never during one.
+- A table's age runs from the last pulse that it was measured from to row 0's start pulse, and may be
+  20 times `turn_ticks`. Recognizing the faces doesn't make it younger, and its age never spoils a plate.
+  If the counter is set back to before that last pulse, the table counts as too old.
 - A pulse that would have been accepted but for the range loses the lock, as `:level_out_of_range`.
   If it's also beyond `level_tolerance` that's `:level_changed`, and at a wrong speed it's `:off_speed`.
 - Until it's locked, the driver judges the light whenever the speed has been steady for two turns.

@@ -189,7 +189,8 @@ pub fn Driver.status(self) -> Status {
   }
 }
 
-// Exposure starts by itself, at the first start pulse with the mirror locked and row 0 loaded.
+// Exposure starts by itself, at the first start pulse with the mirror locked, row 0 loaded and a
+// table that's at most twenty turns old.
 pub fn Driver.begin_plate(edit self, height: Height) fails Refusal {
   claim never allocates
   claim terminates
@@ -391,7 +392,7 @@ fn apply(
   edit plate = try current
   match event {
     :began(sweep) => {
-      if not plate.begin_sweep(sweep.is_seen) { return none }
+      if not plate.begin_sweep(sweep.is_seen, sweep.is_table_young) { return none }
       line = Line { row: plate.row, face: sweep.face, start: sweep.start, power: sweep.power }
       clock = DotClock(sweep.ticks, machine.span)
       exposure = Exposure { line, clock }

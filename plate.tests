@@ -141,7 +141,15 @@ test "a plate isn't good until a pulse has come on time after its last row began
 // on that, so the event is made up.
 test "a bridged start pulse doesn't vouch for the last row" {
   var (driver, next) = unconfirmed()
-  sweep = scanner.Sweep { face: 2, start: next.time, ticks: 700_000, power: 1, is_seen: false }
+  sweep = scanner.Sweep {
+    face: 2,
+    start: next.time,
+    ticks: 700_000,
+    power: 1,
+    is_seen: false,
+    is_table_young: true,
+  }
+
   expect apply(:began(sweep), small, edit driver.job, edit driver.exposure, edit driver.history)
     is none
   expect driver.status() == :writing
@@ -175,6 +183,23 @@ test "a plate whose first start pulse is missed begins at the next" {
   expect driver.on_timer(pulses[0].time + 25) is none and driver.status() == :waiting
   _ = driver.on_pulse(pulses[1])
   expect driver.on_pulse(pulses[2])?.row == 0
+}
+
+test "a plate starts on a table that's twenty turns old, and not a tick older" {
+  var driver = Driver(small), mirror = Mirror(small, unequal)
+  pulses = pulses_of(edit mirror, 181)
+
+  // The table is measured at pulse 120, and two missed pulses keep it from being measured again.
+  for at, sensed in pulses[..360] {
+    if at is not 201 | 303 { _ = driver.on_pulse(sensed) }
+  }
+
+  driver.begin_plate(1)
+  driver.load_row(row)
+  late = each(0, 1)
+  time = pulses[120].time + 20 * small.turn_ticks + late
+  expect (driver.on_pulse(Pulse { ..pulses[360], time }) is none) == (late == 1)
+  expect driver.lock() == :locked and driver.status() == if late == 1 { :waiting } else { :writing }
 }
 
 test "ending a plate early stops it" {

@@ -15,6 +15,9 @@ type Share = Int where 0 <= it <= whole_turn
 // The first and last half turns of a survey only serve to give the speed.
 const measured_turns = survey.turns - 1
 
+// A plate doesn't start on a table that's older than this many turns.
+const max_age_turns = 20
+
 // One of a turn's pulses, and the time from it to the next.
 type Mark { level: u16 = 0, share: Share = 0 }
 
@@ -58,6 +61,11 @@ pub spec fn FaceTable.faces(self) -> Int { @powers.size }
 pub spec fn FaceTable.level(self, number: Int) -> Int { @marks.get(number)?.level else 0 }
 
 pub fn FaceTable.forget(edit self) { @is_measured = false }
+
+// A time before the measuring means that the counter was set back, so the age isn't known.
+pub fn FaceTable.is_young(self, config: Config, now: Int) -> Bool {
+  @measured_at <= now <= @measured_at + max_age_turns * config.turn_ticks
+}
 
 pub fn FaceTable.power(self, face: Int) -> u16 {
   require 0 <= face < @powers.size

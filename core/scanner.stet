@@ -22,8 +22,15 @@ pub type Lock =
   | locked
 
 // One face's pass over the plate. `is_seen` is false if its start pulse was missed, so that `start`
-// is a prediction.
-pub data Sweep { face: Size, start: Int, ticks: Int, power: u16, is_seen: Bool }
+// is a prediction. `is_table_young` says whether the table is recent enough to start a plate on.
+pub data Sweep {
+  face: Size,
+  start: Int,
+  ticks: Int,
+  power: u16,
+  is_seen: Bool,
+  is_table_young: Bool,
+}
 
 // Sweeps are only reported while the scanner is locked, and then each one is.
 pub type Event = began(Sweep) | ended(is_seen: Bool) | lost(Loss) | nothing
@@ -55,6 +62,7 @@ pub spec fn Scanner.is_under_way(self, sweep: Sweep) -> Bool {
     and sweep.ticks == @table.ticks_after(2 * sweep.face, tracker.turn_ticks)
     and sweep.ticks >= @config.span
     and sweep.power == @table.powers.get(sweep.face)
+    and sweep.is_table_young == (0 <= sweep.start - @table.measured_at <= 20 * @config.turn_ticks)
 }
 
 // Whether the event tells the whole of how a locked scanner has moved on from `before`.
@@ -225,7 +233,9 @@ fn Scanner.report(edit self, step: Step) -> Event {
   face = tracker.number / 2
   proof sweep_has_room(@table, @config, face, tracker.turn_ticks)
   ticks = tracker.due - tracker.time
-  :began(Sweep { face, start: tracker.time, ticks, power: @table.power(face), is_seen })
+  power = @table.power(face)
+  is_table_young = @table.is_young(@config, tracker.time)
+  :began(Sweep { face, start: tracker.time, ticks, power, is_seen, is_table_young })
 }
 
 fn Scanner.lose(edit self, loss: Loss) {

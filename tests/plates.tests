@@ -371,26 +371,7 @@ test "a face that dims a little is measured again between plates, and not during
   rig.expect_good(most_ripple: 0.0001)
 }
 
-// README.md gives the limits in the next three tests.
-test "small changes add up over plates that have no time between them" {
-  var rig = Rig(Mirror(small, unequal), 200)
-  idle = each(0, 11 * 6)
-  for _ in 0..2 {
-    rig.run(rows: 1)
-    rig.mirror.faces[4].reflectivity -= 0.006
-    rig.run()
-    if rig.driver.status() is not :good { break }
-    for _ in 0..idle { rig.step() }
-    rig.begin_again()
-  }
-
-  if idle == 0 {
-    expect rig.driver.end_plate() fails Spoiled { cause: :lock_lost(:level_changed), .. }
-  } else {
-    expect rig.driver.status() == :waiting
-  }
-}
-
+// README.md gives the limits in the next two tests.
 test "light that all the faces lose between plates, within the range, isn't made up" {
   var rig = Rig(Mirror(small, unequal), 10)
   rig.run()
@@ -801,6 +782,53 @@ test "a face that dims during a pause leaves no stripe on the next plate" {
   rig.run()
   expect rig.ripple() < 0.0001
   rig.expect_good()
+}
+
+test "a plate starts at once if the table was measured again after the last" {
+  var rig = Rig.plain(200)
+  rig.run()
+  rig.turn(30)
+  rig.begin_again()
+  rig.step()
+  expect rig.traces.size == 1
+}
+
+test "after a short pause, a plate starts as soon as the faces are recognized" {
+  var rig = Rig.plain(6)
+  rig.run()
+  rig.pause(6)
+  rig.begin_again()
+  while rig.driver.lock() == :locked { rig.step() }
+  for _ in 0..3 * 6 { rig.step() }
+  expect rig.traces.size == 1
+}
+
+test "a plate waits for as long as missed pulses keep the table from being measured" {
+  var rig = Rig.plain(200)
+  rig.run()
+  rig.begin_again()
+  for _ in 0..20 {
+    rig.step([Sensor.end])
+    rig.turn(2)
+    expect rig.driver.lock() == :locked
+  }
+
+  rig.expect_blank()
+  rig.turn(9)
+  expect not rig.traces.is_empty()
+  rig.run()
+  rig.expect_good()
+}
+
+test "a table isn't taken to be young because the counter was set back" {
+  var rig = Rig.plain(6)
+  rig.run()
+  rig.begin_again()
+  _ = rig.driver.on_timer(1 << 62)
+  rig.mirror = Mirror(readme_machine, rig.mirror.faces)
+  rig.mirror.faces[4].reflectivity = 0.846
+  rig.run()
+  rig.expect_good(most_ripple: 0.0001)
 }
 
 type Delay = plate(u8) | pause(u8) | idle(u8) | idle_with_misses(u8)
