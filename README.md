@@ -25,6 +25,8 @@ const machine = Config {
   sweep_ticks: 700_000,   // from sensor to sensor, roughly
   timing_tolerance: 12,   // about eight times the sensors' noise
   level_tolerance: 200,
+  min_level: 15_000,      // the range of proper levels
+  max_level: 19_000,      // below the level at which the sensors saturate
   span: 35_000,           // dots from sensor to sensor
   margin: 700,            // dots from the start sensor to the image
   width: 33_600,
@@ -75,10 +77,19 @@ fn main() {
 Give it pulses and timers in order of time, one call at a time. Start the plate moving with row 0.
 core/config.stet explains each setting.
 
+Set `min_level` and `max_level` to the range of proper levels, which includes both. **Put `max_level`
+below the level at which your sensors saturate.** Left out, they are 0 and 65,534. While any face's
+pulses are outside the range, the driver doesn't lock, and a plate waits unspoiled until the light is
+right. With the mirror at a steady, proper speed, `lock()` says `:light_too_high` or else
+`:light_too_low` within twelve turns.
+
+A plate only starts on a table that's at most twenty turns old. Otherwise it waits unspoiled, though
+`lock()` may say `:locked`, until the table has been measured again. That takes at most eleven turns,
+unless a missed or stray pulse starts the measuring again.
+
 Between plates, after `end_plate`, do one of these:
-- Keep passing on the pulses and timers. The lock is kept, and the next plate starts as soon as its
-  first row is loaded. Leave eleven clean turns before that, so that the table follows the machine
-  as it warms up. Otherwise small changes add up from plate to plate, until one is spoiled.
+- Keep passing on the pulses and timers. The lock is kept, and the table is measured again every ten
+  clean turns. Once it has been, the next plate starts as soon as its first row is loaded.
 - Stop calling, for as long as you like. `lock()` and `deadline()` are then out of date until the
   next pulse, and the next plate waits for the lock again. Throw away any pulses that queued up
   meanwhile, since the driver would take them for the present.
@@ -86,14 +97,15 @@ Between plates, after `end_plate`, do one of these:
 Either way, pass on every pulse and timer from the time that you load row 0.
 
 A plate is spoiled by a row or stroke that's late, two missed pulses in a row, the same pulse missed
-for two turns running (as when a sensor dies), a speed that's out of range, or a pulse whose time or
-level is beyond its tolerance. These faults go unnoticed:
+for two turns running (as when a sensor dies), a speed or a level that's out of range, or a pulse whose
+time or level is beyond its tolerance. These faults go unnoticed:
 - **Any that's smaller than the tolerances,** so they set how good a good plate is.
 - **A change of any size at a pulse that's missed,** if it's gone or the plate is finished by the next
   turn. That pulse's time comes from the table, so one line may be wrong.
-- **Light that all the faces lose between plates.** The driver only evens out the faces, so a laser at
-  half its brightness gives a good plate with half the energy.
-- **A sensor that saturates.** Faces that give the same level get the same power, however they differ.
+- **Light that all the faces lose between plates, within the range.** It still isn't made up. The driver
+  only evens out the faces, so the range sets how much energy a good plate may lack.
+- **A sensor that saturates at or below `max_level`.** Faces that give the same level get the same
+  power, however they differ.
 - **A face that's tilted up or down, or flawed between the sensors.** Neither is corrected.
 
 ## Speed
@@ -118,7 +130,8 @@ what the driver takes and returns. That the laser and the plate do as they're to
   after the last one's, and the table doesn't change from the first line to the last.
 - The tracker, which keeps the driver's place in the turn, moves on by one for a pulse that's accepted
   or bridged, and not at all for one that's ignored. It only accepts a pulse from the sensor that's due,
-  within the tolerances, and never ignores such a pulse. It never bridges two in a row.
+  within the tolerances and the range of levels. It never ignores a pulse from that sensor that's on
+  time, and never bridges two in a row.
 - The lock is lost whenever the tracker finds a fault, or a pulse is missed again before it has been
   accepted. A plate that's being written is then spoiled.
 - The proof stops at the driver's own count of the faces. That it matches the real mirror's is only
@@ -131,14 +144,16 @@ what the driver takes and returns. That the laser and the plate do as they're to
   Since it last found the faces, at least a turn's worth of pulses, and at least 12, have come within
   half the timing tolerance.
 - The table is only measured from an unbroken run of pulses: the sensors alternated, every interval was
-  within an eighth of its usual length, and every turn was at the proper speed.
+  within an eighth of its usual length, every turn was at the proper speed, and every level was within
+  your range.
+- Row 0 starts at most 20 times `turn_ticks` after the last pulse that the table was measured from.
 - That the estimate follows the real speed, and that the table's numbers are right, are only tested.
 
 **You hear the verdict.**
 - A good or spoiled plate stays so until `end_plate`, which succeeds only for a good one. No other
   plate can begin before that.
 - A plate only becomes good at a pulse that's accepted, and never at a timer.
-- No pulse or timer spoils a plate that has had no line.
+- No pulse or timer spoils a plate that has had no line, so waiting for light or a table never does.
 
 **The laser is safe.** A line's power is never above `max_power`. No stroke is returned after its time,
 and each one goes off again before its line's end pulse is due.
@@ -155,10 +170,12 @@ of memory.
 ## What's only tested
 - That plates get written at all. A driver that never locked would meet most of the claims above. So
   the tests check that the lock is gained, kept and lost when it should be, also after a pause.
+- That `lock()` says which way the light is wrong, that a plate starts once the light is right, and how
+  long it waits for a table.
 - That recognition finds the right face, and that measuring gives each face the right length and power.
 - That on the simulated plate, rows land on consecutive sweeps, in place and with even energy, and the
   corrections stay on the real faces. That includes all 1,024 ways to miss pulses in five sweeps, and
-  generated mixes of outages, stray pulses and late rows.
+  generated mixes of outages, stray pulses, late rows, changes of light and pauses.
 - That a pulse counts as missed just after its tolerance, and that strokes are over by the earliest
   time when the end pulse would be accepted.
 - The row and the cause that a spoiled plate reports, and that you have a whole sweep to load a row.

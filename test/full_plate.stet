@@ -11,6 +11,8 @@ const machine = Config {
   sweep_ticks: 700_000,
   timing_tolerance: 12,
   level_tolerance: 200,
+  min_level: 15_000,
+  max_level: 19_000,
   span: 35_000,
   margin: 700,
   width: 33_600,
