@@ -85,7 +85,7 @@ right. With the mirror at a steady, proper speed, `lock()` says `:light_too_high
 
 A plate only starts on a table that's at most twenty turns old. Otherwise it waits unspoiled, though
 `lock()` may say `:locked`, until the table has been measured again. That takes at most eleven turns,
-unless a missed or stray pulse starts the measuring again.
+unless a missed or stray pulse, or a lost lock, starts the measuring again.
 
 Between plates, after `end_plate`, do one of these:
 - Keep passing on the pulses and timers. The lock is kept, and the table is measured again every ten

@@ -840,7 +840,9 @@ fn Rig.fade(edit self) { @mirror.faces[4].reflectivity -= 2.0 / 6.0 / full_level
 fn Rig.write_while_fading(edit self, height: Int) {
   @rows = List.filled(height, @rows[0])
   @driver.begin_plate(height)
-  for _ in 0..height + 15 * 6 {
+
+  // The plate may wait eleven turns for a table, and twelve more if the fading loses the lock.
+  for _ in 0..height + (11 + 12) * 6 {
     if not @is_busy() { break }
     @fade()
     @step()
@@ -853,7 +855,7 @@ fn Rig.write_while_fading(edit self, height: Int) {
   @traces.clear()
 }
 
-test "whatever came before it, a plate doesn't start with a stripe from long ago" (delays: Delays) {
+fn expect_no_old_stripe(delays: [Delay]) {
   var rig = Rig.plain(1, small)
   rig.run()
   rig.driver.end_plate()
@@ -872,4 +874,17 @@ test "whatever came before it, a plate doesn't start with a stripe from long ago
       }
     }
   }
+}
+
+test "whatever came before it, a plate doesn't start with a stripe from long ago" (delays: Delays) {
+  expect_no_old_stripe(delays)
+}
+
+test "a face that fades past its tolerance while a plate waits for a table doesn't spoil it" {
+  expect_no_old_stripe([
+    :idle_with_misses(197),
+    :idle_with_misses(175),
+    :idle_with_misses(170),
+    :idle_with_misses(1),
+  ])
 }
