@@ -15,6 +15,10 @@ None.
 9. A good plate's table, and every pulse accepted while it was written, had light within my range.
 10. No plate starts on a table that's more than twenty turns old.
 11. Waiting for light or for a table never spoils a plate.
+12. With `reference_level`, every pulse accepted on a good plate was within `level_tolerance` of the
+    level that its face's power was then set for.
+13. Within a plate, no face's power moves by more than a thousandth, rounded up, from one turn to the next.
+14. A face's power is only ever moved by its own accepted pulses, or by measuring the table again.
 
 ## Other rules
 - The plate moves one line for each sweep from row 0 on, and can't pause. So a late row spoils it.
@@ -29,10 +33,12 @@ None.
 - After missed pulses or a wrong speed, the faces are recognized from the table in about three turns.
   If they're too alike to tell apart, or a pulse's time or level was wrong, they're measured again, and
   their numbers may change.
-- The table is measured again every ten clean turns between plates, and never during one.
+- The table is measured again every ten clean turns between plates, and never during one. So its timing
+  never changes during a plate.
 - A table's age runs from the last pulse that it was measured from to row 0's start pulse, and may be
-  20 times `turn_ticks`. Recognizing the faces doesn't make it younger, and its age never spoils a plate.
-  If the counter is set back to before that last pulse, the table counts as too old.
+  20 times `turn_ticks`. Recognizing the faces or following the light doesn't make it younger, and its
+  age never spoils a plate. If the counter is set back to before that last pulse, the table counts as
+  too old.
 - A pulse that would have been accepted but for the range loses the lock, as `:level_out_of_range`.
   If it's also beyond `level_tolerance` that's `:level_changed`, and at a wrong speed it's `:off_speed`.
 - Until it's locked, the driver judges the light whenever the speed has been steady for two turns.
@@ -43,8 +49,23 @@ None.
   is taken for the real pulse.
 - Row 0 never begins on a missed start pulse. The plate waits for one that's seen.
 - A plate isn't good until a pulse has come on time after its last row began.
-- If a face would need more than `max_power`, the driver doesn't lock, and says `:face_too_dim`.
+- If a newly measured face would need more than `max_power`, or 99% of it with `reference_level`, the
+  table isn't used. The driver isn't locked then, even if it was before, and says `:face_too_dim`.
 - Ending a plate that isn't finished reports it as spoiled, even if no row was exposed.
 - A row's bits after its last dot are ignored. A row with the wrong number of bytes is refused.
 - A turn can't be set to more than 2^30 ticks, or its tolerance to more than 1/32 of that setting
   or less than `faces * timing_tolerance / 2`.
+- A `reference_level` that's 0 or outside the range is refused as `:reference_out_of_range`, after every
+  other check.
+
+With `reference_level`:
+- A face needs `power`, times `reference_level` over the mean of its two sensors' levels, times the
+  average sweep over its own. That's rounded to the nearest whole number before it's given or compared
+  with a limit, but never down to 0. Changes of speed aren't made up.
+- While the driver is locked, each accepted pulse moves that sensor's level for that face toward its own.
+  `level_tolerance` is measured from that followed level, and the faces are recognized by it too.
+- A start pulse already counts toward the power of the line that it begins.
+- Measuring again replaces the followed levels. If the pulse that ends the measuring is beyond
+  `level_tolerance` of its new level, the lock is lost, so that no plate starts on it.
+- A face whose followed level needs more than `max_power` loses the lock as `:out_of_power`, unless that
+  pulse gives another loss. A plate that's being written is spoiled, and the faces are measured again.
