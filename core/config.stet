@@ -32,6 +32,9 @@ pub data Config {
   // The laser's setting for an average face, and the highest that it may ever be given.
   power: u16,
   max_power: u16,
+  // The level at which `power` gives the right exposure. With it, each face's power is set for its
+  // own level, and follows that as it drifts. Without it, the faces are only evened out.
+  reference_level: u16? = none,
 }
 
 pub type ConfigError =
@@ -42,6 +45,7 @@ pub type ConfigError =
   | power_above_limit
   | turn_tolerance_too_narrow
   | level_range_empty
+  | reference_out_of_range
 
 ConfigError is Shown {
   fn text(self) -> Text {
@@ -53,6 +57,7 @@ ConfigError is Shown {
       :power_above_limit => "power is above max_power"
       :turn_tolerance_too_narrow => "turn_tolerance must be at least faces * timing_tolerance / 2"
       :level_range_empty => "min_level is above max_level"
+      :reference_out_of_range => "reference_level is 0, or outside min_level to max_level"
     }
   }
 }
@@ -70,6 +75,9 @@ pub spec fn Config.is_workable(self) -> Bool {
 pub fn Config.error(self) -> ConfigError? {
   claim never panics
   claim if result is none { @is_workable() }
+  claim if result is none and @reference_level is some(level) {
+    level > 0 and @min_level <= level <= @max_level
+  }
 
   // A wider range of speeds could make a missed pulse look like a slow mirror.
   if @turn_tolerance * 32 > @turn_ticks { return :turn_tolerance_too_wide }
@@ -89,7 +97,9 @@ pub fn Config.error(self) -> ConfigError? {
   if clearance * @sweep_ticks / @span < 4 * @timing_tolerance { return :image_too_near_sensor }
 
   if @power > @max_power { return :power_above_limit }
-  if @min_level > @max_level { :level_range_empty } else { none }
+  if @min_level > @max_level { return :level_range_empty }
+  reference = try @reference_level
+  if reference == 0 or not @is_proper_level(reference) { :reference_out_of_range } else { none }
 }
 
 // From the end sensor to the next face's start sensor, at the proper speed.

@@ -24,9 +24,29 @@ test "a machine that's just within the limits is accepted" {
 
 expect small.min_level == 0 and small.max_level == 65_534
 
-test "a range of levels needs at least one in it, which is checked last" {
+test "a range of levels needs at least one in it, which is checked after the power" {
   empty = Config { ..small, min_level: 17_001, max_level: 17_000 }
   expect empty.error() == :level_range_empty
   expect Config { ..empty, min_level: 17_000 }.error() is none
   expect Config { ..empty, max_power: 29_999 }.error() == :power_above_limit
+}
+
+expect small.reference_level is none
+
+test "a reference level has to be in the range, and above 0" {
+  ranged = Config { ..small, min_level: 15_000, max_level: 19_000 }
+  expect Config { ..ranged, reference_level: each(15_000, 19_000) }.error() is none
+  refused = each(
+    Config { ..ranged, reference_level: 14_999 },
+    Config { ..ranged, reference_level: 19_001 },
+    Config { ..small, reference_level: 0 },
+  )
+
+  expect refused.error() == :reference_out_of_range
+}
+
+test "the reference level is checked after everything else" {
+  empty = Config { ..small, min_level: 17_001, max_level: 17_000, reference_level: 17_000 }
+  expect empty.error() == :level_range_empty
+  expect Config { ..small, reference_level: 0, max_power: 29_999 }.error() == :power_above_limit
 }
