@@ -98,7 +98,7 @@ pub fn FaceTable.level_error(self, number: Int, pulse: Pulse) -> Int {
 }
 
 // Fills the table from a full survey, which begins and ends at `first_face`. If some face would
-// need more power than the laser may have, the table is left unmeasured.
+// need more power than a new table may give, the table is left unmeasured.
 pub fn FaceTable.measure(edit self, config: Config, run: [Pulse], first_face: Size = 0) {
   require @powers.size == config.faces, run.size == survey.turns * @marks.size + 1
   proved require config.is_workable(), @suits(config), is_unbroken(config, run)
@@ -117,15 +117,21 @@ pub fn FaceTable.measure(edit self, config: Config, run: [Pulse], first_face: Si
     @marks[(2 * first_face + at) % @marks.size] = average_mark(config, run, at)
   }
 
-  var total: i128 = 0
-  for face in 0..config.faces { total += @dose(face) }
-
+  standard_dose = @find_standard_dose(config)
   @is_measured = false
   for face in 0..config.faces {
-    @powers[face] = even_power(config, @dose(face), total / config.faces) else return
+    @powers[face] = needed_power(config, @dose(face), standard_dose) else return
+    if not has_headroom(config, @powers[face]) { return }
   }
 
   @is_measured = true
+}
+
+// A power that follows the light needs room to rise, or noise alone could spoil a plate.
+fn has_headroom(config: Config, power: Int) -> Bool {
+  require 0 <= power <= config.max_power
+
+  config.reference_level is none or 100 * power <= 99 * Int(config.max_power)
 }
 
 fn average_mark(config: Config, run: [Pulse], number: Int) -> Mark {
@@ -197,13 +203,30 @@ fn FaceTable.dose(self, face: Int) -> Int {
   (Int(@marks[2 * face].level) + @marks[2 * face + 1].level) * @marks[2 * face].share
 }
 
-// The power at which a face exposes as an average one does, or none if that's over the limit.
-fn even_power(config: Config, dose: Int, average_dose: i128) -> u16? {
-  require 0 <= average_dose <= max_dose
+// The dose for which `config.power` is right. It's the faces' average, as it would be if they all
+// had the reference level, if there is one.
+fn FaceTable.find_standard_dose(self, config: Config) -> Int {
+  require @powers.size == config.faces
+  claim 0 <= result <= max_dose
+
+  var total: i128 = 0
+  for face in 0..config.faces {
+    total += match config.reference_level {
+      some(level) => 2 * Int(level) * @marks[2 * face].share
+      none => @dose(face)
+    }
+  }
+
+  Int(total / config.faces)
+}
+
+// The power at which a face gives the right exposure, or none if that's over the limit.
+fn needed_power(config: Config, dose: Int, standard_dose: i128) -> u16? {
+  require 0 <= standard_dose <= max_dose
   claim if result is some(power) { power <= config.max_power }
 
   if dose <= 0 { return none }
-  power = (average_dose * config.power + dose / 2) / dose
+  power = (standard_dose * config.power + dose / 2) / dose
   if power > config.max_power { none } else { u16(power) }
 }
 

@@ -17,7 +17,8 @@ pub type Lock =
   // `min_level`. The driver keeps looking. Either is said in place of `face_too_dim`.
   | light_too_high
   | light_too_low
-  // When last measured, a face needed more than `max_power`. The driver keeps measuring.
+  // When last measured, a face needed more than `max_power`, or 99% of it if there's a reference
+  // level. The driver keeps measuring.
   | face_too_dim
   | locked
 

@@ -13,6 +13,8 @@ type Rig {
   traces: List<Trace> = [],
   // The level at which the sensors saturate.
   top_level: u16 = 65_535,
+  // What's added to the level of each start pulse, and of each end pulse.
+  sensor_bias: [Int; 2] = [0, 0],
 }
 
 fn Rig.new(take mirror: Mirror, height: Size) -> Rig {
@@ -32,7 +34,10 @@ fn Rig.step(edit self, missed: [Sensor] = []) {
   @feed()
   var sweep = @mirror.next_sweep()
   sweep.pulses.retain(pulse => not missed.has(pulse.sensor))
-  for edit pulse in sweep.pulses { pulse.level = min(pulse.level, @top_level) }
+  for edit pulse in sweep.pulses {
+    pulse.level = u16(min(@sensor_bias[Int(pulse.sensor)] + pulse.level, @top_level))
+  }
+
   @play(sweep)
 }
 
@@ -372,7 +377,7 @@ test "a face that dims a little is measured again between plates, and not during
 }
 
 // README.md gives the limits in the next two tests.
-test "light that all the faces lose between plates, within the range, isn't made up" {
+test "without a reference level, light that all the faces lose between plates isn't made up" {
   var rig = Rig(Mirror(small, unequal), 10)
   rig.run()
   energy = rig.traces[0].energy
@@ -887,4 +892,90 @@ test "a face that fades past its tolerance while a plate waits for a table doesn
     :idle_with_misses(170),
     :idle_with_misses(1),
   ])
+}
+
+const holding_machine = Config { ..readme_machine, reference_level: 17_000 }
+
+// A mirror with no noise, whose faces all give the level 17,000. Their sweeps are equally long, and
+// start at different times.
+fn Rig.even(height: Size, machine: Config = holding_machine) -> Rig {
+  var rig = Rig.plain(height, machine)
+  for edit face in rig.mirror.faces { face.stretch = 0.0 }
+  rig
+}
+
+const six_levels = [17_000, 16_000, 15_000, 18_000, 19_000, 17_000]
+const six_powers = [30_000, 31_875, 34_000, 28_333, 26_842, 30_000]
+
+// Every line had the power that's given for the face that really carried it.
+fn Rig.expect_powers(self, powers: [Int]) {
+  for trace in @traces {
+    expect trace.line.power == powers[trace.face]
+    expect @driver.correction(trace.line.face)?.power == trace.line.power
+  }
+}
+
+test "each face gets the power for its own level, against the reference" {
+  var rig = Rig.even(12)
+  for face, level in six_levels { rig.set_level(face, level) }
+  rig.run()
+  rig.expect_good(most_ripple: 0.0001)
+  rig.expect_powers(six_powers)
+}
+
+test "a longer sweep gets less power, and a change of speed isn't made up" {
+  var rig = Rig.even(12)
+  rig.mirror.faces[1].stretch = 700.0
+  rig.mirror.faces[4].stretch = -700.0
+  rig.mirror.speed = each(1.0, 0.9995, 1.0005)
+  rig.mirror.target_speed = rig.mirror.speed
+  rig.run()
+  rig.expect_good(most_ripple: 0.0001)
+  rig.expect_powers([30_000, 29_970, 30_000, 30_000, 30_030, 30_000])
+}
+
+test "a face's level is the mean of its two sensors' levels" {
+  var rig = Rig.even(600)
+  rig.sensor_bias = [-1000, 1000]
+  rig.run()
+  rig.expect_good()
+  rig.expect_powers([30_000; 6])
+}
+
+test "light that's lost between plates is made up, if there's a reference level" {
+  (machine, power, share) = each((holding_machine, 33_333, 1.0), (readme_machine, 30_000, 0.9))
+  var rig = Rig.even(12, machine)
+  rig.run()
+  rig.expect_good()
+  energy = rig.traces[0].energy
+  rig.driver.end_plate()
+  rig.traces.clear()
+  rig.set_levels(15_300)
+  rig.turn(30)
+  rig.driver.begin_plate(12)
+  rig.run()
+  rig.expect_good()
+  rig.expect_powers([power; 6])
+  for trace in rig.traces { expect (trace.energy / energy - share).abs() < 0.0001 }
+}
+
+const weak_machine = Config { ..holding_machine, max_power: 31_000 }
+
+test "a new table has to leave a hundredth of the power in hand" {
+  (machine, level, is_used) = each(
+    (weak_machine, 16_620, true),
+    (weak_machine, 16_615, false),
+    (Config { ..weak_machine, power: 30_690 }, 17_000, true),
+    (Config { ..weak_machine, power: 30_691 }, 17_000, false),
+    (Config { ..weak_machine, power: 31_000, reference_level: none }, 17_000, true),
+  )
+
+  var rig = Rig.even(12, machine)
+  rig.set_level(each(0, 5), level)
+  if is_used {
+    rig.run()
+    rig.expect_good()
+  } else {
+    rig.expect_refusal(:face_too_dim)
+  }
 }
