@@ -4,6 +4,7 @@ must not panic
 
 import ./config { Config }
 import ./dot_clock { max_sweep_ticks }
+import ./level { Level, followed, one_level }
 import ./pulse { Pulse, Time }
 import ./survey { is_unbroken, is_well_lit, time_goes_on }
 
@@ -12,6 +13,13 @@ const whole_turn = 1 << 32
 
 type Share = Int where 0 <= it <= whole_turn
 
+// The sum of a face's two levels.
+type Light = Int where 0 <= it <= 2 * 0xffff * one_level
+
+// The energy that a face gives a dot for each unit of power, on an arbitrary scale. A face gives
+// more if it's brighter, and if it sweeps more slowly.
+type Dose = Int where 0 <= it <= 2 * 0xffff * one_level * whole_turn
+
 // The first and last half turns of a survey only serve to give the speed.
 const measured_turns = survey.turns - 1
 
@@ -19,11 +27,13 @@ const measured_turns = survey.turns - 1
 const max_age_turns = 20
 
 // One of a turn's pulses, and the time from it to the next.
-type Mark { level: u16 = 0, share: Share = 0 }
+type Mark { level: Level = 0, share: Share = 0 }
 
 pub type FaceTable {
   marks: List<Mark>,
   pub readonly powers: List<u16>,
+  // The dose for which `config.power` is right.
+  standard_dose: Dose = 0,
   pub readonly is_measured: Bool = false,
   // The time of the last pulse that it was measured from.
   pub readonly measured_at: Time = 0,
@@ -58,7 +68,11 @@ spec fn least_share(config: Config) -> Int {
 
 pub spec fn FaceTable.faces(self) -> Int { @powers.size }
 
-pub spec fn FaceTable.level(self, number: Int) -> Int { @marks.get(number)?.level else 0 }
+// Whether a pulse's level is within the tolerance of the one that the table has for it.
+pub spec fn FaceTable.expects(self, config: Config, number: Int, sensed: Int) -> Bool {
+  level = @marks.get(number)?.level else return false
+  (sensed * one_level - level).abs() <= config.level_tolerance * one_level
+}
 
 pub fn FaceTable.forget(edit self) { @is_measured = false }
 
@@ -90,11 +104,24 @@ pub proof fn sweep_has_room(table: FaceTable, config: Config, face: Int, turn_ti
   claim table.ticks_after(2 * face, turn_ticks) >= config.span
 }
 
-// How much brighter or dimmer a pulse is than the one with this number should be.
+// How much brighter or dimmer a pulse is than the one with this number should be, rounded up.
 pub fn FaceTable.level_error(self, number: Int, pulse: Pulse) -> Int {
   require 0 <= number < @marks.size
 
-  (Int(pulse.level) - @marks[number].level).abs()
+  (Int(pulse.level) * one_level - @marks[number].level).abs().ceil_div(one_level)
+}
+
+// Moves the level of the pulse with this number toward one that was accepted, and sets its face's
+// power for that. Returns false, and changes nothing, if that would be more than `max_power`.
+pub fn FaceTable.follow(edit self, config: Config, number: Int, sensed: u16) -> Bool {
+  require 0 <= number < @marks.size
+
+  face = number / 2
+  level = followed(@marks[number].level, sensed, @light(face))
+  light = @light(face) - @marks[number].level + level
+  @powers[face] = needed_power(config, @dose(face, light), @standard_dose) else return false
+  @marks[number].level = level
+  true
 }
 
 // Fills the table from a full survey, which begins and ends at `first_face`. If some face would
@@ -117,10 +144,10 @@ pub fn FaceTable.measure(edit self, config: Config, run: [Pulse], first_face: Si
     @marks[(2 * first_face + at) % @marks.size] = average_mark(config, run, at)
   }
 
-  standard_dose = @find_standard_dose(config)
+  @standard_dose = @find_standard_dose(config)
   @is_measured = false
   for face in 0..config.faces {
-    @powers[face] = needed_power(config, @dose(face), standard_dose) else return
+    @powers[face] = needed_power(config, @dose(face, @light(face)), @standard_dose) else return
     if not has_headroom(config, @powers[face]) { return }
   }
 
@@ -151,7 +178,7 @@ fn average_mark(config: Config, run: [Pulse], number: Int) -> Mark {
   }
 
   Mark {
-    level: u16((levels + measured_turns / 2) / measured_turns),
+    level: (levels + measured_turns / 2) / measured_turns * one_level,
     share: shares / measured_turns,
   }
 }
@@ -192,41 +219,41 @@ fn turn_around(run: [Pulse], at: Int, faces: Int) -> Int {
   run[at + faces].time - run[at - faces].time
 }
 
-const max_dose = 2 * 0xffff * whole_turn
-
-// The energy that a face gives a dot for each unit of power, on an arbitrary scale. A face gives
-// more if it's brighter, and if it sweeps more slowly.
-fn FaceTable.dose(self, face: Int) -> Int {
+fn FaceTable.light(self, face: Int) -> Light {
   require 0 <= face < @powers.size
-  claim 0 <= result <= max_dose
 
-  (Int(@marks[2 * face].level) + @marks[2 * face + 1].level) * @marks[2 * face].share
+  @marks[2 * face].level + @marks[2 * face + 1].level
 }
 
-// The dose for which `config.power` is right. It's the faces' average, as it would be if they all
-// had the reference level, if there is one.
-fn FaceTable.find_standard_dose(self, config: Config) -> Int {
+fn FaceTable.dose(self, face: Int, light: Light) -> Dose {
+  require 0 <= face < @powers.size
+
+  light * @marks[2 * face].share
+}
+
+// The faces' average dose. With a reference level, it's as if they all had that level.
+fn FaceTable.find_standard_dose(self, config: Config) -> Dose {
   require @powers.size == config.faces
-  claim 0 <= result <= max_dose
 
   var total: i128 = 0
   for face in 0..config.faces {
-    total += match config.reference_level {
-      some(level) => 2 * Int(level) * @marks[2 * face].share
-      none => @dose(face)
+    levels = match config.reference_level {
+      some(reference) => 2 * Int(reference)
+      none => @light(face) / one_level
     }
+
+    total += levels * @marks[2 * face].share
   }
 
-  Int(total / config.faces)
+  Int(total / config.faces) * one_level
 }
 
 // The power at which a face gives the right exposure, or none if that's over the limit.
-fn needed_power(config: Config, dose: Int, standard_dose: i128) -> u16? {
-  require 0 <= standard_dose <= max_dose
+fn needed_power(config: Config, dose: Dose, standard_dose: Dose) -> u16? {
   claim if result is some(power) { power <= config.max_power }
 
   if dose <= 0 { return none }
-  power = (standard_dose * config.power + dose / 2) / dose
+  power = (i128(standard_dose) * config.power + dose / 2) / dose
   if power > config.max_power { none } else { u16(power) }
 }
 

@@ -117,6 +117,7 @@ pub fn Scanner.is_overdue(self, now: Time) -> Bool {
 
 // Call `on_deadline` first, if the deadline has come. Unless `holds_table` is set, the faces are
 // measured again with each full survey, so that the table follows a machine that's warming up.
+// With a reference level, a locked table's levels and powers also follow each accepted pulse.
 pub fn Scanner.on_pulse(edit self, pulse: Pulse, holds_table: Bool = false) -> Event {
   claim if result is :began(sweep) {
     @lock() == :locked and sweep.power <= @config.max_power and @is_under_way(sweep)
@@ -148,6 +149,11 @@ pub fn Scanner.on_pulse(edit self, pulse: Pulse, holds_table: Bool = false) -> E
 
   step = tracker.on_pulse(@config, @table, pulse)
   if step is :seen { @was_missed[tracker.number] = false }
+  is_followed = step is :seen and tracker.is_confirmed() and @config.reference_level is not none
+  if is_followed and not @table.follow(@config, tracker.number, pulse.level) {
+    return @report(:lost(:out_of_power))
+  }
+
   if step is :seen and @survey.is_full() and not @survey.has_bad_light and not holds_table {
     @measure(tracker.number / 2)
   }
@@ -244,5 +250,5 @@ fn Scanner.lose(edit self, loss: Loss) {
   @survey.clear()
 
   // A face that has changed by about a tolerance could be recognized, and lost again, without end.
-  if loss is :pulse_moved | :level_changed | :level_out_of_range { @table.forget() }
+  if loss is :pulse_moved | :level_changed | :level_out_of_range | :out_of_power { @table.forget() }
 }

@@ -18,6 +18,7 @@ pub type Loss =
   | level_changed
   | pulse_missed_again
   | level_out_of_range
+  | out_of_power
 
 Loss is Shown {
   fn text(self) -> Text {
@@ -28,6 +29,7 @@ Loss is Shown {
       :level_changed => "a face's brightness changed"
       :pulse_missed_again => "the same pulse was missed for two turns running"
       :level_out_of_range => "a pulse's level was outside the proper range"
+      :out_of_power => "a face needed more than max_power"
     }
   }
 }
@@ -118,7 +120,7 @@ pub fn Tracker.on_pulse(edit self, config: Config, table: FaceTable, pulse: Puls
       and @time == pulse.time
       and (pulse.sensor is :start) == (@number % 2 == 0)
       and old @due - config.timing_tolerance <= pulse.time <= old @due + config.timing_tolerance
-      and (Int(pulse.level) - table.level(@number)).abs() <= config.level_tolerance
+      and table.expects(config, @number, pulse.level)
       and config.min_level <= pulse.level <= config.max_level
       and config.turn_ticks - config.turn_tolerance <= @turn_ticks
       and @turn_ticks <= config.turn_ticks + config.turn_tolerance
@@ -134,7 +136,7 @@ pub fn Tracker.on_pulse(edit self, config: Config, table: FaceTable, pulse: Puls
   spec next = (old @number + 1) % (2 * config.faces)
   claim if (pulse.sensor is :start) == (next % 2 == 0)
       and (pulse.time - old @due).abs() <= config.timing_tolerance {
-    if (Int(pulse.level) - table.level(next)).abs() > config.level_tolerance {
+    if not table.expects(config, next, pulse.level) {
       result == :lost(:level_changed)
     } else if config.min_level <= pulse.level <= config.max_level {
       result is :seen | :lost(:off_speed)

@@ -979,3 +979,158 @@ test "a new table has to leave a hundredth of the power in hand" {
     rig.expect_refusal(:face_too_dim)
   }
 }
+
+// Writes the rest of the plate, while each face's level changes by this much in a turn.
+fn Rig.run_drifting(edit self, per_turn: [F64]) {
+  while @is_busy() {
+    for number, edit face in @mirror.faces {
+      face.reflectivity += per_turn[number] / F64(per_turn.size) / full_level
+    }
+
+    @step()
+  }
+}
+
+// From one of a face's lines to its next, its power moved by at most a thousandth, rounded up.
+fn Rig.expect_smooth(self) {
+  faces = @mirror.faces.size
+  for row in faces..@traces.size {
+    (before, after) = (Int(@traces[row - faces].line.power), Int(@traces[row].line.power))
+    expect (after - before).abs() <= min(before, after).ceil_div(1000)
+  }
+}
+
+// The plate is good, and every line's energy is within this fraction of the reference level's.
+fn Rig.expect_held(self, most_error: F64) {
+  expect @driver.status() == :good and @traces.size == @rows.size
+  @expect_order()
+  @expect_smooth()
+  for trace in @traces { expect (trace.energy / 0.85 - 1.0).abs() < most_error }
+}
+
+fn Rig.expect_loss(self, loss: Loss) {
+  expect @driver.status() is :spoiled(spoiled) and spoiled.cause == :lock_lost(loss)
+}
+
+// Its sensors have noise, and row 0 has been exposed. The rows are narrow, since there are many.
+fn Rig.noisy(height: Size, machine: Config = holding_machine) -> Rig {
+  var rig = Rig.even(height, Config { ..machine, width: 64 })
+  rig.mirror.jitter = 1.5
+  rig.mirror.level_noise = 30.0
+  rig.run(rows: 1)
+  rig
+}
+
+test "a laser and a face that fade through a whole plate are made up, given a reference level" {
+  machine = each(holding_machine, readme_machine)
+  var rig = Rig.noisy(48_000, machine)
+  rig.run_drifting([5.0, 5.0, 8.0, 5.0, 5.0, 5.0].map(percent => -170.0 * percent / 8000.0))
+  if machine.reference_level is none {
+    rig.expect_loss(:level_changed)
+  } else {
+    rig.expect_held(0.002)
+  }
+}
+
+test "a drift of two levels a turn is made up, in either direction" {
+  var rig = Rig.noisy(3000)
+  rig.run_drifting([each(-2.0, 2.0); 6])
+  rig.expect_held(0.003)
+}
+
+test "a drift that outruns the following spoils the plate" {
+  var rig = Rig.noisy(600)
+  (rate, is_followed) = each((14.0, true), (25.0, false))
+  rig.run_drifting([each(-rate, rate); 6])
+  if is_followed { rig.expect_held(0.01) } else { rig.expect_loss(:level_changed) }
+}
+
+test "a small jump is made up gently, by that face alone" {
+  (level_tolerance, height, level, power) =
+    each((200, 900, 16_850, 30_267), (200, 900, 16_800, 30_357), (2000, 3000, 15_300, 33_333))
+  var rig = Rig.even(height, Config { ..holding_machine, level_tolerance: u16(level_tolerance) })
+  rig.run(rows: 1)
+  face = each(0, 1)
+  rig.set_level(face, level)
+  rig.run()
+  expect rig.driver.status() == :good
+  rig.expect_smooth()
+  expect rig.traces.last_where(trace => trace.face == face)?.line.power == u16(power)
+  expect rig.traces.all(trace => trace.face == face or trace.line.power == 30_000)
+}
+
+test "a jump beyond the tolerance still spoils the plate" {
+  var rig = Rig.even(900)
+  rig.run(rows: 1)
+  rig.set_level(each(0, 1), each(16_799, 17_201))
+  rig.run()
+  rig.expect_loss(:level_changed)
+}
+
+test "missed and stray pulses move no power" {
+  var rig = Rig.even(600)
+  for face, level in six_levels { rig.set_level(face, level) }
+  rig.run(rows: 100)
+  rig.step([Sensor.start])
+  rig.run(rows: 150)
+  rig.step([Sensor.end])
+  rig.run(rows: 200)
+  rig.feed()
+  var sweep = rig.mirror.next_sweep()
+  time = sweep.pulses[0].time + 350_000
+  sweep.pulses.insert(1, Pulse { sensor: :start, time, level: 65_535 })
+  rig.play(sweep)
+  rig.run()
+  rig.expect_good()
+  rig.expect_powers(six_powers)
+}
+
+// Face 2 loses one level in each turn, until the plate has its verdict. Returns its last level.
+fn Rig.fade_face_from(edit self, first: Int) -> Int {
+  var level = first
+  @set_level(2, level)
+  @run(rows: 1)
+  while @is_busy() {
+    if @traces.size % 6 == 1 { level -= 1 }
+    @set_level(2, level)
+    @step()
+  }
+
+  level
+}
+
+test "a face that runs out of power spoils the plate, and the next waits for more light" {
+  var rig = Rig.even(6000, weak_machine)
+  expect 16_400 <= rig.fade_face_from(17_000) <= 16_452
+  rig.expect_order()
+  expect rig.driver.correction(0) is none
+  expect rig.driver.end_plate() fails Spoiled { cause: :lock_lost(:out_of_power), .. }
+  rig.traces.clear()
+  rig.rows.truncate(12)
+  rig.driver.begin_plate(12)
+  rig.expect_refusal(:face_too_dim)
+  rig.set_level(2, 17_000)
+  rig.run()
+  rig.expect_good()
+}
+
+test "a face that's followed out of the range spoils the plate at its first such pulse" {
+  var rig = Rig.even(600)
+  expect rig.fade_face_from(15_050) == 14_999
+  rig.expect_loss(:level_out_of_range)
+  expect rig.traces.last()?.face == 1
+}
+
+test "following the light doesn't make a table younger" {
+  var rig = Rig.even(200)
+  rig.run()
+  rig.expect_good()
+  rig.begin_again()
+  rig.turn(1)
+  rig.expect_blank()
+  expect rig.driver.lock() == :locked
+  rig.turn(10)
+  expect not rig.traces.is_empty()
+  rig.run()
+  rig.expect_good()
+}
