@@ -253,7 +253,10 @@ fn needed_power(config: Config, dose: Dose, standard_dose: Dose) -> u16? {
   claim if result is some(power) { power <= config.max_power }
 
   if dose <= 0 { return none }
-  power = (i128(standard_dose) * config.power + dose / 2) / dose
+  var power = (i128(standard_dose) * config.power + dose / 2) / dose
+
+  // A power that follows the light could never rise from 0 by a thousandth.
+  if power == 0 and config.power > 0 and config.reference_level is not none { power = 1 }
   if power > config.max_power { none } else { u16(power) }
 }
 

@@ -155,7 +155,12 @@ pub fn Scanner.on_pulse(edit self, pulse: Pulse, holds_table: Bool = false) -> E
   }
 
   if step is :seen and @survey.is_full() and not @survey.has_bad_light and not holds_table {
-    @measure(tracker.number / 2)
+    number = tracker.number
+    @measure(number / 2)
+
+    // This pulse was judged by the old level, and a plate may start at it with the new power.
+    is_off = @table.level_error(number, pulse) > @config.level_tolerance
+    if is_followed and @table.is_measured and is_off { return @report(:lost(:level_changed)) }
   }
 
   @report(step)

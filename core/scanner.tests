@@ -169,3 +169,70 @@ test "one pulse outside the range keeps its whole survey out of the table" {
     expect scanner.correction(0) is none
   }
 }
+
+const holding = Config { ..ranged, reference_level: 17_000 }
+
+// Gives the scanner the next sweep's start pulse at this level, and returns what that did.
+fn Scanner.start_at(edit self, edit mirror: Mirror, level: u16) -> Event {
+  [start, end] = mirror.next_sweep().pulses else panic("a sweep has two pulses")
+  event = @on_pulse(Pulse { ..start, level })
+  _ = @on_pulse(end)
+  event
+}
+
+test "the light is followed from the lock on, though there's no plate" {
+  var scanner = Scanner(holding), mirror = Mirror(holding, List.filled(6, Face {}))
+  for _ in 0..61 { _ = scanner.step(edit mirror) }
+  for edit face in mirror.faces { face.reflectivity = 0.896 }
+  for _ in 0..5 { _ = scanner.step(edit mirror) }
+  expect scanner.lock() == :seeking_faces and scanner.correction(each(0..6))?.power == 28_333
+  for _ in 0..2 { _ = scanner.step(edit mirror) }
+  expect scanner.lock() == :locked and scanner.correction(1)?.power == 28_349
+  expect scanner.correction(2)?.power == 28_333
+}
+
+test "faces are recognized by the levels that they were followed to" {
+  var scanner = Scanner(holding), mirror = Mirror(holding, unequal)
+  _ = scanner.wait(edit mirror)
+  for _ in 0..600 {
+    mirror.faces[0].reflectivity -= 5e-5
+    for pulse in mirror.next_sweep().pulses { _ = scanner.on_pulse(pulse, holds_table: true) }
+  }
+
+  _ = mirror.next_sweep()
+  expect scanner.wait(edit mirror) is some((18, _))
+}
+
+test "a loss that the tracker finds wins over running out of power" {
+  config = Config { ..holding, min_level: 17_800, reference_level: 18_000, max_power: 30_304 }
+  var scanner = Scanner(config), mirror = Mirror(config, List.filled(6, Face {}))
+  _ = scanner.wait(edit mirror)
+
+  // At this level, the faces have just enough power.
+  for _ in 0..1200 {
+    for edit face in mirror.faces { face.reflectivity = max(face.reflectivity - 2e-5, 0.891) }
+    for pulse in mirror.next_sweep().pulses { _ = scanner.on_pulse(pulse, holds_table: true) }
+  }
+
+  expect scanner.correction(0)?.power == 30_303
+  (level, loss) = each(
+    (17_800, Loss.out_of_power),
+    (17_799, Loss.level_out_of_range),
+    (17_619, Loss.level_changed),
+  )
+  expect scanner.start_at(edit mirror, u16(level)) == :lost(loss)
+}
+
+test "no sweep begins at a pulse that's beyond the tolerance of the table that it completes" {
+  var scanner = Scanner(holding), mirror = Mirror(holding, List.filled(6, Face {}))
+  _ = scanner.wait(edit mirror)
+
+  // The next survey begins at sweep 61, and ends ten turns later. Face 1 is dim for most of it.
+  for sweep in 67..121 {
+    _ = scanner.start_at(edit mirror, if sweep % 6 == 1 { 17_800 } else { 18_000 })
+  }
+
+  (level, is_near) = each((18_000, true), (18_001, false))
+  expect (scanner.start_at(edit mirror, u16(level)) is :began(_)) == is_near
+  expect (scanner.lock() == :locked) == is_near
+}

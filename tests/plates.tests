@@ -1134,3 +1134,35 @@ test "following the light doesn't make a table younger" {
   rig.run()
   rig.expect_good()
 }
+
+test "a plate that's waiting isn't spoiled by running out of power" {
+  var rig = Rig.even(12, Config { ..weak_machine, level_tolerance: 2000 })
+  rig.run()
+  rig.driver.end_plate()
+  rig.traces.clear()
+  rig.driver.begin_plate(12)
+  rig.set_level(2, 15_300)
+
+  // No row is loaded, and missed pulses keep the table from being measured again.
+  for sweep in 0..60 * 6 {
+    var next = rig.mirror.next_sweep()
+    if sweep % 25 == 0 and rig.driver.lock() == :locked { _ = next.pulses.pop() }
+    rig.play(next)
+    if rig.driver.lock() != :locked { break }
+  }
+
+  expect rig.driver.lock() == :seeking_speed and rig.driver.correction(0) is none
+  rig.expect_refusal(:face_too_dim)
+  rig.set_level(2, 17_000)
+  rig.run()
+  rig.expect_good()
+}
+
+test "the least powers move by a thousandth at most, rounded up" {
+  var rig = Rig.even(600, Config { ..small, power: each(0, 1, 3), reference_level: 8400 })
+  rig.run(rows: 1)
+  rig.run_drifting([-5.0; 6])
+  expect rig.driver.status() == :good
+  rig.expect_smooth()
+  expect rig.traces.all(trace => (trace.line.power == 0) == (rig.mirror.config.power == 0))
+}
