@@ -13,12 +13,13 @@ part proofs/plate
 import ./core/bitmap { Row, all_strokes_expose_the_row }
 import ./core/config
 import ./core/dot_clock { DotClock, max_sweep_ticks, ticks_are_in_order }
+import ./core/face_table { FaceTable }
 import ./core/history { History }
 import ./core/job
 import ./core/pulse
 import ./core/row_buffer
 import ./core/scanner
-import ./core/tracker
+import ./core/tracker { Tracker }
 
 pub type Config = config.Config
 pub type ConfigError = config.ConfigError
@@ -83,12 +84,18 @@ pub type Driver {
     @history == old @history
   }
 
-  // The table doesn't change from a plate's first line to its last.
+  // The table's timing doesn't change from a plate's first line to its last. Without a reference
+  // level, nothing in it does.
   claim every pub method {
     if (old self).status() is :writing and @status() is :writing | :good {
-      identical(@scanner.table, (old self).scanner.table)
+      @scanner.table.has_timing_of((old self).scanner.table)
+        and (@scanner.config.reference_level is not none
+          or identical(@scanner.table, (old self).scanner.table))
     }
   }
+
+  // Only a pulse moves a level or a power.
+  claim every pub method except [on_pulse] { @scanner.table.has_light_of((old self).scanner.table) }
 
   // Only a pulse starts a plate, so a blank one is never risked on a guess.
   claim every pub method except [on_pulse, end_plate] {
@@ -276,6 +283,25 @@ pub fn Driver.on_pulse(edit self, sensed: Pulse) -> Line? {
       and tracker.time == sensed.time
       and not tracker.has_just_bridged()
       and @scanner.config.min_level <= sensed.level <= @scanner.config.max_level
+  }
+
+  // A face's power is only moved by measuring, or by a pulse that's accepted as its own.
+  spec table_before = (old self).scanner.table
+  claim @scanner.table.has_light_of(table_before)
+    or FaceTable.measure called
+    or (Tracker.on_pulse returned :seen
+      and @scanner.tracker is some(tracker)
+      and @scanner.table.has_followed(table_before, tracker.number))
+
+  // On a plate, an accepted pulse is within the tolerance of its followed level, both before and
+  // after that has moved.
+  claim if Tracker.on_pulse returned :seen
+      and @status() is :writing | :good
+      and @lock() == :locked {
+    @scanner.tracker is some(tracker)
+      and table_before.expects(@scanner.config, tracker.number, sensed.level)
+      and (@scanner.config.reference_level is none
+        or @scanner.table.expects(@scanner.config, tracker.number, sensed.level))
   }
 
   // No plate starts on a table that's more than twenty turns old.

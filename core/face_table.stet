@@ -74,6 +74,27 @@ pub spec fn FaceTable.expects(self, config: Config, number: Int, sensed: Int) ->
   (sensed * one_level - level).abs() <= config.level_tolerance * one_level
 }
 
+// Whether only the levels and the powers differ. Then the table is no younger, either.
+pub spec fn FaceTable.has_timing_of(self, before: FaceTable) -> Bool {
+  @is_measured == before.is_measured
+    and @measured_at == before.measured_at
+    and @standard_dose == before.standard_dose
+    and @marks.size == before.marks.size
+    and every number, mark in @marks { mark.share == before.marks[number].share }
+}
+
+pub spec fn FaceTable.has_light_of(self, before: FaceTable) -> Bool {
+  @marks == before.marks and @powers == before.powers
+}
+
+// Whether nothing has changed but the level of the pulse with this number, and its face's power.
+pub spec fn FaceTable.has_followed(self, before: FaceTable, number: Int) -> Bool {
+  0 <= number < @marks.size
+    and @has_timing_of(before)
+    and @marks == before.marks.with_item_at(number, @marks[number])
+    and @powers == before.powers.with_item_at(number / 2, @powers[number / 2])
+}
+
 pub fn FaceTable.forget(edit self) { @is_measured = false }
 
 // A time before the measuring means that the counter was set back, so the age isn't known.
@@ -115,6 +136,9 @@ pub fn FaceTable.level_error(self, number: Int, pulse: Pulse) -> Int {
 // power for that. Returns false, and changes nothing, if that would be more than `max_power`.
 pub fn FaceTable.follow(edit self, config: Config, number: Int, sensed: u16) -> Bool {
   require 0 <= number < @marks.size
+  proved require @suits(config), @expects(config, number, sensed)
+  claim @suits(config) and @expects(config, number, sensed)
+  claim if result { @has_followed(old self, number) } else { identical(self, old self) }
 
   face = number / 2
   level = followed(@marks[number].level, sensed, @light(face))

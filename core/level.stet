@@ -19,6 +19,9 @@ const slowness = 2048
 pub fn followed(level: Level, sensed: u16, light: Int) -> Level {
   require light >= 0
 
+  // It never moves away from the pulse, or past it.
+  claim min(level, sensed * one_level) <= result <= max(level, sensed * one_level)
+
   // The step is rounded up, so that a steady level is reached exactly.
   gap = Int(sensed) * one_level - level
   step = min(gap.abs().ceil_div(smoothing), light / slowness)

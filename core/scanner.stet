@@ -70,7 +70,11 @@ pub spec fn Scanner.is_under_way(self, sweep: Sweep) -> Bool {
 spec fn Scanner.has_moved_on(self, before: Scanner, event: Event) -> Bool {
   was = before.tracker else return false
   now = @tracker else return event is :lost(_)
-  identical(@table, before.table) and now.is_confirmed() and match event {
+  is_followed = @config.reference_level is not none
+    and now.number != was.number
+    and not now.has_just_bridged()
+    and @table.has_followed(before.table, now.number)
+  (identical(@table, before.table) or is_followed) and now.is_confirmed() and match event {
     :began(sweep) => was.number % 2 == 1 and sweep.face == (was.number / 2 + 1) % @config.faces
     :ended(is_seen) =>
       was.number % 2 == 0 and now.number == was.number + 1 and now.has_just_bridged() == not is_seen
@@ -134,6 +138,24 @@ pub fn Scanner.on_pulse(edit self, pulse: Pulse, holds_table: Bool = false) -> E
     old @tracker is some(was) and now.number == was.number and now.time == was.time
   }
 
+  // Unless the table is measured, a pulse only moves its own level and its own face's power, and
+  // only if it's accepted while the scanner is locked and there's a reference level.
+  claim @table.has_light_of(old @table)
+    or FaceTable.measure called
+    or (Tracker.on_pulse returned :seen
+      and @config.reference_level is not none
+      and @tracker is some(now)
+      and now.is_confirmed()
+      and @table.has_followed(old @table, now.number))
+
+  claim if FaceTable.measure called { not (holds_table and old @tracker is not none) }
+
+  // With a reference level, an accepted pulse also fits the level that the power is now set for.
+  claim if Tracker.on_pulse returned :seen and @tracker is some(now) and now.is_confirmed() {
+    (old @table).expects(@config, now.number, pulse.level)
+      and (@config.reference_level is none or @table.expects(@config, now.number, pulse.level))
+  }
+
   // A miss is only forgotten when that very pulse is accepted.
   claim if old @tracker is some(was) and @tracker is some(now) {
     @was_missed == old @was_missed
@@ -174,6 +196,7 @@ pub fn Scanner.on_deadline(edit self) -> Event {
   claim if (old self).lock() == :locked { @lock() == :locked or result is :lost(_) }
   claim if (old self).lock() == :locked { @has_moved_on(old self, result) }
 
+  claim @table.has_light_of(old @table)
   claim if Tracker.on_deadline returned :lost(_) { result is :lost(_) and @tracker is none }
 
   // No pulse is bridged for two turns running.
