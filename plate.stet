@@ -182,6 +182,9 @@ pub fn Driver.lock(self) -> Lock {
 // the one that the measuring began with.
 pub fn Driver.correction(self, face: Int) -> Correction? {
   claim (result is not none) == (@scanner.table.is_measured and 0 <= face < @scanner.config.faces)
+  claim if result is some(entry) {
+    entry.power == @scanner.table.powers[face] and @scanner.table.has_right_powers(@scanner.config)
+  }
 
   @scanner.correction(face)
 }

@@ -55,10 +55,44 @@ pub spec fn FaceTable.suits(self, config: Config) -> Bool {
   @powers.size == config.faces
     and (every power in @powers { power <= config.max_power })
     and if @is_measured {
-      every number, mark in @marks { number % 2 == 1 or mark.share >= least_share(config) }
+      @has_right_powers(config)
+        and every number, mark in @marks { number % 2 == 1 or mark.share >= least_share(config) }
     } else {
       true
     }
+}
+
+// With a reference level, each face has `power`, times the reference level over its own level,
+// times the average sweep over its own sweep.
+pub spec fn FaceTable.has_right_powers(self, config: Config) -> Bool {
+  opaque
+
+  reference = config.reference_level else return true
+  @standard_dose == 2 * reference * @total_share(config.faces) / config.faces * one_level
+    and every face, power in @powers {
+      is_right_power(config.power, power, @exact_dose(face), @standard_dose)
+    }
+}
+
+// The share of a turn that this many of the first faces' sweeps take.
+spec fn FaceTable.total_share(self, faces: Int) -> Int {
+  range_list(0, faces).sum(face => @marks.get(2 * face)?.share else 0)
+}
+
+spec fn FaceTable.exact_dose(self, face: Int) -> Int {
+  start = @marks.get(2 * face) else return 0
+  end = @marks.get(2 * face + 1) else return 0
+  (start.level + end.level) * start.share
+}
+
+// `power` is the whole number nearest to `setting * standard_dose / dose`, or 1 if that would be 0.
+spec fn is_right_power(setting: Int, power: Int, dose: Int, standard_dose: Int) -> Bool {
+  opaque
+
+  dose > 0
+    and (power == 0) == (setting == 0)
+    and 2 * setting * standard_dose < (2 * power + 1) * dose
+    and (power == 1 or (2 * power - 1) * dose <= 2 * setting * standard_dose)
 }
 
 // The share of the shortest turn that has a tick for each dot.
@@ -156,6 +190,9 @@ pub fn FaceTable.measure(edit self, config: Config, run: [Pulse], first_face: Si
   proved require first_face < config.faces, is_well_lit(config, run)
   claim @suits(config)
   claim @measured_at == run[run.size - 1].time
+  claim if @is_measured and config.reference_level is not none {
+    every power in @powers { 100 * power <= 99 * config.max_power }
+  }
 
   @measured_at = run[run.size - 1].time
   for at in 0..@marks.size {
@@ -171,6 +208,11 @@ pub fn FaceTable.measure(edit self, config: Config, run: [Pulse], first_face: Si
   @standard_dose = @find_standard_dose(config)
   @is_measured = false
   for face in 0..config.faces {
+    invariant config.reference_level is none or every done in 0..face {
+      is_right_power(config.power, @powers[done], @exact_dose(done), @standard_dose)
+        and 100 * @powers[done] <= 99 * config.max_power
+    }
+
     @powers[face] = needed_power(config, @dose(face, @light(face)), @standard_dose) else return
     if not has_headroom(config, @powers[face]) { return }
   }
@@ -258,9 +300,16 @@ fn FaceTable.dose(self, face: Int, light: Light) -> Dose {
 // The faces' average dose. With a reference level, it's as if they all had that level.
 fn FaceTable.find_standard_dose(self, config: Config) -> Dose {
   require @powers.size == config.faces
+  claim if config.reference_level is some(reference) {
+    result == 2 * reference * @total_share(config.faces) / config.faces * one_level
+  }
 
   var total: i128 = 0
   for face in 0..config.faces {
+    invariant if config.reference_level is some(reference) {
+      total == 2 * reference * @total_share(face)
+    }
+
     levels = match config.reference_level {
       some(reference) => 2 * Int(reference)
       none => @light(face) / one_level
@@ -275,6 +324,14 @@ fn FaceTable.find_standard_dose(self, config: Config) -> Dose {
 // The power at which a face gives the right exposure, or none if that's over the limit.
 fn needed_power(config: Config, dose: Dose, standard_dose: Dose) -> u16? {
   claim if result is some(power) { power <= config.max_power }
+  claim if result is some(power) and config.reference_level is not none {
+    is_right_power(config.power, power, dose, standard_dose)
+  }
+
+  // It's only refused if it's over the limit, to the nearest whole number.
+  claim if result is none and dose > 0 and config.max_power > 0 {
+    2 * config.power * standard_dose >= (2 * config.max_power + 1) * dose
+  }
 
   if dose <= 0 { return none }
   var power = (i128(standard_dose) * config.power + dose / 2) / dose
