@@ -13,8 +13,8 @@ part proofs/plate
 import ./core/bitmap { Row, all_strokes_expose_the_row }
 import ./core/config
 import ./core/dot_clock { DotClock, max_sweep_ticks, ticks_are_in_order }
-import ./core/face_table { FaceTable }
-import ./core/history { History }
+import ./core/face_table { FaceTable, pulse_is_gentle }
+import ./core/history { History, is_small_step, is_smooth }
 import ./core/job
 import ./core/pulse
 import ./core/row_buffer
@@ -75,6 +75,10 @@ pub type Driver {
 
   claim if @job is some(plate) and plate.phase is not :spoiled(_) { @is_on_course(plate) }
   claim @is_sound()
+
+  // On any plate, good or not, no face's power moves by more than a thousandth in a turn.
+  claim is_smooth(@history.powers(), @scanner.config.faces)
+  claim if @status() is :writing { can_go_on_smoothly(@scanner, @history.powers()) }
   claim every buffer in @buffers { buffer.width == @scanner.config.width }
 
   // The history and what it's judged by only change where a method's own claims say how.
@@ -318,7 +322,15 @@ pub fn Driver.on_pulse(edit self, sensed: Pulse) -> Line? {
   }
 
   overdue = @catch_up(sensed.time)
+  spec before = @scanner
+  spec was_writing = @status() is :writing
   event = @scanner.on_pulse(sensed, holds_table: @status() is :writing)
+  proof if was_writing {
+    goes_on_smoothly(before, @scanner, event, @history.powers())
+  } else if event is :began(sweep) {
+    starts_smoothly(@scanner, sweep)
+  }
+
   begun = apply(event, @scanner.config, edit @job, edit @exposure, edit @history)
   if @exposure is none { none } else { begun else overdue }
 }
@@ -355,6 +367,10 @@ fn Driver.catch_up(edit self, now: Time) -> Line? {
 
 fn Driver.on_deadline(edit self) -> Line? {
   event = @scanner.on_deadline()
+  proof if (old self).status() is :writing {
+    goes_on_smoothly(old @scanner, @scanner, event, @history.powers())
+  }
+
   apply(event, @scanner.config, edit @job, edit @exposure, edit @history)
 }
 

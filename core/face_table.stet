@@ -2,8 +2,11 @@
 
 must not panic
 
+part proofs/face_table
+
 import ./config { Config }
 import ./dot_clock { max_sweep_ticks }
+import ./history { is_small_step }
 import ./level { Level, followed, one_level }
 import ./pulse { Pulse, Time }
 import ./survey { is_unbroken, is_well_lit, time_goes_on }
@@ -121,12 +124,20 @@ pub spec fn FaceTable.has_light_of(self, before: FaceTable) -> Bool {
   @marks == before.marks and @powers == before.powers
 }
 
-// Whether nothing has changed but the level of the pulse with this number, and its face's power.
+// Whether nothing has changed but the level of the pulse with this number, by a little, and its
+// face's power.
 pub spec fn FaceTable.has_followed(self, before: FaceTable, number: Int) -> Bool {
   0 <= number < @marks.size
     and @has_timing_of(before)
     and @marks == before.marks.with_item_at(number, @marks[number])
     and @powers == before.powers.with_item_at(number / 2, @powers[number / 2])
+    and is_one_pulse_apart(before.exact_dose(number / 2), @exact_dose(number / 2))
+}
+
+spec fn is_one_pulse_apart(dose: Int, next_dose: Int) -> Bool {
+  opaque
+
+  2048 * (next_dose - dose).abs() <= dose
 }
 
 pub fn FaceTable.forget(edit self) { @is_measured = false }

@@ -25,6 +25,20 @@ pub spec fn History.is_in_order(self, machine: Config) -> Bool {
   }
 }
 
+pub spec fn History.powers(self) -> [Int] { @lines.map(given => Int(given.line.power)) }
+
+// From each line to the one a turn later, the power moves by at most a thousandth, rounded up.
+pub spec fn is_smooth(powers: [Int], faces: Int) -> Bool {
+  opaque
+
+  faces > 0
+    and every number in faces..powers.size { is_small_step(powers[number - faces], powers[number]) }
+}
+
+pub spec fn is_small_step(power: Int, next_power: Int) -> Bool {
+  (next_power - power).abs() <= min(power, next_power).ceil_div(1000)
+}
+
 // Whether this many of the first rows got exactly their dots.
 pub spec fn History.has_exposed(self, machine: Config, count: Int) -> Bool {
   count <= @rows.size and count <= @lines.size and every number in 0..count {

@@ -21,6 +21,7 @@ pub fn followed(level: Level, sensed: u16, light: Int) -> Level {
 
   // It never moves away from the pulse, or past it.
   claim min(level, sensed * one_level) <= result <= max(level, sensed * one_level)
+  claim 2048 * (result - level).abs() <= light
 
   // The step is rounded up, so that a steady level is reached exactly.
   gap = Int(sensed) * one_level - level

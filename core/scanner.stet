@@ -67,7 +67,7 @@ pub spec fn Scanner.is_under_way(self, sweep: Sweep) -> Bool {
 }
 
 // Whether the event tells the whole of how a locked scanner has moved on from `before`.
-spec fn Scanner.has_moved_on(self, before: Scanner, event: Event) -> Bool {
+pub spec fn Scanner.has_moved_on(self, before: Scanner, event: Event) -> Bool {
   was = before.tracker else return false
   now = @tracker else return event is :lost(_)
   is_followed = @config.reference_level is not none

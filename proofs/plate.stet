@@ -39,3 +39,67 @@ spec fn Driver.is_at_last_line(self, plate: job.Job) -> Bool {
     and tracker.number == 2 * last.line.face + Int(plate.phase is :between_rows)
     and (plate.row < plate.height or tracker.has_just_bridged())
 }
+
+// These are the powers of a plate's lines so far. The face under the beam still has its latest
+// line's power, and each of the others has had at most its end pulse since its own.
+spec fn can_go_on_smoothly(mirror: scanner.Scanner, powers: [Int]) -> Bool {
+  opaque
+
+  tracker = mirror.tracker else return false
+  every face in 0..mirror.config.faces {
+    if latest_power(powers, mirror.config.faces, tracker.number / 2, face) is some(power) {
+      if tracker.number == 2 * face {
+        power == mirror.table.powers[face]
+      } else {
+        mirror.table.just_had(mirror.config, face, power)
+      }
+    } else {
+      true
+    }
+  }
+}
+
+spec fn latest_power(powers: [Int], faces: Int, last_face: Int, face: Int) -> Int? {
+  lines_ago = last_face - face + if face > last_face { faces } else { 0 }
+  powers.get(powers.size - 1 - lines_ago)
+}
+
+proof fn starts_smoothly(mirror: scanner.Scanner, sweep: scanner.Sweep) {
+  require mirror.is_under_way(sweep)
+  claim can_go_on_smoothly(mirror, [Int(sweep.power)])
+  claim is_smooth([Int(sweep.power)], mirror.config.faces)
+}
+
+proof fn goes_on_smoothly(
+  before: scanner.Scanner,
+  after: scanner.Scanner,
+  event: scanner.Event,
+  powers: [Int],
+) {
+  require after.config == before.config, after.has_moved_on(before, event)
+  require if event is :began(sweep) { after.is_under_way(sweep) }
+  require can_go_on_smoothly(before, powers), is_smooth(powers, before.config.faces)
+  claim match event {
+    :began(sweep) => can_go_on_smoothly(after, powers + [Int(sweep.power)])
+      and is_smooth(powers + [Int(sweep.power)], before.config.faces)
+    :ended(_) | :nothing => can_go_on_smoothly(after, powers)
+    :lost(_) => true
+  }
+
+  was = before.tracker else return
+  now = after.tracker else return
+  machine = before.config
+  prove every face in 0..machine.faces {
+    if latest_power(powers, machine.faces, was.number / 2, face) is some(power) {
+      is_small_step(power, after.table.powers[face])
+        and ((face == now.number / 2 and was.number != 2 * face and event is not :nothing)
+          or after.table.just_had(machine, face, power))
+    } else {
+      true
+    }
+  } by {
+    if latest_power(powers, machine.faces, was.number / 2, face) is some(power) {
+      pulse_is_gentle(machine, before.table, after.table, now.number, face, power)
+    }
+  }
+}
