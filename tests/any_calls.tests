@@ -6,7 +6,15 @@ import ../plate { Config, Driver, Line, Pulse, Sensor, Stroke }
 
 type Pick = Int where 0 <= it <= 3
 
-data Shape { faces: Pick, tolerance: Pick, sweep: Pick, dots: Pick, width: Pick, power: Pick }
+data Shape {
+  faces: Pick,
+  tolerance: Pick,
+  sweep: Pick,
+  dots: Pick,
+  width: Pick,
+  power: Pick,
+  has_reference: Bool = false,
+}
 
 // Each setting is at its least, at its most, or somewhere between.
 fn machine_of(shape: Shape) -> Config {
@@ -30,8 +38,10 @@ fn machine_of(shape: Shape) -> Config {
     span,
     margin,
     width: min([1, 63, 64, 129][shape.width], span - 2 * margin),
-    power: u16(power),
+    // With a reference level, a new table may only use 99% of the power.
+    power: u16(if shape.has_reference { min(power, max_power * 99 / 100) } else { power }),
     max_power: u16(max_power),
+    reference_level: if shape.has_reference { 65_535 } else { none },
   }
 }
 
@@ -115,6 +125,7 @@ type Call =
   | load_row
   | miss
   | shifted_pulse(Shift)
+  | dim_pulse(u16)
   | any_pulse(Pulse)
   | timer(Shift)
   | any_timer(u64)
@@ -134,6 +145,10 @@ fn Host.call(edit self, call: Call) {
     :shifted_pulse(shift) => {
       @pulses += 1
       @receive(@driver.on_pulse(Pulse { ..next, time: @shifted(next.time, shift) }))
+    }
+    :dim_pulse(by) => {
+      @pulses += 1
+      @receive(@driver.on_pulse(Pulse { ..next, level: next.level - by }))
     }
     :any_pulse(pulse) => @receive(@driver.on_pulse(pulse))
     :timer(shift) => @receive(@driver.on_timer(@shifted(next.time, shift)))
@@ -172,7 +187,9 @@ test "no calls can crash the driver, or get a false plate called good" (
 
 test "every one of these machines writes a good plate" {
   (faces, tolerance, sweep, dots) = (each(0..4), each(0..4), each(0..4), each(0..4))
-  var host = Host(Shape { faces, tolerance, sweep, dots, width: faces, power: sweep }, false)
+  has_reference = each(false, true)
+  shape = Shape { faces, tolerance, sweep, dots, width: faces, power: sweep, has_reference }
+  var host = Host(shape, false)
   host.driver.begin_plate(3)
   for _ in 0..8 { host.behave() }
   expect host.driver.status() == :good

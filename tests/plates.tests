@@ -30,14 +30,20 @@ fn Rig.feed(edit self) {
 
 fn Rig.play(edit self, sweep: Sweep) { @traces.append(@mirror.play(sweep, edit @driver)) }
 
-fn Rig.step(edit self, missed: [Sensor] = []) {
+// Loads the rows that are wanted, and returns the next sweep as these sensors see it.
+fn Rig.next_sweep(edit self) -> Sweep {
   @feed()
   var sweep = @mirror.next_sweep()
-  sweep.pulses.retain(pulse => not missed.has(pulse.sensor))
   for edit pulse in sweep.pulses {
     pulse.level = u16(min(@sensor_bias[Int(pulse.sensor)] + pulse.level, @top_level))
   }
 
+  sweep
+}
+
+fn Rig.step(edit self, missed: [Sensor] = []) {
+  var sweep = @next_sweep()
+  sweep.pulses.retain(pulse => not missed.has(pulse.sensor))
   @play(sweep)
 }
 
@@ -1165,4 +1171,71 @@ test "the least powers move by a thousandth at most, rounded up" {
   expect rig.driver.status() == :good
   rig.expect_smooth()
   expect rig.traces.all(trace => (trace.line.power == 0) == (rig.mirror.config.power == 0))
+}
+
+type FacePick = Int where 0 <= it < 6
+type Rate = Int where -20 <= it <= 20
+
+type Upset =
+  | laser_drifts(Rate)
+  | face_drifts(FacePick, Rate)
+  | face_jumps(FacePick, i8)
+  | sensor_jumps(Sensor, i8)
+  | miss(Sensor)
+  | stray(Sensor)
+
+type Upsets = List<(Upset, u8)> where it.size <= 12
+
+// This shares none of the driver's arithmetic. It judges each line by that sweep's own pulses.
+test "however the light drifts, a line's energy is within the tolerance, or the plate is spoiled" (
+  upsets: Upsets,
+  is_weak: Bool,
+) {
+  machine = Config { ..if is_weak { weak_machine } else { holding_machine }, width: 64 }
+  var rig = Rig.plain(1 + upsets.sum(((_, sweeps)) => 1 + Int(sweeps)), machine), rates = [0.0; 6]
+  rig.run(rows: 1)
+  for (upset, sweeps) in upsets {
+    match upset {
+      :laser_drifts(rate) => rates = [F64(rate); 6]
+      :face_drifts(face, rate) => rates[face] = F64(rate)
+      :face_jumps(face, by) => rig.mirror.faces[face].reflectivity += 2.0 * F64(by) / full_level
+      :sensor_jumps(sensor, by) => rig.sensor_bias[Int(sensor)] += 2 * Int(by)
+      :miss(_) | :stray(_) => {}
+    }
+
+    for at in 0..=Int(sweeps) {
+      if not rig.is_busy() { break }
+      for number, edit face in rig.mirror.faces {
+        face.reflectivity += rates[number] / 6.0 / full_level
+      }
+
+      var sweep = rig.next_sweep()
+      level = F64(sweep.pulses.sum(pulse => Int(pulse.level))) / 2.0
+      is_missed = at == 0 and upset is :miss(_)
+      if at == 0 and upset is :miss(sensor) { _ = sweep.pulses.remove(Int(sensor)) }
+      if at == 0 and upset is :stray(sensor) {
+        sweep.pulses.insert(1, Pulse { sensor, time: sweep.pulses[0].time + 350_000, level: 0 })
+      }
+
+      before = rig.powers()
+      rig.play(sweep)
+      if rig.driver.status() is :spoiled(_) { break }
+      line = rig.traces[rig.traces.size - 1].line
+      for face, power in rig.powers() { expect face == line.face or power == before[face] }
+
+      // The level for which the line's power would be right. The sweeps average 700,005 ticks.
+      set_for = 30_000.0 * 17_000.0 / F64(line.power) * 700_005.0 / (sweep.end - sweep.start)
+      expect is_missed or (set_for - level).abs() < 200.5
+    }
+  }
+
+  // If the last end pulse was missed, the verdict comes with the next sweep.
+  rig.step()
+  expect not rig.is_busy()
+  rig.expect_order()
+  rig.expect_smooth()
+}
+
+fn Rig.powers(self) -> List<u16?> {
+  List.filled_by(@mirror.faces.size, face => @driver.correction(face)?.power)
 }
