@@ -133,6 +133,18 @@ pub fn Scanner.on_pulse(edit self, pulse: Pulse, holds_table: Bool = false) -> E
   // A loss that the tracker finds is never kept back.
   claim if Tracker.on_pulse returned :lost(_) { result is :lost(_) and @tracker is none }
 
+  // Nor is a lack of power, and the table is then measured again.
+  claim if FaceTable.follow returned false {
+    result == :lost(:out_of_power) and @tracker is none and not @table.is_measured
+  }
+
+  // With a reference level, no pulse that's accepted while it's locked goes unfollowed.
+  claim if (old self).lock() == :locked and @config.reference_level is not none {
+    after Tracker.on_pulse(_, _, _, _) returned :seen {
+      FaceTable.follow(sensed: pulse.level) called
+    }
+  }
+
   // The mirror is never found or followed by a pulse whose light is out of range.
   claim if not (@config.min_level <= pulse.level <= @config.max_level) and @tracker is some(now) {
     old @tracker is some(was) and now.number == was.number and now.time == was.time
