@@ -1,5 +1,6 @@
 // Writes the same tint twice with one flawed mirror, without the driver and with it, and saves the
-// two plates side by side as tint.bmp.
+// two plates side by side as tint.bmp. Then it writes a tint while the light drifts, without a
+// reference level and with one, and saves those as drift.bmp.
 
 import io
 import math { tau }
@@ -85,6 +86,35 @@ fn write_without_driver(edit mirror: Mirror) -> List<Trace> {
   traces
 }
 
+// A drifting plate has each of the bitmap's rows this many times, and the picture shows one of
+// them. It's one more than a turn, so the picture's rows still go from face to face.
+const repeats = 7
+
+// Over the plate, the laser fades by about 4%, and one face by about 8% in all.
+fn write_while_drifting(reference_level: u16?) -> List<Trace> {
+  // The tolerance is wide, or the plate without a reference level would just be spoiled.
+  config = Config { ..machine, level_tolerance: 2000, reference_level }
+  var driver = Driver(config), mirror = Mirror.realistic(config, seed: 7), traces = List<Trace>()
+  driver.begin_plate(repeats * height)
+  while driver.status() is :waiting | :writing {
+    while driver.wanted_row() is some(y) { driver.load_row(bitmap_row(y / repeats)) }
+    traces.append(mirror.play(mirror.next_sweep(), edit driver))
+    if driver.status() is :writing {
+      for number, edit face in mirror.faces {
+        fading = if number == 2 { 0.08 } else { 0.04 }
+        face.reflectivity *= 1.0 - fading / F64(repeats * height)
+      }
+    }
+  }
+
+  driver.end_plate()
+  traces
+}
+
+fn squeezed(traces: [Trace]) -> List<Trace> {
+  traces.filter(trace => trace.line.row % repeats == 0)
+}
+
 // Every row has the solid bar, whose right edge should be at dot 230.
 fn describe(traces: [Trace]) -> Text {
   var least = F64.infinity(), most = 0.0, error = 0.0
@@ -106,4 +136,11 @@ fn main() {
   Console.print("with the driver (right): {describe(corrected)}")
   io.save("tint.bmp", picture.side_by_side(plain, corrected, machine.width))
   Console.print("saved tint.bmp")
+
+  faded = write_while_drifting(reference_level: none)
+  held = write_while_drifting(reference_level: 17_600)  // This mirror's average, at first.
+  Console.print("drifting light, without reference_level (left): {describe(faded)}")
+  Console.print("drifting light, with reference_level (right): {describe(held)}")
+  io.save("drift.bmp", picture.side_by_side(squeezed(faded), squeezed(held), machine.width))
+  Console.print("saved drift.bmp")
 }
