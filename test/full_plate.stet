@@ -18,19 +18,24 @@ const machine = Config {
   width: 33_600,
   power: 30_000,
   max_power: 40_000,
+  reference_level: 17_000,
 }
 
 const height = 48_000
 
-// Each row repeats `pattern`.
-fn write(name: Str, pattern: [u8], strokes_per_row: Int) {
+// Each row repeats `pattern`. With a reference level, the laser fades by 4% during the plate.
+fn write(name: Str, config: Config, pattern: [u8], strokes_per_row: Int) {
   row = List.filled_by(machine.row_bytes(), at => pattern[at % pattern.size])
-  var driver = Driver(machine), mirror = Mirror.realistic(machine, seed: 1)
+  var driver = Driver(config), mirror = Mirror.realistic(config, seed: 1)
   var queue = [Stroke {}; 512], strokes = 0, rows = 0
   driver.begin_plate(height)
   began = Clock.monotonic()
   while driver.status() is :waiting | :writing {
     while driver.wanted_row() is not none { driver.load_row(row) }
+    if config.reference_level is not none {
+      for edit face in mirror.faces { face.reflectivity *= 1.0 - 0.04 / F64(height) }
+    }
+
     for pulse in mirror.next_sweep().pulses {
       line = driver.on_pulse(pulse) else continue
       if line.row != rows { panic("row {line.row} came out of order") }
@@ -52,7 +57,10 @@ fn write(name: Str, pattern: [u8], strokes_per_row: Int) {
 }
 
 fn main() {
-  write("solid", [0xff], strokes_per_row: 1)
-  write("150-line tint", [0x0f, 0xf0], strokes_per_row: machine.width / 16)
-  write("every other dot", [0xaa], strokes_per_row: machine.width / 2)
+  steady = Config { ..machine, reference_level: none }
+  for (light, config) in [("steady", steady), ("fading", machine)] {
+    write("solid, {light}", config, [0xff], strokes_per_row: 1)
+    write("150-line tint, {light}", config, [0x0f, 0xf0], strokes_per_row: machine.width / 16)
+    write("every other dot, {light}", config, [0xaa], strokes_per_row: machine.width / 2)
+  }
 }
