@@ -1,14 +1,16 @@
 # plate
 A driver for a laser plate writer whose spinning mirror has slightly unequal faces. It times a sensor
 at each end of the sweep, learns each face's length and brightness, and corrects the dot clock and the
-laser's power for every line, so that tints show no stripes.
+laser's power for every line, so that tints show no stripes. Given a `reference_level`, it also holds the
+exposure as the laser and the faces drift.
 
 It touches no hardware, and allocates nothing after `Driver.new`. A simulated mirror comes with it.
 
-    stet run demo/main.stet    # saves tint.bmp: one tint without the driver, and with it
+    stet run demo/main.stet    # saves tint.bmp and drift.bmp
 
-In the demo, the energy of a dot varies by 7.11% from line to line without the driver and by 0.05%
-with it. Edges that were up to 3.82 dots out of place come within 0.21.
+In tint.bmp, the energy of a dot varies by 7.11% from line to line without the driver and by 0.05%
+with it. Edges that were up to 3.82 dots out of place come within 0.21. In drift.bmp, the light fades
+during the plate, and the energy varies by 8.31% without `reference_level` and by 0.27% with it.
 
 ## Using it
 Add the package with `stet add PATH/TO/THIS/FOLDER press/plate`. This writes a plate on the simulator:
@@ -32,6 +34,7 @@ const machine = Config {
   width: 33_600,
   power: 30_000,
   max_power: 40_000,
+  reference_level: 17_000,  // the level at which `power` exposes correctly
 }
 
 fn expose(edit driver: Driver, line: Line, now: Int) {
@@ -72,7 +75,7 @@ fn main() {
 | `next_strokes(now, edit out)` | Gives the row's on and off times. Call it until it returns 0. `out` can't be empty. |
 | `begin_plate(height)`, `end_plate()` | Begin a plate, and hear whether it's good. |
 | `wanted_row()`, `load_row(row)` | Fill the two buffers. You have at least one sweep for each row. |
-| `status()`, `lock()`, `correction(face)` | Report on the plate, the mirror and the table. |
+| `status()`, `lock()`, `correction(face)` | Report on the plate, the mirror, and a face's sweep and present power. |
 
 Give it pulses and timers in order of time, one call at a time. Start the plate moving with row 0.
 core/config.stet explains each setting.
@@ -97,20 +100,45 @@ Between plates, after `end_plate`, do one of these:
 Either way, pass on every pulse and timer from the time that you load row 0.
 
 A plate is spoiled by a row or stroke that's late, two missed pulses in a row, the same pulse missed
-for two turns running (as when a sensor dies), a speed or a level that's out of range, or a pulse whose
-time or level is beyond its tolerance. These faults go unnoticed:
+for two turns running (as when a sensor dies), a speed or a level that's out of range, a pulse whose
+time or level is beyond its tolerance, or a face that runs out of power. These faults go unnoticed:
 - **Any that's smaller than the tolerances,** so they set how good a good plate is.
 - **A change of any size at a pulse that's missed,** if it's gone or the plate is finished by the next
   turn. That pulse's time comes from the table, so one line may be wrong.
-- **Light that all the faces lose between plates, within the range.** It still isn't made up. The driver
-  only evens out the faces, so the range sets how much energy a good plate may lack.
+- **Without `reference_level`, light that all the faces lose between plates, within the range.** The
+  driver then only evens out the faces, so the range sets how much energy a good plate may lack.
+- **With `reference_level`, dirt on a sensor.** It looks like lost light, so the power rises and **the
+  plate is overexposed**: by about 1% if one sensor reads 2% low. Keep both sensors clean.
 - **A sensor that saturates at or below `max_level`.** Faces that give the same level get the same
   power, however they differ.
 - **A face that's tilted up or down, or flawed between the sensors.** Neither is corrected.
 
+## Holding the exposure
+With `reference_level`, a face gets `power`, times `reference_level` over its own level, times the
+average sweep over its own. Its level is the mean of its two sensors' levels. Changes of speed aren't
+made up. Left out, the faces are only evened out, and their powers are fixed for the whole plate.
+
+**Choosing it.** Clean the sensors, leave `reference_level` out, and find the `power` that exposes a
+plate correctly. Set `reference_level` to the mean level of all the pulses, from both sensors, while that
+plate was written. It has to be above 0, and within `min_level` to `max_level`.
+
+**How fast a drift is followed.** While the driver is locked, during a plate or not, each accepted pulse
+moves its own face's level an eighth of the way to its own, which smooths the noise. So a steady drift
+is followed about eight turns behind: 2 levels a turn, at 17,000, leaves an error of 0.1%. A face's power
+moves by at most a thousandth in a turn, rounded up. So the fastest drift that's followed is just under
+0.1% a turn, which is about 16 levels on the machine above, or an eighth of what the noise leaves of
+`level_tolerance`, if that's less. That tolerance is measured from the followed level, so a jump or a
+faster drift still spoils the plate, as `:level_changed`.
+
+**Leave power in hand.** If a face comes to need more than `max_power`, the lock is lost as
+`:out_of_power`, which spoils a plate that's being written. A newly measured table is only used if every
+face needs at most 99% of `max_power`, and otherwise `lock()` says `:face_too_dim`. To make up any drift
+within the range, allow a little over 1% more than `power` times `reference_level` over `min_level`.
+
 ## Speed
 test/full_plate.stet writes plates of 33,600 by 48,000 dots. On one x86-64 core, a row took about 5
 microseconds for a 150-line tint, and 30 at worst, with every other dot on. A sweep takes 1,000.
+Following the light makes no difference that can be measured.
 
 ## What's proved
 These hold for every machine that `Driver.new` accepts, and for any calls in any order. They're about
@@ -127,7 +155,8 @@ what the driver takes and returns. That the laser and the plate do as they're to
 - A line's face, power and dot clock all come from one entry of the table, whether its start pulse was
   seen or missed. It starts at that pulse, or when that was due.
 - On a plate that isn't spoiled, no sweep that the driver counts is skipped, each line is on the face
-  after the last one's, and the table doesn't change from the first line to the last.
+  after the last one's, and the table's timing doesn't change from the first line to the last. Without
+  `reference_level`, nor do its levels or powers.
 - The tracker, which keeps the driver's place in the turn, moves on by one for a pulse that's accepted
   or bridged, and not at all for one that's ignored. It only accepts a pulse from the sensor that's due,
   within the tolerances and the range of levels. It never ignores a pulse from that sensor that's on
@@ -148,6 +177,18 @@ what the driver takes and returns. That the laser and the plate do as they're to
   your range.
 - Row 0 starts at most 20 times `turn_ticks` after the last pulse that the table was measured from.
 - That the estimate follows the real speed, and that the table's numbers are right, are only tested.
+
+**The power follows the light, with `reference_level`.**
+- A face's power is always what the rule above gives for its followed levels and the measured sweeps, to
+  the nearest whole number, or 1 in place of 0. A new table's powers are at most 99% of `max_power`.
+- Every pulse that's accepted while the driver is locked is followed, unless that would take more than
+  `max_power`. Then the lock is lost, and the table is thrown away.
+- On a good plate, every accepted pulse was within `level_tolerance` of its followed level, both before
+  and after it moved that level.
+- On any plate, a line's power is within a thousandth, rounded up, of that face's line a turn before.
+- Unless the table is measured again, only an accepted pulse moves a level or a power, and only its own
+  level and its own face's power.
+- That the followed level keeps up with the real light, and smooths its noise, is only tested.
 
 **You hear the verdict.**
 - A good or spoiled plate stays so until `end_plate`, which succeeds only for a good one. No other
@@ -172,7 +213,10 @@ of memory.
   the tests check that the lock is gained, kept and lost when it should be, also after a pause.
 - That `lock()` says which way the light is wrong, that a plate starts once the light is right, and how
   long it waits for a table.
-- That recognition finds the right face, and that measuring gives each face the right length and power.
+- That recognition finds the right face, and that measuring gives each face the right length and level,
+  and without `reference_level`, the right power.
+- That with `reference_level`, a line's energy stays within 0.2% through a slow fade with noise, and within
+  0.3% at 2 levels a turn, and that light lost between plates is made up.
 - That on the simulated plate, rows land on consecutive sweeps, in place and with even energy, and the
   corrections stay on the real faces. That includes all 1,024 ways to miss pulses in five sweeps, and
   generated mixes of outages, stray pulses, late rows, changes of light and pauses.
