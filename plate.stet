@@ -322,17 +322,36 @@ pub fn Driver.on_pulse(edit self, sensed: Pulse) -> Line? {
   }
 
   overdue = @catch_up(sensed.time)
-  spec before = @scanner
-  spec was_writing = @status() is :writing
+  begun = @take_pulse(sensed)
+  if @exposure is none { none } else { begun else overdue }
+}
+
+fn Driver.take_pulse(edit self, sensed: Pulse) -> Line? {
   event = @scanner.on_pulse(sensed, holds_table: @status() is :writing)
-  proof if was_writing {
-    goes_on_smoothly(before, @scanner, event, @history.powers())
+  proof if (old self).status() is :writing {
+    goes_on_smoothly(old @scanner, @scanner, event, @history.powers())
   } else if event is :began(sweep) {
     starts_smoothly(@scanner, sweep)
   }
 
+  // A line that begins here is on the face after the last line's.
+  prove if (old self).status() is :writing and event is :began(sweep) {
+    @history.lines.last() is some(last)
+      and sweep.face == (last.line.face + 1) % @scanner.config.faces
+  }
+
   begun = apply(event, @scanner.config, edit @job, edit @exposure, edit @history)
-  if @exposure is none { none } else { begun else overdue }
+
+  // The plate is still on course. Taken together, these are beyond the prover's usual search.
+  proof if @job is some(plate) and plate.phase is not :spoiled(_) {
+    prove @history.is_in_order(@scanner.config)
+    prove @history.has_exposed(@scanner.config, plate.row)
+    prove plate.row >= plate.loaded or @has_in_buffer(plate.row)
+    prove plate.row + 1 >= plate.loaded or @has_in_buffer(plate.row + 1)
+    prove not plate.is_moving() or @is_at_last_line(plate)
+  }
+
+  begun
 }
 
 // Returns the line to expose, if one begins although its start pulse was missed. An early or extra

@@ -107,6 +107,8 @@ pub spec fn FaceTable.faces(self) -> Int { @powers.size }
 
 // Whether a pulse's level is within the tolerance of the one that the table has for it.
 pub spec fn FaceTable.expects(self, config: Config, number: Int, sensed: Int) -> Bool {
+  opaque
+
   level = @marks.get(number)?.level else return false
   (sensed * one_level - level).abs() <= config.level_tolerance * one_level
 }
@@ -127,6 +129,8 @@ pub spec fn FaceTable.has_light_of(self, before: FaceTable) -> Bool {
 // Whether nothing has changed but the level of the pulse with this number, by a little, and its
 // face's power.
 pub spec fn FaceTable.has_followed(self, before: FaceTable, number: Int) -> Bool {
+  opaque
+
   0 <= number < @marks.size
     and @has_timing_of(before)
     and @marks == before.marks.with_item_at(number, @marks[number])

@@ -20,12 +20,20 @@ pub spec fn History.is_true_plate(self, machine: Config, height: Int) -> Bool {
 }
 
 pub spec fn History.is_in_order(self, machine: Config) -> Bool {
+  opaque
+
   (every number, given in @lines { given.line.row == number }) and every number in 1..@lines.size {
     @lines[number].line.face == (@lines[number - 1].line.face + 1) % machine.faces
   }
 }
 
-pub spec fn History.powers(self) -> [Int] { @lines.map(given => Int(given.line.power)) }
+pub spec fn History.powers(self) -> [Int] {
+  opaque
+
+  claim result.size == @lines.size
+
+  @lines.map(given => Int(given.line.power))
+}
 
 // From each line to the one a turn later, the power moves by at most a thousandth, rounded up.
 pub spec fn is_smooth(powers: [Int], faces: Int) -> Bool {
@@ -46,14 +54,29 @@ pub spec fn History.has_exposed(self, machine: Config, count: Int) -> Bool {
   }
 }
 
-pub spec fn History.with_row(self, row: Row) -> History { History { ..self, rows: @rows + [row] } }
+pub spec fn History.with_row(self, row: Row) -> History {
+  claim result.powers() == @powers()
+
+  History { ..self, rows: @rows + [row] }
+}
 
 pub spec fn History.with_line(self, line: Line, clock: DotClock) -> History {
+  claim result.powers() == @powers() + [Int(line.power)]
+  claim every machine: Config {
+    if @is_in_order(machine)
+        and line.row == @lines.size
+        and (line.row == 0 or line.face == (@lines[line.row - 1].line.face + 1) % machine.faces) {
+      result.is_in_order(machine)
+    }
+  }
+
   History { ..self, lines: @lines + [Given { line, clock }] }
 }
 
 // Strokes belong to the latest line.
 pub spec fn History.with_strokes(self, strokes: [Stroke]) -> History {
+  claim result.powers() == @powers()
+
   last = @lines.last() else return self
   given = Given { ..last, strokes: last.strokes + strokes }
   History { ..self, lines: @lines.with_item_at(@lines.size - 1, given) }
