@@ -189,6 +189,18 @@ pub fn FaceTable.follow(edit self, config: Config, number: Int, sensed: u16) -> 
   claim @suits(config) and @expects(config, number, sensed)
   claim if result { @has_followed(old self, number) } else { identical(self, old self) }
 
+  // The level does move, unless the power for it would be over the limit, to the nearest number.
+  spec was = (old @marks)[number].level
+  spec moved = followed(was, sensed, (old self).light(number / 2))
+  spec dose = ((old self).light(number / 2) - was + moved) * (old @marks)[number / 2 * 2].share
+  claim if result {
+    @marks[number].level == moved
+  } else {
+    dose == 0
+      or config.max_power == 0
+      or 2 * config.power * @standard_dose >= (2 * config.max_power + 1) * dose
+  }
+
   face = number / 2
   level = followed(@marks[number].level, sensed, @light(face))
   light = @light(face) - @marks[number].level + level

@@ -19,8 +19,9 @@ const slowness = 2048
 pub fn followed(level: Level, sensed: u16, light: Int) -> Level {
   require light >= 0
 
-  // It never moves away from the pulse, or past it.
+  // It moves toward the pulse, never past it, and only by a little.
   claim min(level, sensed * one_level) <= result <= max(level, sensed * one_level)
+  claim if light >= 2048 and level != sensed * one_level { result != level }
   claim 2048 * (result - level).abs() <= light
 
   // The step is rounded up, so that a steady level is reached exactly.
