@@ -35,9 +35,6 @@ pub proof fn pulse_is_gentle(
   if config.reference_level is none { return }
   (middle, last) = (before.exact_dose(face), after.exact_dose(face))
   prove is_right_power(config.power, before.powers[face], middle, before.standard_dose)
-  prove is_right_power(config.power, after.powers[face], last, before.standard_dose)
-  prove if face != number / 2 { middle == last }
-  prove is_one_pulse_apart(middle, middle) and is_one_pulse_apart(middle, last)
   prove every first: Int {
     if is_right_power(config.power, power, first, before.standard_dose)
         and is_one_pulse_apart(first, middle) {
@@ -56,6 +53,7 @@ pub proof fn pulse_is_gentle(
   }
 }
 
+// Two steps of a 2,048th leave the doses within a 1,024th of each other, whichever way they go.
 proof fn two_pulses_are_gentle(
   setting: Int,
   standard_dose: Int,
@@ -88,10 +86,8 @@ proof fn rise_is_small(
   require is_right_power(setting, next_power, next_dose, standard_dose)
   claim power >= 0 and 1000 * (next_power - power - 1) < power
 
-  prove power >= 0
-
   if next_power <= 1 { return }
+
+  // Both powers are the same energy over their doses, give or take a half.
   prove (2 * next_power - 1) * next_dose < (2 * power + 1) * dose
-  prove (2 * power + 1) * (1023 * dose) <= (2 * power + 1) * (1024 * next_dose)
-  prove 1023 * (2 * next_power - 1) < 1024 * (2 * power + 1)
 }
