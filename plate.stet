@@ -292,6 +292,23 @@ pub fn Driver.on_pulse(edit self, sensed: Pulse) -> Line? {
       and @scanner.config.min_level <= sensed.level <= @scanner.config.max_level
   }
 
+  // No plate starts on a table that's more than twenty turns old.
+  claim if result is some(line) and line.row == 0 {
+    0 <= line.start - @scanner.table.measured_at <= 20 * @scanner.config.turn_ticks
+  }
+
+  // A plate that has had no line is never spoiled, and starts with the first that's returned.
+  claim if (old self).status() is :waiting {
+    if result is none { @status() is :waiting } else { @status() is :writing }
+  }
+
+  overdue = @catch_up(sensed.time)
+  begun = @take_pulse(sensed)
+  if @exposure is none { none } else { begun else overdue }
+}
+
+// Handles the pulse itself, once the deadlines before it have been.
+fn Driver.take_pulse(edit self, sensed: Pulse) -> Line? {
   // A face's power is only moved by measuring, or by a pulse that's accepted as its own.
   spec table_before = (old self).scanner.table
   claim @scanner.table.has_light_of(table_before)
@@ -311,22 +328,6 @@ pub fn Driver.on_pulse(edit self, sensed: Pulse) -> Line? {
         or @scanner.table.expects(@scanner.config, tracker.number, sensed.level))
   }
 
-  // No plate starts on a table that's more than twenty turns old.
-  claim if result is some(line) and line.row == 0 {
-    0 <= line.start - @scanner.table.measured_at <= 20 * @scanner.config.turn_ticks
-  }
-
-  // A plate that has had no line is never spoiled, and starts with the first that's returned.
-  claim if (old self).status() is :waiting {
-    if result is none { @status() is :waiting } else { @status() is :writing }
-  }
-
-  overdue = @catch_up(sensed.time)
-  begun = @take_pulse(sensed)
-  if @exposure is none { none } else { begun else overdue }
-}
-
-fn Driver.take_pulse(edit self, sensed: Pulse) -> Line? {
   event = @scanner.on_pulse(sensed, holds_table: @status() is :writing)
   proof if (old self).status() is :writing {
     goes_on_smoothly(old @scanner, @scanner, event, @history.powers())
@@ -342,9 +343,16 @@ fn Driver.take_pulse(edit self, sensed: Pulse) -> Line? {
 
   begun = apply(event, @scanner.config, edit @job, edit @exposure, edit @history)
 
+  // It's also the next in the history.
+  prove if begun is some(line) {
+    line.row == (old @history).lines.size
+      and (line.row == 0
+        or line.face == ((old @history).lines[line.row - 1].line.face + 1) % @scanner.config.faces)
+  }
+
   // The plate is still on course. Taken together, these are beyond the prover's usual search.
   proof if @job is some(plate) and plate.phase is not :spoiled(_) {
-    prove @history.is_in_order(@scanner.config)
+    prove @history.is_in_order(@scanner.config) by { cases begun }
     prove @history.has_exposed(@scanner.config, plate.row)
     prove plate.row >= plate.loaded or @has_in_buffer(plate.row)
     prove plate.row + 1 >= plate.loaded or @has_in_buffer(plate.row + 1)
@@ -374,6 +382,7 @@ fn Driver.catch_up(edit self, now: Time) -> Line? {
   claim if @status() is not :spoiled(_) { @status() == (old self).status() }
   claim if (old self).status() is :waiting { @status() is :waiting and result is none }
   claim @has_noted(old @history, result)
+  claim @scanner.table.has_light_of((old self).scanner.table)
 
   // The second miss in a row loses the lock, so there are never more than two.
   var begun: Line? = none

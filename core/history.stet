@@ -56,6 +56,7 @@ pub spec fn History.has_exposed(self, machine: Config, count: Int) -> Bool {
 
 pub spec fn History.with_row(self, row: Row) -> History {
   claim result.powers() == @powers()
+  claim every machine: Config { not @is_in_order(machine) or result.is_in_order(machine) }
 
   History { ..self, rows: @rows + [row] }
 }
@@ -76,6 +77,7 @@ pub spec fn History.with_line(self, line: Line, clock: DotClock) -> History {
 // Strokes belong to the latest line.
 pub spec fn History.with_strokes(self, strokes: [Stroke]) -> History {
   claim result.powers() == @powers()
+  claim every machine: Config { not @is_in_order(machine) or result.is_in_order(machine) }
 
   last = @lines.last() else return self
   given = Given { ..last, strokes: last.strokes + strokes }
