@@ -1,7 +1,12 @@
 # Notes
 
 ## Open questions
-None.
+- **What should happen when an exposure needs more than `max_power`?** On README's machine, 150 needs
+  45,000 of 40,000. The line can't have it (rule 7), and can't have less and be good (rule 15). For now
+  the plate waits, or is spoiled if the need only arises partway. See "With an exposure" below.
+- **Should an exposure above 100 also have to leave 1% of `max_power` in hand,** as a new table does with
+  `reference_level`? For now it needn't, so every exposure that fits is written. But noise alone can
+  spoil a plate that starts right at the limit.
 
 ## Rules that must always hold
 1. On a good plate, every row of my bitmap was exposed once, in order, on consecutive sweeps.
@@ -19,6 +24,8 @@ None.
     level that its face's power was then set for.
 13. Within a plate, no face's power moves by more than a thousandth, rounded up, from one turn to the next.
 14. A face's power is only ever moved by its own accepted pulses, or by measuring the table again.
+15. Every line of a good plate had the exposure that I chose for that plate.
+16. One plate's exposure never carries over to the next.
 
 ## Other rules
 - The plate moves one line for each sweep from row 0 on, and can't pause. So a late row spoils it.
@@ -69,3 +76,14 @@ With `reference_level`:
   `level_tolerance` of its new level, the lock is lost, so that no plate starts on it.
 - A face whose followed level needs more than `max_power` loses the lock as `:out_of_power`, unless that
   pulse gives another loss. A plate that's being written is spoiled, and the faces are measured again.
+
+With an exposure:
+- A line's power is that percent of its face's need before the need is rounded. It's then rounded as a
+  need is. Scaling the rounded power would break rule 13.
+- A plate doesn't start while any face would need more than `max_power` at its exposure, even a face that
+  it's too short to use. It waits unspoiled, and `lock()` says `:face_too_dim` in place of `:locked`. The
+  mirror is still followed, so a plate that's begun in its place doesn't wait for the lock again.
+- While a plate is being written, a face whose followed level needs more than `max_power` at that plate's
+  exposure loses the lock as `:out_of_power` too.
+- The limits on a face's power at 100 percent hold whatever the exposure. So a low one doesn't let a
+  face be used that's too dim.
