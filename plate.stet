@@ -57,14 +57,14 @@ Refusal is Shown {
 }
 
 // The line that's under the beam. `is_sent` says that the host has fetched all of its strokes.
-type Exposure { line: Line, clock: DotClock, is_sent: Bool = false }
+type ActiveLine { line: Line, clock: DotClock, is_sent: Bool = false }
 
 pub type Driver {
   scanner: scanner.Scanner,
   // Row r goes through buffer r % 2.
   buffers: [row_buffer.RowBuffer; 2],
   job: job.Job? = none,
-  exposure: Exposure? = none,
+  active: ActiveLine? = none,
   // Each method's claims say that this is just what it took from the host, or returned.
   history: ProofOnly<History> = proof_only(History {}),
 }
@@ -119,8 +119,8 @@ pub type Driver {
 // A plate only moves while the mirror is locked, and the line under the beam is its current row.
 spec fn Driver.is_sound(self) -> Bool {
   (@status() is not :writing or @lock() == :locked)
-    and if @exposure is some(exposure) {
-      @may_expose(exposure.line) and @is_from_table(exposure.line, exposure.clock)
+    and if @active is some(active) {
+      @may_expose(active.line) and @is_from_table(active.line, active.clock)
     } else {
       @job?.phase != :exposing
     }
@@ -150,9 +150,9 @@ spec fn Driver.is_from_table(self, line: Line, clock: DotClock) -> Bool {
 // can be returned spoils the plate.
 spec fn Driver.has_noted(self, before: History, returned: Line?) -> Bool {
   line = returned else return @history == before or @status() is :spoiled(_)
-  @exposure is some(exposure)
-    and exposure.line == line
-    and @history == before.with_line(line, exposure.clock)
+  @active is some(active)
+    and active.line == line
+    and @history == before.with_line(line, active.clock)
 }
 
 // This is the only call that allocates.
@@ -228,7 +228,7 @@ pub fn Driver.end_plate(edit self) fails Spoiled | Refusal {
   claim succeeds == ((old self).status() is :good)
 
   plate = @job.take() else fail Refusal.no_plate
-  @exposure = none
+  @active = none
   match plate.phase {
     :good => {}
     :spoiled(spoiled) => fail spoiled
@@ -255,8 +255,8 @@ pub fn Driver.load_row(edit self, row: [u8]) fails Spoiled | Refusal {
   }
 
   // The row that's under the beam is never overwritten.
-  claim if @exposure is some(exposure) {
-    identical(@buffers[exposure.line.row % 2], (old @buffers)[exposure.line.row % 2])
+  claim if @active is some(active) {
+    identical(@buffers[active.line.row % 2], (old @buffers)[active.line.row % 2])
   }
 
   edit plate = @job else fail Refusal.no_plate
@@ -304,7 +304,7 @@ pub fn Driver.on_pulse(edit self, sensed: Pulse) -> Line? {
 
   overdue = @catch_up(sensed.time)
   begun = @take_pulse(sensed)
-  if @exposure is none { none } else { begun else overdue }
+  if @active is none { none } else { begun else overdue }
 }
 
 // Handles the pulse itself, once the deadlines before it have been.
@@ -341,7 +341,7 @@ fn Driver.take_pulse(edit self, sensed: Pulse) -> Line? {
       and sweep.face == (last.line.face + 1) % @scanner.config.faces
   }
 
-  begun = apply(event, @scanner.config, edit @job, edit @exposure, edit @history)
+  begun = apply(event, @scanner.config, edit @job, edit @active, edit @history)
 
   // It's also the next in the history.
   prove if begun is some(line) {
@@ -399,7 +399,7 @@ fn Driver.on_deadline(edit self) -> Line? {
     goes_on_smoothly(old @scanner, @scanner, event, @history.powers())
   }
 
-  apply(event, @scanner.config, edit @job, edit @exposure, edit @history)
+  apply(event, @scanner.config, edit @job, edit @active, edit @history)
 }
 
 // Writes the line's next strokes to `out`, and returns how many. For each line, call it until it
@@ -412,36 +412,32 @@ pub fn Driver.next_strokes(edit self, now: Time, edit out: [Stroke]) -> Size {
   claim result <= out.size and @history == (old @history).with_strokes(out[..result])
 
   // It only returns 0 once the row has been sent, or can't be.
-  claim if result == 0 and @exposure is some(exposure) { exposure.is_sent }
+  claim if result == 0 and @active is some(active) { active.is_sent }
 
   // Even on a plate that's later spoiled, no stroke is returned after its time, and each one turns
   // the laser off again before the end sensor.
   claim every stroke in out[..result] {
-    @exposure is some(exposure)
-      and now <= exposure.line.start + stroke.on
-      and stroke.on < stroke.off < exposure.clock.tick_of(exposure.clock.span)
+    @active is some(active)
+      and now <= active.line.start + stroke.on
+      and stroke.on < stroke.off < active.clock.tick_of(active.clock.span)
   }
 
-  edit exposure = @exposure else return 0
-  edit buffer = @buffers[exposure.line.row % 2]
-  count = buffer.next_strokes(exposure.clock, @scanner.config.margin, edit out)
-  exposure.is_sent = buffer.strokes_left == 0
-  if count > 0 and exposure.line.start + out[0].on < now {
-    spoil(:strokes_late, edit @job, edit @exposure)
+  edit active = @active else return 0
+  edit buffer = @buffers[active.line.row % 2]
+  count = buffer.next_strokes(active.clock, @scanner.config.margin, edit out)
+  active.is_sent = buffer.strokes_left == 0
+  if count > 0 and active.line.start + out[0].on < now {
+    spoil(:strokes_late, edit @job, edit @active)
     return 0
   }
 
-  proof ticks_are_in_order(
-    exposure.clock,
-    @scanner.config.margin + buffer.width,
-    exposure.clock.span,
-  )
+  proof ticks_are_in_order(active.clock, @scanner.config.margin + buffer.width, active.clock.span)
   @history = proof_only(@history.with_strokes(out[..count]))
-  proof if exposure.is_sent {
+  proof if active.is_sent {
     all_strokes_expose_the_row(
       buffer.row,
-      @history.lines[exposure.line.row].strokes,
-      exposure.clock,
+      @history.lines[active.line.row].strokes,
+      active.clock,
       @scanner.config.margin,
     )
   }
@@ -455,7 +451,7 @@ fn apply(
   event: scanner.Event,
   machine: Config,
   edit current: job.Job?,
-  edit exposure: Exposure?,
+  edit active: ActiveLine?,
   edit history: ProofOnly<History>,
 ) -> Line? {
   proved require if event is :began(sweep) {
@@ -468,19 +464,19 @@ fn apply(
       if not plate.begin_sweep(sweep.is_seen, sweep.is_table_young) { return none }
       line = Line { row: plate.row, face: sweep.face, start: sweep.start, power: sweep.power }
       clock = DotClock(sweep.ticks, machine.span)
-      exposure = Exposure { line, clock }
+      active = ActiveLine { line, clock }
       history = proof_only(history.with_line(line, clock))
       return line
     }
-    :ended(is_seen) => plate.end_sweep(is_seen, is_sent: exposure.take()?.is_sent == true)
-    :lost(loss) => spoil(:lock_lost(loss), edit current, edit exposure)
+    :ended(is_seen) => plate.end_sweep(is_seen, is_sent: active.take()?.is_sent == true)
+    :lost(loss) => spoil(:lock_lost(loss), edit current, edit active)
     :nothing => {}
   }
 
   none
 }
 
-fn spoil(cause: Cause, edit current: job.Job?, edit exposure: Exposure?) {
+fn spoil(cause: Cause, edit current: job.Job?, edit active: ActiveLine?) {
   if edit current is some(plate) { plate.spoil(cause) }
-  exposure = none
+  active = none
 }

@@ -150,7 +150,7 @@ test "a bridged start pulse doesn't vouch for the last row" {
     is_table_young: true,
   }
 
-  expect apply(:began(sweep), small, edit driver.job, edit driver.exposure, edit driver.history)
+  expect apply(:began(sweep), small, edit driver.job, edit driver.active, edit driver.history)
     is none
   expect driver.status() == :writing
 }

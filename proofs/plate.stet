@@ -24,10 +24,10 @@ spec fn Driver.has_in_buffer(self, number: Int) -> Bool {
   buffer.row == row
     and 2 * (given.strokes.size + buffer.strokes_left) == row.edges().size
     and row.starts_with(given.strokes, given.clock, @scanner.config.margin)
-    and @exposure is some(exposure)
-    and exposure.line == given.line
-    and exposure.clock == given.clock
-    and (not exposure.is_sent
+    and @active is some(active)
+    and active.line == given.line
+    and active.clock == given.clock
+    and (not active.is_sent
       or row.is_exposed_by(given.strokes, given.clock, @scanner.config.margin))
 }
 
