@@ -6,6 +6,7 @@ part proofs/face_table
 
 import ./config { Config }
 import ./dot_clock { max_sweep_ticks }
+import ./exposure { Exposure, normal_exposure }
 import ./history { is_small_step }
 import ./level { Level, followed, one_level }
 import ./pulse { Pulse, Time }
@@ -155,6 +156,24 @@ pub fn FaceTable.power(self, face: Int) -> u16 {
   require 0 <= face < @powers.size
 
   @powers[face]
+}
+
+// The face's power on a plate with this exposure, or none if that's more than `max_power`. It's
+// worked out from the dose, since scaling a power that's already rounded would magnify its steps.
+pub fn FaceTable.power_at(self, config: Config, face: Int, exposure: Exposure) -> u16? {
+  require 0 <= face < @powers.size
+
+  needed_power(config, @dose(face, @light(face)), @standard_dose, exposure)
+}
+
+// Whether every face of a measured table can be given this exposure.
+pub fn FaceTable.has_power_for(self, config: Config, exposure: Exposure) -> Bool {
+  if exposure <= normal_exposure { return true }
+  for face in 0..@powers.size {
+    if @power_at(config, face, exposure) is none { return false }
+  }
+
+  true
 }
 
 // The time from the pulse with this number to the next one.
@@ -348,20 +367,25 @@ fn FaceTable.find_standard_dose(self, config: Config) -> Dose {
   Int(total / config.faces) * one_level
 }
 
-// The power at which a face gives the right exposure, or none if that's over the limit.
-fn needed_power(config: Config, dose: Dose, standard_dose: Dose) -> u16? {
+// The power at which a face gives this exposure, or none if that's over the limit.
+fn needed_power(
+  config: Config,
+  dose: Dose,
+  standard_dose: Dose,
+  exposure: Exposure = normal_exposure,
+) -> u16? {
   claim if result is some(power) { power <= config.max_power }
   claim if result is some(power) and config.reference_level is not none {
-    is_right_power(config.power, power, dose, standard_dose)
+    is_right_power(config.power * exposure, power, 100 * dose, standard_dose)
   }
 
   // It's only refused if it's over the limit, to the nearest whole number.
   claim if result is none and dose > 0 and config.max_power > 0 {
-    2 * config.power * standard_dose >= (2 * config.max_power + 1) * dose
+    2 * config.power * exposure * standard_dose >= (2 * config.max_power + 1) * 100 * dose
   }
 
   if dose <= 0 { return none }
-  var power = (i128(standard_dose) * config.power + dose / 2) / dose
+  var power = (i128(standard_dose) * config.power * exposure + 50 * i128(dose)) / (100 * i128(dose))
 
   // A power that follows the light could never rise from 0 by a thousandth.
   if power == 0 and config.power > 0 and config.reference_level is not none { power = 1 }

@@ -34,6 +34,23 @@ test "a dimmer face gets more power" {
     == [28_334, 31_873, 30_003, 26_842, 34_002, 29_998]
 }
 
+test "a face's power at any exposure is that percent of its power, if the laser has that much" {
+  table = table_for(unequal)
+  (face, exposure) = (each(0..6), each(50..=150))
+  wanted = F64(table.power(face)) * F64(exposure) / 100.0
+  match table.power_at(small, face, exposure) {
+    some(power) => expect power <= 40_000 and (F64(power) - wanted).abs() <= 1.25
+    none => expect wanted > 40_000.0
+  }
+
+  expect table.power_at(small, face, 100) == table.power(face)
+}
+
+test "the dimmest face limits the exposure" {
+  exposure = each(50..=150)
+  expect table_for(unequal).has_power_for(small, exposure) == (exposure <= 117)
+}
+
 test "a mirror that's slowing down isn't taken to have unequal faces" {
   var mirror = Mirror(small, List.filled(6, Face {}))
   var pulses = List<Pulse>(), table = FaceTable(small)
