@@ -201,8 +201,15 @@ pub fn FaceTable.level_error(self, number: Int, pulse: Pulse) -> Int {
 }
 
 // Moves the level of the pulse with this number toward one that was accepted, and sets its face's
-// power for that. Returns false, and changes nothing, if that would be more than `max_power`.
-pub fn FaceTable.follow(edit self, config: Config, number: Int, sensed: u16) -> Bool {
+// power for that. Returns false, and changes nothing, if that would be more than `max_power`,
+// either as it is or at this exposure.
+pub fn FaceTable.follow(
+  edit self,
+  config: Config,
+  number: Int,
+  sensed: u16,
+  exposure: Exposure,
+) -> Bool {
   require 0 <= number < @marks.size
   proved require @suits(config), @expects(config, number, sensed)
   claim @suits(config) and @expects(config, number, sensed)
@@ -217,13 +224,20 @@ pub fn FaceTable.follow(edit self, config: Config, number: Int, sensed: u16) -> 
   } else {
     dose == 0
       or config.max_power == 0
-      or 2 * config.power * @standard_dose >= (2 * config.max_power + 1) * dose
+      or 2 * config.power * max(exposure, 100) * @standard_dose
+        >= (2 * config.max_power + 1) * 100 * dose
   }
 
   face = number / 2
   level = followed(@marks[number].level, sensed, @light(face))
   light = @light(face) - @marks[number].level + level
-  @powers[face] = needed_power(config, @dose(face, light), @standard_dose) else return false
+  next_dose = @dose(face, light)
+  if exposure > normal_exposure
+      and needed_power(config, next_dose, @standard_dose, exposure) is none {
+    return false
+  }
+
+  @powers[face] = needed_power(config, next_dose, @standard_dose) else return false
   @marks[number].level = level
   true
 }

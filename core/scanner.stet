@@ -3,6 +3,7 @@
 must not panic
 
 import ./config { Config }
+import ./exposure { Exposure, normal_exposure }
 import ./face_table { FaceTable, sweep_has_room }
 import ./pulse { Pulse, Time, sensor_of }
 import ./survey { Light, Survey }
@@ -121,8 +122,14 @@ pub fn Scanner.is_overdue(self, now: Time) -> Bool {
 
 // Call `on_deadline` first, if the deadline has come. Unless `holds_table` is set, the faces are
 // measured again with each full survey, so that the table follows a machine that's warming up.
-// With a reference level, a locked table's levels and powers also follow each accepted pulse.
-pub fn Scanner.on_pulse(edit self, pulse: Pulse, holds_table: Bool = false) -> Event {
+// With a reference level, a locked table's levels and powers also follow each accepted pulse, for
+// as long as there's enough power for `exposure`.
+pub fn Scanner.on_pulse(
+  edit self,
+  pulse: Pulse,
+  holds_table: Bool = false,
+  exposure: Exposure = normal_exposure,
+) -> Event {
   claim if result is :began(sweep) {
     @lock() == :locked and sweep.power <= @config.max_power and @is_under_way(sweep)
   }
@@ -184,7 +191,7 @@ pub fn Scanner.on_pulse(edit self, pulse: Pulse, holds_table: Bool = false) -> E
   step = tracker.on_pulse(@config, @table, pulse)
   if step is :seen { @was_missed[tracker.number] = false }
   is_followed = step is :seen and tracker.is_confirmed() and @config.reference_level is not none
-  if is_followed and not @table.follow(@config, tracker.number, pulse.level) {
+  if is_followed and not @table.follow(@config, tracker.number, pulse.level, exposure) {
     return @report(:lost(:out_of_power))
   }
 

@@ -236,3 +236,23 @@ test "no sweep begins at a pulse that's beyond the tolerance of the table that i
   expect (scanner.start_at(edit mirror, u16(level)) is :began(_)) == is_near
   expect (scanner.lock() == :locked) == is_near
 }
+
+test "a fading face runs out of power sooner at a high exposure, and no later at a low one" {
+  config = Config { ..holding, reference_level: 18_000, max_power: 33_500 }
+  var scanner = Scanner(config), mirror = Mirror(config, List.filled(6, Face {}))
+  _ = scanner.wait(edit mirror)
+  (exposure, last_power) = each((110, 30_454), (100, 33_500), (50, 33_500))
+  var power = 0
+  for _ in 0..6000 {
+    mirror.faces[2].reflectivity -= 2e-5
+    for pulse in mirror.next_sweep().pulses {
+      power = scanner.correction(2)?.power else 0
+      if scanner.on_pulse(pulse, holds_table: true, exposure: exposure) is :lost(loss) {
+        expect loss == :out_of_power and last_power - 3 <= power <= last_power
+        return
+      }
+    }
+  }
+
+  panic("the lock was never lost")
+}
