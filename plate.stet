@@ -13,6 +13,7 @@ part proofs/plate
 import ./core/bitmap { Row, all_strokes_expose_the_row }
 import ./core/config
 import ./core/dot_clock { DotClock, max_sweep_ticks, ticks_are_in_order }
+import ./core/exposure { Exposure, normal_exposure }
 import ./core/face_table { FaceTable, pulse_is_gentle }
 import ./core/history { History, is_small_step, is_smooth }
 import ./core/job
@@ -43,7 +44,12 @@ pub data Line { row: Int, face: Size, start: Int, power: u16 }
 pub type Status = no_plate | waiting | writing | good | spoiled(Spoiled)
 
 // A call that was refused, and changed nothing.
-pub type Refusal = no_plate | plate_not_ended | no_row_wanted | wrong_row_size
+pub type Refusal =
+  | no_plate
+  | plate_not_ended
+  | no_row_wanted
+  | wrong_row_size
+  | exposure_out_of_range
 
 Refusal is Shown {
   fn text(self) -> Text {
@@ -52,6 +58,7 @@ Refusal is Shown {
       :plate_not_ended => "the last plate hasn't been ended"
       :no_row_wanted => "both buffers are full, or every row has been loaded"
       :wrong_row_size => "the row isn't the size of the image's width"
+      :exposure_out_of_range => "the exposure must be from 50 to 150 percent"
     }
   }
 }
@@ -179,11 +186,16 @@ pub fn Driver.lock(self) -> Lock {
       and (tracker.turn_ticks - machine.turn_ticks).abs() <= machine.turn_tolerance
   }
 
-  @scanner.lock()
+  state = @scanner.lock()
+  if state is :locked and @job is some(plate) and waits_for_power(plate, @scanner) {
+    return :face_too_dim
+  }
+
+  state
 }
 
 // Returns none until the faces have been measured. The mirror has no index mark, so face 0 is just
-// the one that the measuring began with.
+// the one that the measuring began with. The power is for an exposure of 100 percent.
 pub fn Driver.correction(self, face: Int) -> Correction? {
   claim (result is not none) == (@scanner.table.is_measured and 0 <= face < @scanner.config.faces)
   claim if result is some(entry) {
@@ -203,20 +215,23 @@ pub fn Driver.status(self) -> Status {
   }
 }
 
-// Exposure starts by itself, at the first start pulse with the mirror locked, row 0 loaded and a
-// table that's at most twenty turns old.
-pub fn Driver.begin_plate(edit self, height: Height) fails Refusal {
+// Each of the plate's lines gets `exposure` percent of its face's power, from 50 to 150. Writing
+// starts by itself, at the first start pulse with the mirror locked, row 0 loaded, a table that's
+// at most twenty turns old, and no face that would need more than `max_power`.
+pub fn Driver.begin_plate(edit self, height: Height, exposure: Int = normal_exposure)
+    fails Refusal {
   claim never allocates
   claim terminates
-  claim succeeds == ((old self).status() is :no_plate)
+  claim succeeds == ((old self).status() is :no_plate and 50 <= exposure <= 150)
   claim if succeeds {
-    @job?.height == height and @history == History {}
+    @job?.height == height and @job?.exposure == exposure and @history == History {}
   } else {
     identical(self, old self)
   }
 
   if @job is not none { fail :plate_not_ended }
-  @job = job.Job(height)
+  percent = Exposure.of(exposure) else fail :exposure_out_of_range
+  @job = job.Job(height, percent)
   @history = proof_only(History {})
 }
 
@@ -328,7 +343,14 @@ fn Driver.take_pulse(edit self, sensed: Pulse) -> Line? {
         or @scanner.table.expects(@scanner.config, tracker.number, sensed.level))
   }
 
-  event = @scanner.on_pulse(sensed, holds_table: @status() is :writing)
+  // Only a plate that's being written has to have its exposure kept up.
+  exposure = if @job is some(plate) and plate.is_moving() {
+    plate.exposure
+  } else {
+    normal_exposure
+  }
+
+  event = @scanner.on_pulse(sensed, holds_table: @status() is :writing, exposure: exposure)
   proof if (old self).status() is :writing {
     goes_on_smoothly(old @scanner, @scanner, event, @history.powers())
   } else if event is :began(sweep) {
@@ -341,7 +363,7 @@ fn Driver.take_pulse(edit self, sensed: Pulse) -> Line? {
       and sweep.face == (last.line.face + 1) % @scanner.config.faces
   }
 
-  begun = apply(event, @scanner.config, edit @job, edit @active, edit @history)
+  begun = apply(event, @scanner, edit @job, edit @active, edit @history)
 
   // It's also the next in the history.
   prove if begun is some(line) {
@@ -399,7 +421,7 @@ fn Driver.on_deadline(edit self) -> Line? {
     goes_on_smoothly(old @scanner, @scanner, event, @history.powers())
   }
 
-  apply(event, @scanner.config, edit @job, edit @active, edit @history)
+  apply(event, @scanner, edit @job, edit @active, edit @history)
 }
 
 // Writes the line's next strokes to `out`, and returns how many. For each line, call it until it
@@ -449,21 +471,24 @@ pub fn Driver.next_strokes(edit self, now: Time, edit out: [Stroke]) -> Size {
 // so this takes just the fields that it needs.
 fn apply(
   event: scanner.Event,
-  machine: Config,
+  mirror: scanner.Scanner,
   edit current: job.Job?,
   edit active: ActiveLine?,
   edit history: ProofOnly<History>,
 ) -> Line? {
   proved require if event is :began(sweep) {
-    current?.phase != :exposing and machine.span <= sweep.ticks <= max_sweep_ticks
+    current?.phase != :exposing and mirror.config.span <= sweep.ticks <= max_sweep_ticks
   }
 
   edit plate = try current
   match event {
     :began(sweep) => {
-      if not plate.begin_sweep(sweep.is_seen, sweep.is_table_young) { return none }
-      line = Line { row: plate.row, face: sweep.face, start: sweep.start, power: sweep.power }
-      clock = DotClock(sweep.ticks, machine.span)
+      is_table_ready = sweep.is_table_young and not waits_for_power(plate, mirror)
+      if not plate.begin_sweep(sweep.is_seen, is_table_ready) { return none }
+      power = mirror.table.power_at(mirror.config, sweep.face, plate.exposure)
+        else panic("a plate only moves while every face has enough power")
+      line = Line { row: plate.row, face: sweep.face, start: sweep.start, power }
+      clock = DotClock(sweep.ticks, mirror.config.span)
       active = ActiveLine { line, clock }
       history = proof_only(history.with_line(line, clock))
       return line
@@ -474,6 +499,12 @@ fn apply(
   }
 
   none
+}
+
+// A line can have neither more than `max_power` nor less than its exposure, so a plate that would
+// need more isn't started.
+fn waits_for_power(plate: job.Job, mirror: scanner.Scanner) -> Bool {
+  plate.phase is :waiting and not mirror.table.has_power_for(mirror.config, plate.exposure)
 }
 
 fn spoil(cause: Cause, edit current: job.Job?, edit active: ActiveLine?) {

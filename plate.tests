@@ -145,13 +145,17 @@ test "a bridged start pulse doesn't vouch for the last row" {
     face: 2,
     start: next.time,
     ticks: 700_000,
-    power: 1,
     is_seen: false,
     is_table_young: true,
   }
 
-  expect apply(:began(sweep), small, edit driver.job, edit driver.active, edit driver.history)
-    is none
+  expect apply(
+    :began(sweep),
+    driver.scanner,
+    edit driver.job,
+    edit driver.active,
+    edit driver.history,
+  ) is none
   expect driver.status() == :writing
 }
 

@@ -1,5 +1,6 @@
 // Keeps count of one plate's rows, and decides whether the plate is good.
 
+import ./exposure { Exposure, normal_exposure }
 import ./tracker { Loss }
 
 pub type Height = Int where it >= 1
@@ -27,6 +28,7 @@ pub type Phase = waiting | exposing | between_rows | good | spoiled(Spoiled)
 // Rows before `row` have been exposed. Those from `row` to `loaded` are in the two buffers.
 pub type Job {
   pub readonly height: Height,
+  pub readonly exposure: Exposure,
   pub readonly row: Int = 0,
   pub readonly loaded: Int = 0,
   pub readonly phase: Phase = :waiting,
@@ -41,7 +43,9 @@ pub type Job {
     if old @phase is :good | :spoiled(_) { @phase == old @phase }
   }
 
-pub fn Job.new(height: Height) -> Job { Job { height } }
+pub fn Job.new(height: Height, exposure: Exposure = normal_exposure) -> Job {
+  Job { height, exposure }
+}
 
 // From the first row on, the plate is moving, and every sweep has to have its row.
 pub fn Job.is_moving(self) -> Bool { @phase is :exposing | :between_rows }
@@ -58,18 +62,18 @@ pub fn Job.note_loaded(edit self) {
 }
 
 // Returns whether this sweep exposes `row`.
-pub fn Job.begin_sweep(edit self, is_seen: Bool, is_table_young: Bool) -> Bool {
+pub fn Job.begin_sweep(edit self, is_seen: Bool, is_table_ready: Bool) -> Bool {
   require @phase is not :exposing
   claim result == (@phase is :exposing) and @row == old @row
 
-  // A plate that's ready starts at the first start pulse that's seen, if the table is young.
-  claim if old @phase is :waiting { result == (@loaded > 0 and is_seen and is_table_young) }
+  // A plate that's ready starts at the first start pulse that's seen, if the table is too.
+  claim if old @phase is :waiting { result == (@loaded > 0 and is_seen and is_table_ready) }
 
   // No sweep is skipped in the middle of a plate that isn't spoiled.
   claim if old @phase is :between_rows and @row < @height { result or @phase is :spoiled(_) }
 
   match @phase {
-    :waiting if @loaded > 0 and is_seen and is_table_young => @phase = :exposing
+    :waiting if @loaded > 0 and is_seen and is_table_ready => @phase = :exposing
     // The last row's end pulse was missed, so this pulse vouches for it instead.
     :between_rows if @row == @height => if is_seen { @phase = :good }
     :between_rows => if @row < @loaded { @phase = :exposing } else { @spoil(:row_late) }

@@ -19,20 +19,14 @@ pub type Lock =
   | light_too_high
   | light_too_low
   // When last measured, a face needed more than `max_power`, or 99% of it if there's a reference
-  // level. The driver keeps measuring.
+  // level. The driver keeps measuring. It's also said in place of `locked` while a plate waits
+  // because a face would need more than `max_power` at its exposure.
   | face_too_dim
   | locked
 
 // One face's pass over the plate. `is_seen` is false if its start pulse was missed, so that `start`
 // is a prediction. `is_table_young` says whether the table is recent enough to start a plate on.
-pub data Sweep {
-  face: Size,
-  start: Int,
-  ticks: Int,
-  power: u16,
-  is_seen: Bool,
-  is_table_young: Bool,
-}
+pub data Sweep { face: Size, start: Int, ticks: Int, is_seen: Bool, is_table_young: Bool }
 
 // Sweeps are only reported while the scanner is locked, and then each one is.
 pub type Event = began(Sweep) | ended(is_seen: Bool) | lost(Loss) | nothing
@@ -63,7 +57,6 @@ pub spec fn Scanner.is_under_way(self, sweep: Sweep) -> Bool {
     and sweep.start == tracker.time
     and sweep.ticks == @table.ticks_after(2 * sweep.face, tracker.turn_ticks)
     and sweep.ticks >= @config.span
-    and sweep.power == @table.powers.get(sweep.face)
     and sweep.is_table_young == (0 <= sweep.start - @table.measured_at <= 20 * @config.turn_ticks)
 }
 
@@ -130,9 +123,7 @@ pub fn Scanner.on_pulse(
   holds_table: Bool = false,
   exposure: Exposure = normal_exposure,
 ) -> Event {
-  claim if result is :began(sweep) {
-    @lock() == :locked and sweep.power <= @config.max_power and @is_under_way(sweep)
-  }
+  claim if result is :began(sweep) { @lock() == :locked and @is_under_way(sweep) }
 
   claim if (old self).lock() == :locked and holds_table { @lock() == :locked or result is :lost(_) }
   claim if (old self).lock() == :locked and holds_table { @has_moved_on(old self, result) }
@@ -208,9 +199,7 @@ pub fn Scanner.on_pulse(
 }
 
 pub fn Scanner.on_deadline(edit self) -> Event {
-  claim if result is :began(sweep) {
-    @lock() == :locked and sweep.power <= @config.max_power and @is_under_way(sweep)
-  }
+  claim if result is :began(sweep) { @lock() == :locked and @is_under_way(sweep) }
 
   claim if (old self).lock() == :locked { @lock() == :locked or result is :lost(_) }
   claim if (old self).lock() == :locked { @has_moved_on(old self, result) }
@@ -287,9 +276,8 @@ fn Scanner.report(edit self, step: Step) -> Event {
   face = tracker.number / 2
   proof sweep_has_room(@table, @config, face, tracker.turn_ticks)
   ticks = tracker.due - tracker.time
-  power = @table.power(face)
   is_table_young = @table.is_young(@config, tracker.time)
-  :began(Sweep { face, start: tracker.time, ticks, power, is_seen, is_table_young })
+  :began(Sweep { face, start: tracker.time, ticks, is_seen, is_table_young })
 }
 
 fn Scanner.lose(edit self, loss: Loss) {

@@ -51,7 +51,8 @@ test "a face that gets dirty is measured again" {
   mirror.faces[1].reflectivity = 0.7
   expect scanner.step(edit mirror) is none and scanner.lock() == :seeking_speed
   expect scanner.wait(edit mirror) is some((66, _))
-  powers = List.filled_by(6, _ => scanner.step(edit mirror)?.power else 0)
+  sweeps = List.filled_by(6, _ => scanner.step(edit mirror))
+  powers = sweeps.map(sweep => scanner.correction(sweep?.face else -1)?.power else 0)
   expect powers.max() == 35_711
 }
 
@@ -89,7 +90,7 @@ test "a face that dims slowly is followed, under the same number, until it's too
   var number = 67, power: u16 = 0
   while scanner.step(edit mirror) is some(sweep) {
     expect sweep.face == number % 6 and mirror.faces[4].reflectivity > 0.6
-    if sweep.face == 4 { power = sweep.power }
+    if sweep.face == 4 { power = scanner.table.power(4) }
     mirror.faces[4].reflectivity -= 5e-5
     number += 1
   }
@@ -97,7 +98,7 @@ test "a face that dims slowly is followed, under the same number, until it's too
   expect scanner.lock() == :face_too_dim and 39_800 < power <= 40_000
 }
 
-test "the sweep that has the table measured again gets its timing and its power from the new one" {
+test "the sweep that has the table measured again gets its timing from the new one" {
   var scanner = Scanner(small), mirror = Mirror(small, unequal)
   _ = scanner.wait(edit mirror)
   for edit face in mirror.faces { face.stretch += 8.0 }
@@ -107,7 +108,6 @@ test "the sweep that has the table measured again gets its timing and its power 
     :began(sweep) = scanner.on_pulse(start) else panic("the lock was lost")
     turn_ticks = scanner.tracker?.turn_ticks else 0
     expect sweep.ticks == scanner.table.ticks_after(2 * sweep.face, turn_ticks)
-    expect sweep.power == scanner.table.power(sweep.face)
     if scanner.correction(1) != before { return }
     _ = scanner.on_pulse(end)
   }

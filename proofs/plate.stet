@@ -66,8 +66,8 @@ spec fn latest_power(powers: [Int], faces: Int, last_face: Int, face: Int) -> In
 
 proof fn starts_smoothly(mirror: scanner.Scanner, sweep: scanner.Sweep) {
   require mirror.is_under_way(sweep)
-  claim can_go_on_smoothly(mirror, [Int(sweep.power)])
-  claim is_smooth([Int(sweep.power)], mirror.config.faces)
+  claim can_go_on_smoothly(mirror, [Int(mirror.table.powers[sweep.face])])
+  claim is_smooth([Int(mirror.table.powers[sweep.face])], mirror.config.faces)
 }
 
 proof fn goes_on_smoothly(
@@ -80,8 +80,8 @@ proof fn goes_on_smoothly(
   require if event is :began(sweep) { after.is_under_way(sweep) }
   require can_go_on_smoothly(before, powers), is_smooth(powers, before.config.faces)
   claim match event {
-    :began(sweep) => can_go_on_smoothly(after, powers + [Int(sweep.power)])
-      and is_smooth(powers + [Int(sweep.power)], before.config.faces)
+    :began(sweep) => can_go_on_smoothly(after, powers + [Int(after.table.powers[sweep.face])])
+      and is_smooth(powers + [Int(after.table.powers[sweep.face])], before.config.faces)
     :ended(_) | :nothing => can_go_on_smoothly(after, powers)
     :lost(_) => true
   }

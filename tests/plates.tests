@@ -1239,3 +1239,122 @@ test "however the light drifts, a line's energy is within the tolerance, or the 
 fn Rig.powers(self) -> List<u16?> {
   List.filled_by(@mirror.faces.size, face => @driver.correction(face)?.power)
 }
+
+// Ends the plate, whatever its verdict, and keeps the driver for another.
+fn Rig.discard(edit self) {
+  @driver.end_plate() catch _ {}
+  @traces.clear()
+}
+
+fn Rig.begin_at(edit self, exposure: Int) {
+  @discard()
+  @driver.begin_plate(@rows.size, exposure: exposure)
+}
+
+// Every line had the power that's given for the face that really carried it, to within 2.
+fn Rig.expect_lines(self, powers: [Int]) {
+  expect not @traces.is_empty()
+  for trace in @traces { expect (powers[trace.face] - trace.line.power).abs() <= 2 }
+}
+
+fn Rig.expect_written(edit self, powers: [Int]) {
+  @run()
+  @expect_good()
+  @expect_lines(powers)
+}
+
+test "each line gets the plate's percent of its face's power, and the corrections don't change" {
+  var rig = Rig.even(60)
+  for face, level in six_levels { rig.set_level(face, level) }
+  rig.begin_at(110)
+  rig.run(rows: 30)
+  for trace in rig.traces {
+    expect rig.driver.correction(trace.line.face)?.power == u16(six_powers[trace.face])
+  }
+
+  rig.expect_written([33_000, 35_063, 37_400, 31_167, 29_526, 33_000])
+}
+
+test "one driver writes the same rows at four exposures, and never waits for the lock again" {
+  var rig = Rig.even(12)
+  rig.discard()
+  rig.turn(12)
+  plates: List<(Int?, Int)> = [(80, 24_000), (90, 27_000), (120, 36_000), (none, 30_000)]
+  for (exposure, power) in plates {
+    for _ in 0..30 * 6 {
+      rig.step()
+      expect rig.driver.lock() == :locked
+    }
+
+    if exposure is some(percent) { rig.begin_at(percent) } else { rig.driver.begin_plate(12) }
+    for row in 0..12 {
+      rig.step()
+      expect rig.driver.lock() == :locked and rig.traces.size == row + 1
+    }
+
+    rig.expect_written([power; 6])
+    rig.discard()
+  }
+}
+
+test "an exposure can be chosen without a reference level" {
+  var rig = Rig.even(60, readme_machine)
+  for face in 0..6 { rig.set_level(face, [16_000, 18_000][face % 2]) }
+  rig.begin_at(80)
+  rig.expect_written([25_500, 22_667, 25_500, 22_667, 25_500, 22_667])
+  rig.begin_at(100)
+  rig.expect_written([31_875, 28_333, 31_875, 28_333, 31_875, 28_333])
+}
+
+test "the chosen exposure is held as the light drifts" {
+  var rig = Rig.noisy(3000)
+  rig.begin_at(90)
+  rig.run(rows: 1)
+  rig.run_drifting([-2.0; 6])
+  expect rig.driver.status() == :good and rig.traces.size == 3000
+  rig.expect_smooth()
+  for trace in rig.traces { expect (trace.energy / 0.765 - 1.0).abs() < 0.003 }
+}
+
+test "a line whose start pulse is missed has the plate's exposure too" {
+  var rig = Rig.even(60)
+  rig.begin_at(120)
+  rig.run(rows: 20)
+  rig.step([Sensor.start])
+  rig.expect_written([36_000; 6])
+}
+
+test "an exposure doesn't outlast a plate that's spoiled, or ended before any line" {
+  var rig = Rig.even(60)
+  rig.begin_at(70)
+  rig.run(rows: 9)
+  for _ in 0..2 { rig.play(rig.mirror.next_sweep()) }
+  rig.expect_lines([21_000; 6])
+  expect rig.driver.end_plate() fails Spoiled { row: 10, cause: :row_late }
+  rig.begin_at(60)
+  rig.discard()
+  rig.driver.begin_plate(60)
+  rig.expect_written([30_000; 6])
+}
+
+test "an exposure may be from 50 to 150" {
+  var rig = Rig.even(12, Config { ..holding_machine, power: 20_000 })
+  for (exposure, power) in [(50, 10_000), (150, 30_000)] {
+    rig.begin_at(exposure)
+    rig.expect_written([power; 6])
+  }
+
+  rig.discard()
+  for exposure in [49, 151, 0, -100, Int.min_value(), Int.max_value()] {
+    expect rig.driver.begin_plate(12, exposure) fails :exposure_out_of_range
+    expect rig.driver.status() == :no_plate
+  }
+}
+
+test "a refused plate doesn't change the exposure of the one that's being written" {
+  var rig = Rig.even(60)
+  rig.begin_at(120)
+  rig.run(rows: 10)
+  expect rig.driver.begin_plate(60, exposure: each(80, 49)) fails :plate_not_ended
+  rig.expect_written([36_000; 6])
+}
