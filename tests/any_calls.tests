@@ -55,6 +55,8 @@ type Host {
   // When the mirror's first pulse came, and how many it has given or missed since.
   origin: Int,
   pulses: Int = 0,
+  // What was chosen for the plate that was last begun.
+  exposure: Int = 100,
   rows: List<List<u8>> = [],
   given: List<Given> = [],
 }
@@ -67,7 +69,17 @@ fn Host.next_pulse(self) -> Pulse {
 }
 
 fn Host.receive(edit self, line: Line?) {
-  if line is some(begun) { @given.push(Given { line: begun }) }
+  begun = line else return
+  @given.push(Given { line: begun })
+  power = @driver.correction(begun.face)?.power else panic("a line only comes from a table")
+  expect begun.power <= @machine.max_power
+  expect (100 * Int(begun.power) - @exposure * power).abs()
+    <= if @exposure == 100 { 0 } else { 200 }
+}
+
+fn Host.begin_plate(edit self, height: Int, exposure: Int) {
+  @driver.begin_plate(height, exposure) catch _ { return }
+  @exposure = exposure
 }
 
 fn Host.fetch(edit self, now: Int, room: Size) -> Size {
@@ -120,7 +132,7 @@ fn Host.expect_true_plate(self) {
 
 type Call =
   | behave(u8)
-  | begin_plate(Pick)
+  | begin_plate(Pick, exposure: Percent)
   | end_plate
   | load_row
   | miss
@@ -131,6 +143,9 @@ type Call =
   | any_timer(u64)
   | fetch(Shift, room: Pick)
 
+// It goes a little beyond what's accepted.
+type Percent = Int where 45 <= it <= 155
+
 // In quarters of the timing tolerance.
 type Shift = Int where -8 <= it <= 8
 
@@ -138,7 +153,7 @@ fn Host.call(edit self, call: Call) {
   next = @next_pulse()
   match call {
     :behave(count) => for _ in 0..count % 16 { @behave() }
-    :begin_plate(height) => @driver.begin_plate([1, 2, 5, Int.max_value()][height]) catch _ {}
+    :begin_plate(height, exposure) => @begin_plate([1, 2, 5, Int.max_value()][height], exposure)
     :end_plate => @end_plate()
     :load_row => @load()
     :miss => @pulses += 1
@@ -176,10 +191,11 @@ fn Host.new(shape: Shape, is_near_end: Bool) -> Host {
 test "no calls can crash the driver, or get a false plate called good" (
   shape: Shape,
   is_near_end: Bool,
+  exposure: Percent?,
   calls: [Call],
 ) {
   var host = Host(shape, is_near_end)
-  host.driver.begin_plate(3)
+  host.begin_plate(3, exposure else 100)
   for call in calls { host.call(call) }
   for _ in 0..8 { host.behave() }
   host.end_plate()

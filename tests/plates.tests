@@ -1358,3 +1358,67 @@ test "a refused plate doesn't change the exposure of the one that's being writte
   expect rig.driver.begin_plate(60, exposure: each(80, 49)) fails :plate_not_ended
   rig.expect_written([36_000; 6])
 }
+
+test "a plate waits while one face lacks the power for its exposure, and the next isn't held up" {
+  var rig = Rig.even(12, each(holding_machine, readme_machine))
+  for face, level in six_levels { rig.set_level(face, level) }
+  if each(false, true) { rig.run() }
+  rig.begin_at(118)
+  rig.expect_refusal(:face_too_dim)
+  rig.step([Sensor.start])
+  expect rig.driver.end_plate() fails Spoiled { row: 0, cause: :stopped }
+  expect rig.driver.lock() == :locked
+  rig.begin_at(117)
+  rig.step()
+  expect rig.traces.size == 1
+  rig.expect_written([35_100, 37_294, 39_780, 33_150, 31_405, 35_100])
+}
+
+test "an exposure may take all of the laser's power, and no more" {
+  (max_power, is_written) = each((36_000, true), (35_999, false))
+  machine = Config { ..each(holding_machine, readme_machine), max_power: u16(max_power) }
+  var rig = Rig.even(12, machine)
+  rig.begin_at(120)
+  if is_written { rig.expect_written([36_000; 6]) } else { rig.expect_refusal(:face_too_dim) }
+}
+
+test "a plate that waits for power is written once there's more light" {
+  var rig = Rig.even(12)
+  rig.begin_at(140)
+  rig.expect_refusal(:face_too_dim)
+  rig.set_levels(18_000)
+  rig.expect_written([39_667; 6])
+}
+
+test "a low exposure doesn't let a face be used that's too dim" {
+  var rig = Rig.even(12, weak_machine)
+  rig.set_level(2, 16_000)
+  rig.begin_at(50)
+  rig.expect_refusal(:face_too_dim)
+}
+
+test "a face that runs out of power for the exposure spoils that plate, and not the next" {
+  var rig = Rig.even(6000, Config { ..holding_machine, width: 64 })
+  rig.begin_at(130)
+
+  // At 16,575, the face needs 40,000. The followed level is about eight turns behind.
+  expect 16_560 <= rig.fade_face_from(17_000) <= 16_575
+  rig.expect_loss(:out_of_power)
+  rig.expect_order()
+  rig.expect_smooth()
+  rig.set_level(2, 16_000)
+  rig.rows.truncate(12)
+  rig.begin_at(100)
+  rig.expect_written([30_000, 30_000, 31_875, 30_000, 30_000, 30_000])
+}
+
+// Scaling a rounded power by 150 percent would make its step from 600 to 601 one from 900 to 902.
+test "at any exposure, a power moves by a thousandth at most, rounded up" {
+  machine = Config { ..small, power: each(1, 3, 590, 1980), reference_level: 17_000 }
+  var rig = Rig.even(300, machine)
+  rig.begin_at(each(50, 77, 101, 133, 150))
+  rig.run(rows: 1)
+  rig.run_drifting([each(-15.0, 15.0); 6])
+  expect rig.driver.status() == :good and rig.traces.all(trace => trace.line.power > 0)
+  rig.expect_smooth()
+}
