@@ -13,7 +13,7 @@ part proofs/plate
 import ./core/bitmap { Row, all_strokes_expose_the_row }
 import ./core/config
 import ./core/dot_clock { DotClock, max_sweep_ticks, ticks_are_in_order }
-import ./core/exposure { Exposure, normal_exposure }
+import ./core/exposure { Exposure, is_percent_of, normal_exposure }
 import ./core/face_table { FaceTable, pulse_is_gentle }
 import ./core/history { History, is_small_step, is_smooth }
 import ./core/job
@@ -85,12 +85,23 @@ pub type Driver {
 
   // On any plate, good or not, no face's power moves by more than a thousandth in a turn.
   claim is_smooth(@history.powers(), @scanner.config.faces)
-  claim if @status() is :writing { can_go_on_smoothly(@scanner, @history.powers()) }
+  claim if @job is some(plate) and plate.is_moving() {
+    can_go_on_smoothly(@scanner, plate.exposure, @history.powers())
+  }
+
+  // A plate only moves while every face has enough power for its exposure.
+  claim if @job is some(plate) and plate.is_moving() {
+    @scanner.table.can_give(@scanner.config, plate.exposure)
+  }
+
   claim every buffer in @buffers { buffer.width == @scanner.config.width }
 
   // The history and what it's judged by only change where a method's own claims say how.
   claim every pub method { @scanner.config == (old self).scanner.config }
-  claim every pub method except [begin_plate, end_plate] { @job?.height == (old @job)?.height }
+  claim every pub method except [begin_plate, end_plate] {
+    @job?.height == (old @job)?.height and @job?.exposure == (old @job)?.exposure
+  }
+
   claim every pub method except [begin_plate, load_row, on_pulse, on_timer, next_strokes] {
     @history == old @history
   }
@@ -142,13 +153,16 @@ spec fn Driver.may_expose(self, line: Line) -> Bool {
 }
 
 // The line is for the face that the tracker has reached, and starts when that face did. Its power
-// is that face's, and its dots are spread over that face's sweep, at the mirror's present speed.
+// is the plate's percent of that face's, and its dots are spread over that face's sweep, at the
+// mirror's present speed.
 spec fn Driver.is_from_table(self, line: Line, clock: DotClock) -> Bool {
   tracker = @scanner.tracker else return false
   if tracker.number != 2 * line.face { return false }
   ticks = @scanner.table.ticks_after(2 * line.face, tracker.turn_ticks)
   line.start == tracker.time
-    and @correction(line.face)?.power == line.power
+    and @correction(line.face) is some(entry)
+    and @job is some(plate)
+    and is_percent_of(line.power, plate.exposure, entry.power)
     and @scanner.config.span <= ticks
     and clock == DotClock(ticks, @scanner.config.span)
 }
@@ -223,6 +237,8 @@ pub fn Driver.begin_plate(edit self, height: Height, exposure: Int = normal_expo
   claim never allocates
   claim terminates
   claim succeeds == ((old self).status() is :no_plate and 50 <= exposure <= 150)
+  claim if (old self).status() is not :no_plate { fails :plate_not_ended }
+  claim if (old self).status() is :no_plate { succeeds or fails :exposure_out_of_range }
   claim if succeeds {
     @job?.height == height and @job?.exposure == exposure and @history == History {}
   } else {
@@ -324,6 +340,36 @@ pub fn Driver.on_pulse(edit self, sensed: Pulse) -> Line? {
 
 // Handles the pulse itself, once the deadlines before it have been.
 fn Driver.take_pulse(edit self, sensed: Pulse) -> Line? {
+  // With these, the proof of `on_pulse` needn't look inside this method.
+  claim @has_noted(old @history, result)
+  claim if result is some(line) {
+    sensed.sensor is :start
+      and line.start == sensed.time
+      and old @active is none
+      and (line.row > 0 or @scanner.table.is_young(@scanner.config, line.start))
+  }
+
+  claim if (old self).status() is :waiting and result is none { @status() is :waiting }
+  claim if (old self).status() is :good | :spoiled(_) { @status() == (old self).status() }
+  claim if (old self).status() is :writing and @status() is :writing | :good {
+    @scanner.table.has_timing_of((old self).scanner.table)
+      and (@scanner.config.reference_level is not none
+        or identical(@scanner.table, (old self).scanner.table))
+  }
+
+  // Unless a line begins, the one under the beam goes on, or ends. It can't end well unsent.
+  claim if result is none and @active is not none {
+    @active == old @active and @history == old @history
+  }
+
+  claim if (old @active)?.is_sent == false and @active is none { @status() is :spoiled(_) }
+  claim if @status() != (old self).status() and @status() is :writing | :good {
+    @scanner.tracker is some(tracker)
+      and tracker.time == sensed.time
+      and not tracker.has_just_bridged()
+      and @scanner.config.min_level <= sensed.level <= @scanner.config.max_level
+  }
+
   // A face's power is only moved by measuring, or by a pulse that's accepted as its own.
   spec table_before = (old self).scanner.table
   claim @scanner.table.has_light_of(table_before)
@@ -352,9 +398,9 @@ fn Driver.take_pulse(edit self, sensed: Pulse) -> Line? {
 
   event = @scanner.on_pulse(sensed, holds_table: @status() is :writing, exposure: exposure)
   proof if (old self).status() is :writing {
-    goes_on_smoothly(old @scanner, @scanner, event, @history.powers())
-  } else if event is :began(sweep) {
-    starts_smoothly(@scanner, sweep)
+    goes_on_smoothly(old @scanner, @scanner, event, exposure, @history.powers())
+  } else if event is :began(sweep) and @job is some(plate) {
+    starts_smoothly(@scanner, sweep, plate.exposure)
   }
 
   // A line that begins here is on the face after the last line's.
@@ -404,6 +450,12 @@ fn Driver.catch_up(edit self, now: Time) -> Line? {
   claim if @status() is not :spoiled(_) { @status() == (old self).status() }
   claim if (old self).status() is :waiting { @status() is :waiting and result is none }
   claim @has_noted(old @history, result)
+  claim if result is some(line) {
+    line.start == (old self).scanner.tracker?.due and line.row > 0 and @active?.is_sent == false
+  }
+
+  claim if (old self).status() is :good | :spoiled(_) { @status() == (old self).status() }
+  claim if @status() is :writing { identical(@scanner.table, (old self).scanner.table) }
   claim @scanner.table.has_light_of((old self).scanner.table)
 
   // The second miss in a row loses the lock, so there are never more than two.
@@ -417,8 +469,8 @@ fn Driver.catch_up(edit self, now: Time) -> Line? {
 
 fn Driver.on_deadline(edit self) -> Line? {
   event = @scanner.on_deadline()
-  proof if (old self).status() is :writing {
-    goes_on_smoothly(old @scanner, @scanner, event, @history.powers())
+  proof if @job is some(plate) and plate.is_moving() {
+    goes_on_smoothly(old @scanner, @scanner, event, plate.exposure, @history.powers())
   }
 
   apply(event, @scanner, edit @job, edit @active, edit @history)
@@ -477,7 +529,11 @@ fn apply(
   edit history: ProofOnly<History>,
 ) -> Line? {
   proved require if event is :began(sweep) {
-    current?.phase != :exposing and mirror.config.span <= sweep.ticks <= max_sweep_ticks
+    current?.phase != :exposing and mirror.is_under_way(sweep) and sweep.ticks <= max_sweep_ticks
+  }
+
+  proved require if event is :began(_) and current is some(plate) and plate.is_moving() {
+    mirror.table.can_give(mirror.config, plate.exposure)
   }
 
   edit plate = try current
@@ -504,6 +560,8 @@ fn apply(
 // A line can have neither more than `max_power` nor less than its exposure, so a plate that would
 // need more isn't started.
 fn waits_for_power(plate: job.Job, mirror: scanner.Scanner) -> Bool {
+  proved require mirror.table.is_measured
+
   plate.phase is :waiting and not mirror.table.has_power_for(mirror.config, plate.exposure)
 }
 

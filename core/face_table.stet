@@ -6,7 +6,7 @@ part proofs/face_table
 
 import ./config { Config }
 import ./dot_clock { max_sweep_ticks }
-import ./exposure { Exposure, normal_exposure }
+import ./exposure { Exposure, is_percent_of, normal_exposure }
 import ./history { is_small_step }
 import ./level { Level, followed, one_level }
 import ./pulse { Pulse, Time }
@@ -60,6 +60,7 @@ pub spec fn FaceTable.suits(self, config: Config) -> Bool {
     and (every power in @powers { power <= config.max_power })
     and if @is_measured {
       @has_right_powers(config)
+        and @has_needed_powers(config)
         and every number, mark in @marks { number % 2 == 1 or mark.share >= least_share(config) }
     } else {
       true
@@ -76,6 +77,33 @@ pub spec fn FaceTable.has_right_powers(self, config: Config) -> Bool {
     and every face, power in @powers {
       is_right_power(config.power, power, @exact_dose(face), @standard_dose)
     }
+}
+
+// With a reference level or without, the table has each face's need at 100 percent.
+spec fn FaceTable.has_needed_powers(self, config: Config) -> Bool {
+  opaque
+
+  every face, power in @powers { @exact_dose(face) > 0 and power == @need(config, face, 100) }
+}
+
+// Whether no face needs more than `max_power` at this exposure.
+pub spec fn FaceTable.can_give(self, config: Config, exposure: Int) -> Bool {
+  opaque
+
+  every face in 0..@powers.size { @need(config, face, exposure) <= config.max_power }
+}
+
+// The power that a face needs at this exposure, whether or not the laser has that much.
+pub spec fn FaceTable.need(self, config: Config, face: Int, exposure: Int) -> Int {
+  need_of(config, @exact_dose(face), @standard_dose, exposure)
+}
+
+spec fn need_of(config: Config, dose: Int, standard_dose: Int, exposure: Int) -> Int {
+  opaque
+
+  if dose <= 0 { return 0 }
+  nearest = (standard_dose * config.power * exposure + 50 * dose) / (100 * dose)
+  if config.power > 0 and config.reference_level is not none { max(nearest, 1) } else { nearest }
 }
 
 // The share of a turn that this many of the first faces' sweeps take.
@@ -162,14 +190,26 @@ pub fn FaceTable.power(self, face: Int) -> u16 {
 // worked out from the dose, since scaling a power that's already rounded would magnify its steps.
 pub fn FaceTable.power_at(self, config: Config, face: Int, exposure: Exposure) -> u16? {
   require 0 <= face < @powers.size
+  proved require @suits(config), @is_measured
+  claim (result is none) == (@need(config, face, exposure) > config.max_power)
+  claim if result is some(power) {
+    power == @need(config, face, exposure) and is_percent_of(power, exposure, @powers[face])
+  }
 
+  proof need_is_in_proportion(config, @exact_dose(face), @standard_dose, exposure)
   needed_power(config, @dose(face, @light(face)), @standard_dose, exposure)
 }
 
 // Whether every face of a measured table can be given this exposure.
 pub fn FaceTable.has_power_for(self, config: Config, exposure: Exposure) -> Bool {
+  proved require @suits(config), @is_measured
+  claim result == @can_give(config, exposure)
+
+  proof if exposure <= 100 { can_give_less(self, config, exposure) }
   if exposure <= normal_exposure { return true }
   for face in 0..@powers.size {
+    invariant every done in 0..face { @need(config, done, exposure) <= config.max_power }
+
     if @power_at(config, face, exposure) is none { return false }
   }
 
@@ -214,6 +254,7 @@ pub fn FaceTable.follow(
   proved require @suits(config), @expects(config, number, sensed)
   claim @suits(config) and @expects(config, number, sensed)
   claim if result { @has_followed(old self, number) } else { identical(self, old self) }
+  claim if @is_measured and (old self).can_give(config, exposure) { @can_give(config, exposure) }
 
   // The level does move, unless the power for it would be over the limit, to the nearest number.
   spec was = (old @marks)[number].level
@@ -239,6 +280,7 @@ pub fn FaceTable.follow(
 
   @powers[face] = needed_power(config, next_dose, @standard_dose) else return false
   @marks[number].level = level
+  proof if @is_measured and exposure <= 100 { can_give_less(self, config, exposure) }
   true
 }
 
@@ -268,6 +310,10 @@ pub fn FaceTable.measure(edit self, config: Config, run: [Pulse], first_face: Si
   @standard_dose = @find_standard_dose(config)
   @is_measured = false
   for face in 0..config.faces {
+    invariant every done in 0..face {
+      @exact_dose(done) > 0 and @powers[done] == @need(config, done, 100)
+    }
+
     invariant config.reference_level is none or every done in 0..face {
       is_right_power(config.power, @powers[done], @exact_dose(done), @standard_dose)
         and 100 * @powers[done] <= 99 * config.max_power
@@ -388,9 +434,11 @@ fn needed_power(
   standard_dose: Dose,
   exposure: Exposure = normal_exposure,
 ) -> u16? {
-  claim if result is some(power) { power <= config.max_power }
-  claim if result is some(power) and config.reference_level is not none {
-    is_right_power(config.power * exposure, power, 100 * dose, standard_dose)
+  spec need = need_of(config, dose, standard_dose, exposure)
+  claim (result is not none) == (dose > 0 and need <= config.max_power)
+  claim if result is some(power) { power == need }
+  claim if result is some(power) and config.reference_level is not none and exposure == 100 {
+    is_right_power(config.power, power, dose, standard_dose)
   }
 
   // It's only refused if it's over the limit, to the nearest whole number.

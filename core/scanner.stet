@@ -128,6 +128,11 @@ pub fn Scanner.on_pulse(
   claim if (old self).lock() == :locked and holds_table { @lock() == :locked or result is :lost(_) }
   claim if (old self).lock() == :locked and holds_table { @has_moved_on(old self, result) }
 
+  // The lock isn't kept once a face has run out of power for the exposure.
+  claim if (old self).lock() == :locked and holds_table and @lock() == :locked {
+    not (old @table).can_give(@config, exposure) or @table.can_give(@config, exposure)
+  }
+
   // A loss that the tracker finds is never kept back.
   claim if Tracker.on_pulse returned :lost(_) { result is :lost(_) and @tracker is none }
 

@@ -42,16 +42,16 @@ spec fn Driver.is_at_last_line(self, plate: job.Job) -> Bool {
 
 // These are the powers of a plate's lines so far. The face under the beam still has its latest
 // line's power, and each of the others has had at most its end pulse since its own.
-spec fn can_go_on_smoothly(mirror: scanner.Scanner, powers: [Int]) -> Bool {
+spec fn can_go_on_smoothly(mirror: scanner.Scanner, exposure: Int, powers: [Int]) -> Bool {
   opaque
 
   tracker = mirror.tracker else return false
   every face in 0..mirror.config.faces {
     if latest_power(powers, mirror.config.faces, tracker.number / 2, face) is some(power) {
       if tracker.number == 2 * face {
-        power == mirror.table.powers[face]
+        power == mirror.table.need(mirror.config, face, exposure)
       } else {
-        mirror.table.just_had(mirror.config, face, power)
+        mirror.table.just_had(mirror.config, face, exposure, power)
       }
     } else {
       true
@@ -64,25 +64,29 @@ spec fn latest_power(powers: [Int], faces: Int, last_face: Int, face: Int) -> In
   powers.get(powers.size - 1 - lines_ago)
 }
 
-proof fn starts_smoothly(mirror: scanner.Scanner, sweep: scanner.Sweep) {
+proof fn starts_smoothly(mirror: scanner.Scanner, sweep: scanner.Sweep, exposure: Exposure) {
   require mirror.is_under_way(sweep)
-  claim can_go_on_smoothly(mirror, [Int(mirror.table.powers[sweep.face])])
-  claim is_smooth([Int(mirror.table.powers[sweep.face])], mirror.config.faces)
+
+  spec power = mirror.table.need(mirror.config, sweep.face, exposure)
+  claim can_go_on_smoothly(mirror, exposure, [power]) and is_smooth([power], mirror.config.faces)
 }
 
 proof fn goes_on_smoothly(
   before: scanner.Scanner,
   after: scanner.Scanner,
   event: scanner.Event,
+  exposure: Exposure,
   powers: [Int],
 ) {
   require after.config == before.config, after.has_moved_on(before, event)
   require if event is :began(sweep) { after.is_under_way(sweep) }
-  require can_go_on_smoothly(before, powers), is_smooth(powers, before.config.faces)
+  require can_go_on_smoothly(before, exposure, powers), is_smooth(powers, before.config.faces)
   claim match event {
-    :began(sweep) => can_go_on_smoothly(after, powers + [Int(after.table.powers[sweep.face])])
-      and is_smooth(powers + [Int(after.table.powers[sweep.face])], before.config.faces)
-    :ended(_) | :nothing => can_go_on_smoothly(after, powers)
+    :began(sweep) => {
+      longer = powers + [after.table.need(after.config, sweep.face, exposure)]
+      can_go_on_smoothly(after, exposure, longer) and is_smooth(longer, before.config.faces)
+    }
+    :ended(_) | :nothing => can_go_on_smoothly(after, exposure, powers)
     :lost(_) => true
   }
 
@@ -91,15 +95,15 @@ proof fn goes_on_smoothly(
   machine = before.config
   prove every face in 0..machine.faces {
     if latest_power(powers, machine.faces, was.number / 2, face) is some(power) {
-      is_small_step(power, after.table.powers[face])
+      is_small_step(power, after.table.need(machine, face, exposure))
         and ((face == now.number / 2 and was.number != 2 * face and event is not :nothing)
-          or after.table.just_had(machine, face, power))
+          or after.table.just_had(machine, face, exposure, power))
     } else {
       true
     }
   } by {
     if latest_power(powers, machine.faces, was.number / 2, face) is some(power) {
-      pulse_is_gentle(machine, before.table, after.table, now.number, face, power)
+      pulse_is_gentle(machine, before.table, after.table, now.number, face, exposure, power)
     }
   }
 }

@@ -1,15 +1,55 @@
-// Why two pulses move a face's power by at most a thousandth.
+// Why a face's power is in proportion to the exposure, and two pulses move it by at most a
+// thousandth.
 
 part of face_table
 
-// Whether this was the face's power at most one of its pulses ago.
-pub spec fn FaceTable.just_had(self, config: Config, face: Int, power: Int) -> Bool {
+proof fn need_is_in_proportion(config: Config, dose: Int, standard_dose: Int, exposure: Exposure) {
+  require dose > 0, standard_dose >= 0
+
+  spec need = need_of(config, dose, standard_dose, exposure)
+  spec normal = need_of(config, dose, standard_dose, 100)
+  claim is_percent_of(need, exposure, normal)
+  claim if exposure <= 100 { need <= normal }
+
+  energy = standard_dose * config.power
+  nearest = (energy * exposure + 50 * dose) / (100 * dose)
+  nearest_normal = (energy * 100 + 50 * dose) / (100 * dose)
+  roundings_add_up(energy, dose, exposure, nearest, nearest_normal)
+}
+
+// Both powers are rounded by a half at most, and an exposure scales just one of those halves.
+proof fn roundings_add_up(energy: Int, dose: Int, exposure: Exposure, power: Int, normal: Int) {
+  require dose > 0, (100 * power * dose - energy * exposure).abs() <= 50 * dose
+  require 2 * (normal * dose - energy).abs() <= dose
+  claim (100 * power - exposure * normal).abs() <= 125
+
+  error = normal * dose - energy
+  prove -75 * dose <= exposure * error <= 75 * dose
+  gap = 100 * power - exposure * normal
+  prove gap * dose == 100 * power * dose - energy * exposure - exposure * error
+  prove -125 * dose <= gap * dose <= 125 * dose
+}
+
+proof fn can_give_less(table: FaceTable, config: Config, exposure: Exposure) {
+  require table.suits(config), table.is_measured, exposure <= 100
+  claim table.can_give(config, exposure)
+
+  prove every face in 0..table.powers.size {
+    table.need(config, face, exposure) <= config.max_power
+  } by {
+    need_is_in_proportion(config, table.exact_dose(face), table.standard_dose, exposure)
+  }
+}
+
+// Whether this was the face's power at this exposure, at most one of its pulses ago.
+pub spec fn FaceTable.just_had(self, config: Config, face: Int, exposure: Int, power: Int) -> Bool {
   opaque
 
   0 <= face < @powers.size
-    and (power == @powers[face] or any dose: Int {
+    and (power == @need(config, face, exposure) or any dose: Int {
       config.reference_level is not none
-        and is_right_power(config.power, power, dose, @standard_dose)
+        and dose > 0
+        and power == need_of(config, dose, @standard_dose, exposure)
         and is_one_pulse_apart(dose, @exact_dose(face))
     })
 }
@@ -21,36 +61,63 @@ pub proof fn pulse_is_gentle(
   after: FaceTable,
   number: Int,
   face: Int,
+  exposure: Exposure,
   power: Int,
 ) {
   require before.suits(config), after.suits(config), before.is_measured, 0 <= face < config.faces
   require identical(after, before)
     or (config.reference_level is not none and after.has_followed(before, number))
-  claim if power == before.powers[face] { after.just_had(config, face, power) }
-  claim if before.just_had(config, face, power) {
-    is_small_step(power, after.powers[face])
-      and (face == number / 2 or after.just_had(config, face, power))
+  claim if power == before.need(config, face, exposure) {
+    after.just_had(config, face, exposure, power)
   }
+
+  claim if before.just_had(config, face, exposure, power) {
+    is_small_step(power, after.need(config, face, exposure))
+      and (face == number / 2 or after.just_had(config, face, exposure, power))
+  }
+
+  prove before.need(config, face, exposure) >= 0
 
   if config.reference_level is none { return }
   (middle, last) = (before.exact_dose(face), after.exact_dose(face))
-  prove is_right_power(config.power, before.powers[face], middle, before.standard_dose)
+  prove is_one_pulse_apart(middle, middle) and is_one_pulse_apart(middle, last)
   prove every first: Int {
-    if is_right_power(config.power, power, first, before.standard_dose)
-        and is_one_pulse_apart(first, middle) {
-      is_small_step(power, after.powers[face])
+    if first > 0 and is_one_pulse_apart(first, middle) {
+      is_small_step(
+        need_of(config, first, before.standard_dose, exposure),
+        after.need(config, face, exposure),
+      )
     }
   } by {
-    two_pulses_are_gentle(
-      config.power,
-      before.standard_dose,
-      first,
-      middle,
-      last,
-      power,
-      after.powers[face],
-    )
+    need_moves_gently(config, before.standard_dose, exposure, first, middle, last)
   }
+}
+
+// An exposure is like another setting of `power`, in hundredths.
+proof fn need_moves_gently(
+  config: Config,
+  standard_dose: Int,
+  exposure: Exposure,
+  first: Int,
+  middle: Int,
+  last: Int,
+) {
+  require config.reference_level is not none, standard_dose >= 0, first > 0, last > 0
+  require is_one_pulse_apart(first, middle), is_one_pulse_apart(middle, last)
+
+  spec first_power = need_of(config, first, standard_dose, exposure)
+  spec last_power = need_of(config, last, standard_dose, exposure)
+  claim is_small_step(first_power, last_power)
+
+  two_pulses_are_gentle(
+    Int(config.power) * exposure,
+    standard_dose,
+    100 * first,
+    100 * middle,
+    100 * last,
+    first_power,
+    last_power,
+  )
 }
 
 // Two steps of a 2,048th leave the doses within a 1,024th of each other, whichever way they go.
