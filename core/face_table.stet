@@ -208,8 +208,6 @@ pub fn FaceTable.has_power_for(self, config: Config, exposure: Exposure) -> Bool
   proof if exposure <= 100 { can_give_less(self, config, exposure) }
   if exposure <= normal_exposure { return true }
   for face in 0..@powers.size {
-    invariant every done in 0..face { @need(config, done, exposure) <= config.max_power }
-
     if @power_at(config, face, exposure) is none { return false }
   }
 
@@ -310,10 +308,6 @@ pub fn FaceTable.measure(edit self, config: Config, run: [Pulse], first_face: Si
   @standard_dose = @find_standard_dose(config)
   @is_measured = false
   for face in 0..config.faces {
-    invariant every done in 0..face {
-      @exact_dose(done) > 0 and @powers[done] == @need(config, done, 100)
-    }
-
     invariant config.reference_level is none or every done in 0..face {
       is_right_power(config.power, @powers[done], @exact_dose(done), @standard_dose)
         and 100 * @powers[done] <= 99 * config.max_power

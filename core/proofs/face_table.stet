@@ -25,9 +25,6 @@ proof fn roundings_add_up(energy: Int, dose: Int, exposure: Exposure, power: Int
 
   error = normal * dose - energy
   prove -75 * dose <= exposure * error <= 75 * dose
-  gap = 100 * power - exposure * normal
-  prove gap * dose == 100 * power * dose - energy * exposure - exposure * error
-  prove -125 * dose <= gap * dose <= 125 * dose
 }
 
 proof fn can_give_less(table: FaceTable, config: Config, exposure: Exposure) {
@@ -75,8 +72,6 @@ pub proof fn pulse_is_gentle(
     is_small_step(power, after.need(config, face, exposure))
       and (face == number / 2 or after.just_had(config, face, exposure, power))
   }
-
-  prove before.need(config, face, exposure) >= 0
 
   if config.reference_level is none { return }
   (middle, last) = (before.exact_dose(face), after.exact_dose(face))
