@@ -1,5 +1,6 @@
-// Writes plates of 14 by 20 inches at 2,400 dots to the inch, checks that each is good and has all
-// its strokes, and prints how long the driver took for a row. A sweep comes every millisecond.
+// Writes plates of 14 by 20 inches at 2,400 dots to the inch, checks that each is good and has its
+// exposure and all its strokes, and prints how long the driver took for a row. A sweep comes every
+// millisecond.
 
 import ../plate { Config, Driver, Stroke }
 import ../simulator { Mirror }
@@ -24,11 +25,11 @@ const machine = Config {
 const height = 48_000
 
 // Each row repeats `pattern`. With a reference level, the laser fades by 4% during the plate.
-fn write(name: Str, config: Config, pattern: [u8], strokes_per_row: Int) {
+fn write(name: Str, config: Config, exposure: Int, pattern: [u8], strokes_per_row: Int) {
   row = List.filled_by(machine.row_bytes(), at => pattern[at % pattern.size])
   var driver = Driver(config), mirror = Mirror.realistic(config, seed: 1)
   var queue = [Stroke {}; 512], strokes = 0, rows = 0
-  driver.begin_plate(height)
+  driver.begin_plate(height, exposure)
   began = Clock.monotonic()
   while driver.status() is :waiting | :writing {
     while driver.wanted_row() is not none { driver.load_row(row) }
@@ -39,6 +40,11 @@ fn write(name: Str, config: Config, pattern: [u8], strokes_per_row: Int) {
     for pulse in mirror.next_sweep().pulses {
       line = driver.on_pulse(pulse) else continue
       if line.row != rows { panic("row {line.row} came out of order") }
+      normal = driver.correction(line.face)?.power else panic("a line came without a table")
+      if (100 * Int(line.power) - exposure * normal).abs() > 200 {
+        panic("row {line.row} had the wrong exposure")
+      }
+
       rows += 1
       loop {
         count = driver.next_strokes(pulse.time, edit queue)
@@ -58,9 +64,16 @@ fn write(name: Str, config: Config, pattern: [u8], strokes_per_row: Int) {
 
 fn main() {
   steady = Config { ..machine, reference_level: none }
-  for (light, config) in [("steady", steady), ("fading", machine)] {
-    write("solid, {light}", config, [0xff], strokes_per_row: 1)
-    write("150-line tint, {light}", config, [0x0f, 0xf0], strokes_per_row: machine.width / 16)
-    write("every other dot, {light}", config, [0xaa], strokes_per_row: machine.width / 2)
+  runs = [("steady", steady, 100), ("fading", machine, 100), ("fading, at 110", machine, 110)]
+  for (light, config, exposure) in runs {
+    write("solid, {light}", config, exposure, [0xff], strokes_per_row: 1)
+    write(
+      "150-line tint, {light}",
+      config,
+      exposure,
+      [0x0f, 0xf0],
+      strokes_per_row: machine.width / 16,
+    )
+    write("every other dot, {light}", config, exposure, [0xaa], strokes_per_row: machine.width / 2)
   }
 }
