@@ -2,7 +2,7 @@
 A driver for a laser plate writer whose spinning mirror has slightly unequal faces. It times a sensor
 at each end of the sweep, learns each face's length and brightness, and corrects the dot clock and the
 laser's power for every line, so that tints show no stripes. Given a `reference_level`, it also holds the
-exposure as the laser and the faces drift.
+exposure as the laser and the faces drift. Each plate can have its own exposure.
 
 It touches no hardware, and allocates nothing after `Driver.new`. A simulated mirror comes with it.
 
@@ -73,9 +73,9 @@ fn main() {
 | `on_pulse(pulse)` | Takes a sensor's time and level. Returns a `Line` if a row begins. |
 | `deadline()`, `on_timer(now)` | Notice a missed pulse, and begin its row from the table, except row 0. |
 | `next_strokes(now, edit out)` | Gives the row's on and off times. Call it until it returns 0. `out` can't be empty. |
-| `begin_plate(height)`, `end_plate()` | Begin a plate, and hear whether it's good. |
+| `begin_plate(height, exposure)`, `end_plate()` | Begin a plate, and hear whether it's good. `exposure` may be left out. |
 | `wanted_row()`, `load_row(row)` | Fill the two buffers. You have at least one sweep for each row. |
-| `status()`, `lock()`, `correction(face)` | Report on the plate, the mirror, and a face's sweep and present power. |
+| `status()`, `lock()`, `correction(face)` | Report on the plate, the mirror, and a face's sweep and present power at 100 percent. |
 
 Give it pulses and timers in order of time, one call at a time. Start the plate moving with row 0.
 core/config.stet explains each setting.
@@ -113,6 +113,27 @@ time or level is beyond its tolerance, or a face that runs out of power. These f
   power, however they differ.
 - **A face that's tilted up or down, or flawed between the sensors.** Neither is corrected.
 
+## Choosing a plate's exposure
+`exposure` is a whole number of percent from 50 to 150, and is 100 if it's left out. Any other number is
+refused as `:exposure_out_of_range`. Each line of that plate gets that percent of the power that
+`correction` gives for its face, to within 2, with `reference_level` or without. The dots and their
+timing don't change, and nor does the next plate. So one driver can write a series of test plates:
+
+```stet
+for exposure in [80, 90, 100, 110] {
+  driver.begin_plate(height: 8, exposure: exposure)
+  // Load the rows and pass on the pulses and timers, as above.
+  driver.end_plate()
+}
+```
+
+**A high exposure needs the power for it.** On the machine above, a face at 17,000 has enough for 133,
+and one at 15,000 for 117. A line is never given more than `max_power`, or less than its exposure. So
+while any face would need more, the plate waits unspoiled and `lock()` says `:face_too_dim`. End it,
+which reports it as `:stopped`, and begin it again at a lower exposure. With `reference_level`, a face
+that comes to need more during the plate spoils it, as `:out_of_power`. Leave about 1% in hand, or noise
+alone may do that.
+
 ## Holding the exposure
 With `reference_level`, a face gets `power`, times `reference_level` over its own level, times the
 average sweep over its own. Its level is the mean of its two sensors' levels. Changes of speed aren't
@@ -134,11 +155,12 @@ faster drift still spoils the plate, as `:level_changed`.
 `:out_of_power`, which spoils a plate that's being written. A newly measured table is only used if every
 face needs at most 99% of `max_power`, and otherwise `lock()` says `:face_too_dim`. To make up any drift
 within the range, allow a little over 1% more than `power` times `reference_level` over `min_level`.
+For an exposure above 100, allow that percent of it.
 
 ## Speed
 test/full_plate.stet writes plates of 33,600 by 48,000 dots. On one x86-64 core, a row took about 5
 microseconds for a 150-line tint, and 30 at worst, with every other dot on. A sweep takes 1,000.
-Following the light makes no difference that can be measured.
+Neither following the light nor choosing an exposure makes a difference that can be measured.
 
 ## What's proved
 These hold for every machine that `Driver.new` accepts, and for any calls in any order. They're about
@@ -179,22 +201,35 @@ what the driver takes and returns. That the laser and the plate do as they're to
 - That the estimate follows the real speed, and that the table's numbers are right, are only tested.
 
 **The power follows the light, with `reference_level`.**
-- A face's power is always what the rule above gives for its followed levels and the measured sweeps, to
-  the nearest whole number, or 1 in place of 0. A new table's powers are at most 99% of `max_power`.
+- A face's power at 100 percent is always what the rule above gives for its followed levels and the
+  measured sweeps, to the nearest whole number, or 1 in place of 0. A new table's powers are at most 99%
+  of `max_power`.
 - Every pulse that's accepted while the driver is locked is followed, unless that would take more than
-  `max_power`. Then the lock is lost, and the table is thrown away.
+  `max_power`, at 100 percent or at the exposure of a plate that's being written. Then the lock is lost,
+  and the table is thrown away.
 - On a good plate, every accepted pulse was within `level_tolerance` of its followed level, both before
   and after it moved that level.
-- On any plate, a line's power is within a thousandth, rounded up, of that face's line a turn before.
+- On any plate, at any exposure, a line's power is within a thousandth, rounded up, of that face's line a
+  turn before.
 - Unless the table is measured again, only an accepted pulse moves a level or a power, and only its own
   level and its own face's power.
 - That the followed level keeps up with the real light, and smooths its noise, is only tested.
+
+**Each plate has the exposure that you chose.**
+- `begin_plate` takes any exposure from 50 to 150, if the last plate has been ended. Otherwise it's
+  refused, and changes nothing. No other call changes a plate's exposure.
+- Every line's power is within 2 of that percent of what `correction` then gives for its face, and at 100
+  it's the same. That holds on any plate, whether the line's start pulse was seen or missed.
+- A plate is only written while every face has enough power for its exposure.
+- That a plate starts once they all have, and what `lock()` says until then, are only tested. So is that
+  the exposure is 100 if it's left out.
 
 **You hear the verdict.**
 - A good or spoiled plate stays so until `end_plate`, which succeeds only for a good one. No other
   plate can begin before that.
 - A plate only becomes good at a pulse that's accepted, and never at a timer.
-- No pulse or timer spoils a plate that has had no line, so waiting for light or a table never does.
+- No pulse or timer spoils a plate that has had no line, so waiting for light, power or a table never
+  does.
 
 **The laser is safe.** A line's power is never above `max_power`. No stroke is returned after its time,
 and each one goes off again before its line's end pulse is due.
