@@ -257,6 +257,7 @@ pub fn Driver.end_plate(edit self) fails Spoiled | Refusal {
   claim never allocates
   claim terminates
   claim succeeds == ((old self).status() is :good)
+  claim @status() is :no_plate
 
   plate = @job.take() else fail Refusal.no_plate
   @active = none
