@@ -165,6 +165,8 @@ Neither following the light nor choosing an exposure makes a difference that can
 ## What's proved
 These hold for every machine that `Driver.new` accepts, and for any calls in any order. They're about
 what the driver takes and returns. That the laser and the plate do as they're told is up to the host.
+None of them says that a plate ever starts, or ever gets its verdict. If your counter wraps or is set
+back, a plate can stay `:waiting` or `:writing` with no lines, while `lock()` says `:locked`.
 
 **A good plate is your bitmap** (core/history.stet and core/bitmap.stet say this exactly).
 - It had one line for each row that you loaded, in order, and as many rows as its height.
@@ -174,17 +176,17 @@ what the driver takes and returns. That the laser and the plate do as they're to
   a tick, and is within a tick of any other's length.
 
 **Corrections stay with their faces.**
-- A line's face, power and dot clock all come from one entry of the table, whether its start pulse was
-  seen or missed. It starts at that pulse, or when that was due.
+- A line's face, power and dot clock all come from one entry of the table. The line starts at its start
+  pulse, or if that was missed, when it was due.
 - On a plate that isn't spoiled, no sweep that the driver counts is skipped, each line is on the face
   after the last one's, and the table's timing doesn't change from the first line to the last. Without
   `reference_level`, nor do its levels or powers.
-- The tracker, which keeps the driver's place in the turn, moves on by one for a pulse that's accepted
-  or bridged, and not at all for one that's ignored. It only accepts a pulse from the sensor that's due,
-  within the tolerances and the range of levels. It never ignores a pulse from that sensor that's on
-  time, and never bridges two in a row.
-- The lock is lost whenever the tracker finds a fault, or a pulse is missed again before it has been
-  accepted. A plate that's being written is then spoiled.
+- The driver's place in the turn moves on by one for each pulse that's accepted or missed, and not at
+  all for a stray one.
+- A pulse is only accepted from the sensor that's due, within the tolerances and the range of levels.
+  One from that sensor that's on time is never ignored: it's accepted, or the lock is lost.
+- The lock is also lost if two pulses in a row are missed, or the same one for two turns running. Any
+  loss of the lock spoils a plate that's being written.
 - The proof stops at the driver's own count of the faces. That it matches the real mirror's is only
   tested.
 
@@ -204,9 +206,9 @@ what the driver takes and returns. That the laser and the plate do as they're to
 - A face's power at 100 percent is always what the rule above gives for its followed levels and the
   measured sweeps, to the nearest whole number, or 1 in place of 0. A new table's powers are at most 99%
   of `max_power`.
-- Every pulse that's accepted while the driver is locked is followed, unless that would take more than
-  `max_power`, at 100 percent or at the exposure of a plate that's being written. Then the lock is lost,
-  and the table is thrown away.
+- Every pulse that's accepted while the driver is locked is followed, unless its face runs out of power.
+  Then the lock is lost, and the table is thrown away. That a high exposure only causes this while its
+  plate is being written, and not while it waits, is only tested.
 - On a good plate, every accepted pulse was within `level_tolerance` of its followed level, both before
   and after it moved that level.
 - On any plate, at any exposure, a line's power is within a thousandth, rounded up, of that face's line a
@@ -228,15 +230,15 @@ what the driver takes and returns. That the laser and the plate do as they're to
 - A good or spoiled plate stays so until `end_plate`, which succeeds only for a good one. No other
   plate can begin before that.
 - A plate only becomes good at a pulse that's accepted, and never at a timer.
-- No pulse or timer spoils a plate that has had no line, so waiting for light, power or a table never
-  does.
+- No pulse or timer spoils a plate before its first line, however long it waits for light, power or a
+  table. But one that starts with only just enough power can be spoiled by noise after that.
 
 **The laser is safe.** A line's power is never above `max_power`. No stroke is returned after its time,
-and each one goes off again before its line's end pulse is due.
+going by the `now` that you give, and each one goes off again before its line's end pulse is due.
 
-**No call panics.** Beginning and ending a plate, loading rows, pulses, timers and fetching strokes
-also always end, and never allocate. The simulator's indexes and ranges are proved safe too, for a
-mirror with at least one face. The demo isn't covered.
+**No call panics,** given proper arguments (see below). The calls that begin and end a plate, load rows,
+take pulses and timers, and fetch strokes also always return, and never allocate. The simulator's
+indexes and ranges are proved safe too, for a mirror with at least one face. The demo isn't covered.
 
 ## What's checked at run time
 The caller's arguments: an empty `out`, or a number outside its type's range, such as a negative time
