@@ -1422,3 +1422,49 @@ test "at any exposure, a power moves by a thousandth at most, rounded up" {
   expect rig.driver.status() == :good and rig.traces.all(trace => trace.line.power > 0)
   rig.expect_smooth()
 }
+
+// README's image has 14 inches of this many dots.
+const inch = 2400
+
+// A plate whose rows all repeat `pattern`, on a mirror with no noise and these stretches.
+fn tint_plate(machine: Config, stretches: [Int], pattern: [u8]) -> Rig {
+  faces = stretches.map(ticks => Face { stretch: F64(ticks), reflectivity: 0.85 })
+  var rig = Rig(Mirror(machine, faces), 12)
+  rig.rows.fill(List.filled_by(machine.row_bytes(), at => pattern[at % pattern.size]))
+  rig.run()
+  rig
+}
+
+// How many dots' worth of the plate a line exposed, in the inch that begins at this dot.
+fn covered(trace: Trace, first: Int) -> F64 {
+  trace.marks.sum(mark => max(min(mark.to, F64(first + inch)) - max(mark.from, F64(first)), 0.0))
+}
+
+const slow_counter_machine = Config {
+  ..holding_machine,
+  turn_ticks: 750_000,
+  turn_tolerance: 750,
+  sweep_ticks: 87_500,
+  timing_tolerance: 4,
+}
+
+test "a tint's lines cover the same share of each inch, to within half a point" {
+  (machine, pattern) = each<(Config, List<u8>)>(
+    (slow_counter_machine, [0xaa]),
+    (slow_counter_machine, [0x03, 0x80]),
+    (Config { ..holding_machine, sweep_ticks: 717_500 }, [0xaa]),
+    (Config { ..holding_machine, sweep_ticks: 717_500 }, [0x03, 0x80]),
+    (Config { ..holding_machine, sweep_ticks: 708_750 }, [0xaa]),
+    (Config { ..holding_machine, sweep_ticks: 708_750 }, [0xcc]),
+    (Config { ..holding_machine, sweep_ticks: 708_750 }, [0x03, 0x80]),
+    (holding_machine, [0xaa]),
+    (holding_machine, [0x03, 0x80]),
+  )
+
+  rig = tint_plate(machine, [2, -2, 2, -2, 2, -2], pattern)
+  expect rig.driver.status() == :good and rig.traces.size == 12
+  for first in 0..machine.width by inch {
+    percents = rig.traces.map(trace => 100.0 * covered(trace, first) / F64(inch))
+    for percent in percents { expect percents.all(other => percent - other <= 0.5) }
+  }
+}
