@@ -1468,3 +1468,35 @@ test "a tint's lines cover the same share of each inch, to within half a point" 
     for percent in percents { expect percents.all(other => percent - other <= 0.5) }
   }
 }
+
+// In eighths of a tick. A dot's spare ticks then repeat as often as a tint's dots do.
+type DotLength = Int where 16 <= it <= 200
+type Pattern = List<u8> where 1 <= it.size <= 5
+
+// It judges the plate against the bitmap alone, so it holds for any way of timing the dots.
+test "on any machine, a line exposes any inch for as long as its row says, to within a tick" (
+  eighths: DotLength,
+  stretches: [i8; 6],
+  pattern: Pattern,
+  margin: u8,
+  first: u8,
+) {
+  sweep_ticks = 3200 * eighths / 8
+  machine = Config {
+    ..slow_counter_machine,
+    turn_ticks: 12 * sweep_ticks,
+    sweep_ticks,
+    span: 3200,
+    margin: 8 + Int(margin),
+    width: 2700,
+  }
+
+  rig = tint_plate(machine, stretches.map(ticks => Int(ticks)), pattern)
+  expect rig.driver.status() == :good
+  dots = rig.wanted_dots(0)
+  wanted = dots.count(dot => first <= dot < Int(first) + inch)
+  for trace in rig.traces[..6] {
+    tick = F64(machine.span) / F64(sweep_ticks + stretches[trace.face])
+    expect (covered(trace, first) - F64(wanted)).abs() <= 1.000001 * tick
+  }
+}
