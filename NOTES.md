@@ -26,6 +26,7 @@
 14. A face's power is only ever moved by its own accepted pulses, or by measuring the table again.
 15. Every line of a good plate had the exposure that I chose for that plate.
 16. One plate's exposure never carries over to the next.
+17. On a good plate, lines with the same row cover the same share of each inch, whichever face wrote them.
 
 ## Other rules
 - The plate moves one line for each sweep from row 0 on, and can't pause. So a late row spoils it.

@@ -113,6 +113,17 @@ time or level is beyond its tolerance, or a face that runs out of power. These f
   power, however they differ.
 - **A face that's tilted up or down, or flawed between the sensors.** Neither is corrected.
 
+## Even tints
+A dot seldom lasts a whole number of ticks, so some get a spare one. The driver shares those out among
+a row's lit dots and its dark dots separately. So whatever the row and the face, the laser is on for the
+right time in any stretch of the line, to within a tick.
+
+**Lines with the same row cover the same share of each inch, to within half a percentage point, if an inch
+lasts at least 400 ticks.** At 2,400 dots to the inch, it does on every machine that's accepted. Noise or
+a change that moves one line against another adds at most that distance to the difference. So to be sure
+of half a point for any row, allow 200 more ticks for each tick that lines may move. An inch lasts 48,000
+on the machine above.
+
 ## Choosing a plate's exposure
 `exposure` is a whole number of percent from 50 to 150, and is 100 if it's left out. Any other number is
 refused as `:exposure_out_of_range`. Each line of that plate gets that percent of the power that
@@ -172,7 +183,7 @@ back, a plate can stay `:waiting` or `:writing` with no lines, while `lock()` sa
 - It had one line for each row that you loaded, in order, and as many rows as its height.
 - Each line's strokes are in order, apart and inside the image. By that line's dot clock, they light
   every tick of each dot that's on in its row, and no tick of any other.
-- The dot clock fills a sweep exactly. Each dot starts within a tick of its ideal time, lasts at least
+- The dot clock fills a sweep exactly, whatever the row. Each dot starts within a tick of its ideal time, lasts at least
   a tick, and is within a tick of any other's length.
 
 **Corrections stay with their faces.**

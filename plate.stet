@@ -10,9 +10,9 @@ must not panic
 
 part proofs/plate
 
-import ./core/bitmap { Row, all_strokes_expose_the_row }
+import ./core/bitmap { Row, all_strokes_expose_the_row, ticks_fill_the_sweep }
 import ./core/config
-import ./core/dot_clock { DotClock, max_sweep_ticks, ticks_are_in_order }
+import ./core/dot_clock { DotClock, max_sweep_ticks }
 import ./core/exposure { Exposure, is_percent_of, normal_exposure }
 import ./core/face_table { FaceTable, pulse_is_gentle }
 import ./core/history { History, is_small_step, is_smooth }
@@ -494,7 +494,7 @@ pub fn Driver.next_strokes(edit self, now: Time, edit out: [Stroke]) -> Size {
   claim every stroke in out[..result] {
     @active is some(active)
       and now <= active.line.start + stroke.on
-      and stroke.on < stroke.off < active.clock.tick_of(active.clock.span)
+      and stroke.on < stroke.off < active.clock.sweep_ticks
   }
 
   edit active = @active else return 0
@@ -506,7 +506,7 @@ pub fn Driver.next_strokes(edit self, now: Time, edit out: [Stroke]) -> Size {
     return 0
   }
 
-  proof ticks_are_in_order(active.clock, @scanner.config.margin + buffer.width, active.clock.span)
+  proof ticks_fill_the_sweep(buffer.row, active.clock, @scanner.config.margin, buffer.width)
   @history = proof_only(@history.with_strokes(out[..count]))
   proof if active.is_sent {
     all_strokes_expose_the_row(

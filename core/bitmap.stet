@@ -1,7 +1,7 @@
 // What it means for strokes to expose a row. Only proofs use this, and it shares nothing with the
 // code that makes the strokes except the dot clock.
 
-import ./dot_clock { DotClock, ticks_are_in_order }
+import ./dot_clock { DotClock }
 import ./row_buffer { Stroke }
 
 // One row of the bitmap, as the host loaded it.
@@ -12,6 +12,20 @@ pub spec fn Row.is_on(self, dot: Int) -> Bool {
   0 <= dot < @width and (((@bytes.get(dot / 8) else 0) >> (7 - dot % 8)) & 1) == 1
 }
 
+// How many of the dots before `end` are on.
+pub spec fn Row.lit_before(self, end: Int) -> Int {
+  claim 0 <= result <= max(end, 0)
+
+  if end <= 0 { 0 } else { @lit_before(end - 1) + Int(@is_on(end - 1)) }
+}
+
+// When one of the row's dots begins. The image begins `margin` dots along the clock.
+pub spec fn Row.tick_of(self, clock: DotClock, margin: Int, dot: Int) -> Int {
+  if not (0 <= margin <= margin + dot <= clock.span) { return 0 }
+  lit = @lit_before(dot)
+  clock.lit_ticks(lit) + clock.dark_ticks(margin + dot - lit)
+}
+
 // The strokes are in order and apart, and stay inside the image. The laser is on for every tick of
 // each dot that's on, and for no tick of any other.
 pub spec fn Row.is_exposed_by(self, strokes: [Stroke], clock: DotClock, margin: Int) -> Bool {
@@ -20,10 +34,10 @@ pub spec fn Row.is_exposed_by(self, strokes: [Stroke], clock: DotClock, margin: 
   0 <= margin <= margin + @width <= clock.span
     and (every at in 1..strokes.size { strokes[at - 1].off < strokes[at].on })
     and (every stroke in strokes {
-      clock.tick_of(margin) <= stroke.on < stroke.off <= clock.tick_of(margin + @width)
+      @tick_of(clock, margin, 0) <= stroke.on < stroke.off <= @tick_of(clock, margin, @width)
     })
     and every dot in 0..@width {
-      every tick in Int(clock.tick_of(margin + dot))..Int(clock.tick_of(margin + dot + 1)) {
+      every tick in @tick_of(clock, margin, dot)..@tick_of(clock, margin, dot + 1) {
         is_lit(strokes, tick) == @is_on(dot)
       }
     }
@@ -31,6 +45,47 @@ pub spec fn Row.is_exposed_by(self, strokes: [Stroke], clock: DotClock, margin: 
 
 spec fn is_lit(strokes: [Stroke], tick: Int) -> Bool {
   any stroke in strokes { stroke.on <= tick < stroke.off }
+}
+
+// A dot starts within a tick of its ideal time.
+pub proof fn dots_do_not_drift(row: Row, clock: DotClock, margin: Int, dot: Int) {
+  require 0 <= margin <= margin + dot <= clock.span
+  claim (row.tick_of(clock, margin, dot) * clock.span - (margin + dot) * clock.sweep_ticks).abs()
+    < clock.span
+}
+
+pub proof fn ticks_fill_the_sweep(row: Row, clock: DotClock, margin: Int, dot: Int) {
+  require 0 <= margin <= margin + dot <= clock.span
+
+  spec tick = row.tick_of(clock, margin, dot)
+  claim if margin + dot == 0 { tick == 0 }
+  claim if margin + dot < clock.span { tick < clock.sweep_ticks } else { tick == clock.sweep_ticks }
+
+  dots_do_not_drift(row, clock, margin, dot)
+}
+
+// No dot is squeezed out, and no two differ by more than a tick.
+pub proof fn dots_are_even(row: Row, clock: DotClock, margin: Int, dot: Int) {
+  require 0 <= margin <= margin + dot < clock.span
+
+  spec ticks = row.tick_of(clock, margin, dot + 1) - row.tick_of(clock, margin, dot)
+  claim ticks >= 1 and (ticks * clock.span - clock.sweep_ticks).abs() < clock.span
+}
+
+proof fn ticks_grow(row: Row, clock: DotClock, margin: Int, from: Int, to: Int) {
+  require margin >= 0, 0 <= from < to <= clock.span - margin
+  decreases to - from
+  claim row.tick_of(clock, margin, from) < row.tick_of(clock, margin, to)
+
+  dots_are_even(row, clock, margin, to - 1)
+  if from < to - 1 { ticks_grow(row, clock, margin, from, to - 1) }
+}
+
+proof fn ticks_are_in_order(row: Row, clock: DotClock, margin: Int, a: Int, b: Int) {
+  require margin >= 0, 0 <= a <= clock.span - margin, 0 <= b <= clock.span - margin
+  claim (row.tick_of(clock, margin, a) < row.tick_of(clock, margin, b)) == (a < b)
+
+  if a != b { ticks_grow(row, clock, margin, min(a, b), max(a, b)) }
 }
 
 // The rest of this file shows that strokes from edge to edge do that.
@@ -54,7 +109,7 @@ pub spec fn Row.rank(self, end: Int) -> Int {
 
 pub spec fn Row.edges(self) -> [Int] { @edges_before(@width + 1) }
 
-// Stroke number n goes from edge 2n to edge 2n + 1. The image begins `margin` dots along the clock.
+// Stroke number n goes from edge 2n to edge 2n + 1.
 pub spec fn Row.has_stroke(
   self,
   number: Int,
@@ -64,8 +119,8 @@ pub spec fn Row.has_stroke(
 ) -> Bool {
   0 <= number < @edges().size / 2
     and 0 <= margin <= clock.span - @width
-    and stroke.on == clock.tick_of(margin + @edges()[2 * number])
-    and stroke.off == clock.tick_of(margin + @edges()[2 * number + 1])
+    and stroke.on == @tick_of(clock, margin, @edges()[2 * number])
+    and stroke.off == @tick_of(clock, margin, @edges()[2 * number + 1])
 }
 
 // Whether these are the row's first strokes.
@@ -118,23 +173,62 @@ proof fn listed_before(row: Row, number: Int, dot: Int) {
   rank_of_listed(row, number, row.width + 1)
 }
 
+// How many dots the first strokes cover.
+pub spec fn Row.lit_in(self, strokes: Int) -> Int {
+  if strokes <= 0 { 0 } else { @lit_before(@edges().get(2 * strokes - 1) else 0) }
+}
+
+// From one edge to the next, the dots are all on or all off.
+proof fn run_is_alike(row: Row, from: Int, to: Int) {
+  require 0 <= from <= to, row.rank(from + 1) >= row.rank(to)
+  decreases to - from
+  claim row.lit_before(to) == row.lit_before(from) + if row.is_on(from) { to - from } else { 0 }
+
+  if from == to { return }
+  rank_grows(row, from + 1, to)
+  edges_alternate(row, from + 1)
+  edges_alternate(row, to)
+  run_is_alike(row, from, to - 1)
+}
+
+pub proof fn stroke_adds_its_dots(row: Row, number: Int) {
+  require 0 <= number < row.edges().size / 2
+
+  spec on = row.edges()[2 * number]
+  spec off = row.edges()[2 * number + 1]
+  claim row.lit_before(on) == row.lit_in(number)
+  claim row.lit_before(off) == row.lit_in(number + 1) == row.lit_in(number) + off - on
+
+  gap = if number == 0 { 0 } else { row.edges()[2 * number - 1] }
+  if number > 0 { rank_of_listed(row, 2 * number - 1, row.width + 1) }
+  rank_of_listed(row, 2 * number, row.width + 1)
+  rank_of_listed(row, 2 * number + 1, row.width + 1)
+  if number > 0 { listed_before(row, 2 * number - 1, on) }
+  listed_before(row, 2 * number, off)
+  edges_alternate(row, gap + 1)
+  edges_alternate(row, on + 1)
+  if gap < on { rank_grows(row, gap + 1, on) }
+  run_is_alike(row, gap, on)
+  run_is_alike(row, on, off)
+}
+
 // Edges come at different times, in order, and inside the image.
 pub proof fn edges_are_in_order(row: Row, clock: DotClock, margin: Int, number: Int) {
   require 0 <= margin <= margin + row.width <= clock.span, 1 <= number < row.edges().size
-  claim clock.tick_of(margin)
-    <= clock.tick_of(margin + row.edges()[number - 1])
-    < clock.tick_of(margin + row.edges()[number])
-    <= clock.tick_of(margin + row.width)
+  claim row.tick_of(clock, margin, 0)
+    <= row.tick_of(clock, margin, row.edges()[number - 1])
+    < row.tick_of(clock, margin, row.edges()[number])
+    <= row.tick_of(clock, margin, row.width)
 
   rank_of_listed(row, number, row.width + 1)
   listed_before(row, number - 1, row.edges()[number])
-  ticks_are_in_order(clock, margin + row.edges()[number - 1], margin + row.edges()[number])
+  ticks_are_in_order(row, clock, margin, row.edges()[number - 1], row.edges()[number])
 }
 
 pub proof fn edges_never_go_back(row: Row, clock: DotClock, margin: Int, a: Int, b: Int) {
   require 0 <= margin <= margin + row.width <= clock.span, 0 <= a <= b < row.edges().size
   decreases b - a
-  claim clock.tick_of(margin + row.edges()[a]) <= clock.tick_of(margin + row.edges()[b])
+  claim row.tick_of(clock, margin, row.edges()[a]) <= row.tick_of(clock, margin, row.edges()[b])
 
   if a < b {
     edges_never_go_back(row, clock, margin, a, b - 1)
@@ -146,11 +240,11 @@ pub proof fn edges_never_go_back(row: Row, clock: DotClock, margin: Int, a: Int,
 proof fn edge_has_come(row: Row, clock: DotClock, margin: Int, number: Int, dot: Int, tick: Int) {
   require 0 <= margin <= margin + row.width <= clock.span, 0 <= number < row.edges().size
   require 0 <= dot < row.width,
-    clock.tick_of(margin + dot) <= tick < clock.tick_of(margin + dot + 1)
-  claim (clock.tick_of(margin + row.edges()[number]) <= tick) == (number < row.rank(dot + 1))
+    row.tick_of(clock, margin, dot) <= tick < row.tick_of(clock, margin, dot + 1)
+  claim (row.tick_of(clock, margin, row.edges()[number]) <= tick) == (number < row.rank(dot + 1))
 
   listed_before(row, number, dot + 1)
-  ticks_are_in_order(clock, margin + dot + 1, margin + row.edges()[number])
+  ticks_are_in_order(row, clock, margin, dot + 1, row.edges()[number])
 }
 
 proof fn dot_is_exposed(
@@ -164,7 +258,7 @@ proof fn dot_is_exposed(
   require 0 <= margin <= margin + row.width <= clock.span
   require row.starts_with(strokes, clock, margin), 2 * strokes.size == row.edges().size
   require 0 <= dot < row.width,
-    clock.tick_of(margin + dot) <= tick < clock.tick_of(margin + dot + 1)
+    row.tick_of(clock, margin, dot) <= tick < row.tick_of(clock, margin, dot + 1)
   claim is_lit(strokes, tick) == row.is_on(dot)
 
   rank = row.rank(dot + 1)
@@ -190,13 +284,13 @@ pub proof fn all_strokes_expose_the_row(row: Row, strokes: [Stroke], clock: DotC
   }
 
   prove every at, stroke in strokes {
-    clock.tick_of(margin) <= stroke.on < stroke.off <= clock.tick_of(margin + row.width)
+    row.tick_of(clock, margin, 0) <= stroke.on < stroke.off <= row.tick_of(clock, margin, row.width)
   } by {
     edges_are_in_order(row, clock, margin, 2 * at + 1)
   }
 
   prove every dot in 0..row.width {
-    every tick in Int(clock.tick_of(margin + dot))..Int(clock.tick_of(margin + dot + 1)) {
+    every tick in row.tick_of(clock, margin, dot)..row.tick_of(clock, margin, dot + 1) {
       is_lit(strokes, tick) == row.is_on(dot)
     }
   } by {

@@ -1,48 +1,51 @@
 // Divides one sweep's ticks among its dots.
 //
-// A dot seldom lasts a whole number of ticks. Each boundary is rounded to a tick by itself, so the
-// dots that get an extra tick are spread evenly along the line, and no error builds up.
+// A dot seldom lasts a whole number of ticks, so some get a spare one. If that went by their places
+// alone, the spare ticks could all fall on a tint's lit dots in one line, and on its dark dots in
+// the next. So the lit dots and the dark ones are timed apart, and each kind gets its fair share. A
+// dot begins once the lit dots before it and the dark ones have both had their time.
 
-// The longest sweep whose length still fits in an Int with its fraction.
+// The longest sweep for which `fraction` is fine enough to round every time exactly.
 pub const max_sweep_ticks = (1 << 31) - 1
 
-const one_tick = 1 << 32
+// A number of one sweep's ticks or dots.
+pub type Amount = Int where 0 <= it <= max_sweep_ticks
 
-// `span` is the number of dots between the two sensors, and `step` is the length of one, in
-// fractions of a tick.
-pub type DotClock { pub readonly span: Int, step: Int }
-  where 1 <= span <= max_sweep_ticks, one_tick <= step, step <= max_sweep_ticks * one_tick / span
+const one_tick: i128 = 1 << 64
+
+// It's short of a half by more than a whole sweep's dots gain from rounding `fraction` up.
+const under_half_a_tick = one_tick / 2 - (max_sweep_ticks + 1)
+
+// `span` is the number of dots between the two sensors. One lasts `whole` ticks, and `fraction`
+// parts of `one_tick`, rounded up.
+pub type DotClock {
+  pub readonly sweep_ticks: Int,
+  pub readonly span: Int,
+  whole: Amount,
+  fraction: u64,
+} where 1 <= span <= sweep_ticks <= max_sweep_ticks
+  claim 0 <= (@whole * one_tick + @fraction) * @span - @sweep_ticks * one_tick < @span
 
 pub fn DotClock.new(sweep_ticks: Int, span: Int) -> DotClock {
   require 1 <= span <= sweep_ticks <= max_sweep_ticks
+  claim result.sweep_ticks == sweep_ticks and result.span == span
 
-  // The dots fill the sweep exactly.
-  claim result.span == span and result.tick_of(0) == 0 and result.tick_of(span) == sweep_ticks
-
-  DotClock { span, step: sweep_ticks * one_tick / span }
+  fraction = (sweep_ticks % span * one_tick + span - 1) / span
+  DotClock { sweep_ticks, span, whole: sweep_ticks / span, fraction: u64(fraction) }
 }
 
-// When the beam reaches a dot, in ticks after the start sensor.
-pub fn DotClock.tick_of(self, dot: Int) -> u32 {
-  require 0 <= dot <= @span
+// How long this many lit dots last, to the nearest tick. A half is rounded up.
+pub inline fn DotClock.lit_ticks(self, dots: Amount) -> Int {
+  proved require dots <= @span
+  claim -@span < 2 * (result * @span - dots * @sweep_ticks) <= @span
 
-  u32((dot * @step + one_tick / 2) >> 32)
+  dots * @whole + Int((i128(dots) * @fraction + one_tick / 2) >> 64)
 }
 
-// No dot is squeezed out, and no two differ by more than a tick.
-pub proof fn dots_are_even(clock: DotClock, a: Int, b: Int) {
-  require 0 <= a < clock.span, 0 <= b < clock.span
-  claim clock.tick_of(a) < clock.tick_of(a + 1)
-  claim clock.tick_of(a + 1) - clock.tick_of(a) <= clock.tick_of(b + 1) - clock.tick_of(b) + 1
-}
+// For dark dots a half is rounded down, or the two times together could be a whole tick out.
+pub inline fn DotClock.dark_ticks(self, dots: Amount) -> Int {
+  proved require dots <= @span
+  claim -@span <= 2 * (result * @span - dots * @sweep_ticks) < @span
 
-pub proof fn ticks_are_in_order(clock: DotClock, a: Int, b: Int) {
-  require 0 <= a <= clock.span, 0 <= b <= clock.span
-  claim (clock.tick_of(a) < clock.tick_of(b)) == (a < b)
-}
-
-// Every dot is within a tick of its ideal time, which is dot * sweep_ticks / span.
-pub proof fn dots_do_not_drift(sweep_ticks: Int, span: Int, dot: Int) {
-  require 1 <= span <= sweep_ticks <= max_sweep_ticks, 0 <= dot <= span
-  claim -span < DotClock(sweep_ticks, span).tick_of(dot) * span - dot * sweep_ticks < span
+  dots * @whole + Int((i128(dots) * @fraction + under_half_a_tick) >> 64)
 }

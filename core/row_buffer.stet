@@ -6,9 +6,9 @@ part proofs/row_buffer
 
 import ./bitmap {
   Row, edge_is_listed, edges_alternate, edges_are_in_order, edges_never_go_back, rank_grows,
-  rank_stays,
+  rank_stays, stroke_adds_its_dots,
 }
-import ./dot_clock { DotClock }
+import ./dot_clock { Amount, DotClock }
 
 // A run of exposed dots, in ticks after its line's start. The laser is only ever told to go on
 // together with when to go off, so a line that's abandoned can't leave it on.
@@ -24,12 +24,15 @@ pub type RowBuffer {
   word: Size = 0,
   unread: u64 = 0,
   pub readonly strokes_left: Size = 0,
+  // How many dots the strokes that have been read cover.
+  lit: Amount = 0,
   // The row that was last loaded.
   pub readonly row: ProofOnly<Row>,
 } where edges.size == width / 64 + 1, word < edges.size
   claim @row.width == @width and holds_edges(@edges, @row)
   claim is_cursor(@edges, @word, @unread)
   claim @row.rank(position(@word, @unread)) + 2 * @strokes_left == @row.rank(@width + 1)
+  claim @lit == @row.lit_in(@row.edges().size / 2 - @strokes_left) and @lit <= @width
 
 pub fn RowBuffer.new(width: Size) -> RowBuffer {
   claim result.width == width
@@ -69,6 +72,7 @@ pub fn RowBuffer.load(edit self, row: [u8]) {
   proof rank_stays(loaded, @width + 1, 64 * last + 64)
   proof edges_alternate(loaded, @width + 1)
   @strokes_left = (edge_count + @edges[last].count_ones()) / 2
+  @lit = 0
   @word = 0
   @unread = @edges[0]
   @row = proof_only(loaded)
@@ -115,25 +119,32 @@ pub fn RowBuffer.next_strokes(
   }
 
   claim every stroke in out[..result] {
-    out[0].on <= stroke.on < stroke.off <= clock.tick_of(margin + @width)
+    out[0].on <= stroke.on < stroke.off <= @row.tick_of(clock, margin, @width)
   }
 
   count = min(out.size, @strokes_left)
-  var word = @word, unread = @unread
+  var word = @word, unread = @unread, lit: Amount = @lit, lit_ticks = clock.lit_ticks(lit)
   spec first = @row.edges().size / 2 - @strokes_left
   proof edges_alternate(@row, @width + 1)
   for at, edit stroke in out[..count] {
     invariant is_cursor(@edges, word, unread)
     invariant @row.rank(position(word, unread)) == 2 * (first + at)
     invariant every done in 0..at { @row.has_stroke(first + done, out[done], clock, margin) }
+    invariant lit == @row.lit_in(first + at) and lit <= @width
+    invariant lit_ticks == clock.lit_ticks(lit)
 
+    proof stroke_adds_its_dots(@row, first + at)
     on = next_edge(@edges, edit word, edit unread, @row)
     off = next_edge(@edges, edit word, edit unread, @row)
-    stroke = Stroke { on: clock.tick_of(margin + on), off: clock.tick_of(margin + off) }
+    dark_ticks = clock.dark_ticks(margin + on - lit)
+    stroke.on = u32(dark_ticks + lit_ticks)
+    lit += off - on
+    lit_ticks = clock.lit_ticks(lit)
+    stroke.off = u32(dark_ticks + lit_ticks)
   }
 
   prove every at in 0..count {
-    out[0].on <= out[at].on < out[at].off <= clock.tick_of(margin + @width)
+    out[0].on <= out[at].on < out[at].off <= @row.tick_of(clock, margin, @width)
   } by {
     edges_are_in_order(@row, clock, margin, 2 * (first + at) + 1)
     edges_never_go_back(@row, clock, margin, 2 * first, 2 * (first + at))
@@ -141,6 +152,7 @@ pub fn RowBuffer.next_strokes(
 
   @word = word
   @unread = unread
+  @lit = lit
   @strokes_left -= count
   count
 }

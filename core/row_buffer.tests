@@ -1,17 +1,25 @@
-// The plain version, which looks at one dot at a time.
+// The plain version, which looks at one dot at a time, and divides where the clock multiplies.
 fn plain_strokes(row: [u8], width: Size, clock: DotClock, margin: Size) -> List<Stroke> {
-  var strokes = List<Stroke>(), was_on = false
+  var strokes = List<Stroke>(), was_on = false, lit = 0, dark = margin
   for dot in 0..width {
     is_on = ((row[dot / 8] >> (7 - dot % 8)) & 1) == 1
-    if is_on and not was_on { strokes.push(Stroke { on: clock.tick_of(margin + dot) }) }
+    if is_on and not was_on { strokes.push(Stroke { on: plain_time(clock, lit, dark) }) }
     if is_on {
-      strokes[strokes.size - 1].off = clock.tick_of(margin + dot + 1)
+      lit += 1
+      strokes[strokes.size - 1].off = plain_time(clock, lit, dark)
+    } else {
+      dark += 1
     }
 
     was_on = is_on
   }
 
   strokes
+}
+
+fn plain_time(clock: DotClock, lit: Int, dark: Int) -> u32 {
+  (ticks, span) = (clock.sweep_ticks, clock.span)
+  u32((lit * ticks + span / 2) / span + (dark * ticks + (span - 1) / 2) / span)
 }
 
 fn RowBuffer.drain(edit self, clock: DotClock, margin: Size, room: Size) -> List<Stroke> {
