@@ -185,6 +185,8 @@ back, a plate can stay `:waiting` or `:writing` with no lines, while `lock()` sa
   every tick of each dot that's on in its row, and no tick of any other.
 - The dot clock fills a sweep exactly, whatever the row. Each dot starts within a tick of its ideal time, lasts at least
   a tick, and is within a tick of any other's length.
+- In any run of a row's dots, the lit ones together last their share of that line's sweep, to within a
+  tick. That lines then cover the same share of each inch of the plate is only tested.
 
 **Corrections stay with their faces.**
 - A line's face, power and dot clock all come from one entry of the table. The line starts at its start

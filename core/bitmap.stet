@@ -72,6 +72,35 @@ pub proof fn dots_are_even(row: Row, clock: DotClock, margin: Int, dot: Int) {
   claim ticks >= 1 and (ticks * clock.span - clock.sweep_ticks).abs() < clock.span
 }
 
+// How long the laser is on, over the dots from `from` up to `to`.
+spec fn Row.exposed_ticks(self, clock: DotClock, margin: Int, from: Int, to: Int) -> Int {
+  decreases max(to - from, 0)
+
+  if to <= from { return 0 }
+  ticks = @tick_of(clock, margin, to) - @tick_of(clock, margin, to - 1)
+  @exposed_ticks(clock, margin, from, to - 1) + if @is_on(to - 1) { ticks } else { 0 }
+}
+
+// In any stretch of a row, the laser is on for its lit dots' share of the sweep, to within a tick.
+pub proof fn tints_are_true(row: Row, clock: DotClock, margin: Int, from: Int, to: Int) {
+  require margin >= 0, 0 <= from <= to <= clock.span - margin
+
+  spec dots = row.lit_before(to) - row.lit_before(from)
+  claim (row.exposed_ticks(clock, margin, from, to) * clock.span - dots * clock.sweep_ticks).abs()
+    < clock.span
+
+  lit_dots_add_up(row, clock, margin, from, to)
+}
+
+proof fn lit_dots_add_up(row: Row, clock: DotClock, margin: Int, from: Int, to: Int) {
+  require margin >= 0, 0 <= from <= to <= clock.span - margin
+  decreases to - from
+  claim row.exposed_ticks(clock, margin, from, to)
+    == clock.lit_ticks(row.lit_before(to)) - clock.lit_ticks(row.lit_before(from))
+
+  if from < to { lit_dots_add_up(row, clock, margin, from, to - 1) }
+}
+
 proof fn ticks_grow(row: Row, clock: DotClock, margin: Int, from: Int, to: Int) {
   require margin >= 0, 0 <= from < to <= clock.span - margin
   decreases to - from
