@@ -1500,3 +1500,38 @@ test "on any machine, a line exposes any inch for as long as its row says, to wi
     expect (covered(trace, first) - F64(wanted)).abs() <= 1.000001 * tick
   }
 }
+
+// The mirror of README's example. The rows are narrow, since there are many.
+fn Rig.realistic(seed: Int, height: Size, machine: Config = holding_machine) -> Rig {
+  Rig(Mirror.realistic(Config { ..machine, width: 64 }, seed), height)
+}
+
+// One end of README's range of levels.
+table End | limit: F64 | inward: F64 | why: Lock {
+  low     | 15_000.0   | 1.0         | :light_too_low
+  high    | 19_000.0   | -1.0        | :light_too_high
+}
+
+// How far inside this end of the range the face that's nearest to it is.
+fn Rig.room(self, end: End) -> F64 {
+  var least = F64.infinity()
+  for face in @mirror.faces {
+    least = min(least, (full_level * face.reflectivity - end.limit) * end.inward)
+  }
+
+  least
+}
+
+// Moves every face's level by the same amount.
+fn Rig.set_room(edit self, end: End, room: F64) {
+  change = (room - @room(end)) * end.inward / full_level
+  for edit face in @mirror.faces { face.reflectivity += change }
+}
+
+test "a plate that waits for the laser to warm up, or to settle, is good" {
+  (end, per_turn) = each((End.low, 0.1), (End.low, 0.02), (End.high, -0.1))
+  var rig = Rig.realistic(each(1..=10), 3000)
+  rig.set_room(end, -100.0)
+  rig.run_drifting([per_turn; 6])
+  rig.expect_held(0.002)
+}
