@@ -1535,3 +1535,58 @@ test "a plate that waits for the laser to warm up, or to settle, is good" {
   rig.run_drifting([per_turn; 6])
   rig.expect_held(0.002)
 }
+
+// Runs one sweep, while every face moves inward from this end by `per_turn` levels in a turn.
+fn Rig.step_inward(edit self, end: End, per_turn: F64) {
+  @set_room(end, @room(end) + per_turn / F64(@mirror.faces.size))
+  @step()
+}
+
+type Tolerance = u16 where 200 <= it <= 600
+type Hundredths = Int where 5 <= it <= 50
+
+test "however light creeps into range, a plate starts by the tolerance inside it, and is good" (
+  seed: u8,
+  end: End,
+  rate: Hundredths,
+  level_tolerance: Tolerance,
+  has_reference: Bool,
+  was_locked: Bool,
+) {
+  machine = Config {
+    ..if has_reference { holding_machine } else { readme_machine },
+    level_tolerance,
+  }
+
+  var rig = Rig.realistic(seed, 600, machine)
+  rig.set_room(end, 700.0)
+  if was_locked {
+    // The light strays to the limit between plates, too slowly to lose the lock on the way.
+    rig.discard()
+    while rig.room(end) > 20.0 { rig.step_inward(end, -2.0) }
+    rig.begin_at(100)
+  } else {
+    rig.set_room(end, -40.0)
+  }
+
+  while rig.is_busy() {
+    rig.step_inward(end, F64(rate) / 100.0)
+    expect rig.room(end) < F64(level_tolerance) or not rig.traces.is_empty()
+  }
+
+  expect rig.driver.status() == :good
+}
+
+// Each of these is farther from the limit than the noise reaches.
+test "in steady light near a limit, a plate is good, or else waits and is told why" {
+  (end, room) = (each(End.all), each(35.0, 60.0, 100.0, 130.0, 200.0))
+  var rig = Rig.realistic(each(1..=3), 300, each(holding_machine, readme_machine))
+  rig.set_room(end, room)
+  rig.turn(60)
+  if rig.traces.is_empty() {
+    expect room < 200.0 and rig.driver.status() == :waiting and rig.driver.lock() == end.why
+  } else {
+    rig.run()
+    rig.expect_good()
+  }
+}
