@@ -86,6 +86,12 @@ pulses are outside the range, the driver doesn't lock, and a plate waits unspoil
 right. With the mirror at a steady, proper speed, `lock()` says `:light_too_high` or else
 `:light_too_low` within twelve turns.
 
+**A plate waits for some room inside the range,** since noise would soon spoil one that started right at
+a limit. It only starts when each pulse of the last turn was at least half of `level_tolerance` inside the
+range, or a quarter of the range if that's less. A limit of 0 or 65,535 needs no room, since no level can
+pass it. While a plate waits for room, `lock()` says `:light_too_high` or else `:light_too_low`. Once
+it has started, it has the whole range.
+
 A plate only starts on a table that's at most twenty turns old. Otherwise it waits unspoiled, though
 `lock()` may say `:locked`, until the table has been measured again. That takes at most eleven turns,
 unless a missed or stray pulse, or a lost lock, starts the measuring again.

@@ -200,12 +200,8 @@ pub fn Driver.lock(self) -> Lock {
       and (tracker.turn_ticks - machine.turn_ticks).abs() <= machine.turn_tolerance
   }
 
-  state = @scanner.lock()
-  if state is :locked and @job is some(plate) and waits_for_power(plate, @scanner) {
-    return :face_too_dim
-  }
-
-  state
+  if @job is some(plate) and reason_to_wait(plate, @scanner) is some(reason) { return reason }
+  @scanner.lock()
 }
 
 // Returns none until the faces have been measured. The mirror has no index mark, so face 0 is just
@@ -231,7 +227,8 @@ pub fn Driver.status(self) -> Status {
 
 // Each of the plate's lines gets `exposure` percent of its face's power, from 50 to 150. Writing
 // starts by itself, at the first start pulse with the mirror locked, row 0 loaded, a table that's
-// at most twenty turns old, and no face that would need more than `max_power`.
+// at most twenty turns old, no face that would need more than `max_power`, and some room inside the
+// limits on the light.
 pub fn Driver.begin_plate(edit self, height: Height, exposure: Int = normal_exposure)
     fails Refusal {
   claim never allocates
@@ -540,8 +537,8 @@ fn apply(
   edit plate = try current
   match event {
     :began(sweep) => {
-      is_table_ready = sweep.is_table_young and not waits_for_power(plate, mirror)
-      if not plate.begin_sweep(sweep.is_seen, is_table_ready) { return none }
+      is_ready = sweep.is_table_young and reason_to_wait(plate, mirror) is none
+      if not plate.begin_sweep(sweep.is_seen, is_ready) { return none }
       power = mirror.table.power_at(mirror.config, sweep.face, plate.exposure)
         else panic("a plate only moves while every face has enough power")
       line = Line { row: plate.row, face: sweep.face, start: sweep.start, power }
@@ -558,12 +555,16 @@ fn apply(
   none
 }
 
-// A line can have neither more than `max_power` nor less than its exposure, so a plate that would
-// need more isn't started.
-fn waits_for_power(plate: job.Job, mirror: scanner.Scanner) -> Bool {
-  proved require mirror.table.is_measured
+// What keeps a plate from starting, besides the lock and the table's age.
+fn reason_to_wait(plate: job.Job, mirror: scanner.Scanner) -> Lock? {
+  if plate.phase is not :waiting { return none }
 
-  plate.phase is :waiting and not mirror.table.has_power_for(mirror.config, plate.exposure)
+  // A line can have neither more than `max_power` nor less than its exposure.
+  if mirror.lock() is :locked and not mirror.table.has_power_for(mirror.config, plate.exposure) {
+    return :face_too_dim
+  }
+
+  mirror.lack_of_room()
 }
 
 fn spoil(cause: Cause, edit current: job.Job?, edit active: ActiveLine?) {

@@ -62,18 +62,18 @@ pub fn Job.note_loaded(edit self) {
 }
 
 // Returns whether this sweep exposes `row`.
-pub fn Job.begin_sweep(edit self, is_seen: Bool, is_table_ready: Bool) -> Bool {
+pub fn Job.begin_sweep(edit self, is_seen: Bool, is_ready: Bool) -> Bool {
   require @phase is not :exposing
   claim result == (@phase is :exposing) and @row == old @row
 
-  // A plate that's ready starts at the first start pulse that's seen, if the table is too.
-  claim if old @phase is :waiting { result == (@loaded > 0 and is_seen and is_table_ready) }
+  // A plate that's ready starts at the first start pulse that's seen, if the mirror is too.
+  claim if old @phase is :waiting { result == (@loaded > 0 and is_seen and is_ready) }
 
   // No sweep is skipped in the middle of a plate that isn't spoiled.
   claim if old @phase is :between_rows and @row < @height { result or @phase is :spoiled(_) }
 
   match @phase {
-    :waiting if @loaded > 0 and is_seen and is_table_ready => @phase = :exposing
+    :waiting if @loaded > 0 and is_seen and is_ready => @phase = :exposing
     // The last row's end pulse was missed, so this pulse vouches for it instead.
     :between_rows if @row == @height => if is_seen { @phase = :good }
     :between_rows => if @row < @loaded { @phase = :exposing } else { @spoil(:row_late) }

@@ -21,10 +21,10 @@ test "a plate waits for its first row, unharmed by a lost lock" {
 test "an old table holds back a plate's first row, and no other" {
   var job = Job(2)
   job.load_all_wanted()
-  expect not job.begin_sweep(true, is_table_ready: false) and job.phase == :waiting
-  expect job.begin_sweep(true, is_table_ready: true)
+  expect not job.begin_sweep(true, is_ready: false) and job.phase == :waiting
+  expect job.begin_sweep(true, is_ready: true)
   job.end_sweep(is_seen: true, is_sent: true)
-  expect job.begin_sweep(true, is_table_ready: false)
+  expect job.begin_sweep(true, is_ready: false)
 }
 
 test "a plate isn't good until a pulse has come after its last row" {

@@ -5,6 +5,7 @@ must not panic
 import ./config { Config }
 import ./exposure { Exposure, normal_exposure }
 import ./face_table { FaceTable, sweep_has_room }
+import ./last_turn { LastTurn }
 import ./pulse { Pulse, Time, sensor_of }
 import ./survey { Light, Survey }
 import ./tracker { Loss, Step, Tracker }
@@ -15,7 +16,8 @@ pub type Lock =
   // The speed is locked, and the faces are being measured, recognized or confirmed.
   | seeking_faces
   // When the speed was last steady, a pulse was above `max_level`, or else one was below
-  // `min_level`. The driver keeps looking. Either is said in place of `face_too_dim`.
+  // `min_level`. The driver keeps looking. Either is said in place of `face_too_dim`. They're also
+  // said while a plate waits because a level is too near that limit.
   | light_too_high
   | light_too_low
   // When last measured, a face needed more than `max_power`, or 99% of it if there's a reference
@@ -41,6 +43,9 @@ pub type Scanner {
   pub readonly tracker: Tracker? = none,
   // For each pulse of the turn, whether the tracker bridged it when it was last due.
   was_missed: List<Bool>,
+  // It has every pulse that the tracker passes, or with no tracker, every pulse. So it's a true
+  // turn whenever there's a tracker, or the survey is steady.
+  pub readonly last_turn: LastTurn,
   light: Light = :proper,
   is_too_dim: Bool = false,
 } where was_missed.size == config.pulses_per_turn()
@@ -85,7 +90,8 @@ pub fn Scanner.new(config: Config) -> Scanner {
   claim result.lock() != :locked
 
   was_missed = List.filled(config.pulses_per_turn(), false)
-  Scanner { config, survey: Survey(config), table: FaceTable(config), was_missed }
+  last_turn = LastTurn(config)
+  Scanner { config, survey: Survey(config), table: FaceTable(config), was_missed, last_turn }
 }
 
 pub fn Scanner.lock(self) -> Lock {
@@ -97,6 +103,17 @@ pub fn Scanner.lock(self) -> Lock {
   if @light is :too_low { return :light_too_low }
   if @is_too_dim { return :face_too_dim }
   if @survey.is_steady(@config) { :seeking_faces } else { :seeking_speed }
+}
+
+// The limit that the mirror is too near for a plate to start, if any. Nothing is known of that
+// until the speed is steady.
+pub fn Scanner.lack_of_room(self) -> Lock? {
+  if @lock() is not :seeking_faces | :locked { return none }
+  match @last_turn.light(@config) {
+    :too_high => :light_too_high
+    :too_low => :light_too_low
+    :proper => none
+  }
 }
 
 pub fn Scanner.correction(self, face: Int) -> Correction? {
@@ -180,12 +197,17 @@ pub fn Scanner.on_pulse(
 
   @survey.add(@config, pulse)
   edit tracker = @tracker else {
+    @last_turn.add(pulse.level)
     @seek(pulse)
     return :nothing
   }
 
   step = tracker.on_pulse(@config, @table, pulse)
-  if step is :seen { @was_missed[tracker.number] = false }
+  if step is :seen {
+    @was_missed[tracker.number] = false
+    @last_turn.add(pulse.level)
+  }
+
   is_followed = step is :seen and tracker.is_confirmed() and @config.reference_level is not none
   if is_followed and not @table.follow(@config, tracker.number, pulse.level, exposure) {
     return @report(:lost(:out_of_power))
@@ -224,6 +246,7 @@ pub fn Scanner.on_deadline(edit self) -> Event {
     // Its sensor may be dead or its face dark, and nothing else would check that end of the sweep.
     if @was_missed[tracker.number] { return @report(:lost(:pulse_missed_again)) }
     @was_missed[tracker.number] = true
+    @last_turn.add(none)
   }
 
   @report(step)

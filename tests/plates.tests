@@ -570,8 +570,19 @@ test "a plate waits while the laser has faded, and has its full energy once that
   for trace in rig.traces { expect (trace.energy / energy - 1.0).abs() < 0.0001 }
 }
 
-test "the range of levels includes both of its ends" {
+test "the range of levels includes both of its ends, though a plate waits for room" {
   var rig = Rig.plain(12)
+  rig.set_level(1, 15_000)
+  rig.set_level(4, 19_000)
+  rig.expect_refusal(:light_too_high)
+  rig.discard()
+  expect rig.driver.lock() == :locked
+
+  // The plate starts on the table that was measured at the ends, and is written there.
+  rig.begin_at(100)
+  rig.set_level(1, 15_100)
+  rig.set_level(4, 18_900)
+  rig.run(rows: 1)
   rig.set_level(1, 15_000)
   rig.set_level(4, 19_000)
   rig.run()
@@ -680,7 +691,7 @@ test "a face that leaves the range spoils the plate" {
     (18_950, 20_000, :level_changed),
   )
 
-  var rig = Rig.plain(60)
+  var rig = Rig.plain(60, Config { ..readme_machine, level_tolerance: 100 })
   face = each(0..6)
   rig.set_level(face, from)
   rig.run(rows: 1)
@@ -746,8 +757,11 @@ test "whenever the light changes, no row is exposed by light that's out of range
   rig.turn(12)
   if rig.traces.is_empty() {
     levels = rig.mirror.faces.map(face => nearest(full_level * face.reflectivity))
-    is_high = levels.any(level => level > 19_000)
-    is_low = levels.any(level => level < 15_000)
+
+    // Light that's out of range is reported before light that just lacks room.
+    room = if levels.all(level => 15_000 <= level <= 19_000) { 100 } else { 0 }
+    is_high = levels.any(level => level > 19_000 - room)
+    is_low = levels.any(level => level < 15_000 + room)
     expect (rig.driver.lock() == :light_too_high) == is_high
     expect (rig.driver.lock() == :light_too_low) == (is_low and not is_high)
     rig.set_levels(17_000)
@@ -910,6 +924,9 @@ fn Rig.even(height: Size, machine: Config = holding_machine) -> Rig {
   rig
 }
 
+// Its range leaves room for a plate to start on these levels.
+const wide_machine = Config { ..holding_machine, min_level: 14_000, max_level: 20_000 }
+
 const six_levels = [17_000, 16_000, 15_000, 18_000, 19_000, 17_000]
 const six_powers = [30_000, 31_875, 34_000, 28_333, 26_842, 30_000]
 
@@ -922,7 +939,7 @@ fn Rig.expect_powers(self, powers: [Int]) {
 }
 
 test "each face gets the power for its own level, against the reference" {
-  var rig = Rig.even(12)
+  var rig = Rig.even(12, wide_machine)
   for face, level in six_levels { rig.set_level(face, level) }
   rig.run()
   rig.expect_good(most_ripple: 0.0001)
@@ -1074,7 +1091,7 @@ test "a jump beyond the tolerance still spoils the plate" {
 }
 
 test "missed and stray pulses move no power" {
-  var rig = Rig.even(600)
+  var rig = Rig.even(600, wide_machine)
   for face, level in six_levels { rig.set_level(face, level) }
   rig.run(rows: 100)
   rig.step([Sensor.start])
@@ -1121,8 +1138,8 @@ test "a face that runs out of power spoils the plate, and the next waits for mor
 }
 
 test "a face that's followed out of the range spoils the plate at its first such pulse" {
-  var rig = Rig.even(600)
-  expect rig.fade_face_from(15_050) == 14_999
+  var rig = Rig.even(900)
+  expect rig.fade_face_from(15_100) == 14_999
   rig.expect_loss(:level_out_of_range)
   expect rig.traces.last()?.face == 1
 }
@@ -1142,7 +1159,7 @@ test "following the light doesn't make a table younger" {
 }
 
 test "a plate that's waiting isn't spoiled by running out of power" {
-  var rig = Rig.even(12, Config { ..weak_machine, level_tolerance: 2000 })
+  var rig = Rig.even(12, Config { ..weak_machine, level_tolerance: 2000, min_level: 14_000 })
   rig.run()
   rig.driver.end_plate()
   rig.traces.clear()
@@ -1264,7 +1281,7 @@ fn Rig.expect_written(edit self, powers: [Int]) {
 }
 
 test "each line gets the plate's percent of its face's power, and the corrections don't change" {
-  var rig = Rig.even(60)
+  var rig = Rig.even(60, wide_machine)
   for face, level in six_levels { rig.set_level(face, level) }
   rig.begin_at(110)
   rig.run(rows: 30)
@@ -1360,7 +1377,7 @@ test "a refused plate doesn't change the exposure of the one that's being writte
 }
 
 test "a plate waits while one face lacks the power for its exposure, and the next isn't held up" {
-  var rig = Rig.even(12, each(holding_machine, readme_machine))
+  var rig = Rig.even(12, each(wide_machine, Config { ..wide_machine, reference_level: none }))
   for face, level in six_levels { rig.set_level(face, level) }
   if each(false, true) { rig.run() }
   rig.begin_at(118)
@@ -1589,4 +1606,21 @@ test "in steady light near a limit, a plate is good, or else waits and is told w
     rig.run()
     rig.expect_good()
   }
+}
+
+test "a stray or missed pulse takes no room from a plate that's about to start" {
+  var rig = Rig.plain(12)
+  rig.run()
+  if each(true, false) {
+    rig.step([Sensor.end])
+  } else {
+    var sweep = rig.next_sweep()
+    time = sweep.pulses[0].time + 350_000
+    sweep.pulses.insert(1, Pulse { sensor: :start, time, level: each(0, 65_535) })
+    rig.play(sweep)
+  }
+
+  rig.begin_again()
+  rig.step()
+  expect rig.traces.size == 1
 }
