@@ -1624,3 +1624,53 @@ test "a stray or missed pulse takes no room from a plate that's about to start" 
   rig.step()
   expect rig.traces.size == 1
 }
+
+// Holds the motor at the speed at which a turn is this many ticks too long, apart from its wander.
+fn Rig.set_lag(edit self, ticks: F64) {
+  turn_ticks = F64(@mirror.config.turn_ticks)
+  @mirror.speed = turn_ticks / (turn_ticks + ticks)
+  @mirror.target_speed = @mirror.speed
+}
+
+// Runs one sweep, in which the motor closes this part of its gap to the proper speed.
+fn Rig.step_creeping(edit self, part: F64) {
+  @mirror.speed += (1.0 - @mirror.speed) * part
+  @mirror.target_speed = @mirror.speed
+  @step()
+}
+
+test "a plate that waits for a slow motor is good" {
+  var rig = Rig.realistic(each(1..=10), 3000)
+  rig.mirror.speed = each(0.99, 1.01)
+  while rig.is_busy() { rig.step_creeping(1e-4) }
+  rig.expect_held(0.002)
+}
+
+// Runs until row 0 is exposed, and returns how many sweeps that took. It gives up after 100 turns.
+fn Rig.sweeps_to_start(edit self) -> Int {
+  var sweeps = 0
+  while @traces.is_empty() and sweeps < 100 * @mirror.faces.size {
+    @step()
+    sweeps += 1
+  }
+
+  sweeps
+}
+
+test "a plate starts with the room that's promised, and may then use all of it" {
+  var rig = Rig.even(600, Config { ..holding_machine, width: 64 })
+  for face in 0..6 { rig.set_level(face, [15_200, 18_800][face % 2]) }
+  rig.set_lag(4400.0)
+  expect rig.sweeps_to_start() <= 30 * 6
+  for row in 1..600 {
+    turns = F64(row) / 6.0
+    rig.set_lag(min(4400.0 + 30.0 * turns, 5900.0))
+    for face in 0..6 by 2 {
+      rig.set_level(face, nearest(max(15_200.0 - 4.0 * turns, 15_000.0)))
+    }
+
+    rig.step()
+  }
+
+  rig.expect_held(0.004)
+}
