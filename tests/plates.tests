@@ -1674,3 +1674,60 @@ test "a plate starts with the room that's promised, and may then use all of it" 
 
   rig.expect_held(0.004)
 }
+
+type FaceCount = Int where 1 <= it <= 16
+type TicksPerFace = Int where 40 <= it <= 1000
+type SweepCount = Int where 2000 <= it <= 10_000
+
+// README's machine, with this many faces that each take as long as one of its own.
+fn machine_with(faces: Int, turn_tolerance: Int) -> Config {
+  Config { ..holding_machine, faces, turn_ticks: faces * 1_000_000, turn_tolerance }
+}
+
+// The motor wanders by a sixteenth of the tolerance, and takes `creep` sweeps to move by all of it.
+test "however speed creeps into range, a plate starts by three quarters of it, and is good" (
+  seed: u8,
+  is_slow: Bool,
+  faces: FaceCount,
+  ticks: TicksPerFace,
+  creep: SweepCount,
+  was_locked: Bool,
+) {
+  var rig = Rig.realistic(seed, 600, machine_with(faces, faces * ticks))
+  rig.mirror.wander = F64(ticks) / 16e6
+  tolerance = F64(faces * ticks) * if is_slow { 1.0 } else { -1.0 }
+  if was_locked {
+    // The speed strays to the limit between plates, too slowly to lose the lock on the way.
+    rig.discard()
+    for sweep in 0..1000 {
+      rig.set_lag(tolerance * F64(sweep) / 1000.0)
+      rig.step()
+    }
+
+    rig.begin_at(100)
+  }
+
+  var share = 1.0
+  while rig.is_busy() {
+    share -= 1.0 / F64(creep)
+    rig.set_lag(tolerance * share)
+    rig.step()
+    expect share + 1.0 / 16.0 >= 0.75 or not rig.traces.is_empty()
+  }
+
+  expect rig.driver.status() == :good
+}
+
+test "at a steady speed near its limit, a plate is good, or else waits and is told why" {
+  (turn_tolerance, share) = (each(61, 600, 6000), each(0.749, 0.85, 0.95))
+  var rig = Rig.realistic(each(1..=3), 300, machine_with(6, turn_tolerance))
+  (rig.mirror.wander, rig.mirror.jitter) = (0.0, each(0.0, 1.5))
+  rig.set_lag(F64(turn_tolerance) * share * each(-1.0, 1.0))
+  rig.turn(30)
+  if rig.traces.is_empty() {
+    expect share > 0.75 and rig.driver.status() == :waiting and rig.driver.lock() == :seeking_speed
+  } else {
+    rig.run()
+    rig.expect_good()
+  }
+}
