@@ -27,7 +27,7 @@
 15. Every line of a good plate had the exposure that I chose for that plate.
 16. One plate's exposure never carries over to the next.
 17. On a good plate, lines with the same row cover the same share of each inch, whichever face wrote them.
-18. A plate that waits for light isn't wasted by starting right at the limit.
+18. A plate that waits for light or speed isn't wasted by starting right at the limit.
 
 ## Other rules
 - The plate moves one line for each sweep from row 0 on, and can't pause. So a late row spoils it.
@@ -53,8 +53,9 @@
 - Until it's locked, the driver judges the light whenever the speed has been steady for two turns.
   `lock()` goes on saying `:light_too_low` or `:light_too_high` until the next such judgment.
 - Room only matters to a plate that's waiting. `lock()` then names the limit that's too near, in place of
-  `:seeking_faces` or `:locked`, unless it says `:face_too_dim`. The mirror is still followed and measured.
-- A stray pulse takes no room away, and a missed one counts as having the level of the turn before.
+  `:seeking_faces` or `:locked`, unless it says `:face_too_dim`. The speed is named before the light. The
+  mirror is still followed and measured.
+- A stray pulse takes no room away, and a missed one counts as on time, with the level of the turn before.
 - A dead sensor loses the lock, and `lock()` says `:seeking_speed` until it's mended.
 - A stray pulse is ignored, whatever its level, unless that sensor's pulse before or after it is missed.
   Then it counts as the real pulse at the wrong time. One that comes first within the timing tolerance

@@ -86,11 +86,14 @@ pulses are outside the range, the driver doesn't lock, and a plate waits unspoil
 right. With the mirror at a steady, proper speed, `lock()` says `:light_too_high` or else
 `:light_too_low` within twelve turns.
 
-**A plate waits for some room inside the range,** since noise would soon spoil one that started right at
-a limit. It only starts when each pulse of the last turn was at least half of `level_tolerance` inside the
-range, or a quarter of the range if that's less. A limit of 0 or 65,535 needs no room, since no level can
-pass it. While a plate waits for room, `lock()` says `:light_too_high` or else `:light_too_low`. Once
-it has started, it has the whole range.
+**A plate waits for some room inside the limits,** since noise would soon spoil one that started right at
+a limit. Once it has started, it may use all of that room. It only starts when, in the mirror's last turn:
+- **The speed was off by at most three quarters of `turn_tolerance`.** Until then `lock()` says
+  `:seeking_speed`. The quarter that's left has to cover the motor's wander, from slowest to fastest, and
+  the driver's estimate, which has `faces` times the sensors' noise. So allow at least four times those.
+- **Every level was at least half of `level_tolerance` inside the range,** or a quarter of the range if
+  that's less. Until then `lock()` says `:light_too_high` or else `:light_too_low`. A limit of 0 or 65,535
+  needs no room, since no level can pass it.
 
 A plate only starts on a table that's at most twenty turns old. Otherwise it waits unspoiled, though
 `lock()` may say `:locked`, until the table has been measured again. That takes at most eleven turns,

@@ -228,7 +228,7 @@ pub fn Driver.status(self) -> Status {
 // Each of the plate's lines gets `exposure` percent of its face's power, from 50 to 150. Writing
 // starts by itself, at the first start pulse with the mirror locked, row 0 loaded, a table that's
 // at most twenty turns old, no face that would need more than `max_power`, and some room inside the
-// limits on the light.
+// limits on the light and the speed.
 pub fn Driver.begin_plate(edit self, height: Height, exposure: Int = normal_exposure)
     fails Refusal {
   claim never allocates

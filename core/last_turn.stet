@@ -7,17 +7,36 @@ must not panic
 import ./config { Config }
 import ./survey { Light }
 
-// A ring with a place for each pulse of a turn. The next pulse replaces the one at `oldest`.
-pub type LastTurn { levels: List<u16>, oldest: Size = 0 } where oldest < levels.size
+// A missed pulse counts as coming when it was due, which can be after the counter's last reading.
+type PulseTime = Int where 0 <= it <= (1 << 62) + (1 << 31)
+
+// The lists are rings, with a place for each pulse of a turn. The next pulse goes at `oldest`.
+pub type LastTurn {
+  times: List<PulseTime>,
+  levels: List<u16>,
+  oldest: Size = 0,
+  // From the latest pulse back to the same one a turn before. The tracker's estimate is more up to
+  // date, but has far more noise, so a plate could start on a lucky one.
+  ticks: Int = 0,
+} where oldest < levels.size, times.size == levels.size
 
 pub fn LastTurn.new(config: Config) -> LastTurn {
-  LastTurn { levels: List.filled(config.pulses_per_turn(), u16(0)) }
+  size = config.pulses_per_turn()
+  LastTurn { times: List.filled(size, 0), levels: List.filled(size, u16(0)) }
 }
 
 // A pulse that was missed has no level, and keeps the one from the turn before.
-pub fn LastTurn.add(edit self, level: u16?) {
+pub fn LastTurn.add(edit self, time: PulseTime, level: u16?) {
+  @ticks = time - @times[@oldest]
+  @times[@oldest] = time
   if level is some(sensed) { @levels[@oldest] = sensed }
   @oldest = (@oldest + 1) % @levels.size
+}
+
+// Whether the turn left a quarter of its tolerance to spare.
+pub fn LastTurn.is_well_at_speed(self, config: Config) -> Bool {
+  most_error = config.turn_tolerance - config.turn_tolerance / 4
+  config.turn_ticks - most_error <= @ticks <= config.turn_ticks + most_error
 }
 
 // How the levels lie against the range, less the room that a plate needs at each end. No level can

@@ -5,7 +5,7 @@ fn turn_with(config: Config, level: u16, at: Int) -> LastTurn {
   middle = u16((Int(config.min_level) + config.max_level) / 2)
   var turn = LastTurn(config)
   for number in 0..12 {
-    turn.add(if number == at { level } else { middle })
+    turn.add(0, if number == at { level } else { middle })
   }
 
   turn
@@ -35,8 +35,17 @@ test "a level counts until its own pulse is seen again" {
   var turn = turn_with(config, 15_000, 11)
   for number in 0..24 {
     expect turn.light(config) == :too_low
-    turn.add(if number == 11 { none } else { 17_000 })
+    turn.add(0, if number == 11 { none } else { 17_000 })
   }
 
   expect turn.light(config) == :proper
+}
+
+test "a turn may be off by three quarters of its tolerance, rounded up" {
+  (turn_tolerance, most_error) = each((6000, 4500), (73, 55))
+  (config, beyond) = (Config { ..small, turn_tolerance }, each(0, 1))
+  var turn = LastTurn(config)
+  for number in 0..12 { turn.add(1000 + number * 500_000, 17_000) }
+  turn.add(6_001_000 + each(-1, 1) * (most_error + beyond), each(17_000, none))
+  expect turn.is_well_at_speed(config) == (beyond == 0)
 }

@@ -11,7 +11,8 @@ import ./survey { Light, Survey }
 import ./tracker { Loss, Step, Tracker }
 
 pub type Lock =
-  // The mirror isn't at a steady, proper speed, or its pulses are too broken to tell.
+  // The mirror isn't at a steady, proper speed, or its pulses are too broken to tell. It's also
+  // said while a plate waits because the speed is too near its limit.
   | seeking_speed
   // The speed is locked, and the faces are being measured, recognized or confirmed.
   | seeking_faces
@@ -109,6 +110,7 @@ pub fn Scanner.lock(self) -> Lock {
 // until the speed is steady.
 pub fn Scanner.lack_of_room(self) -> Lock? {
   if @lock() is not :seeking_faces | :locked { return none }
+  if not @last_turn.is_well_at_speed(@config) { return :seeking_speed }
   match @last_turn.light(@config) {
     :too_high => :light_too_high
     :too_low => :light_too_low
@@ -197,7 +199,7 @@ pub fn Scanner.on_pulse(
 
   @survey.add(@config, pulse)
   edit tracker = @tracker else {
-    @last_turn.add(pulse.level)
+    @last_turn.add(pulse.time, pulse.level)
     @seek(pulse)
     return :nothing
   }
@@ -205,7 +207,7 @@ pub fn Scanner.on_pulse(
   step = tracker.on_pulse(@config, @table, pulse)
   if step is :seen {
     @was_missed[tracker.number] = false
-    @last_turn.add(pulse.level)
+    @last_turn.add(pulse.time, pulse.level)
   }
 
   is_followed = step is :seen and tracker.is_confirmed() and @config.reference_level is not none
@@ -246,7 +248,7 @@ pub fn Scanner.on_deadline(edit self) -> Event {
     // Its sensor may be dead or its face dark, and nothing else would check that end of the sweep.
     if @was_missed[tracker.number] { return @report(:lost(:pulse_missed_again)) }
     @was_missed[tracker.number] = true
-    @last_turn.add(none)
+    @last_turn.add(tracker.time, none)
   }
 
   @report(step)

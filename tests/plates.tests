@@ -158,11 +158,15 @@ test "the longest turn works at both ends of its range, with one face or a thous
   }
 
   var rig = Rig(Mirror(config, List.filled(faces, Face {})), 5)
-  rig.mirror.speed = each(0.97, 1.032)
-  rig.mirror.target_speed = rig.mirror.speed
+  (speed, has_room) = each((0.97, false), (0.9772, true), (1.0239, true), (1.032, false))
+  rig.mirror.speed = speed
+  rig.mirror.target_speed = speed
   for _ in 0..11 * faces { rig.step() }
   rig.run()
-  rig.expect_good()
+  if has_room { return rig.expect_good() }
+  expect rig.traces.is_empty() and rig.driver.lock() == :seeking_speed
+  rig.discard()
+  expect rig.driver.lock() == :locked
 }
 
 // The counter runs at 50 MHz, and the sensors' noise is within an eighth of the timing tolerance.
