@@ -1735,3 +1735,30 @@ test "at a steady speed near its limit, a plate is good, or else waits and is to
     rig.expect_good()
   }
 }
+
+// Ends a good plate, and begins one of 8 rows, which starts within eleven turns and is good.
+fn Rig.expect_prompt_next_plate(edit self) {
+  @rows.truncate(8)
+  @begin_again()
+  expect @sweeps_to_start() <= 11 * @mirror.faces.size
+  @run()
+  @expect_good()
+}
+
+// Locks with no wander and no plate, and stops at a sweep from which wander wouldn't make a jump.
+fn Rig.lock_without_wander(edit self) {
+  @mirror.wander = 0.0
+  @discard()
+  for _ in 0..1000 { @step() }
+  expect @driver.lock() == :locked
+}
+
+test "with a motor that wanders, the plate after a long one starts within eleven turns" {
+  (faces, wander, height) = each((16, 0.0003, 48_000), (8, 0.0004, 3000))
+  var rig = Rig.realistic(1, height, machine_with(faces, faces * 1000))
+  rig.lock_without_wander()
+  rig.mirror.wander = wander
+  rig.begin_at(100)
+  rig.run()
+  rig.expect_prompt_next_plate()
+}
