@@ -1762,3 +1762,32 @@ test "with a motor that wanders, the plate after a long one starts within eleven
   rig.run()
   rig.expect_prompt_next_plate()
 }
+
+// In millionths of the speed for each sweep, which is about as fast as the lock can be kept.
+type Pull = Int where -5 <= it <= 5
+type Pulls = List<(Pull, u8)> where 1 <= it.size <= 6
+
+test "however the speed moves under a locked driver, the next plate starts within eleven turns" (
+  seed: u8,
+  faces: FaceCount,
+  pulls: Pulls,
+  height: u8,
+) {
+  var rig = Rig.realistic(seed, 1 + Int(height), machine_with(faces, faces * 1000))
+  rig.lock_without_wander()
+  rig.begin_at(100)
+
+  // Each plate follows the last at once. The motor turns back at 0.7 of its tolerance.
+  var waited = 0, direction = 1.0
+  for (pull, turns) in pulls {
+    for _ in 0..(10 + turns % 20) * faces {
+      if (rig.mirror.speed + direction * F64(pull) / 1e6 - 1.0).abs() > 0.0007 { direction *= -1.0 }
+      rig.mirror.speed += direction * F64(pull) / 1e6
+      rig.mirror.target_speed = rig.mirror.speed
+      rig.step()
+      waited = if rig.traces.is_empty() { waited + 1 } else { 0 }
+      expect rig.driver.lock() == :locked and waited < 11 * faces + 1
+      if not rig.is_busy() { rig.begin_again() }
+    }
+  }
+}
