@@ -44,6 +44,8 @@
   their numbers may change.
 - The table is measured again every ten clean turns between plates, and never during one. So its timing
   never changes during a plate.
+- The first lock needs a steadier speed than keeping it does: each sweep and gap within twice
+  `timing_tolerance` of the same one a turn before. Measuring again only needs the lock to be kept.
 - A table's age runs from the last pulse that it was measured from to row 0's start pulse, and may be
   20 times `turn_ticks`. Recognizing the faces or following the light doesn't make it younger, and its
   age never spoils a plate. If the counter is set back to before that last pulse, the table counts as

@@ -197,14 +197,15 @@ pub fn Scanner.on_pulse(
         and @was_missed == (old @was_missed).with_item_at(now.number, false))
   }
 
-  @survey.add(@config, pulse)
   edit tracker = @tracker else {
+    @survey.add(@config, pulse)
     @last_turn.add(pulse.time, pulse.level)
     @seek(pulse)
     return :nothing
   }
 
   step = tracker.on_pulse(@config, @table, pulse)
+  @survey.add(@config, pulse, is_accepted: step is :seen)
   if step is :seen {
     @was_missed[tracker.number] = false
     @last_turn.add(pulse.time, pulse.level)

@@ -19,7 +19,9 @@ pub type Survey {
   size: Size = 0,
   // Whether a level in the run is outside the proper range. Then it only shows the speed.
   pub readonly has_bad_light: Bool = false,
-} where size <= pulses.size
+  // How many of the run's last pulses a tracker accepted.
+  accepted: Size = 0,
+} where size <= pulses.size, accepted <= size
 
 // The sensors take turns, no interval has room for a missed sweep, and every turn is at speed.
 pub spec fn is_unbroken(config: Config, run: [Pulse]) -> Bool {
@@ -80,24 +82,28 @@ pub fn Survey.light(self, config: Config) -> Light {
 
 pub fn Survey.clear(edit self) {
   @size = 0
+  @accepted = 0
   @has_bad_light = false
 }
 
-pub fn Survey.add(edit self, config: Config, pulse: Pulse) {
+// `is_accepted` says that a tracker took this for the pulse that was due.
+pub fn Survey.add(edit self, config: Config, pulse: Pulse, is_accepted: Bool = false) {
   proved require config.is_workable(), @suits(config)
   claim @suits(config)
   claim if @run().last() is some(last) { last == pulse }
 
   // A run with bad light ends once it has shown the speed, to make way for a good one.
   is_over = @is_full() or (@has_bad_light and @is_steady(config))
-  if is_over or not continues(config, @run(), pulse, @has_bad_light) { @clear() }
+  if is_over or not @continues(config, pulse, is_accepted) { @clear() }
   if pulse.sensor != sensor_of(@size) { return }
   @pulses[@size] = pulse
   @size += 1
+  @accepted = if is_accepted { @accepted + 1 } else { 0 }
   if not config.is_proper_level(pulse.level) { @has_bad_light = true }
 }
 
-fn continues(config: Config, run: [Pulse], pulse: Pulse, has_bad_light: Bool) -> Bool {
+fn Survey.continues(self, config: Config, pulse: Pulse, is_accepted: Bool) -> Bool {
+  run = @run()
   last = run.last() else return true
   if pulse.sensor == last.sensor { return false }
 
@@ -106,15 +112,20 @@ fn continues(config: Config, run: [Pulse], pulse: Pulse, has_bad_light: Bool) ->
   usual = if pulse.sensor is :end { config.sweep_ticks } else { config.flyback_ticks() }
   if (interval - usual).abs() > usual / 8 { return false }
 
-  // The rest compares the pulse with the same face's a turn ago. Both have noise, so the tolerances
-  // are doubled.
+  // The rest compares the pulse with the same face's a turn ago.
   at = run.size - config.pulses_per_turn()
   earlier = run.get(at) else return true
   if not config.is_at_speed(pulse.time - earlier.time) { return false }
 
-  // Bad light needn't be steady, or a failing laser would be reported as a wrong speed.
+  // A tracker allows for a changing speed, which the tests below don't. So if it accepted all the
+  // pulses that they'd look at, its word is taken, or a mirror could be followed and never
+  // measured.
+  if is_accepted and @accepted >= min(run.size, config.pulses_per_turn() + 1) { return true }
+
+  // Both pulses have noise, so the tolerances are doubled. Bad light needn't be steady, or a
+  // failing laser would be reported as a wrong speed.
   level_change = (Int(pulse.level) - earlier.level).abs()
-  if level_change > 2 * Int(config.level_tolerance) and not has_bad_light { return false }
+  if level_change > 2 * Int(config.level_tolerance) and not @has_bad_light { return false }
   before_earlier = run.get(at - 1) else return true
   (interval - (earlier.time - before_earlier.time)).abs() <= 2 * config.timing_tolerance
 }

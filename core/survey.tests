@@ -80,3 +80,12 @@ test "a pattern that doesn't repeat with each turn isn't steady" {
     expect not survey.is_steady(small)
   }
 }
+
+test "a change of speed only breaks a run whose last turn wasn't all accepted" {
+  var mirror = Mirror(small, unequal), survey = Survey(small)
+  var pulses = pulses_of(edit mirror, 20)
+  pulses[39].time += 49
+  (unaccepted, is_kept) = each((25, true), (26, false), (39, false))
+  for at, pulse in pulses { survey.add(small, pulse, is_accepted: at != unaccepted) }
+  expect survey.run().size == if is_kept { 40 } else { 0 }
+}
