@@ -1793,3 +1793,45 @@ test "however the speed moves under a locked driver, the next plate starts withi
     }
   }
 }
+
+// Begins a plate, which starts at most thirty turns later than a new driver's on this mirror.
+fn Rig.expect_start_like_new(edit self, height: Size) {
+  var fresh = Rig(@mirror, height)
+  wait = fresh.sweeps_to_start()
+  expect not fresh.traces.is_empty()
+  @rows = fresh.rows
+  @begin_at(100)
+  expect @sweeps_to_start() <= wait + 30 * @mirror.faces.size and not @traces.is_empty()
+}
+
+test "after faces have moved a little during a pause, a used driver starts as a new one does" {
+  (turn_tolerance, lag, stretches, delays) = each(
+    (60, 40.0, [8, 0, 0, 0, 0, 0], [0, 0, 0, 0, 0, 0]),
+    (36, 0.0, [8, 1, -7, -8, -1, 7], [0, 10, 10, 0, -10, -10]),
+  )
+
+  var rig = Rig.realistic(each(1..=6), 600, machine_with(6, turn_tolerance))
+  rig.mirror.wander = 0.0
+  rig.set_lag(lag)
+  rig.run()
+  rig.driver.end_plate()
+  rig.pause(6000)
+  for number, edit face in rig.mirror.faces {
+    face.stretch += F64(stretches[number])
+    face.delay += F64(delays[number])
+  }
+
+  rig.expect_start_like_new(3000)
+  rig.run()
+  rig.expect_held(0.002)
+}
+
+test "after the counter is set back between plates, a used driver starts as a new one does" {
+  var rig = Rig.realistic(1, 3000)
+  rig.run()
+  rig.driver.end_plate()
+  rig.mirror = Mirror(rig.mirror.config, rig.mirror.faces)
+  rig.expect_start_like_new(8)
+  rig.run()
+  rig.expect_good()
+}
