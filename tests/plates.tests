@@ -1835,3 +1835,58 @@ test "after the counter is set back between plates, a used driver starts as a ne
   rig.run()
   rig.expect_good()
 }
+
+// A little beyond `timing_tolerance`, in ticks.
+type Nudge = Int where -14 <= it <= 14
+type Lag = Int where -74 <= it <= 74
+
+type Episode =
+  | plate(u8)
+  | idle(u8)
+  | pause(u8)
+  | mishap(Mishap)
+  | face_moves(FacePick, stretch: Nudge, delay: Nudge)
+  | face_dims(FacePick, i8)
+  | speed_changes(percent: Lag)
+  | counter_restarts
+
+type Episodes = List<Episode> where it.size <= 8
+
+fn Rig.live_through(edit self, episode: Episode) {
+  match episode {
+    :plate(sweeps) => {
+      @begin_at(100)
+      for _ in 0..sweeps { @step() }
+      @discard()
+    }
+    :idle(sweeps) => for _ in 0..sweeps { @step() }
+    :pause(sweeps) => @pause(sweeps)
+    :mishap(mishap) => @suffer(mishap)
+    :face_moves(face, stretch, delay) => {
+      @mirror.faces[face].stretch += F64(stretch)
+      @mirror.faces[face].delay += F64(delay)
+    }
+    :face_dims(face, by) => @set_level(face, 17_000 - 2 * Int(by))
+    :speed_changes(percent) => @set_lag(F64(@mirror.config.turn_tolerance * percent) / 100.0)
+    :counter_restarts => {
+      (speed, target_speed) = (@mirror.speed, @mirror.target_speed)
+      @mirror = Mirror(@mirror.config, @mirror.faces)
+      (@mirror.speed, @mirror.target_speed) = (speed, target_speed)
+    }
+  }
+}
+
+// There's no noise, so a new driver's wait isn't a matter of luck, even with the least tolerance.
+test "whatever a driver has been through, it starts a plate where a new one does" (
+  tolerance: FacePick,
+  lag: Lag,
+  episodes: Episodes,
+) {
+  turn_tolerance = [36, 40, 48, 60, 100, 6000][tolerance]
+  var rig = Rig.plain(200, Config { ..machine_with(6, turn_tolerance), width: 64 })
+  rig.live_through(:speed_changes(lag))
+  rig.run()
+  rig.discard()
+  for episode in episodes { rig.live_through(episode) }
+  rig.expect_start_like_new(8)
+}
