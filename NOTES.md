@@ -28,6 +28,7 @@
 16. One plate's exposure never carries over to the next.
 17. On a good plate, lines with the same row cover the same share of each inch, whichever face wrote them.
 18. A plate that waits for light or speed isn't wasted by starting right at the limit.
+19. On a sound mirror, the driver's past never keeps a plate waiting without end.
 
 ## Other rules
 - The plate moves one line for each sweep from row 0 on, and can't pause. So a late row spoils it.
@@ -41,7 +42,8 @@
   however long that takes.
 - After missed pulses or a wrong speed, the faces are recognized from the table in about three turns.
   If they're too alike to tell apart, or a pulse's time or level was wrong, they're measured again, and
-  their numbers may change.
+  their numbers may change. So they are if the speed is lost after they were recognized, and before the
+  table has been measured again.
 - The table is measured again every ten clean turns between plates, and never during one. So its timing
   never changes during a plate.
 - The first lock needs a steadier speed than keeping it does: each sweep and gap within twice
@@ -50,6 +52,8 @@
   20 times `turn_ticks`. Recognizing the faces or following the light doesn't make it younger, and its
   age never spoils a plate. If the counter is set back to before that last pulse, the table counts as
   too old.
+- Unless a plate is being written, a pulse from before the last one means that the counter was set back.
+  The lock is lost, and the faces are measured again.
 - A pulse that would have been accepted but for the range loses the lock, as `:level_out_of_range`.
   If it's also beyond `level_tolerance` that's `:level_changed`, and at a wrong speed it's `:off_speed`.
 - Until it's locked, the driver judges the light whenever the speed has been steady for two turns.

@@ -106,7 +106,8 @@ Between plates, after `end_plate`, do one of these:
   next pulse, and the next plate waits for the lock again. Throw away any pulses that queued up
   meanwhile, since the driver would take them for the present.
 
-Either way, pass on every pulse and timer from the time that you load row 0.
+Either way, pass on every pulse and timer from the time that you load row 0. Whatever a driver has been
+through, it starts a plate at most thirty turns later than a new one would on the same mirror.
 
 A plate is spoiled by a row or stroke that's late, two missed pulses in a row, the same pulse missed
 for two turns running (as when a sensor dies), a speed or a level that's out of range, a pulse whose
@@ -186,7 +187,7 @@ Neither following the light nor choosing an exposure makes a difference that can
 These hold for every machine that `Driver.new` accepts, and for any calls in any order. They're about
 what the driver takes and returns. That the laser and the plate do as they're told is up to the host.
 None of them says that a plate ever starts, or ever gets its verdict. If your counter wraps or is set
-back, a plate can stay `:waiting` or `:writing` with no lines, while `lock()` says `:locked`.
+back during a plate, that plate can stay `:writing` with no lines, while `lock()` says `:locked`.
 
 **A good plate is your bitmap** (core/history.stet and core/bitmap.stet say this exactly).
 - It had one line for each row that you loaded, in order, and as many rows as its height.

@@ -49,6 +49,8 @@ pub type Scanner {
   pub readonly last_turn: LastTurn,
   light: Light = :proper,
   is_too_dim: Bool = false,
+  // Whether the faces have been recognized from the table since it was last measured.
+  was_recognized: Bool = false,
 } where was_missed.size == config.pulses_per_turn()
   claim @config.is_workable() and @survey.suits(@config) and @table.suits(@config)
   // The mirror is only followed at a proper speed, and by a table that has been measured.
@@ -204,6 +206,9 @@ pub fn Scanner.on_pulse(
     return :nothing
   }
 
+  // The counter was set back, and the tracker would ignore every pulse until it had caught up.
+  if pulse.time < tracker.time and not holds_table { return @report(:lost(:pulse_moved)) }
+
   step = tracker.on_pulse(@config, @table, pulse)
   @survey.add(@config, pulse, is_accepted: step is :seen)
   if step is :seen {
@@ -268,7 +273,10 @@ fn Scanner.seek(edit self, pulse: Pulse) {
     @measure(0)
     if @table.is_measured { @start_tracking(0) }
   } else if pulse.sensor is :start {
-    if @table.recognize(@config, @survey.run()) is some(face) { @start_tracking(face) }
+    if @table.recognize(@config, @survey.run()) is some(face) {
+      @start_tracking(face)
+      @was_recognized = true
+    }
   }
 }
 
@@ -278,6 +286,7 @@ fn Scanner.measure(edit self, face: Size) {
   proved require if @tracker is some(tracker) { tracker.number == 2 * face }
 
   @table.measure(@config, @survey.run(), face)
+  @was_recognized = false
   @is_too_dim = not @table.is_measured
   if @is_too_dim { @tracker = none }
   if edit @tracker is some(tracker) { tracker.adopt(@table) }
@@ -317,4 +326,7 @@ fn Scanner.lose(edit self, loss: Loss) {
 
   // A face that has changed by about a tolerance could be recognized, and lost again, without end.
   if loss is :pulse_moved | :level_changed | :level_out_of_range | :out_of_power { @table.forget() }
+
+  // So could one that has moved by less, since the tracker takes that for a change of speed.
+  if loss is :off_speed and @was_recognized { @table.forget() }
 }

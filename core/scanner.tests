@@ -84,6 +84,32 @@ test "after a wrong speed, the table is kept and the faces are recognized" {
   expect scanner.wait(edit mirror) is some((count, _)) and count < 24
 }
 
+// Slows the mirror gently until the lock is lost, and then puts it back to its proper speed.
+fn Scanner.lose_speed(edit self, edit mirror: Mirror) {
+  while @lock() == :locked {
+    mirror.speed -= 1e-5
+    mirror.target_speed = mirror.speed
+    _ = @step(edit mirror)
+  }
+
+  (mirror.speed, mirror.target_speed) = (1.0, 1.0)
+}
+
+test "a wrong speed only costs the table if the faces were recognized since it was measured" {
+  config = Config { ..small, turn_tolerance: 600 }
+  var scanner = Scanner(config), mirror = Mirror(config, unequal)
+  _ = scanner.wait(edit mirror)
+  scanner.lose_speed(edit mirror)
+  expect scanner.wait(edit mirror) is some((count, _)) and count < 24
+  is_measured_again = each(true, false)
+  if is_measured_again {
+    for _ in 0..60 { _ = scanner.step(edit mirror) }
+  }
+
+  scanner.lose_speed(edit mirror)
+  expect (scanner.correction(0) is not none) == is_measured_again
+}
+
 test "a face that dims slowly is followed, under the same number, until it's too dim" {
   var scanner = Scanner(small), mirror = Mirror(small, unequal)
   _ = scanner.wait(edit mirror)
