@@ -223,7 +223,10 @@ back during a plate, that plate can stay `:writing` with no lines, while `lock()
   within an eighth of its usual length, every turn was at the proper speed, and every level was within
   your range.
 - Row 0 starts at most 20 times `turn_ticks` after the last pulse that the table was measured from.
-- That the estimate follows the real speed, and that the table's numbers are right, are only tested.
+- Row 0 only starts if the last turn, as the driver remembers it, had the room in speed and light that's
+  given above, to within a tick or a level.
+- That the estimate follows the real speed, that the table's numbers are right, and that the last turn is
+  remembered truly, are only tested.
 
 **The power follows the light, with `reference_level`.**
 - A face's power at 100 percent is always what the rule above gives for its followed levels and the

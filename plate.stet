@@ -326,6 +326,9 @@ pub fn Driver.on_pulse(edit self, sensed: Pulse) -> Line? {
     0 <= line.start - @scanner.table.measured_at <= 20 * @scanner.config.turn_ticks
   }
 
+  // Nor does one start right at a limit of the speed or the light.
+  claim if result is some(line) and line.row == 0 { @scanner.last_turn.has_room(@scanner.config) }
+
   // A plate that has had no line is never spoiled, and starts with the first that's returned.
   claim if (old self).status() is :waiting {
     if result is none { @status() is :waiting } else { @status() is :writing }
@@ -347,6 +350,7 @@ fn Driver.take_pulse(edit self, sensed: Pulse) -> Line? {
       and (line.row > 0 or @scanner.table.is_young(@scanner.config, line.start))
   }
 
+  claim if result is some(line) and line.row == 0 { @scanner.last_turn.has_room(@scanner.config) }
   claim if (old self).status() is :waiting and result is none { @status() is :waiting }
   claim if (old self).status() is :good | :spoiled(_) { @status() == (old self).status() }
   claim if (old self).status() is :writing and @status() is :writing | :good {
@@ -557,6 +561,10 @@ fn apply(
 
 // What keeps a plate from starting, besides the lock and the table's age.
 fn reason_to_wait(plate: job.Job, mirror: scanner.Scanner) -> Lock? {
+  claim if plate.phase is :waiting and mirror.lock() is :locked and result is none {
+    mirror.last_turn.has_room(mirror.config)
+  }
+
   if plate.phase is not :waiting { return none }
 
   // A line can have neither more than `max_power` nor less than its exposure.

@@ -70,6 +70,7 @@ pub spec fn Config.is_workable(self) -> Bool {
     and @flyback_ticks() >= 8
     and 2 * @span <= @sweep_ticks
     and @margin + @width < @span
+    and @min_level <= @max_level
 }
 
 pub fn Config.error(self) -> ConfigError? {

@@ -20,6 +20,23 @@ pub type LastTurn {
   ticks: Int = 0,
 } where oldest < levels.size, times.size == levels.size
 
+// What README.md promises of the turn before a plate starts.
+pub spec fn LastTurn.has_room(self, config: Config) -> Bool {
+  opaque
+
+  4 * (@ticks - config.turn_ticks).abs() <= 3 * config.turn_tolerance + 3
+    and every level in @levels { is_well_inside(config, level) }
+}
+
+spec fn is_well_inside(config: Config, level: Int) -> Bool {
+  (config.min_level == 0 or is_room_enough(config, level - config.min_level))
+    and (config.max_level == 65_535 or is_room_enough(config, config.max_level - level))
+}
+
+spec fn is_room_enough(config: Config, room: Int) -> Bool {
+  2 * room + 1 >= config.level_tolerance or 4 * room + 3 >= config.max_level - config.min_level
+}
+
 pub fn LastTurn.new(config: Config) -> LastTurn {
   size = config.pulses_per_turn()
   LastTurn { times: List.filled(size, 0), levels: List.filled(size, u16(0)) }

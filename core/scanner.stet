@@ -111,6 +111,8 @@ pub fn Scanner.lock(self) -> Lock {
 // The limit that the mirror is too near for a plate to start, if any. Nothing is known of that
 // until the speed is steady.
 pub fn Scanner.lack_of_room(self) -> Lock? {
+  claim if @lock() == :locked { (result is none) == @last_turn.has_room(@config) }
+
   if @lock() is not :seeking_faces | :locked { return none }
   if not @last_turn.is_well_at_speed(@config) { return :seeking_speed }
   match @last_turn.light(@config) {
