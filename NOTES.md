@@ -1,12 +1,9 @@
 # Notes
 
 ## Open questions
-- **What should happen when an exposure needs more than `max_power`?** On README's machine, 150 needs
-  45,000 of 40,000. The line can't have it (rule 7), and can't have less and be good (rule 15). For now
-  the plate waits, or is spoiled if the need only arises partway. See "With an exposure" below.
-- **Should an exposure above 100 also have to leave 1% of `max_power` in hand,** as a new table does with
-  `reference_level`? For now it needn't, so every exposure that fits is written. But noise alone can
-  spoil a plate that starts right at the limit.
+- **Should the first lock allow as much wander as keeping the lock does?** With 16 faces and a wander of
+  0.0003, a locked driver writes plate after plate. But a new one never locks, and nor does a used one once
+  it has lost the lock. For now they say `:seeking_speed`, and the plate waits.
 
 ## Rules that must always hold
 1. On a good plate, every row of my bitmap was exposed once, in order, on consecutive sweeps.
@@ -97,5 +94,6 @@ With an exposure:
   mirror is still followed, so a plate that's begun in its place doesn't wait for the lock again.
 - While a plate is being written, a face whose followed level needs more than `max_power` at that plate's
   exposure loses the lock as `:out_of_power` too.
+- An exposure needn't leave 1% of `max_power` in hand, as a new table does. Every one that fits is written.
 - The limits on a face's power at 100 percent hold whatever the exposure. So a low one doesn't let a
   face be used that's too dim.

@@ -179,8 +179,8 @@ within the range, allow a little over 1% more than `power` times `reference_leve
 For an exposure above 100, allow that percent of it.
 
 ## Speed
-test/full_plate.stet writes plates of 33,600 by 48,000 dots. On one x86-64 core, a row took about 5
-microseconds for a 150-line tint, and 30 at worst, with every other dot on. A sweep takes 1,000.
+test/full_plate.stet writes plates of 33,600 by 48,000 dots. On one x86-64 core, a row took about 7
+microseconds for a 150-line tint, and 50 at worst, with every other dot on. A sweep takes 1,000.
 Neither following the light nor choosing an exposure makes a difference that can be measured.
 
 ## What's proved
@@ -275,7 +275,9 @@ of memory.
 - That plates get written at all. A driver that never locked would meet most of the claims above. So
   the tests check that the lock is gained, kept and lost when it should be, also after a pause.
 - That `lock()` says which way the light is wrong, that a plate starts once the light is right, and how
-  long it waits for a table.
+  long it waits for a table, also while the motor wanders.
+- That a plate which waits for slowly rising or falling light or speed is good, and that a used driver
+  starts within thirty turns of a new one.
 - That recognition finds the right face, and that measuring gives each face the right length and level,
   and without `reference_level`, the right power.
 - That with `reference_level`, a line's energy stays within 0.2% through a slow fade with noise, and within
