@@ -60,8 +60,6 @@ pub proof fn ticks_fill_the_sweep(row: Row, clock: DotClock, margin: Int, dot: I
   spec tick = row.tick_of(clock, margin, dot)
   claim if margin + dot == 0 { tick == 0 }
   claim if margin + dot < clock.span { tick < clock.sweep_ticks } else { tick == clock.sweep_ticks }
-
-  dots_do_not_drift(row, clock, margin, dot)
 }
 
 // No dot is squeezed out, and no two differ by more than a tick.
@@ -214,7 +212,6 @@ proof fn run_is_alike(row: Row, from: Int, to: Int) {
   claim row.lit_before(to) == row.lit_before(from) + if row.is_on(from) { to - from } else { 0 }
 
   if from == to { return }
-  rank_grows(row, from + 1, to)
   edges_alternate(row, from + 1)
   edges_alternate(row, to)
   run_is_alike(row, from, to - 1)
@@ -234,9 +231,9 @@ pub proof fn stroke_adds_its_dots(row: Row, number: Int) {
   rank_of_listed(row, 2 * number + 1, row.width + 1)
   if number > 0 { listed_before(row, 2 * number - 1, on) }
   listed_before(row, 2 * number, off)
-  edges_alternate(row, gap + 1)
   edges_alternate(row, on + 1)
-  if gap < on { rank_grows(row, gap + 1, on) }
+
+  // The gap before the stroke adds no lit dots, and the stroke adds all of its own.
   run_is_alike(row, gap, on)
   run_is_alike(row, on, off)
 }
