@@ -90,7 +90,8 @@ right. With the mirror at a steady, proper speed, `lock()` says `:light_too_high
 a limit. Once it has started, it may use all of that room. It only starts when, in the mirror's last turn:
 - **The speed was off by at most three quarters of `turn_tolerance`.** Until then `lock()` says
   `:seeking_speed`. The quarter that's left has to cover the motor's wander, from slowest to fastest, and
-  the driver's estimate, which has `faces` times the sensors' noise. So allow at least four times those.
+  the driver's estimate, which has `faces` times the sensors' noise. So `turn_tolerance` should be at
+  least four times their sum.
 - **Every level was at least half of `level_tolerance` inside the range,** or a quarter of the range if
   that's less. Until then `lock()` says `:light_too_high` or else `:light_too_low`. A limit of 0 or 65,535
   needs no room, since no level can pass it.
@@ -193,8 +194,8 @@ back during a plate, that plate can stay `:writing` with no lines, while `lock()
 - It had one line for each row that you loaded, in order, and as many rows as its height.
 - Each line's strokes are in order, apart and inside the image. By that line's dot clock, they light
   every tick of each dot that's on in its row, and no tick of any other.
-- The dot clock fills a sweep exactly, whatever the row. Each dot starts within a tick of its ideal time, lasts at least
-  a tick, and is within a tick of any other's length.
+- The dot clock fills a sweep exactly, whatever the row. Each dot starts within a tick of its ideal
+  time, lasts at least a tick, and is within a tick of any other's length.
 - In any run of a row's dots, the lit ones together last their share of that line's sweep, to within a
   tick. That lines then cover the same share of each inch of the plate is only tested.
 
