@@ -13,9 +13,6 @@ pub type Amount = Int where 0 <= it <= max_sweep_ticks
 
 const one_tick: i128 = 1 << 64
 
-// It's short of a half by more than a whole sweep's dots gain from rounding `fraction` up.
-const under_half_a_tick = one_tick / 2 - (max_sweep_ticks + 1)
-
 // `span` is the number of dots between the two sensors. One lasts `whole` ticks, and `fraction`
 // parts of `one_tick`, rounded up.
 pub type DotClock {
@@ -39,7 +36,11 @@ pub inline fn DotClock.lit_ticks(self, dots: Amount) -> Int {
   proved require dots <= @span
   claim -@span < 2 * (result * @span - dots * @sweep_ticks) <= @span
 
-  dots * @whole + Int((i128(dots) * @fraction + one_tick / 2) >> 64)
+  spec excess = (@whole * one_tick + @fraction) * @span - @sweep_ticks * one_tick
+  prove 0 <= dots * excess < one_tick / 2
+  spare = spare_ticks(dots, @fraction)
+  prove -one_tick * @span <= 2 * (dots * @fraction - spare * one_tick) * @span < one_tick * @span
+  dots * @whole + spare
 }
 
 // For dark dots a half is rounded down, or the two times together could be a whole tick out.
@@ -47,5 +48,20 @@ pub inline fn DotClock.dark_ticks(self, dots: Amount) -> Int {
   proved require dots <= @span
   claim -@span <= 2 * (result * @span - dots * @sweep_ticks) < @span
 
-  dots * @whole + Int((i128(dots) * @fraction + under_half_a_tick) >> 64)
+  // This fraction is just under the true one, so a half falls short.
+  fraction = max(@fraction, 1) - 1
+  spec lack = @sweep_ticks * one_tick - (@whole * one_tick + fraction) * @span
+  prove if @fraction == 0 { lack == 0 } else { 0 < lack <= @span }
+  prove 0 <= dots * lack < one_tick / 2
+  spare = spare_ticks(dots, fraction)
+  prove -one_tick * @span <= 2 * (dots * fraction - spare * one_tick) * @span < one_tick * @span
+  dots * @whole + spare
+}
+
+// `dots * fraction / one_tick`, to the nearest whole number. An i128 would be far slower in a build
+// that isn't optimized.
+inline fn spare_ticks(dots: Amount, fraction: u64) -> Int {
+  claim -one_tick <= 2 * (dots * fraction - result * one_tick) < one_tick
+
+  Int((u64(2 * dots).mul_high(fraction) + 1) >> 1)
 }
