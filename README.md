@@ -180,8 +180,8 @@ within the range, allow a little over 1% more than `power` times `reference_leve
 For an exposure above 100, allow that percent of it.
 
 ## Speed
-test/full_plate.stet writes plates of 33,600 by 48,000 dots. On one x86-64 core, a row took about 7
-microseconds for a 150-line tint, and 50 at worst, with every other dot on. A sweep takes 1,000.
+test/full_plate.stet writes plates of 33,600 by 48,000 dots. On one x86-64 core, a row took about 8
+microseconds for a 150-line tint, and 55 at worst, with every other dot on. A sweep takes 1,000.
 Neither following the light nor choosing an exposure makes a difference that can be measured.
 
 ## What's proved

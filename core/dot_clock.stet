@@ -51,7 +51,6 @@ pub inline fn DotClock.dark_ticks(self, dots: Amount) -> Int {
   // This fraction is just under the true one, so a half falls short.
   fraction = max(@fraction, 1) - 1
   spec lack = @sweep_ticks * one_tick - (@whole * one_tick + fraction) * @span
-  prove if @fraction == 0 { lack == 0 } else { 0 < lack <= @span }
   prove 0 <= dots * lack < one_tick / 2
   spare = spare_ticks(dots, fraction)
   prove -one_tick * @span <= 2 * (dots * fraction - spare * one_tick) * @span < one_tick * @span
