@@ -1,31 +1,26 @@
 # Notes
 
-## Open questions
-- **Should the first lock allow as much wander as keeping the lock does?** With 16 faces and a wander of
-  0.0003, a locked driver writes plate after plate. But a new one never locks, and nor does a used one once
-  it has lost the lock. For now they say `:seeking_speed`, and the plate waits.
-
 ## Rules that must always hold
 1. On a good plate, every row of my bitmap was exposed once, in order, on consecutive sweeps.
 2. Every row has exactly its original dots. None is added, dropped or moved to another's place.
 3. A missed sensor pulse never puts one face's corrections on another face.
-4. Nothing is exposed until both the speed and the faces are locked.
+4. Nothing is exposed until both the speed and the faces are locked, and no plate starts on a table
+   that's more than twenty turns old.
 5. If my plate is spoiled, I'm told, and it's never called good afterward.
-6. An even tint comes out even: every face puts its dots in the same places, with the same energy.
+6. An even tint comes out even. Every face puts its dots in the same places, with the same energy, so on
+   a good plate, lines with the same row cover the same share of each inch.
 7. The laser is never driven above its limit, or left on.
 8. No pulses, timers or order of calls can crash the driver in the middle of a plate.
-9. A good plate's table, and every pulse accepted while it was written, had light within my range.
-10. No plate starts on a table that's more than twenty turns old.
-11. Waiting for light or for a table never spoils a plate.
-12. With `reference_level`, every pulse accepted on a good plate was within `level_tolerance` of the
-    level that its face's power was then set for.
-13. Within a plate, no face's power moves by more than a thousandth, rounded up, from one turn to the next.
-14. A face's power is only ever moved by its own accepted pulses, or by measuring the table again.
-15. Every line of a good plate had the exposure that I chose for that plate.
-16. One plate's exposure never carries over to the next.
-17. On a good plate, lines with the same row cover the same share of each inch, whichever face wrote them.
-18. A plate that waits for light or speed isn't wasted by starting right at the limit.
-19. On a sound mirror, the driver's past never keeps a plate waiting without end.
+9. A good plate's table, and every pulse accepted while it was written, had light within my range. With
+   `reference_level`, each of those pulses was also within `level_tolerance` of the level that its face's
+   power was then set for.
+10. Waiting for light, speed or a table never spoils a plate, and one that waits for light or speed isn't
+    wasted by starting right at the limit.
+11. A face's power is only ever moved by its own accepted pulses, or by measuring the table again. Within
+    a plate, it never moves by more than a thousandth, rounded up, from one turn to the next.
+12. Every line of a good plate had the exposure that I chose for that plate, and one plate's exposure
+    never carries over to the next.
+13. On a sound mirror, the driver's past never keeps a plate waiting without end.
 
 ## Other rules
 - The plate moves one line for each sweep from row 0 on, and can't pause. So a late row spoils it.
@@ -59,7 +54,8 @@
   `:seeking_faces` or `:locked`, unless it says `:face_too_dim`. The speed is named before the light. The
   mirror is still followed and measured.
 - A stray pulse takes no room away, and a missed one counts as on time, with the level of the turn before.
-- A dead sensor loses the lock, and `lock()` says `:seeking_speed` until it's mended.
+- A dead sensor loses the lock, and `lock()` says `:seeking_speed` until it's mended. But if the driver had
+  already found a face too dim or the light out of range, and not locked since, it goes on saying that.
 - A stray pulse is ignored, whatever its level, unless that sensor's pulse before or after it is missed.
   Then it counts as the real pulse at the wrong time. One that comes first within the timing tolerance
   is taken for the real pulse.
@@ -88,7 +84,7 @@ With `reference_level`:
 
 With an exposure:
 - A line's power is that percent of its face's need before the need is rounded. It's then rounded as a
-  need is. Scaling the rounded power would break rule 13.
+  need is. Scaling the rounded power would break rule 11.
 - A plate doesn't start while any face would need more than `max_power` at its exposure, even a face that
   it's too short to use. It waits unspoiled, and `lock()` says `:face_too_dim` in place of `:locked`. The
   mirror is still followed, so a plate that's begun in its place doesn't wait for the lock again.
