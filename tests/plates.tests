@@ -290,7 +290,7 @@ test "a face that goes dark at one end spoils the plate" {
 
 // For four turns, one end of the last face is 400 ticks out, and its pulse is missed, as the bits
 // of `flawed` and `missed` say. Then the plate is finished with a sound mirror.
-fn rig_with_flaw(faces: Int, sensor: Sensor, flawed: Int, missed: Int) -> Rig {
+fn plate_with_moved_end(faces: Int, sensor: Sensor, flawed: Int, missed: Int) -> Rig {
   config = Config { ..small, faces, turn_ticks: faces * 1_000_000, margin: 17_000 }
   var rig = Rig(Mirror(config, unequal[..faces]), 6 * faces)
   rig.run(rows: faces)
@@ -311,7 +311,7 @@ fn rig_with_flaw(faces: Int, sensor: Sensor, flawed: Int, missed: Int) -> Rig {
 
 test "no missed pulses hide a flaw for two turns running" {
   faces = each(1, 2, 6)
-  rig = rig_with_flaw(faces, each(Sensor.all), flawed: each(0..16), missed: each(0..16))
+  rig = plate_with_moved_end(faces, each(Sensor.all), flawed: each(0..16), missed: each(0..16))
   expect not rig.is_busy()
   if rig.driver.status() is :good {
     is_true = rig.traces.map(trace => dots_of(trace) == rig.wanted_dots(trace.line.row))
@@ -321,7 +321,7 @@ test "no missed pulses hide a flaw for two turns running" {
 
 test "a pulse may be missed in any turns, so long as no two are together" {
   missed = each(0..16)
-  var rig = rig_with_flaw(each(1, 2, 6), each(Sensor.all), flawed: 0, missed: missed)
+  var rig = plate_with_moved_end(each(1, 2, 6), each(Sensor.all), flawed: 0, missed: missed)
   if (missed & (missed >> 1)) == 0 {
     rig.expect_good()
   } else {
@@ -331,7 +331,7 @@ test "a pulse may be missed in any turns, so long as no two are together" {
 
 // README.md gives this limit. The pulses that come are the same as on a sound mirror.
 test "a flaw that comes and goes with one missed pulse is hidden, and harms one line" {
-  rig = rig_with_flaw(6, each(Sensor.all), flawed: 1, missed: 1)
+  rig = plate_with_moved_end(6, each(Sensor.all), flawed: 1, missed: 1)
   expect rig.driver.status() == :good
   expect rig.traces.count(trace => dots_of(trace) != rig.wanted_dots(trace.line.row)) == 1
 }
@@ -516,6 +516,7 @@ test "no pulses can crash the driver" (noise: [(Sensor, u32, u16)], is_backward:
   expect rig.driver.status() is :writing | :spoiled(_)
 }
 
+// The machine of README.md's example.
 const readme_machine = Config {
   ..small,
   timing_tolerance: 12,
@@ -523,11 +524,14 @@ const readme_machine = Config {
   max_level: 19_000,
   margin: 700,
   width: 33_600,
+  reference_level: 17_000,
 }
 
-// A mirror with no noise, whose faces differ in their timing and all give the level 17,000. The
-// rows have few dots, since they're wide.
-fn Rig.plain(height: Size, machine: Config = readme_machine) -> Rig {
+const no_reference_machine = Config { ..readme_machine, reference_level: none }
+
+// A steady mirror with no noise, whose faces all give the level 17,000. Their sweeps differ in
+// length, and start at different times. The rows have few dots, since they're wide.
+fn Rig.with_unequal_sweeps(height: Size, machine: Config = readme_machine) -> Rig {
   var rig = Rig(Mirror(machine, unequal.map(face => Face { ..face, reflectivity: 0.85 })), height)
   for edit row in rig.rows { row[4..row.size - 4].fill(0) }
   rig
@@ -546,10 +550,15 @@ fn Rig.expect_blank(self) { expect @traces.is_empty() and @driver.status() == :w
 test "nothing is exposed while the sensors are saturated" {
   (machine, top_level, bright, dim) = each(
     (Config { ..small, timing_tolerance: 12, margin: 700, width: 33_600 }, 65_535, 80_000, 68_000),
-    (Config { ..readme_machine, min_level: 10_000, max_level: 16_382 }, 16_383, 18_000, 16_600),
+    (
+      Config { ..no_reference_machine, min_level: 10_000, max_level: 16_382 },
+      16_383,
+      18_000,
+      16_600,
+    ),
   )
 
-  var rig = Rig.plain(12, machine)
+  var rig = Rig.with_unequal_sweeps(12, machine)
   rig.top_level = u16(top_level)
   rig.set_levels(bright)
   rig.set_level(5, dim)
@@ -559,7 +568,7 @@ test "nothing is exposed while the sensors are saturated" {
 }
 
 test "a plate waits while the laser has faded, and has its full energy once that's mended" {
-  var rig = Rig.plain(12)
+  var rig = Rig.with_unequal_sweeps(12, no_reference_machine)
   rig.run()
   rig.expect_good()
   energy = rig.traces[0].energy
@@ -575,10 +584,10 @@ test "a plate waits while the laser has faded, and has its full energy once that
 }
 
 test "the range of levels includes both of its ends, though a plate waits for room" {
-  var rig = Rig.plain(12)
+  var rig = Rig.with_unequal_sweeps(12, no_reference_machine)
   rig.set_level(1, 15_000)
   rig.set_level(4, 19_000)
-  rig.expect_refusal(:light_too_high)
+  rig.expect_kept_waiting(:light_too_high)
   rig.discard()
   expect rig.driver.lock() == :locked
 
@@ -593,8 +602,8 @@ test "the range of levels includes both of its ends, though a plate waits for ro
   rig.expect_good()
 }
 
-// Within twelve turns `lock()` says this, and then goes on saying it.
-fn Rig.expect_refusal(edit self, why: Lock) {
+// For thirty turns the plate has no line. Within twelve `lock()` says why, and goes on saying it.
+fn Rig.expect_kept_waiting(edit self, why: Lock) {
   @turn(12)
   for _ in 0..18 * 6 {
     expect @driver.lock() == why
@@ -614,15 +623,15 @@ test "the driver says which way the light is wrong" {
     (0, 19_001, Lock.light_too_high),
   )
 
-  var rig = Rig.plain(12)
+  var rig = Rig.with_unequal_sweeps(12, no_reference_machine)
   face = each(0..6)
   rig.set_level(face, low)
   rig.set_level((face + each(1, 5)) % 6, high)
-  rig.expect_refusal(why)
+  rig.expect_kept_waiting(why)
 }
 
 test "the driver says what's wrong with the light now, whatever was wrong before" {
-  var rig = Rig.plain(12, Config { ..small, min_level: 5000, max_level: 19_000 })
+  var rig = Rig.with_unequal_sweeps(12, Config { ..small, min_level: 5000, max_level: 19_000 })
   faults = [(4999, Lock.light_too_low), (5000, Lock.face_too_dim), (19_001, Lock.light_too_high)]
   (first, _) = each(faults)
   rig.set_level(2, first)
@@ -632,14 +641,14 @@ test "the driver says what's wrong with the light now, whatever was wrong before
 
   // A face is only known to be too dim once it has been measured.
   if why is :face_too_dim { rig.turn(1) }
-  rig.expect_refusal(why)
+  rig.expect_kept_waiting(why)
   rig.set_level(2, 17_000)
   rig.turn(16)
   rig.expect_good()
 }
 
 test "bad light is reported although it flickers, and pulses are missed" {
-  var rig = Rig.plain(12)
+  var rig = Rig.with_unequal_sweeps(12, no_reference_machine)
   flickering = each(0, 3)
   for sweep in 0..180 {
     rig.set_level(3, 9000)
@@ -651,15 +660,15 @@ test "bad light is reported although it flickers, and pulses are missed" {
 }
 
 test "the light isn't judged at a wrong speed" {
-  var rig = Rig.plain(12)
+  var rig = Rig.with_unequal_sweeps(12, no_reference_machine)
   rig.set_levels(8500)
   rig.mirror.speed = 0.99
   rig.mirror.target_speed = 0.99
-  rig.expect_refusal(:seeking_speed)
+  rig.expect_kept_waiting(:seeking_speed)
 }
 
 test "a stray pulse isn't reported as bad light" {
-  var rig = Rig.plain(12)
+  var rig = Rig.with_unequal_sweeps(12, no_reference_machine)
   for _ in 0..each(0, 5, 30) { rig.step() }
   var sweep = rig.mirror.next_sweep()
   time = sweep.pulses[0].time + each(1, 350_000)
@@ -675,12 +684,17 @@ test "a stray pulse isn't reported as bad light" {
 
 test "a range may have just one level" {
   expect Driver(Config {
-    ..readme_machine,
+    ..no_reference_machine,
     min_level: 17_001,
     max_level: 17_000,
   }) fails :level_range_empty
 
-  var rig = Rig.plain(12, Config { ..readme_machine, min_level: 17_000, max_level: 17_000 })
+  var rig = Rig.with_unequal_sweeps(12, Config {
+    ..no_reference_machine,
+    min_level: 17_000,
+    max_level: 17_000,
+  })
+
   rig.run()
   rig.expect_good()
 }
@@ -695,7 +709,7 @@ test "a face that leaves the range spoils the plate" {
     (18_950, 20_000, :level_changed),
   )
 
-  var rig = Rig.plain(60, Config { ..readme_machine, level_tolerance: 100 })
+  var rig = Rig.with_unequal_sweeps(60, Config { ..no_reference_machine, level_tolerance: 100 })
   face = each(0..6)
   rig.set_level(face, from)
   rig.run(rows: 1)
@@ -710,7 +724,7 @@ test "a face that leaves the range spoils the plate" {
 }
 
 test "a stray pulse is ignored, whatever its level" {
-  var rig = Rig.plain(60)
+  var rig = Rig.with_unequal_sweeps(60, no_reference_machine)
   rig.run(rows: 10)
   rig.feed()
   var sweep = rig.mirror.next_sweep()
@@ -731,7 +745,7 @@ test "whenever the light changes, no row is exposed by light that's out of range
   first: LevelPick,
   events: [(LightEvent, u8)],
 ) {
-  var rig = Rig.plain(12, Config { ..small, min_level: 15_000, max_level: 19_000 })
+  var rig = Rig.with_unequal_sweeps(12, Config { ..small, min_level: 15_000, max_level: 19_000 })
   rig.set_levels(odd_levels[first])
   for (event, sweeps) in events {
     match event {
@@ -775,7 +789,7 @@ test "whenever the light changes, no row is exposed by light that's out of range
 }
 
 test "small changes don't add up over plates that have no time between them" {
-  var rig = Rig.plain(200)
+  var rig = Rig.with_unequal_sweeps(200, no_reference_machine)
   for _ in 0..2 {
     rig.run(rows: 1)
     rig.mirror.faces[4].reflectivity -= 0.006
@@ -803,7 +817,7 @@ fn Rig.ripple(self) -> F64 {
 }
 
 test "a face that dims during a pause leaves no stripe on the next plate" {
-  var rig = Rig.plain(200)
+  var rig = Rig.with_unequal_sweeps(200, no_reference_machine)
   rig.run()
   rig.pause(1000 * 6)
   rig.mirror.faces[4].reflectivity = 0.846
@@ -814,7 +828,7 @@ test "a face that dims during a pause leaves no stripe on the next plate" {
 }
 
 test "a plate starts at once if the table was measured again after the last" {
-  var rig = Rig.plain(200)
+  var rig = Rig.with_unequal_sweeps(200, no_reference_machine)
   rig.run()
   rig.turn(30)
   rig.begin_again()
@@ -823,7 +837,7 @@ test "a plate starts at once if the table was measured again after the last" {
 }
 
 test "after a short pause, a plate starts as soon as the faces are recognized" {
-  var rig = Rig.plain(6)
+  var rig = Rig.with_unequal_sweeps(6, no_reference_machine)
   rig.run()
   rig.pause(6)
   rig.begin_again()
@@ -833,7 +847,7 @@ test "after a short pause, a plate starts as soon as the faces are recognized" {
 }
 
 test "a plate waits for as long as missed pulses keep the table from being measured" {
-  var rig = Rig.plain(200)
+  var rig = Rig.with_unequal_sweeps(200, no_reference_machine)
   rig.run()
   rig.begin_again()
   for _ in 0..20 {
@@ -850,11 +864,11 @@ test "a plate waits for as long as missed pulses keep the table from being measu
 }
 
 test "a table isn't taken to be young because the counter was set back" {
-  var rig = Rig.plain(6)
+  var rig = Rig.with_unequal_sweeps(6, no_reference_machine)
   rig.run()
   rig.begin_again()
   _ = rig.driver.on_timer(1 << 62)
-  rig.mirror = Mirror(readme_machine, rig.mirror.faces)
+  rig.mirror = Mirror(no_reference_machine, rig.mirror.faces)
   rig.mirror.faces[4].reflectivity = 0.846
   rig.run()
   rig.expect_good(most_ripple: 0.0001)
@@ -885,7 +899,7 @@ fn Rig.write_while_fading(edit self, height: Int) {
 }
 
 fn expect_no_old_stripe(delays: [Delay]) {
-  var rig = Rig.plain(1, small)
+  var rig = Rig.with_unequal_sweeps(1, small)
   rig.run()
   rig.driver.end_plate()
   rig.traces.clear()
@@ -918,18 +932,16 @@ test "a face that fades past its tolerance while a plate waits for a table doesn
   ])
 }
 
-const holding_machine = Config { ..readme_machine, reference_level: 17_000 }
-
-// A mirror with no noise, whose faces all give the level 17,000. Their sweeps are equally long, and
-// start at different times.
-fn Rig.even(height: Size, machine: Config = holding_machine) -> Rig {
-  var rig = Rig.plain(height, machine)
+// As `with_unequal_sweeps`, but the sweeps are equally long, so a face's power only depends on its
+// level.
+fn Rig.with_equal_sweeps(height: Size, machine: Config = readme_machine) -> Rig {
+  var rig = Rig.with_unequal_sweeps(height, machine)
   for edit face in rig.mirror.faces { face.stretch = 0.0 }
   rig
 }
 
 // Its range leaves room for a plate to start on these levels.
-const wide_machine = Config { ..holding_machine, min_level: 14_000, max_level: 20_000 }
+const wide_machine = Config { ..readme_machine, min_level: 14_000, max_level: 20_000 }
 
 const six_levels = [17_000, 16_000, 15_000, 18_000, 19_000, 17_000]
 const six_powers = [30_000, 31_875, 34_000, 28_333, 26_842, 30_000]
@@ -943,7 +955,7 @@ fn Rig.expect_powers(self, powers: [Int]) {
 }
 
 test "each face gets the power for its own level, against the reference" {
-  var rig = Rig.even(12, wide_machine)
+  var rig = Rig.with_equal_sweeps(12, wide_machine)
   for face, level in six_levels { rig.set_level(face, level) }
   rig.run()
   rig.expect_good(most_ripple: 0.0001)
@@ -951,7 +963,7 @@ test "each face gets the power for its own level, against the reference" {
 }
 
 test "a longer sweep gets less power, and a change of speed isn't made up" {
-  var rig = Rig.even(12)
+  var rig = Rig.with_equal_sweeps(12)
   rig.mirror.faces[1].stretch = 700.0
   rig.mirror.faces[4].stretch = -700.0
   rig.mirror.speed = each(1.0, 0.9995, 1.0005)
@@ -962,7 +974,7 @@ test "a longer sweep gets less power, and a change of speed isn't made up" {
 }
 
 test "a face's level is the mean of its two sensors' levels" {
-  var rig = Rig.even(600)
+  var rig = Rig.with_equal_sweeps(600)
   rig.sensor_bias = [-1000, 1000]
   rig.run()
   rig.expect_good()
@@ -970,8 +982,8 @@ test "a face's level is the mean of its two sensors' levels" {
 }
 
 test "light that's lost between plates is made up, if there's a reference level" {
-  (machine, power, share) = each((holding_machine, 33_333, 1.0), (readme_machine, 30_000, 0.9))
-  var rig = Rig.even(12, machine)
+  (machine, power, share) = each((readme_machine, 33_333, 1.0), (no_reference_machine, 30_000, 0.9))
+  var rig = Rig.with_equal_sweeps(12, machine)
   rig.run()
   rig.expect_good()
   energy = rig.traces[0].energy
@@ -986,7 +998,7 @@ test "light that's lost between plates is made up, if there's a reference level"
   for trace in rig.traces { expect (trace.energy / energy - share).abs() < 0.0001 }
 }
 
-const weak_machine = Config { ..holding_machine, max_power: 31_000 }
+const weak_machine = Config { ..readme_machine, max_power: 31_000 }
 
 test "a new table has to leave a hundredth of the power in hand" {
   (machine, level, is_used) = each(
@@ -997,13 +1009,13 @@ test "a new table has to leave a hundredth of the power in hand" {
     (Config { ..weak_machine, power: 31_000, reference_level: none }, 17_000, true),
   )
 
-  var rig = Rig.even(12, machine)
+  var rig = Rig.with_equal_sweeps(12, machine)
   rig.set_level(each(0, 5), level)
   if is_used {
     rig.run()
     rig.expect_good()
   } else {
-    rig.expect_refusal(:face_too_dim)
+    rig.expect_kept_waiting(:face_too_dim)
   }
 }
 
@@ -1039,18 +1051,18 @@ fn Rig.expect_loss(self, loss: Loss) {
   expect @driver.status() is :spoiled(spoiled) and spoiled.cause == :lock_lost(loss)
 }
 
-// Its sensors have noise, and row 0 has been exposed. The rows are narrow, since there are many.
-fn Rig.noisy(height: Size, machine: Config = holding_machine) -> Rig {
-  var rig = Rig.even(height, Config { ..machine, width: 64 })
+// As `with_equal_sweeps`, but the sensors have noise. The rows are narrow, since there are many.
+fn Rig.with_sensor_noise(height: Size, machine: Config = readme_machine) -> Rig {
+  var rig = Rig.with_equal_sweeps(height, Config { ..machine, width: 64 })
   rig.mirror.jitter = 1.5
   rig.mirror.level_noise = 30.0
-  rig.run(rows: 1)
   rig
 }
 
 test "a laser and a face that fade through a whole plate are made up, given a reference level" {
-  machine = each(holding_machine, readme_machine)
-  var rig = Rig.noisy(48_000, machine)
+  machine = each(readme_machine, no_reference_machine)
+  var rig = Rig.with_sensor_noise(48_000, machine)
+  rig.run(rows: 1)
   rig.run_drifting([5.0, 5.0, 8.0, 5.0, 5.0, 5.0].map(percent => -170.0 * percent / 8000.0))
   if machine.reference_level is none {
     rig.expect_loss(:level_changed)
@@ -1060,13 +1072,15 @@ test "a laser and a face that fade through a whole plate are made up, given a re
 }
 
 test "a drift of two levels a turn is made up, in either direction" {
-  var rig = Rig.noisy(3000)
+  var rig = Rig.with_sensor_noise(3000)
+  rig.run(rows: 1)
   rig.run_drifting([each(-2.0, 2.0); 6])
   rig.expect_held(0.003)
 }
 
 test "a drift that outruns the following spoils the plate" {
-  var rig = Rig.noisy(600)
+  var rig = Rig.with_sensor_noise(600)
+  rig.run(rows: 1)
   (rate, is_followed) = each((14.0, true), (25.0, false))
   rig.run_drifting([each(-rate, rate); 6])
   if is_followed { rig.expect_held(0.01) } else { rig.expect_loss(:level_changed) }
@@ -1075,7 +1089,11 @@ test "a drift that outruns the following spoils the plate" {
 test "a small jump is made up gently, by that face alone" {
   (level_tolerance, height, level, power) =
     each((200, 900, 16_850, 30_267), (200, 900, 16_800, 30_357), (2000, 3000, 15_300, 33_333))
-  var rig = Rig.even(height, Config { ..holding_machine, level_tolerance: u16(level_tolerance) })
+  var rig = Rig.with_equal_sweeps(height, Config {
+    ..readme_machine,
+    level_tolerance: u16(level_tolerance),
+  })
+
   rig.run(rows: 1)
   face = each(0, 1)
   rig.set_level(face, level)
@@ -1087,7 +1105,7 @@ test "a small jump is made up gently, by that face alone" {
 }
 
 test "a jump beyond the tolerance still spoils the plate" {
-  var rig = Rig.even(900)
+  var rig = Rig.with_equal_sweeps(900)
   rig.run(rows: 1)
   rig.set_level(each(0, 1), each(16_799, 17_201))
   rig.run()
@@ -1095,7 +1113,7 @@ test "a jump beyond the tolerance still spoils the plate" {
 }
 
 test "missed and stray pulses move no power" {
-  var rig = Rig.even(600, wide_machine)
+  var rig = Rig.with_equal_sweeps(600, wide_machine)
   for face, level in six_levels { rig.set_level(face, level) }
   rig.run(rows: 100)
   rig.step([Sensor.start])
@@ -1127,7 +1145,7 @@ fn Rig.fade_face_from(edit self, first: Int) -> Int {
 }
 
 test "a face that runs out of power spoils the plate, and the next waits for more light" {
-  var rig = Rig.even(6000, weak_machine)
+  var rig = Rig.with_equal_sweeps(6000, weak_machine)
   expect 16_400 <= rig.fade_face_from(17_000) <= 16_452
   rig.expect_order()
   expect rig.driver.correction(0) is none
@@ -1135,21 +1153,21 @@ test "a face that runs out of power spoils the plate, and the next waits for mor
   rig.traces.clear()
   rig.rows.truncate(12)
   rig.driver.begin_plate(12)
-  rig.expect_refusal(:face_too_dim)
+  rig.expect_kept_waiting(:face_too_dim)
   rig.set_level(2, 17_000)
   rig.run()
   rig.expect_good()
 }
 
 test "a face that's followed out of the range spoils the plate at its first such pulse" {
-  var rig = Rig.even(900)
+  var rig = Rig.with_equal_sweeps(900)
   expect rig.fade_face_from(15_100) == 14_999
   rig.expect_loss(:level_out_of_range)
   expect rig.traces.last()?.face == 1
 }
 
 test "following the light doesn't make a table younger" {
-  var rig = Rig.even(200)
+  var rig = Rig.with_equal_sweeps(200)
   rig.run()
   rig.expect_good()
   rig.begin_again()
@@ -1163,7 +1181,8 @@ test "following the light doesn't make a table younger" {
 }
 
 test "a plate that's waiting isn't spoiled by running out of power" {
-  var rig = Rig.even(12, Config { ..weak_machine, level_tolerance: 2000, min_level: 14_000 })
+  var rig =
+    Rig.with_equal_sweeps(12, Config { ..weak_machine, level_tolerance: 2000, min_level: 14_000 })
   rig.run()
   rig.driver.end_plate()
   rig.traces.clear()
@@ -1179,14 +1198,15 @@ test "a plate that's waiting isn't spoiled by running out of power" {
   }
 
   expect rig.driver.lock() == :seeking_speed and rig.driver.correction(0) is none
-  rig.expect_refusal(:face_too_dim)
+  rig.expect_kept_waiting(:face_too_dim)
   rig.set_level(2, 17_000)
   rig.run()
   rig.expect_good()
 }
 
 test "the least powers move by a thousandth at most, rounded up" {
-  var rig = Rig.even(600, Config { ..small, power: each(0, 1, 3), reference_level: 8400 })
+  var rig =
+    Rig.with_equal_sweeps(600, Config { ..small, power: each(0, 1, 3), reference_level: 8400 })
   rig.run(rows: 1)
   rig.run_drifting([-5.0; 6])
   expect rig.driver.status() == :good
@@ -1212,8 +1232,9 @@ test "however the light drifts, a line's energy is within the tolerance, or the 
   upsets: Upsets,
   is_weak: Bool,
 ) {
-  machine = Config { ..if is_weak { weak_machine } else { holding_machine }, width: 64 }
-  var rig = Rig.plain(1 + upsets.sum(((_, sweeps)) => 1 + Int(sweeps)), machine), rates = [0.0; 6]
+  machine = Config { ..if is_weak { weak_machine } else { readme_machine }, width: 64 }
+  var rig = Rig.with_unequal_sweeps(1 + upsets.sum(((_, sweeps)) => 1 + Int(sweeps)), machine)
+  var rates = [0.0; 6]
   rig.run(rows: 1)
   for (upset, sweeps) in upsets {
     match upset {
@@ -1285,7 +1306,7 @@ fn Rig.expect_written(edit self, powers: [Int]) {
 }
 
 test "each line gets the plate's percent of its face's power, and the corrections don't change" {
-  var rig = Rig.even(60, wide_machine)
+  var rig = Rig.with_equal_sweeps(60, wide_machine)
   for face, level in six_levels { rig.set_level(face, level) }
   rig.begin_at(110)
   rig.run(rows: 30)
@@ -1297,7 +1318,7 @@ test "each line gets the plate's percent of its face's power, and the correction
 }
 
 test "one driver writes the same rows at four exposures, and never waits for the lock again" {
-  var rig = Rig.even(12)
+  var rig = Rig.with_equal_sweeps(12)
   rig.discard()
   rig.turn(12)
   plates: List<(Int?, Int)> = [(80, 24_000), (90, 27_000), (120, 36_000), (none, 30_000)]
@@ -1319,7 +1340,7 @@ test "one driver writes the same rows at four exposures, and never waits for the
 }
 
 test "an exposure can be chosen without a reference level" {
-  var rig = Rig.even(60, readme_machine)
+  var rig = Rig.with_equal_sweeps(60, no_reference_machine)
   for face in 0..6 { rig.set_level(face, [16_000, 18_000][face % 2]) }
   rig.begin_at(80)
   rig.expect_written([25_500, 22_667, 25_500, 22_667, 25_500, 22_667])
@@ -1328,7 +1349,8 @@ test "an exposure can be chosen without a reference level" {
 }
 
 test "the chosen exposure is held as the light drifts" {
-  var rig = Rig.noisy(3000)
+  var rig = Rig.with_sensor_noise(3000)
+  rig.run(rows: 1)
   rig.begin_at(90)
   rig.run(rows: 1)
   rig.run_drifting([-2.0; 6])
@@ -1338,7 +1360,7 @@ test "the chosen exposure is held as the light drifts" {
 }
 
 test "a line whose start pulse is missed has the plate's exposure too" {
-  var rig = Rig.even(60)
+  var rig = Rig.with_equal_sweeps(60)
   rig.begin_at(120)
   rig.run(rows: 20)
   rig.step([Sensor.start])
@@ -1346,7 +1368,7 @@ test "a line whose start pulse is missed has the plate's exposure too" {
 }
 
 test "an exposure doesn't outlast a plate that's spoiled, or ended before any line" {
-  var rig = Rig.even(60)
+  var rig = Rig.with_equal_sweeps(60)
   rig.begin_at(70)
   rig.run(rows: 9)
   for _ in 0..2 { rig.play(rig.mirror.next_sweep()) }
@@ -1359,7 +1381,7 @@ test "an exposure doesn't outlast a plate that's spoiled, or ended before any li
 }
 
 test "an exposure may be from 50 to 150" {
-  var rig = Rig.even(12, Config { ..holding_machine, power: 20_000 })
+  var rig = Rig.with_equal_sweeps(12, Config { ..readme_machine, power: 20_000 })
   for (exposure, power) in [(50, 10_000), (150, 30_000)] {
     rig.begin_at(exposure)
     rig.expect_written([power; 6])
@@ -1373,7 +1395,7 @@ test "an exposure may be from 50 to 150" {
 }
 
 test "a refused plate doesn't change the exposure of the one that's being written" {
-  var rig = Rig.even(60)
+  var rig = Rig.with_equal_sweeps(60)
   rig.begin_at(120)
   rig.run(rows: 10)
   expect rig.driver.begin_plate(60, exposure: each(80, 49)) fails :plate_not_ended
@@ -1381,11 +1403,12 @@ test "a refused plate doesn't change the exposure of the one that's being writte
 }
 
 test "a plate waits while one face lacks the power for its exposure, and the next isn't held up" {
-  var rig = Rig.even(12, each(wide_machine, Config { ..wide_machine, reference_level: none }))
+  var rig =
+    Rig.with_equal_sweeps(12, each(wide_machine, Config { ..wide_machine, reference_level: none }))
   for face, level in six_levels { rig.set_level(face, level) }
   if each(false, true) { rig.run() }
   rig.begin_at(118)
-  rig.expect_refusal(:face_too_dim)
+  rig.expect_kept_waiting(:face_too_dim)
   rig.step([Sensor.start])
   expect rig.driver.end_plate() fails Spoiled { row: 0, cause: :stopped }
   expect rig.driver.lock() == :locked
@@ -1397,29 +1420,29 @@ test "a plate waits while one face lacks the power for its exposure, and the nex
 
 test "an exposure may take all of the laser's power, and no more" {
   (max_power, is_written) = each((36_000, true), (35_999, false))
-  machine = Config { ..each(holding_machine, readme_machine), max_power: u16(max_power) }
-  var rig = Rig.even(12, machine)
+  machine = Config { ..each(readme_machine, no_reference_machine), max_power: u16(max_power) }
+  var rig = Rig.with_equal_sweeps(12, machine)
   rig.begin_at(120)
-  if is_written { rig.expect_written([36_000; 6]) } else { rig.expect_refusal(:face_too_dim) }
+  if is_written { rig.expect_written([36_000; 6]) } else { rig.expect_kept_waiting(:face_too_dim) }
 }
 
 test "a plate that waits for power is written once there's more light" {
-  var rig = Rig.even(12)
+  var rig = Rig.with_equal_sweeps(12)
   rig.begin_at(140)
-  rig.expect_refusal(:face_too_dim)
+  rig.expect_kept_waiting(:face_too_dim)
   rig.set_levels(18_000)
   rig.expect_written([39_667; 6])
 }
 
 test "a low exposure doesn't let a face be used that's too dim" {
-  var rig = Rig.even(12, weak_machine)
+  var rig = Rig.with_equal_sweeps(12, weak_machine)
   rig.set_level(2, 16_000)
   rig.begin_at(50)
-  rig.expect_refusal(:face_too_dim)
+  rig.expect_kept_waiting(:face_too_dim)
 }
 
 test "a face that runs out of power for the exposure spoils that plate, and not the next" {
-  var rig = Rig.even(6000, Config { ..holding_machine, width: 64 })
+  var rig = Rig.with_equal_sweeps(6000, Config { ..readme_machine, width: 64 })
   rig.begin_at(130)
 
   // At 16,575, the face needs 40,000. The followed level is about eight turns behind.
@@ -1436,7 +1459,7 @@ test "a face that runs out of power for the exposure spoils that plate, and not 
 // Scaling a rounded power by 150 percent would make its step from 600 to 601 one from 900 to 902.
 test "at any exposure, a power moves by a thousandth at most, rounded up" {
   machine = Config { ..small, power: each(1, 3, 590, 1980), reference_level: 17_000 }
-  var rig = Rig.even(300, machine)
+  var rig = Rig.with_equal_sweeps(300, machine)
   rig.begin_at(each(50, 77, 101, 133, 150))
   rig.run(rows: 1)
   rig.run_drifting([each(-15.0, 15.0); 6])
@@ -1462,7 +1485,7 @@ fn covered(trace: Trace, first: Int) -> F64 {
 }
 
 const slow_counter_machine = Config {
-  ..holding_machine,
+  ..readme_machine,
   turn_ticks: 750_000,
   turn_tolerance: 750,
   sweep_ticks: 87_500,
@@ -1473,13 +1496,13 @@ test "a tint's lines cover the same share of each inch, to within half a point" 
   (machine, pattern) = each<(Config, List<u8>)>(
     (slow_counter_machine, [0xaa]),
     (slow_counter_machine, [0x03, 0x80]),
-    (Config { ..holding_machine, sweep_ticks: 717_500 }, [0xaa]),
-    (Config { ..holding_machine, sweep_ticks: 717_500 }, [0x03, 0x80]),
-    (Config { ..holding_machine, sweep_ticks: 708_750 }, [0xaa]),
-    (Config { ..holding_machine, sweep_ticks: 708_750 }, [0xcc]),
-    (Config { ..holding_machine, sweep_ticks: 708_750 }, [0x03, 0x80]),
-    (holding_machine, [0xaa]),
-    (holding_machine, [0x03, 0x80]),
+    (Config { ..readme_machine, sweep_ticks: 717_500 }, [0xaa]),
+    (Config { ..readme_machine, sweep_ticks: 717_500 }, [0x03, 0x80]),
+    (Config { ..readme_machine, sweep_ticks: 708_750 }, [0xaa]),
+    (Config { ..readme_machine, sweep_ticks: 708_750 }, [0xcc]),
+    (Config { ..readme_machine, sweep_ticks: 708_750 }, [0x03, 0x80]),
+    (readme_machine, [0xaa]),
+    (readme_machine, [0x03, 0x80]),
   )
 
   rig = tint_plate(machine, [2, -2, 2, -2, 2, -2], pattern)
@@ -1522,8 +1545,9 @@ test "on any machine, a line exposes any inch for as long as its row says, to wi
   }
 }
 
-// The mirror of README's example. The rows are narrow, since there are many.
-fn Rig.realistic(seed: Int, height: Size, machine: Config = holding_machine) -> Rig {
+// The mirror of README's example, which is still spinning up. Its faces differ in timing and light,
+// its motor wanders and its sensors have noise. The rows are narrow, since there are many.
+fn Rig.with_every_flaw(seed: Int, height: Size, machine: Config = readme_machine) -> Rig {
   Rig(Mirror.realistic(Config { ..machine, width: 64 }, seed), height)
 }
 
@@ -1551,7 +1575,7 @@ fn Rig.set_room(edit self, end: End, room: F64) {
 
 test "a plate that waits for the laser to warm up, or to settle, is good" {
   (end, per_turn) = each((End.low, 0.1), (End.low, 0.02), (End.high, -0.1))
-  var rig = Rig.realistic(each(1..=10), 3000)
+  var rig = Rig.with_every_flaw(each(1..=10), 3000)
   rig.set_room(end, -100.0)
   rig.run_drifting([per_turn; 6])
   rig.expect_held(0.002)
@@ -1575,11 +1599,11 @@ test "however light creeps into range, a plate starts by the tolerance inside it
   was_locked: Bool,
 ) {
   machine = Config {
-    ..if has_reference { holding_machine } else { readme_machine },
+    ..if has_reference { readme_machine } else { no_reference_machine },
     level_tolerance,
   }
 
-  var rig = Rig.realistic(seed, 600, machine)
+  var rig = Rig.with_every_flaw(seed, 600, machine)
   rig.set_room(end, 700.0)
   if was_locked {
     // The light strays to the limit between plates, too slowly to lose the lock on the way.
@@ -1601,7 +1625,7 @@ test "however light creeps into range, a plate starts by the tolerance inside it
 // Each of these is farther from the limit than the noise reaches.
 test "in steady light near a limit, a plate is good, or else waits and is told why" {
   (end, room) = (each(End.all), each(35.0, 60.0, 100.0, 130.0, 200.0))
-  var rig = Rig.realistic(each(1..=3), 300, each(holding_machine, readme_machine))
+  var rig = Rig.with_every_flaw(each(1..=3), 300, each(readme_machine, no_reference_machine))
   rig.set_room(end, room)
   rig.turn(60)
   if rig.traces.is_empty() {
@@ -1613,7 +1637,7 @@ test "in steady light near a limit, a plate is good, or else waits and is told w
 }
 
 test "a stray or missed pulse takes no room from a plate that's about to start" {
-  var rig = Rig.plain(12)
+  var rig = Rig.with_unequal_sweeps(12, no_reference_machine)
   rig.run()
   if each(true, false) {
     rig.step([Sensor.end])
@@ -1644,7 +1668,7 @@ fn Rig.step_creeping(edit self, part: F64) {
 }
 
 test "a plate that waits for a slow motor is good" {
-  var rig = Rig.realistic(each(1..=10), 3000)
+  var rig = Rig.with_every_flaw(each(1..=10), 3000)
   rig.mirror.speed = each(0.99, 1.01)
   while rig.is_busy() { rig.step_creeping(1e-4) }
   rig.expect_held(0.002)
@@ -1662,7 +1686,7 @@ fn Rig.sweeps_to_start(edit self) -> Int {
 }
 
 test "a plate starts with the room that's promised, and may then use all of it" {
-  var rig = Rig.even(600, Config { ..holding_machine, width: 64 })
+  var rig = Rig.with_equal_sweeps(600, Config { ..readme_machine, width: 64 })
   for face in 0..6 { rig.set_level(face, [15_200, 18_800][face % 2]) }
   rig.set_lag(4400.0)
   expect rig.sweeps_to_start() <= 30 * 6
@@ -1685,7 +1709,7 @@ type SweepCount = Int where 2000 <= it <= 10_000
 
 // README's machine, with this many faces that each take as long as one of its own.
 fn machine_with(faces: Int, turn_tolerance: Int) -> Config {
-  Config { ..holding_machine, faces, turn_ticks: faces * 1_000_000, turn_tolerance }
+  Config { ..readme_machine, faces, turn_ticks: faces * 1_000_000, turn_tolerance }
 }
 
 // The motor wanders by a sixteenth of the tolerance, and takes `creep` sweeps to move by all of it.
@@ -1697,7 +1721,7 @@ test "however speed creeps into range, a plate starts by three quarters of it, a
   creep: SweepCount,
   was_locked: Bool,
 ) {
-  var rig = Rig.realistic(seed, 600, machine_with(faces, faces * ticks))
+  var rig = Rig.with_every_flaw(seed, 600, machine_with(faces, faces * ticks))
   rig.mirror.wander = F64(ticks) / 16e6
   tolerance = F64(faces * ticks) * if is_slow { 1.0 } else { -1.0 }
   if was_locked {
@@ -1724,7 +1748,7 @@ test "however speed creeps into range, a plate starts by three quarters of it, a
 
 test "at a steady speed near its limit, a plate is good, or else waits and is told why" {
   (turn_tolerance, share) = (each(61, 600, 6000), each(0.749, 0.85, 0.95))
-  var rig = Rig.realistic(each(1..=3), 300, machine_with(6, turn_tolerance))
+  var rig = Rig.with_every_flaw(each(1..=3), 300, machine_with(6, turn_tolerance))
   (rig.mirror.wander, rig.mirror.jitter) = (0.0, each(0.0, 1.5))
   rig.set_lag(F64(turn_tolerance) * share * each(-1.0, 1.0))
   rig.turn(30)
@@ -1755,7 +1779,7 @@ fn Rig.lock_without_wander(edit self) {
 
 test "with a motor that wanders, the plate after a long one starts within eleven turns" {
   (faces, wander, height) = each((16, 0.0003, 48_000), (8, 0.0004, 3000))
-  var rig = Rig.realistic(1, height, machine_with(faces, faces * 1000))
+  var rig = Rig.with_every_flaw(1, height, machine_with(faces, faces * 1000))
   rig.lock_without_wander()
   rig.mirror.wander = wander
   rig.begin_at(100)
@@ -1774,7 +1798,7 @@ test "however the speed moves under a locked driver, the next plate starts withi
   pulls: Pulls,
   height: u8,
 ) {
-  var rig = Rig.realistic(seed, 1 + Int(height), machine_with(faces, faces * 1000))
+  var rig = Rig.with_every_flaw(seed, 1 + Int(height), machine_with(faces, faces * 1000))
   rig.lock_without_wander()
   rig.begin_at(100)
 
@@ -1810,7 +1834,7 @@ test "after faces have moved a little during a pause, a used driver starts as a 
     (36, 0.0, [8, 1, -7, -8, -1, 7], [0, 10, 10, 0, -10, -10]),
   )
 
-  var rig = Rig.realistic(each(1..=6), 600, machine_with(6, turn_tolerance))
+  var rig = Rig.with_every_flaw(each(1..=6), 600, machine_with(6, turn_tolerance))
   rig.mirror.wander = 0.0
   rig.set_lag(lag)
   rig.run()
@@ -1827,7 +1851,7 @@ test "after faces have moved a little during a pause, a used driver starts as a 
 }
 
 test "after the counter is set back between plates, a used driver starts as a new one does" {
-  var rig = Rig.realistic(1, 3000)
+  var rig = Rig.with_every_flaw(1, 3000)
   rig.run()
   rig.driver.end_plate()
   rig.mirror = Mirror(rig.mirror.config, rig.mirror.faces)
@@ -1876,14 +1900,19 @@ fn Rig.live_through(edit self, episode: Episode) {
   }
 }
 
+// From the least that's accepted to README's.
+const turn_tolerances = [36, 40, 48, 60, 100, 6000]
+
+type TolerancePick = Int where 0 <= it < turn_tolerances.size
+
 // There's no noise, so a new driver's wait isn't a matter of luck, even with the least tolerance.
 test "whatever a driver has been through, it starts a plate where a new one does" (
-  tolerance: FacePick,
+  tolerance: TolerancePick,
   lag: Lag,
   episodes: Episodes,
 ) {
-  turn_tolerance = [36, 40, 48, 60, 100, 6000][tolerance]
-  var rig = Rig.plain(200, Config { ..machine_with(6, turn_tolerance), width: 64 })
+  turn_tolerance = turn_tolerances[tolerance]
+  var rig = Rig.with_unequal_sweeps(200, Config { ..machine_with(6, turn_tolerance), width: 64 })
   rig.live_through(:speed_changes(lag))
   rig.run()
   rig.discard()
