@@ -24,6 +24,21 @@ fn Rig.new(take mirror: Mirror, height: Size) -> Rig {
   Rig { mirror, driver, rows }
 }
 
+// Begins another plate with the same rows.
+fn Rig.begin_plate(edit self, exposure: Int = 100) { @driver.begin_plate(@rows.size, exposure) }
+
+// This fails unless the plate is good.
+fn Rig.end_good_plate(edit self) {
+  @driver.end_plate()
+  @traces.clear()
+}
+
+// Ends the plate, whatever its verdict.
+fn Rig.discard_plate(edit self) {
+  @driver.end_plate() catch _ {}
+  @traces.clear()
+}
+
 fn Rig.feed(edit self) {
   while @driver.wanted_row() is some(row) { @driver.load_row(@rows[row]) }
 }
@@ -44,6 +59,17 @@ fn Rig.next_sweep(edit self) -> Sweep {
 fn Rig.step(edit self, missed: [Sensor] = []) {
   var sweep = @next_sweep()
   sweep.pulses.retain(pulse => not missed.has(pulse.sensor))
+  @play(sweep)
+}
+
+// Adds a stray pulse between the sweep's two, this many ticks after the first.
+fn add_stray(edit sweep: Sweep, sensor: Sensor, level: u16, delay: Int = 350_000) {
+  sweep.pulses.insert(1, Pulse { sensor, time: sweep.pulses[0].time + delay, level })
+}
+
+fn Rig.step_with_stray(edit self, sensor: Sensor, level: u16, delay: Int = 350_000) {
+  var sweep = @next_sweep()
+  add_stray(edit sweep, sensor, level, delay)
   @play(sweep)
 }
 
@@ -165,7 +191,7 @@ test "the longest turn works at both ends of its range, with one face or a thous
   rig.run()
   if has_room { return rig.expect_good() }
   expect rig.traces.is_empty() and rig.driver.lock() == :seeking_speed
-  rig.discard()
+  rig.discard_plate()
   expect rig.driver.lock() == :locked
 }
 
@@ -254,7 +280,8 @@ test "nothing is exposed while a sensor is dead, and plates are written once it'
   rig.run()
   dead = each(Sensor.all)
   for _ in 0..7 + each(0..6) { rig.step([dead]) }
-  rig.begin_again()
+  rig.end_good_plate()
+  rig.begin_plate()
   for _ in 0..200 { rig.step([dead]) }
   expect rig.traces.is_empty() and rig.driver.lock() == :seeking_speed
 
@@ -336,18 +363,12 @@ test "a flaw that comes and goes with one missed pulse is hidden, and harms one 
   expect rig.traces.count(trace => dots_of(trace) != rig.wanted_dots(trace.line.row)) == 1
 }
 
-// Ends a good plate, and begins another with the same rows.
-fn Rig.begin_again(edit self) {
-  @driver.end_plate()
-  @driver.begin_plate(@rows.size)
-  @traces.clear()
-}
-
 test "a second plate waits for the lock after a pause, whichever call ends the pause" {
   var rig = Rig(Mirror.realistic(small, 7), 8)
   rig.run()
   for _ in 0..each(1, 2, 6, 5000) { _ = rig.mirror.next_sweep() }
-  rig.begin_again()
+  rig.end_good_plate()
+  rig.begin_plate()
   rig.feed()
   sweep = rig.mirror.next_sweep()
   match each(0..3) {
@@ -366,7 +387,8 @@ test "a second plate starts at once if the pulses never stopped" {
   var rig = Rig(Mirror.realistic(small, 7), 8)
   rig.run()
   for _ in 0..each(0, 1, 200) { rig.step() }
-  rig.begin_again()
+  rig.end_good_plate()
+  rig.begin_plate()
   rig.step()
   expect rig.traces.size == 1
   rig.run()
@@ -381,7 +403,8 @@ test "a face that dims a little is measured again between plates, and not during
   rig.run()
   expect rig.driver.status() == :good and rig.driver.correction(4) == before
   for _ in 0..130 { rig.step() }
-  rig.begin_again()
+  rig.end_good_plate()
+  rig.begin_plate()
   rig.run()
   rig.expect_good(most_ripple: 0.0001)
 }
@@ -392,7 +415,8 @@ test "without a reference level, light that all the faces lose between plates is
   rig.run()
   energy = rig.traces[0].energy
   for edit face in rig.mirror.faces { face.reflectivity /= 2.0 }
-  rig.begin_again()
+  rig.end_good_plate()
+  rig.begin_plate()
   rig.run()
   rig.expect_good()
   expect (rig.traces[0].energy / energy - 0.5).abs() < 0.001
@@ -573,7 +597,8 @@ test "a plate waits while the laser has faded, and has its full energy once that
   rig.expect_good()
   energy = rig.traces[0].energy
   rig.set_levels(8500)
-  rig.begin_again()
+  rig.end_good_plate()
+  rig.begin_plate()
   rig.turn(30)
   rig.expect_blank()
   expect rig.driver.lock() == :light_too_low
@@ -588,11 +613,11 @@ test "the range of levels includes both of its ends, though a plate waits for ro
   rig.set_level(1, 15_000)
   rig.set_level(4, 19_000)
   rig.expect_kept_waiting(:light_too_high)
-  rig.discard()
+  rig.discard_plate()
   expect rig.driver.lock() == :locked
 
   // The plate starts on the table that was measured at the ends, and is written there.
-  rig.begin_at(100)
+  rig.begin_plate()
   rig.set_level(1, 15_100)
   rig.set_level(4, 18_900)
   rig.run(rows: 1)
@@ -670,10 +695,7 @@ test "the light isn't judged at a wrong speed" {
 test "a stray pulse isn't reported as bad light" {
   var rig = Rig.with_unequal_sweeps(12, no_reference_machine)
   for _ in 0..each(0, 5, 30) { rig.step() }
-  var sweep = rig.mirror.next_sweep()
-  time = sweep.pulses[0].time + each(1, 350_000)
-  sweep.pulses.insert(1, Pulse { sensor: each(Sensor.all), time, level: each(0, 65_535) })
-  rig.play(sweep)
+  rig.step_with_stray(each(Sensor.all), level: each(0, 65_535), delay: each(1, 350_000))
   for _ in 0..16 * 6 {
     expect rig.driver.lock() is :seeking_speed | :seeking_faces | :locked
     rig.step()
@@ -726,11 +748,7 @@ test "a face that leaves the range spoils the plate" {
 test "a stray pulse is ignored, whatever its level" {
   var rig = Rig.with_unequal_sweeps(60, no_reference_machine)
   rig.run(rows: 10)
-  rig.feed()
-  var sweep = rig.mirror.next_sweep()
-  time = sweep.pulses[0].time + each(1, 350_000)
-  sweep.pulses.insert(1, Pulse { sensor: each(Sensor.all), time, level: each(0, 65_535) })
-  rig.play(sweep)
+  rig.step_with_stray(each(Sensor.all), level: each(0, 65_535), delay: each(1, 350_000))
   rig.run()
   rig.expect_good()
 }
@@ -753,9 +771,8 @@ test "whenever the light changes, no row is exposed by light that's out of range
       :one_face(face, pick) => rig.set_level(face % 6, odd_levels[pick])
       :pause(length) => if rig.driver.status() is not :writing { rig.pause(length) }
       :next_plate => if not rig.is_busy() {
-        rig.driver.end_plate() catch _ {}
-        rig.driver.begin_plate(12)
-        rig.traces.clear()
+        rig.discard_plate()
+        rig.begin_plate()
       }
     }
 
@@ -795,7 +812,8 @@ test "small changes don't add up over plates that have no time between them" {
     rig.mirror.faces[4].reflectivity -= 0.006
     rig.run()
     rig.expect_good(most_ripple: 0.008)
-    rig.begin_again()
+    rig.end_good_plate()
+    rig.begin_plate()
     for _ in 0..11 * 6 {
       if rig.traces.is_empty() { rig.step() }
       expect rig.driver.lock() == :locked
@@ -821,7 +839,8 @@ test "a face that dims during a pause leaves no stripe on the next plate" {
   rig.run()
   rig.pause(1000 * 6)
   rig.mirror.faces[4].reflectivity = 0.846
-  rig.begin_again()
+  rig.end_good_plate()
+  rig.begin_plate()
   rig.run()
   expect rig.ripple() < 0.0001
   rig.expect_good()
@@ -831,7 +850,8 @@ test "a plate starts at once if the table was measured again after the last" {
   var rig = Rig.with_unequal_sweeps(200, no_reference_machine)
   rig.run()
   rig.turn(30)
-  rig.begin_again()
+  rig.end_good_plate()
+  rig.begin_plate()
   rig.step()
   expect rig.traces.size == 1
 }
@@ -840,7 +860,8 @@ test "after a short pause, a plate starts as soon as the faces are recognized" {
   var rig = Rig.with_unequal_sweeps(6, no_reference_machine)
   rig.run()
   rig.pause(6)
-  rig.begin_again()
+  rig.end_good_plate()
+  rig.begin_plate()
   while rig.driver.lock() == :locked { rig.step() }
   for _ in 0..3 * 6 { rig.step() }
   expect rig.traces.size == 1
@@ -849,7 +870,8 @@ test "after a short pause, a plate starts as soon as the faces are recognized" {
 test "a plate waits for as long as missed pulses keep the table from being measured" {
   var rig = Rig.with_unequal_sweeps(200, no_reference_machine)
   rig.run()
-  rig.begin_again()
+  rig.end_good_plate()
+  rig.begin_plate()
   for _ in 0..20 {
     rig.step([Sensor.end])
     rig.turn(2)
@@ -866,7 +888,8 @@ test "a plate waits for as long as missed pulses keep the table from being measu
 test "a table isn't taken to be young because the counter was set back" {
   var rig = Rig.with_unequal_sweeps(6, no_reference_machine)
   rig.run()
-  rig.begin_again()
+  rig.end_good_plate()
+  rig.begin_plate()
   _ = rig.driver.on_timer(1 << 62)
   rig.mirror = Mirror(no_reference_machine, rig.mirror.faces)
   rig.mirror.faces[4].reflectivity = 0.846
@@ -901,8 +924,7 @@ fn Rig.write_while_fading(edit self, height: Int) {
 fn expect_no_old_stripe(delays: [Delay]) {
   var rig = Rig.with_unequal_sweeps(1, small)
   rig.run()
-  rig.driver.end_plate()
-  rig.traces.clear()
+  rig.end_good_plate()
   for delay in delays + [Delay.plate(0)] {
     match delay {
       :plate(rows) => rig.write_while_fading(6 + Int(rows))
@@ -946,11 +968,18 @@ const wide_machine = Config { ..readme_machine, min_level: 14_000, max_level: 20
 const six_levels = [17_000, 16_000, 15_000, 18_000, 19_000, 17_000]
 const six_powers = [30_000, 31_875, 34_000, 28_333, 26_842, 30_000]
 
-// Every line had the power that's given for the face that really carried it.
-fn Rig.expect_powers(self, powers: [Int]) {
+// There were lines, and each had the power that's given for the face that really carried it.
+fn Rig.expect_powers(self, powers: [Int], most_error: Int = 0) {
+  expect not @traces.is_empty()
   for trace in @traces {
-    expect trace.line.power == powers[trace.face]
-    expect @driver.correction(trace.line.face)?.power == trace.line.power
+    expect (powers[trace.face] - trace.line.power).abs() <= most_error
+  }
+}
+
+// `correction` reports these powers, for the faces that really carried the lines.
+fn Rig.expect_corrections(self, powers: [Int]) {
+  for trace in @traces {
+    expect @driver.correction(trace.line.face)?.power == u16(powers[trace.face])
   }
 }
 
@@ -960,6 +989,7 @@ test "each face gets the power for its own level, against the reference" {
   rig.run()
   rig.expect_good(most_ripple: 0.0001)
   rig.expect_powers(six_powers)
+  rig.expect_corrections(six_powers)
 }
 
 test "a longer sweep gets less power, and a change of speed isn't made up" {
@@ -970,7 +1000,9 @@ test "a longer sweep gets less power, and a change of speed isn't made up" {
   rig.mirror.target_speed = rig.mirror.speed
   rig.run()
   rig.expect_good(most_ripple: 0.0001)
-  rig.expect_powers([30_000, 29_970, 30_000, 30_000, 30_030, 30_000])
+  powers = [30_000, 29_970, 30_000, 30_000, 30_030, 30_000]
+  rig.expect_powers(powers)
+  rig.expect_corrections(powers)
 }
 
 test "a face's level is the mean of its two sensors' levels" {
@@ -979,6 +1011,7 @@ test "a face's level is the mean of its two sensors' levels" {
   rig.run()
   rig.expect_good()
   rig.expect_powers([30_000; 6])
+  rig.expect_corrections([30_000; 6])
 }
 
 test "light that's lost between plates is made up, if there's a reference level" {
@@ -987,14 +1020,14 @@ test "light that's lost between plates is made up, if there's a reference level"
   rig.run()
   rig.expect_good()
   energy = rig.traces[0].energy
-  rig.driver.end_plate()
-  rig.traces.clear()
+  rig.end_good_plate()
   rig.set_levels(15_300)
   rig.turn(30)
   rig.driver.begin_plate(12)
   rig.run()
   rig.expect_good()
   rig.expect_powers([power; 6])
+  rig.expect_corrections([power; 6])
   for trace in rig.traces { expect (trace.energy / energy - share).abs() < 0.0001 }
 }
 
@@ -1120,14 +1153,11 @@ test "missed and stray pulses move no power" {
   rig.run(rows: 150)
   rig.step([Sensor.end])
   rig.run(rows: 200)
-  rig.feed()
-  var sweep = rig.mirror.next_sweep()
-  time = sweep.pulses[0].time + 350_000
-  sweep.pulses.insert(1, Pulse { sensor: :start, time, level: 65_535 })
-  rig.play(sweep)
+  rig.step_with_stray(:start, level: 65_535)
   rig.run()
   rig.expect_good()
   rig.expect_powers(six_powers)
+  rig.expect_corrections(six_powers)
 }
 
 // Face 2 loses one level in each turn, until the plate has its verdict. Returns its last level.
@@ -1170,7 +1200,8 @@ test "following the light doesn't make a table younger" {
   var rig = Rig.with_equal_sweeps(200)
   rig.run()
   rig.expect_good()
-  rig.begin_again()
+  rig.end_good_plate()
+  rig.begin_plate()
   rig.turn(1)
   rig.expect_blank()
   expect rig.driver.lock() == :locked
@@ -1184,8 +1215,7 @@ test "a plate that's waiting isn't spoiled by running out of power" {
   var rig =
     Rig.with_equal_sweeps(12, Config { ..weak_machine, level_tolerance: 2000, min_level: 14_000 })
   rig.run()
-  rig.driver.end_plate()
-  rig.traces.clear()
+  rig.end_good_plate()
   rig.driver.begin_plate(12)
   rig.set_level(2, 15_300)
 
@@ -1255,10 +1285,7 @@ test "however the light drifts, a line's energy is within the tolerance, or the 
       level = F64(sweep.pulses.sum(pulse => Int(pulse.level))) / 2.0
       is_missed = at == 0 and upset is :miss(_)
       if at == 0 and upset is :miss(sensor) { _ = sweep.pulses.remove(Int(sensor)) }
-      if at == 0 and upset is :stray(sensor) {
-        sweep.pulses.insert(1, Pulse { sensor, time: sweep.pulses[0].time + 350_000, level: 0 })
-      }
-
+      if at == 0 and upset is :stray(sensor) { add_stray(edit sweep, sensor, level: 0) }
       before = rig.powers()
       rig.play(sweep)
       if rig.driver.status() is :spoiled(_) { break }
@@ -1282,44 +1309,26 @@ fn Rig.powers(self) -> List<u16?> {
   List.filled_by(@mirror.faces.size, face => @driver.correction(face)?.power)
 }
 
-// Ends the plate, whatever its verdict, and keeps the driver for another.
-fn Rig.discard(edit self) {
-  @driver.end_plate() catch _ {}
-  @traces.clear()
-}
-
-fn Rig.begin_at(edit self, exposure: Int) {
-  @discard()
-  @driver.begin_plate(@rows.size, exposure: exposure)
-}
-
-// Every line had the power that's given for the face that really carried it, to within 2.
-fn Rig.expect_lines(self, powers: [Int]) {
-  expect not @traces.is_empty()
-  for trace in @traces { expect (powers[trace.face] - trace.line.power).abs() <= 2 }
-}
-
+// Writes the rest of the plate, which is good, and has these powers to within README's 2.
 fn Rig.expect_written(edit self, powers: [Int]) {
   @run()
   @expect_good()
-  @expect_lines(powers)
+  @expect_powers(powers, most_error: 2)
 }
 
 test "each line gets the plate's percent of its face's power, and the corrections don't change" {
   var rig = Rig.with_equal_sweeps(60, wide_machine)
   for face, level in six_levels { rig.set_level(face, level) }
-  rig.begin_at(110)
+  rig.discard_plate()
+  rig.begin_plate(exposure: 110)
   rig.run(rows: 30)
-  for trace in rig.traces {
-    expect rig.driver.correction(trace.line.face)?.power == u16(six_powers[trace.face])
-  }
-
+  rig.expect_corrections(six_powers)
   rig.expect_written([33_000, 35_063, 37_400, 31_167, 29_526, 33_000])
 }
 
 test "one driver writes the same rows at four exposures, and never waits for the lock again" {
   var rig = Rig.with_equal_sweeps(12)
-  rig.discard()
+  rig.discard_plate()
   rig.turn(12)
   plates: List<(Int?, Int)> = [(80, 24_000), (90, 27_000), (120, 36_000), (none, 30_000)]
   for (exposure, power) in plates {
@@ -1328,30 +1337,33 @@ test "one driver writes the same rows at four exposures, and never waits for the
       expect rig.driver.lock() == :locked
     }
 
-    if exposure is some(percent) { rig.begin_at(percent) } else { rig.driver.begin_plate(12) }
+    if exposure is some(percent) { rig.begin_plate(percent) } else { rig.driver.begin_plate(12) }
     for row in 0..12 {
       rig.step()
       expect rig.driver.lock() == :locked and rig.traces.size == row + 1
     }
 
     rig.expect_written([power; 6])
-    rig.discard()
+    rig.discard_plate()
   }
 }
 
 test "an exposure can be chosen without a reference level" {
   var rig = Rig.with_equal_sweeps(60, no_reference_machine)
   for face in 0..6 { rig.set_level(face, [16_000, 18_000][face % 2]) }
-  rig.begin_at(80)
+  rig.discard_plate()
+  rig.begin_plate(exposure: 80)
   rig.expect_written([25_500, 22_667, 25_500, 22_667, 25_500, 22_667])
-  rig.begin_at(100)
+  rig.discard_plate()
+  rig.begin_plate()
   rig.expect_written([31_875, 28_333, 31_875, 28_333, 31_875, 28_333])
 }
 
 test "the chosen exposure is held as the light drifts" {
   var rig = Rig.with_sensor_noise(3000)
   rig.run(rows: 1)
-  rig.begin_at(90)
+  rig.discard_plate()
+  rig.begin_plate(exposure: 90)
   rig.run(rows: 1)
   rig.run_drifting([-2.0; 6])
   expect rig.driver.status() == :good and rig.traces.size == 3000
@@ -1361,7 +1373,8 @@ test "the chosen exposure is held as the light drifts" {
 
 test "a line whose start pulse is missed has the plate's exposure too" {
   var rig = Rig.with_equal_sweeps(60)
-  rig.begin_at(120)
+  rig.discard_plate()
+  rig.begin_plate(exposure: 120)
   rig.run(rows: 20)
   rig.step([Sensor.start])
   rig.expect_written([36_000; 6])
@@ -1369,13 +1382,15 @@ test "a line whose start pulse is missed has the plate's exposure too" {
 
 test "an exposure doesn't outlast a plate that's spoiled, or ended before any line" {
   var rig = Rig.with_equal_sweeps(60)
-  rig.begin_at(70)
+  rig.discard_plate()
+  rig.begin_plate(exposure: 70)
   rig.run(rows: 9)
   for _ in 0..2 { rig.play(rig.mirror.next_sweep()) }
-  rig.expect_lines([21_000; 6])
+  rig.expect_powers([21_000; 6], most_error: 2)
   expect rig.driver.end_plate() fails Spoiled { row: 10, cause: :row_late }
-  rig.begin_at(60)
-  rig.discard()
+  rig.discard_plate()
+  rig.begin_plate(exposure: 60)
+  rig.discard_plate()
   rig.driver.begin_plate(60)
   rig.expect_written([30_000; 6])
 }
@@ -1383,11 +1398,12 @@ test "an exposure doesn't outlast a plate that's spoiled, or ended before any li
 test "an exposure may be from 50 to 150" {
   var rig = Rig.with_equal_sweeps(12, Config { ..readme_machine, power: 20_000 })
   for (exposure, power) in [(50, 10_000), (150, 30_000)] {
-    rig.begin_at(exposure)
+    rig.discard_plate()
+    rig.begin_plate(exposure: exposure)
     rig.expect_written([power; 6])
   }
 
-  rig.discard()
+  rig.discard_plate()
   for exposure in [49, 151, 0, -100, Int.min_value(), Int.max_value()] {
     expect rig.driver.begin_plate(12, exposure) fails :exposure_out_of_range
     expect rig.driver.status() == :no_plate
@@ -1396,7 +1412,8 @@ test "an exposure may be from 50 to 150" {
 
 test "a refused plate doesn't change the exposure of the one that's being written" {
   var rig = Rig.with_equal_sweeps(60)
-  rig.begin_at(120)
+  rig.discard_plate()
+  rig.begin_plate(exposure: 120)
   rig.run(rows: 10)
   expect rig.driver.begin_plate(60, exposure: each(80, 49)) fails :plate_not_ended
   rig.expect_written([36_000; 6])
@@ -1407,12 +1424,14 @@ test "a plate waits while one face lacks the power for its exposure, and the nex
     Rig.with_equal_sweeps(12, each(wide_machine, Config { ..wide_machine, reference_level: none }))
   for face, level in six_levels { rig.set_level(face, level) }
   if each(false, true) { rig.run() }
-  rig.begin_at(118)
+  rig.discard_plate()
+  rig.begin_plate(exposure: 118)
   rig.expect_kept_waiting(:face_too_dim)
   rig.step([Sensor.start])
   expect rig.driver.end_plate() fails Spoiled { row: 0, cause: :stopped }
   expect rig.driver.lock() == :locked
-  rig.begin_at(117)
+  rig.discard_plate()
+  rig.begin_plate(exposure: 117)
   rig.step()
   expect rig.traces.size == 1
   rig.expect_written([35_100, 37_294, 39_780, 33_150, 31_405, 35_100])
@@ -1422,13 +1441,15 @@ test "an exposure may take all of the laser's power, and no more" {
   (max_power, is_written) = each((36_000, true), (35_999, false))
   machine = Config { ..each(readme_machine, no_reference_machine), max_power: u16(max_power) }
   var rig = Rig.with_equal_sweeps(12, machine)
-  rig.begin_at(120)
+  rig.discard_plate()
+  rig.begin_plate(exposure: 120)
   if is_written { rig.expect_written([36_000; 6]) } else { rig.expect_kept_waiting(:face_too_dim) }
 }
 
 test "a plate that waits for power is written once there's more light" {
   var rig = Rig.with_equal_sweeps(12)
-  rig.begin_at(140)
+  rig.discard_plate()
+  rig.begin_plate(exposure: 140)
   rig.expect_kept_waiting(:face_too_dim)
   rig.set_levels(18_000)
   rig.expect_written([39_667; 6])
@@ -1437,13 +1458,15 @@ test "a plate that waits for power is written once there's more light" {
 test "a low exposure doesn't let a face be used that's too dim" {
   var rig = Rig.with_equal_sweeps(12, weak_machine)
   rig.set_level(2, 16_000)
-  rig.begin_at(50)
+  rig.discard_plate()
+  rig.begin_plate(exposure: 50)
   rig.expect_kept_waiting(:face_too_dim)
 }
 
 test "a face that runs out of power for the exposure spoils that plate, and not the next" {
   var rig = Rig.with_equal_sweeps(6000, Config { ..readme_machine, width: 64 })
-  rig.begin_at(130)
+  rig.discard_plate()
+  rig.begin_plate(exposure: 130)
 
   // At 16,575, the face needs 40,000. The followed level is about eight turns behind.
   expect 16_560 <= rig.fade_face_from(17_000) <= 16_575
@@ -1452,7 +1475,8 @@ test "a face that runs out of power for the exposure spoils that plate, and not 
   rig.expect_smooth()
   rig.set_level(2, 16_000)
   rig.rows.truncate(12)
-  rig.begin_at(100)
+  rig.discard_plate()
+  rig.begin_plate()
   rig.expect_written([30_000, 30_000, 31_875, 30_000, 30_000, 30_000])
 }
 
@@ -1460,7 +1484,8 @@ test "a face that runs out of power for the exposure spoils that plate, and not 
 test "at any exposure, a power moves by a thousandth at most, rounded up" {
   machine = Config { ..small, power: each(1, 3, 590, 1980), reference_level: 17_000 }
   var rig = Rig.with_equal_sweeps(300, machine)
-  rig.begin_at(each(50, 77, 101, 133, 150))
+  rig.discard_plate()
+  rig.begin_plate(exposure: each(50, 77, 101, 133, 150))
   rig.run(rows: 1)
   rig.run_drifting([each(-15.0, 15.0); 6])
   expect rig.driver.status() == :good and rig.traces.all(trace => trace.line.power > 0)
@@ -1607,9 +1632,9 @@ test "however light creeps into range, a plate starts by the tolerance inside it
   rig.set_room(end, 700.0)
   if was_locked {
     // The light strays to the limit between plates, too slowly to lose the lock on the way.
-    rig.discard()
+    rig.discard_plate()
     while rig.room(end) > 20.0 { rig.step_inward(end, -2.0) }
-    rig.begin_at(100)
+    rig.begin_plate()
   } else {
     rig.set_room(end, -40.0)
   }
@@ -1642,13 +1667,11 @@ test "a stray or missed pulse takes no room from a plate that's about to start" 
   if each(true, false) {
     rig.step([Sensor.end])
   } else {
-    var sweep = rig.next_sweep()
-    time = sweep.pulses[0].time + 350_000
-    sweep.pulses.insert(1, Pulse { sensor: :start, time, level: each(0, 65_535) })
-    rig.play(sweep)
+    rig.step_with_stray(:start, level: each(0, 65_535))
   }
 
-  rig.begin_again()
+  rig.end_good_plate()
+  rig.begin_plate()
   rig.step()
   expect rig.traces.size == 1
 }
@@ -1726,13 +1749,13 @@ test "however speed creeps into range, a plate starts by three quarters of it, a
   tolerance = F64(faces * ticks) * if is_slow { 1.0 } else { -1.0 }
   if was_locked {
     // The speed strays to the limit between plates, too slowly to lose the lock on the way.
-    rig.discard()
+    rig.discard_plate()
     for sweep in 0..1000 {
       rig.set_lag(tolerance * F64(sweep) / 1000.0)
       rig.step()
     }
 
-    rig.begin_at(100)
+    rig.begin_plate()
   }
 
   var share = 1.0
@@ -1763,7 +1786,8 @@ test "at a steady speed near its limit, a plate is good, or else waits and is to
 // Ends a good plate, and begins one of 8 rows, which starts within eleven turns and is good.
 fn Rig.expect_prompt_next_plate(edit self) {
   @rows.truncate(8)
-  @begin_again()
+  @end_good_plate()
+  @begin_plate()
   expect @sweeps_to_start() <= 11 * @mirror.faces.size
   @run()
   @expect_good()
@@ -1772,7 +1796,7 @@ fn Rig.expect_prompt_next_plate(edit self) {
 // Locks with no wander and no plate, and stops at a sweep from which wander wouldn't make a jump.
 fn Rig.lock_without_wander(edit self) {
   @mirror.wander = 0.0
-  @discard()
+  @discard_plate()
   for _ in 0..1000 { @step() }
   expect @driver.lock() == :locked
 }
@@ -1782,7 +1806,7 @@ test "with a motor that wanders, the plate after a long one starts within eleven
   var rig = Rig.with_every_flaw(1, height, machine_with(faces, faces * 1000))
   rig.lock_without_wander()
   rig.mirror.wander = wander
-  rig.begin_at(100)
+  rig.begin_plate()
   rig.run()
   rig.expect_prompt_next_plate()
 }
@@ -1800,7 +1824,7 @@ test "however the speed moves under a locked driver, the next plate starts withi
 ) {
   var rig = Rig.with_every_flaw(seed, 1 + Int(height), machine_with(faces, faces * 1000))
   rig.lock_without_wander()
-  rig.begin_at(100)
+  rig.begin_plate()
 
   // Each plate follows the last at once. The motor turns back at 0.7 of its tolerance.
   var waited = 0, direction = 1.0
@@ -1813,7 +1837,10 @@ test "however the speed moves under a locked driver, the next plate starts withi
       if rig.driver.lock() != :locked and pull.abs() == 5 { return }
       waited = if rig.traces.is_empty() { waited + 1 } else { 0 }
       expect rig.driver.lock() == :locked and waited < 11 * faces
-      if not rig.is_busy() { rig.begin_again() }
+      if not rig.is_busy() {
+        rig.end_good_plate()
+        rig.begin_plate()
+      }
     }
   }
 }
@@ -1824,7 +1851,8 @@ fn Rig.expect_start_like_new(edit self, height: Size) {
   wait = fresh.sweeps_to_start()
   expect not fresh.traces.is_empty()
   @rows = fresh.rows
-  @begin_at(100)
+  @discard_plate()
+  @begin_plate()
   expect @sweeps_to_start() <= wait + 30 * @mirror.faces.size and not @traces.is_empty()
 }
 
@@ -1879,9 +1907,9 @@ type Episodes = List<Episode> where it.size <= 8
 fn Rig.live_through(edit self, episode: Episode) {
   match episode {
     :plate(sweeps) => {
-      @begin_at(100)
+      @begin_plate()
       for _ in 0..sweeps { @step() }
-      @discard()
+      @discard_plate()
     }
     :idle(sweeps) => for _ in 0..sweeps { @step() }
     :pause(sweeps) => @pause(sweeps)
@@ -1915,7 +1943,7 @@ test "whatever a driver has been through, it starts a plate where a new one does
   var rig = Rig.with_unequal_sweeps(200, Config { ..machine_with(6, turn_tolerance), width: 64 })
   rig.live_through(:speed_changes(lag))
   rig.run()
-  rig.discard()
+  rig.discard_plate()
   for episode in episodes { rig.live_through(episode) }
   rig.expect_start_like_new(8)
 }
