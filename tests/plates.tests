@@ -1,144 +1,14 @@
 // Writes whole plates on the simulator, and checks the rules in NOTES.md against what really
 // happened there.
 
-import random
 import ../core/helpers { small, unequal }
 import ../plate { Config, Driver, Lock, Loss, Pulse, Sensor, Spoiled }
-import ../simulator { Face, Mirror, Sweep, Trace, full_level }
-
-type Rig {
-  mirror: Mirror,
-  driver: Driver,
-  rows: List<List<u8>>,
-  traces: List<Trace> = [],
-  // The level at which the sensors saturate.
-  top_level: u16 = 65_535,
-  // What's added to the level of each start pulse, and of each end pulse.
-  sensor_bias: [Int; 2] = [0, 0],
+import ../simulator { Face, Mirror, Trace, full_level }
+import ./helpers/machines {
+  FaceCount, FacePick, machine_with, no_reference_machine, readme_machine, six_levels, six_powers,
+  slow_counter_machine, weak_machine, wide_machine,
 }
-
-fn Rig.new(take mirror: Mirror, height: Size) -> Rig {
-  var driver = Driver(mirror.config), rng = random.new(height)
-  driver.begin_plate(height)
-  rows = List.filled_by(height, _ => rng.bytes(mirror.config.row_bytes()))
-  Rig { mirror, driver, rows }
-}
-
-// Begins another plate with the same rows.
-fn Rig.begin_plate(edit self, exposure: Int = 100) { @driver.begin_plate(@rows.size, exposure) }
-
-// This fails unless the plate is good.
-fn Rig.end_good_plate(edit self) {
-  @driver.end_plate()
-  @traces.clear()
-}
-
-// Ends the plate, whatever its verdict.
-fn Rig.discard_plate(edit self) {
-  @driver.end_plate() catch _ {}
-  @traces.clear()
-}
-
-fn Rig.feed(edit self) {
-  while @driver.wanted_row() is some(row) { @driver.load_row(@rows[row]) }
-}
-
-fn Rig.play(edit self, sweep: Sweep) { @traces.append(@mirror.play(sweep, edit @driver)) }
-
-// Loads the rows that are wanted, and returns the next sweep as these sensors see it.
-fn Rig.next_sweep(edit self) -> Sweep {
-  @feed()
-  var sweep = @mirror.next_sweep()
-  for edit pulse in sweep.pulses {
-    pulse.level = u16(min(@sensor_bias[Int(pulse.sensor)] + pulse.level, @top_level))
-  }
-
-  sweep
-}
-
-fn Rig.step(edit self, missed: [Sensor] = []) {
-  var sweep = @next_sweep()
-  sweep.pulses.retain(pulse => not missed.has(pulse.sensor))
-  @play(sweep)
-}
-
-// Adds a stray pulse between the sweep's two, this many ticks after the first.
-fn add_stray(edit sweep: Sweep, sensor: Sensor, level: u16, delay: Int = 350_000) {
-  sweep.pulses.insert(1, Pulse { sensor, time: sweep.pulses[0].time + delay, level })
-}
-
-fn Rig.step_with_stray(edit self, sensor: Sensor, level: u16, delay: Int = 350_000) {
-  var sweep = @next_sweep()
-  add_stray(edit sweep, sensor, level, delay)
-  @play(sweep)
-}
-
-fn Rig.turn(edit self, turns: Int) {
-  for _ in 0..turns * @mirror.faces.size { @step() }
-}
-
-// The mirror spins on, and the host makes no calls.
-fn Rig.pause(edit self, sweeps: Int) {
-  for _ in 0..sweeps { _ = @mirror.next_sweep() }
-}
-
-fn Rig.is_busy(self) -> Bool { @driver.status() is :waiting | :writing }
-
-// Runs until this many rows have been exposed, or the plate has its verdict.
-fn Rig.run(edit self, rows: Int = 1_000_000) {
-  for _ in 0..@rows.size + 2000 {
-    if @traces.size == rows or not @is_busy() { return }
-    @step()
-  }
-}
-
-// The dots that a trace exposed, taking each end of a mark to the nearest boundary between dots.
-fn dots_of(trace: Trace) -> List<Int> {
-  var dots = List<Int>()
-  for mark in trace.marks {
-    for dot in nearest(mark.from)..nearest(mark.to) { dots.push(dot) }
-  }
-
-  dots
-}
-
-fn nearest(x: F64) -> Int { x.round().to_int() else panic("a mark is nowhere") }
-
-fn Rig.wanted_dots(self, row: Int) -> List<Int> {
-  dots = List.filled_by(@mirror.config.width, dot => dot)
-  dots.filter(dot => ((@rows[row][dot / 8] >> (7 - dot % 8)) & 1) == 1)
-}
-
-fn Rig.expect_true_rows(self, most_error: F64) {
-  for row, trace in @traces {
-    expect dots_of(trace) == @wanted_dots(row)
-    for mark in trace.marks {
-      expect (mark.from - mark.from.round()).abs() < most_error
-      expect (mark.to - mark.to.round()).abs() < most_error
-    }
-  }
-}
-
-// This much holds of a spoiled plate too.
-fn Rig.expect_order(self) {
-  faces = @mirror.config.faces
-  for row, trace in @traces {
-    first = @traces[0]
-    expect trace.line.row == row and trace.sweep == first.sweep + row
-    expect (trace.line.face - first.line.face - trace.face + first.face) % faces == 0
-    expect trace.line.power <= @mirror.config.max_power
-  }
-}
-
-// `most_error` is in dots, and `most_ripple` is a fraction of a dot's energy.
-fn Rig.expect_good(self, most_error: F64 = 0.35, most_ripple: F64 = 0.002) {
-  expect @driver.status() == :good and @traces.size == @rows.size
-  @expect_order()
-  @expect_true_rows(most_error)
-  for trace in @traces {
-    expect (trace.energy / @traces[0].energy - 1.0).abs() < most_ripple
-  }
-}
+import ./helpers/rig { Mishap, Rig, add_stray, dots_of, nearest }
 
 test "a realistic mirror writes a true and even plate, from a standing start" {
   var rig = Rig(Mirror.realistic(small, each(0..20)), 500)
@@ -409,7 +279,7 @@ test "a face that dims a little is measured again between plates, and not during
   rig.expect_good(most_ripple: 0.0001)
 }
 
-// README.md gives the limits in the next two tests.
+// README.md gives this limit.
 test "without a reference level, light that all the faces lose between plates isn't made up" {
   var rig = Rig(Mirror(small, unequal), 10)
   rig.run()
@@ -422,6 +292,7 @@ test "without a reference level, light that all the faces lose between plates is
   expect (rig.traces[0].energy / energy - 0.5).abs() < 0.001
 }
 
+// README.md gives this limit.
 test "faces that saturate the sensors within the range aren't evened out" {
   faces = List.filled(5, Face { reflectivity: 4.0 }) + [Face { reflectivity: 3.4 }]
   var rig = Rig(Mirror(Config { ..small, max_level: 65_535 }, faces), 6)
@@ -471,38 +342,6 @@ test "a laser that fades during a plate spoils it, however slowly it fades" {
   expect rig.driver.end_plate() fails Spoiled { cause: :lock_lost(:level_changed), .. }
 }
 
-type Mishap =
-  | calm
-  | miss(Sensor)
-  | stray(sensor: Sensor, place: u8, level: u16)
-  | shift(sensor: Sensor, ticks: i8)
-  | skip_loading
-  | outage(u8)
-
-fn Rig.suffer(edit self, mishap: Mishap) {
-  if mishap is not :skip_loading { @feed() }
-  var sweep = @mirror.next_sweep()
-  match mishap {
-    :calm | :skip_loading => {}
-    :miss(sensor) => sweep.pulses.retain(pulse => pulse.sensor != sensor)
-    :stray(sensor, place, level) => {
-      time = nearest(sweep.until) - 1000 - Int(place) * 3900
-      sweep.pulses.push(Pulse { sensor, time, level })
-      sweep.pulses.sort_by(pulse => pulse.time)
-    }
-    :shift(sensor, ticks) => sweep.pulses[Int(sensor)].time += ticks
-    :outage(more) => {
-      for _ in 0..more % 8 {
-        sweep.pulses.clear()
-        @play(sweep)
-        sweep = @mirror.next_sweep()
-      }
-    }
-  }
-
-  @play(sweep)
-}
-
 test "whatever goes wrong, a plate that's called good is good" (
   seed: u8,
   first: u8,
@@ -539,37 +378,6 @@ test "no pulses can crash the driver" (noise: [(Sensor, u32, u16)], is_backward:
 
   expect rig.driver.status() is :writing | :spoiled(_)
 }
-
-// The machine of README.md's example.
-const readme_machine = Config {
-  ..small,
-  timing_tolerance: 12,
-  min_level: 15_000,
-  max_level: 19_000,
-  margin: 700,
-  width: 33_600,
-  reference_level: 17_000,
-}
-
-const no_reference_machine = Config { ..readme_machine, reference_level: none }
-
-// A steady mirror with no noise, whose faces all give the level 17,000. Their sweeps differ in
-// length, and start at different times. The rows have few dots, since they're wide.
-fn Rig.with_unequal_sweeps(height: Size, machine: Config = readme_machine) -> Rig {
-  var rig = Rig(Mirror(machine, unequal.map(face => Face { ..face, reflectivity: 0.85 })), height)
-  for edit row in rig.rows { row[4..row.size - 4].fill(0) }
-  rig
-}
-
-fn Rig.set_level(edit self, face: Int, level: Int) {
-  @mirror.faces[face].reflectivity = F64(level) / full_level
-}
-
-fn Rig.set_levels(edit self, level: Int) {
-  for face in 0..@mirror.faces.size { @set_level(face, level) }
-}
-
-fn Rig.expect_blank(self) { expect @traces.is_empty() and @driver.status() == :waiting }
 
 test "nothing is exposed while the sensors are saturated" {
   (machine, top_level, bright, dim) = each(
@@ -625,17 +433,6 @@ test "the range of levels includes both of its ends, though a plate waits for ro
   rig.set_level(4, 19_000)
   rig.run()
   rig.expect_good()
-}
-
-// For thirty turns the plate has no line. Within twelve `lock()` says why, and goes on saying it.
-fn Rig.expect_kept_waiting(edit self, why: Lock) {
-  @turn(12)
-  for _ in 0..18 * 6 {
-    expect @driver.lock() == why
-    @step()
-  }
-
-  @expect_blank()
 }
 
 test "the driver says which way the light is wrong" {
@@ -757,6 +554,7 @@ test "a stray pulse is ignored, whatever its level" {
 const odd_levels = [0, 8500, 14_950, 15_000, 15_050, 17_000, 18_950, 19_000, 19_050, 80_000]
 
 type LevelPick = Int where 0 <= it < odd_levels.size
+
 type LightEvent = all_faces(LevelPick) | one_face(face: u8, LevelPick) | pause(u8) | next_plate
 
 test "whenever the light changes, no row is exposed by light that's out of range" (
@@ -898,6 +696,7 @@ test "a table isn't taken to be young because the counter was set back" {
 }
 
 type Delay = plate(u8) | pause(u8) | idle(u8) | idle_with_misses(u8)
+
 type Delays = List<Delay> where it.size <= 8
 
 // The face's level falls by 2 in each turn, so a stripe shows how old the table is.
@@ -954,35 +753,6 @@ test "a face that fades past its tolerance while a plate waits for a table doesn
   ])
 }
 
-// As `with_unequal_sweeps`, but the sweeps are equally long, so a face's power only depends on its
-// level.
-fn Rig.with_equal_sweeps(height: Size, machine: Config = readme_machine) -> Rig {
-  var rig = Rig.with_unequal_sweeps(height, machine)
-  for edit face in rig.mirror.faces { face.stretch = 0.0 }
-  rig
-}
-
-// Its range leaves room for a plate to start on these levels.
-const wide_machine = Config { ..readme_machine, min_level: 14_000, max_level: 20_000 }
-
-const six_levels = [17_000, 16_000, 15_000, 18_000, 19_000, 17_000]
-const six_powers = [30_000, 31_875, 34_000, 28_333, 26_842, 30_000]
-
-// There were lines, and each had the power that's given for the face that really carried it.
-fn Rig.expect_powers(self, powers: [Int], most_error: Int = 0) {
-  expect not @traces.is_empty()
-  for trace in @traces {
-    expect (powers[trace.face] - trace.line.power).abs() <= most_error
-  }
-}
-
-// `correction` reports these powers, for the faces that really carried the lines.
-fn Rig.expect_corrections(self, powers: [Int]) {
-  for trace in @traces {
-    expect @driver.correction(trace.line.face)?.power == u16(powers[trace.face])
-  }
-}
-
 test "each face gets the power for its own level, against the reference" {
   var rig = Rig.with_equal_sweeps(12, wide_machine)
   for face, level in six_levels { rig.set_level(face, level) }
@@ -1031,8 +801,6 @@ test "light that's lost between plates is made up, if there's a reference level"
   for trace in rig.traces { expect (trace.energy / energy - share).abs() < 0.0001 }
 }
 
-const weak_machine = Config { ..readme_machine, max_power: 31_000 }
-
 test "a new table has to leave a hundredth of the power in hand" {
   (machine, level, is_used) = each(
     (weak_machine, 16_620, true),
@@ -1050,46 +818,6 @@ test "a new table has to leave a hundredth of the power in hand" {
   } else {
     rig.expect_kept_waiting(:face_too_dim)
   }
-}
-
-// Writes the rest of the plate, while each face's level changes by this much in a turn.
-fn Rig.run_drifting(edit self, per_turn: [F64]) {
-  while @is_busy() {
-    for number, edit face in @mirror.faces {
-      face.reflectivity += per_turn[number] / F64(per_turn.size) / full_level
-    }
-
-    @step()
-  }
-}
-
-// From one of a face's lines to its next, its power moved by at most a thousandth, rounded up.
-fn Rig.expect_smooth(self) {
-  faces = @mirror.faces.size
-  for row in faces..@traces.size {
-    (before, after) = (Int(@traces[row - faces].line.power), Int(@traces[row].line.power))
-    expect (after - before).abs() <= min(before, after).ceil_div(1000)
-  }
-}
-
-// The plate is good, and every line's energy is within this fraction of the reference level's.
-fn Rig.expect_held(self, most_error: F64) {
-  expect @driver.status() == :good and @traces.size == @rows.size
-  @expect_order()
-  @expect_smooth()
-  for trace in @traces { expect (trace.energy / 0.85 - 1.0).abs() < most_error }
-}
-
-fn Rig.expect_loss(self, loss: Loss) {
-  expect @driver.status() is :spoiled(spoiled) and spoiled.cause == :lock_lost(loss)
-}
-
-// As `with_equal_sweeps`, but the sensors have noise. The rows are narrow, since there are many.
-fn Rig.with_sensor_noise(height: Size, machine: Config = readme_machine) -> Rig {
-  var rig = Rig.with_equal_sweeps(height, Config { ..machine, width: 64 })
-  rig.mirror.jitter = 1.5
-  rig.mirror.level_noise = 30.0
-  rig
 }
 
 test "a laser and a face that fade through a whole plate are made up, given a reference level" {
@@ -1158,20 +886,6 @@ test "missed and stray pulses move no power" {
   rig.expect_good()
   rig.expect_powers(six_powers)
   rig.expect_corrections(six_powers)
-}
-
-// Face 2 loses one level in each turn, until the plate has its verdict. Returns its last level.
-fn Rig.fade_face_from(edit self, first: Int) -> Int {
-  var level = first
-  @set_level(2, level)
-  @run(rows: 1)
-  while @is_busy() {
-    if @traces.size % 6 == 1 { level -= 1 }
-    @set_level(2, level)
-    @step()
-  }
-
-  level
 }
 
 test "a face that runs out of power spoils the plate, and the next waits for more light" {
@@ -1244,7 +958,6 @@ test "the least powers move by a thousandth at most, rounded up" {
   expect rig.traces.all(trace => (trace.line.power == 0) == (rig.mirror.config.power == 0))
 }
 
-type FacePick = Int where 0 <= it < 6
 type Rate = Int where -20 <= it <= 20
 
 type Upset =
@@ -1509,14 +1222,6 @@ fn covered(trace: Trace, first: Int) -> F64 {
   trace.marks.sum(mark => max(min(mark.to, F64(first + inch)) - max(mark.from, F64(first)), 0.0))
 }
 
-const slow_counter_machine = Config {
-  ..readme_machine,
-  turn_ticks: 750_000,
-  turn_tolerance: 750,
-  sweep_ticks: 87_500,
-  timing_tolerance: 4,
-}
-
 test "a tint's lines cover the same share of each inch, to within half a point" {
   (machine, pattern) = each<(Config, List<u8>)>(
     (slow_counter_machine, [0xaa]),
@@ -1540,6 +1245,7 @@ test "a tint's lines cover the same share of each inch, to within half a point" 
 
 // In eighths of a tick. A dot's spare ticks then repeat as often as a tint's dots do.
 type DotLength = Int where 16 <= it <= 200
+
 type Pattern = List<u8> where 1 <= it.size <= 5
 
 // It judges the plate against the bitmap alone, so it holds for any way of timing the dots.
@@ -1568,12 +1274,6 @@ test "on any machine, a line exposes any inch for as long as its row says, to wi
     tick = F64(machine.span) / F64(sweep_ticks + stretches[trace.face])
     expect (covered(trace, first) - F64(wanted)).abs() <= 1.000001 * tick
   }
-}
-
-// The mirror of README's example, which is still spinning up. Its faces differ in timing and light,
-// its motor wanders and its sensors have noise. The rows are narrow, since there are many.
-fn Rig.with_every_flaw(seed: Int, height: Size, machine: Config = readme_machine) -> Rig {
-  Rig(Mirror.realistic(Config { ..machine, width: 64 }, seed), height)
 }
 
 // One end of README's range of levels.
@@ -1613,6 +1313,7 @@ fn Rig.step_inward(edit self, end: End, per_turn: F64) {
 }
 
 type Tolerance = u16 where 200 <= it <= 600
+
 type Hundredths = Int where 5 <= it <= 50
 
 test "however light creeps into range, a plate starts by the tolerance inside it, and is good" (
@@ -1676,13 +1377,6 @@ test "a stray or missed pulse takes no room from a plate that's about to start" 
   expect rig.traces.size == 1
 }
 
-// Holds the motor at the speed at which a turn is this many ticks too long, apart from its wander.
-fn Rig.set_lag(edit self, ticks: F64) {
-  turn_ticks = F64(@mirror.config.turn_ticks)
-  @mirror.speed = turn_ticks / (turn_ticks + ticks)
-  @mirror.target_speed = @mirror.speed
-}
-
 // Runs one sweep, in which the motor closes this part of its gap to the proper speed.
 fn Rig.step_creeping(edit self, part: F64) {
   @mirror.speed += (1.0 - @mirror.speed) * part
@@ -1695,17 +1389,6 @@ test "a plate that waits for a slow motor is good" {
   rig.mirror.speed = each(0.99, 1.01)
   while rig.is_busy() { rig.step_creeping(1e-4) }
   rig.expect_held(0.002)
-}
-
-// Runs until row 0 is exposed, and returns how many sweeps that took. It gives up after 100 turns.
-fn Rig.sweeps_to_start(edit self) -> Int {
-  var sweeps = 0
-  while @traces.is_empty() and sweeps < 100 * @mirror.faces.size {
-    @step()
-    sweeps += 1
-  }
-
-  sweeps
 }
 
 test "a plate starts with the room that's promised, and may then use all of it" {
@@ -1726,14 +1409,9 @@ test "a plate starts with the room that's promised, and may then use all of it" 
   rig.expect_held(0.004)
 }
 
-type FaceCount = Int where 1 <= it <= 16
 type TicksPerFace = Int where 40 <= it <= 1000
-type SweepCount = Int where 2000 <= it <= 10_000
 
-// README's machine, with this many faces that each take as long as one of its own.
-fn machine_with(faces: Int, turn_tolerance: Int) -> Config {
-  Config { ..readme_machine, faces, turn_ticks: faces * 1_000_000, turn_tolerance }
-}
+type SweepCount = Int where 2000 <= it <= 10_000
 
 // The motor wanders by a sixteenth of the tolerance, and takes `creep` sweeps to move by all of it.
 test "however speed creeps into range, a plate starts by three quarters of it, and is good" (
@@ -1814,6 +1492,7 @@ test "with a motor that wanders, the plate after a long one starts within eleven
 // In millionths of the speed for each sweep. At 5, the tracker's lag and the noise together
 // can just pass the timing tolerance, which loses the lock whether or not the table is measured.
 type Pull = Int where -5 <= it <= 5
+
 type Pulls = List<(Pull, u8)> where 1 <= it.size <= 6
 
 test "however the speed moves under a locked driver, the next plate starts within eleven turns" (
@@ -1890,6 +1569,7 @@ test "after the counter is set back between plates, a used driver starts as a ne
 
 // A little beyond `timing_tolerance`, in ticks.
 type Nudge = Int where -14 <= it <= 14
+
 type Lag = Int where -74 <= it <= 74
 
 type Episode =
