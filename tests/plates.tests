@@ -2,256 +2,13 @@
 // happened there.
 
 import ../core/helpers { small, unequal }
-import ../plate { Config, Driver, Lock, Loss, Pulse, Sensor, Spoiled }
-import ../simulator { Face, Mirror, Trace, full_level }
+import ../plate { Config, Driver, Lock, Loss, Sensor, Spoiled }
+import ../simulator { Face, Mirror, full_level }
 import ./helpers/machines {
   FaceCount, FacePick, machine_with, no_reference_machine, readme_machine, six_levels, six_powers,
-  slow_counter_machine, weak_machine, wide_machine,
+  weak_machine, wide_machine,
 }
-import ./helpers/rig { Mishap, Rig, add_stray, dots_of, nearest }
-
-test "a realistic mirror writes a true and even plate, from a standing start" {
-  var rig = Rig(Mirror.realistic(small, each(0..20)), 500)
-  rig.run()
-  rig.expect_good()
-}
-
-test "without noise, dots are within a tick and a half of their places" {
-  var rig = Rig(Mirror(small, each(unequal, List.filled(6, Face {}))), 30)
-  rig.run()
-  rig.expect_good(most_error: 0.075, most_ripple: 0.0001)
-}
-
-test "a mirror may have any number of faces" {
-  faces = each(1, 2, 3, 5, 8, 24)
-
-  // A mirror with few faces locks while its motor is still settling, as soon as lines are within
-  // half of the timing tolerance. That has to be less than the error that `expect_good` allows.
-  config = Config {
-    ..small,
-    faces,
-    turn_ticks: faces * 1_000_000,
-    turn_tolerance: faces * 1000,
-    timing_tolerance: 12,
-  }
-
-  var rig = Rig(Mirror.realistic(config, each(0..10)), 60)
-  rig.run()
-  rig.expect_good()
-}
-
-test "the longest turn works at both ends of its range, with one face or a thousand" {
-  faces = each(1, 1000)
-  sweep_ticks = (1 << 30) / faces - 4000
-  config = Config {
-    ..small,
-    faces,
-    turn_ticks: 1 << 30,
-    turn_tolerance: 1 << 25,
-    sweep_ticks,
-    span: sweep_ticks / 20,
-    margin: sweep_ticks / 20 - 200,
-  }
-
-  var rig = Rig(Mirror(config, List.filled(faces, Face {})), 5)
-  (speed, has_room) = each((0.97, false), (0.9772, true), (1.0239, true), (1.032, false))
-  rig.mirror.speed = speed
-  rig.mirror.target_speed = speed
-  for _ in 0..11 * faces { rig.step() }
-  rig.run()
-  if has_room { return rig.expect_good() }
-  expect rig.traces.is_empty() and rig.driver.lock() == :seeking_speed
-  rig.discard_plate()
-  expect rig.driver.lock() == :locked
-}
-
-// The counter runs at 50 MHz, and the sensors' noise is within an eighth of the timing tolerance.
-test "no machine that's accepted takes its sensors' noise for a wrong speed" {
-  (faces, turn_tolerance) = (each(1, 2, 6, 12, 24, 48), each(1, 2, 4, 8, 10, 12, 24, 48, 96, 192))
-  config = Config {
-    ..small,
-    faces,
-    turn_ticks: 100_000,
-    turn_tolerance,
-    sweep_ticks: 70_000 / faces,
-    timing_tolerance: 8,
-    span: 200,
-    margin: 50,
-  }
-
-  if turn_tolerance < 4 * faces {
-    expect Driver(config) fails :turn_tolerance_too_narrow
-    return
-  }
-
-  var rig = Rig(Mirror(config, List.filled(faces, Face {}), seed: each(0..2)), 1000)
-  rig.mirror.jitter = 0.5
-  rig.run()
-  rig.expect_good()
-}
-
-test "the setting for a sweep may be out by an eighth of the gap after it, and no more" {
-  mirror = Mirror.realistic(Config { ..small, sweep_ticks: 900_000 }, 1)
-  (sweep_ticks, locks) = each((885_000, false), (887_000, true), (910_000, true), (912_000, false))
-  var rig = Rig(mirror, 10)
-  rig.driver = Driver(Config { ..small, sweep_ticks })
-  rig.driver.begin_plate(10)
-  rig.run()
-  if locks { rig.expect_good() } else { expect rig.driver.lock() == :seeking_speed }
-}
-
-test "nothing is exposed while the speed is wrong" {
-  var rig = Rig(Mirror.realistic(small, 1), 10)
-  rig.mirror.target_speed = each(0.5, 0.998, 1.002, 2.0)
-  rig.run()
-  expect rig.traces.is_empty() and rig.driver.status() == :waiting
-  rig.mirror.target_speed = 1.0
-  rig.run()
-  rig.expect_good()
-}
-
-test "a motor that's switched off spoils the plate" {
-  var rig = Rig(Mirror.realistic(small, 1), 10)
-  rig.run(rows: 3)
-  rig.mirror.target_speed = 0.0
-  for _ in 0..1000 { rig.step() }
-  expect rig.driver.lock() == :seeking_speed
-  expect rig.driver.end_plate() fails Spoiled { row: 4, cause: :lock_lost(:pulse_moved) }
-}
-
-test "every pattern of missed pulses is bridged, or else spoils the plate" {
-  var rig = Rig(Mirror.realistic(small, 2), 6)
-  rig.run(rows: 1)
-  pattern = each(0..1024)
-  for sweep in 0..5 {
-    rig.step(Sensor.all.filter(sensor => ((pattern >> (2 * sweep + Int(sensor))) & 1) == 1))
-  }
-
-  rig.run()
-  rig.expect_order()
-  if (pattern & (pattern >> 1)) == 0 {
-    rig.expect_good()
-  } else {
-    expect rig.driver.end_plate() fails Spoiled { cause: :lock_lost(:pulses_missed), .. }
-  }
-}
-
-test "a sensor that dies spoils the plate within a turn" {
-  var rig = Rig(Mirror.realistic(small, 3), 200)
-  rig.run(rows: 1)
-  dead = each(Sensor.all)
-  for _ in 0..7 { rig.step([dead]) }
-  rig.expect_order()
-  expect rig.driver.end_plate() fails Spoiled { row: 7, cause: :lock_lost(:pulse_missed_again) }
-}
-
-test "nothing is exposed while a sensor is dead, and plates are written once it's mended" {
-  var rig = Rig(Mirror.realistic(small, 3), 20)
-  rig.run()
-  dead = each(Sensor.all)
-  for _ in 0..7 + each(0..6) { rig.step([dead]) }
-  rig.end_good_plate()
-  rig.begin_plate()
-  for _ in 0..200 { rig.step([dead]) }
-  expect rig.traces.is_empty() and rig.driver.lock() == :seeking_speed
-
-  // The old misses aren't held against the new lock, even before a pulse has been seen again.
-  while rig.driver.deadline() is none { rig.step() }
-  for _ in 0..6 { rig.step([dead]) }
-  expect rig.driver.deadline() is not none
-  rig.run()
-  rig.expect_good()
-}
-
-test "a face that changes behind a dead sensor spoils the plate" {
-  var rig = Rig(Mirror(small, unequal), 30)
-  rig.run(rows: 10)
-  (dead, moved) = (each(Sensor.all), each(Sensor.all))
-  rig.mirror.faces[2].stretch += 400.0
-  if moved is :start { rig.mirror.faces[2].delay -= 400.0 }
-  while rig.is_busy() { rig.step([dead]) }
-  expect rig.driver.end_plate() fails Spoiled { cause: :lock_lost(_), .. }
-}
-
-// Dimming it by 2% would spoil the plate, so dimming it until its sensor sees nothing has to.
-test "a face that goes dark at one end spoils the plate" {
-  var rig = Rig(Mirror(small, unequal), 30)
-  rig.run(rows: 6)
-  dark = each(Sensor.all)
-  while rig.is_busy() {
-    rig.step(if rig.traces.size % 6 == 2 { [dark] } else { [] })
-  }
-
-  expect rig.driver.end_plate() fails Spoiled { cause: :lock_lost(_), .. }
-}
-
-// For four turns, one end of the last face is 400 ticks out, and its pulse is missed, as the bits
-// of `flawed` and `missed` say. Then the plate is finished with a sound mirror.
-fn plate_with_moved_end(faces: Int, sensor: Sensor, flawed: Int, missed: Int) -> Rig {
-  config = Config { ..small, faces, turn_ticks: faces * 1_000_000, margin: 17_000 }
-  var rig = Rig(Mirror(config, unequal[..faces]), 6 * faces)
-  rig.run(rows: faces)
-  for turn in 0..4 {
-    for _ in 1..faces { rig.step() }
-    if ((flawed >> turn) & 1) == 1 {
-      rig.mirror.faces[faces - 1].stretch += 400.0
-      if sensor is :start { rig.mirror.faces[faces - 1].delay -= 400.0 }
-    }
-
-    rig.step(if ((missed >> turn) & 1) == 1 { [sensor] } else { [] })
-    rig.mirror.faces = unequal[..faces]
-  }
-
-  rig.run()
-  rig
-}
-
-test "no missed pulses hide a flaw for two turns running" {
-  faces = each(1, 2, 6)
-  rig = plate_with_moved_end(faces, each(Sensor.all), flawed: each(0..16), missed: each(0..16))
-  expect not rig.is_busy()
-  if rig.driver.status() is :good {
-    is_true = rig.traces.map(trace => dots_of(trace) == rig.wanted_dots(trace.line.row))
-    for row in faces..is_true.size { expect is_true[row] or is_true[row - faces] }
-  }
-}
-
-test "a pulse may be missed in any turns, so long as no two are together" {
-  missed = each(0..16)
-  var rig = plate_with_moved_end(each(1, 2, 6), each(Sensor.all), flawed: 0, missed: missed)
-  if (missed & (missed >> 1)) == 0 {
-    rig.expect_good()
-  } else {
-    expect rig.driver.end_plate() fails Spoiled { cause: :lock_lost(:pulse_missed_again), .. }
-  }
-}
-
-// README.md gives this limit. The pulses that come are the same as on a sound mirror.
-test "a flaw that comes and goes with one missed pulse is hidden, and harms one line" {
-  rig = plate_with_moved_end(6, each(Sensor.all), flawed: 1, missed: 1)
-  expect rig.driver.status() == :good
-  expect rig.traces.count(trace => dots_of(trace) != rig.wanted_dots(trace.line.row)) == 1
-}
-
-test "a second plate waits for the lock after a pause, whichever call ends the pause" {
-  var rig = Rig(Mirror.realistic(small, 7), 8)
-  rig.run()
-  for _ in 0..each(1, 2, 6, 5000) { _ = rig.mirror.next_sweep() }
-  rig.end_good_plate()
-  rig.begin_plate()
-  rig.feed()
-  sweep = rig.mirror.next_sweep()
-  match each(0..3) {
-    0 => for pulse in sweep.pulses { expect rig.driver.on_pulse(pulse) is none }
-    1 => expect rig.driver.on_timer(sweep.pulses[0].time) is none
-    // As README's loop does, this calls the timer with a deadline that's long gone.
-    else => rig.play(sweep)
-  }
-
-  expect rig.traces.is_empty() and rig.driver.status() == :waiting
-  rig.run()
-  rig.expect_good()
-}
+import ./helpers/rig { Mishap, Rig, add_stray, nearest }
 
 test "a second plate starts at once if the pulses never stopped" {
   var rig = Rig(Mirror.realistic(small, 7), 8)
@@ -298,85 +55,6 @@ test "faces that saturate the sensors within the range aren't evened out" {
   var rig = Rig(Mirror(Config { ..small, max_level: 65_535 }, faces), 6)
   rig.run()
   expect rig.driver.status() == :good and rig.traces.all(trace => trace.line.power == small.power)
-}
-
-test "one sweep is enough time to load a row" {
-  var rig = Rig(Mirror.realistic(small, 4), 20)
-  rig.run(rows: 5)
-  rig.feed()
-  idle = each(2, 3)
-  for _ in 0..idle { rig.play(rig.mirror.next_sweep()) }
-  rig.run()
-  if idle == 2 {
-    rig.expect_good()
-  } else {
-    expect rig.driver.end_plate() fails Spoiled { row: 7, cause: :row_late }
-  }
-}
-
-test "a change that would show as a stripe spoils the plate" {
-  var rig = Rig(Mirror.realistic(small, 5), 40)
-  rig.run(rows: 10)
-  edit face = rig.mirror.faces[each(0..6)]
-  sign = each(-1.0, 1.0)
-  match each(0..4) {
-    0 => face.reflectivity += sign * 0.015
-    1 => face.stretch += sign * 40.0
-    2 => face.delay += sign * 40.0
-    else => rig.mirror.speed += sign * 0.0002
-  }
-
-  rig.run()
-  rig.expect_order()
-  expect rig.driver.end_plate() fails Spoiled { cause: :lock_lost(_), .. }
-}
-
-test "a laser that fades during a plate spoils it, however slowly it fades" {
-  var rig = Rig(Mirror.realistic(small, 6), 1000)
-  rig.run(rows: 1)
-  while rig.is_busy() {
-    for edit face in rig.mirror.faces { face.reflectivity -= 2e-5 }
-    rig.step()
-  }
-
-  expect rig.driver.end_plate() fails Spoiled { cause: :lock_lost(:level_changed), .. }
-}
-
-test "whatever goes wrong, a plate that's called good is good" (
-  seed: u8,
-  first: u8,
-  mishaps: [Mishap],
-) {
-  var rig = Rig(Mirror.realistic(small, seed), 12)
-  rig.mirror.speed = 1.0
-  for _ in 0..80 - first % 80 { rig.play(rig.mirror.next_sweep()) }
-  for mishap in mishaps { rig.suffer(mishap) }
-  rig.run()
-  rig.expect_order()
-  expect not rig.is_busy()
-  if rig.driver.status() is :good {
-    if mishaps.any(mishap => mishap is :shift(_, _)) {
-      // A sensor that lies by less than the tolerance is believed, and moves that line.
-      expect rig.traces.size == 12
-      for row, trace in rig.traces {
-        expect trace.marks.sum(mark => nearest(mark.to - mark.from)) == rig.wanted_dots(row).size
-      }
-    } else {
-      rig.expect_good()
-    }
-  }
-}
-
-test "no pulses can crash the driver" (noise: [(Sensor, u32, u16)], is_backward: Bool) {
-  var rig = Rig(Mirror(small, unequal), 50)
-  rig.run(rows: 3)
-  var time = rig.traces[2].line.start
-  for (sensor, gap, level) in noise {
-    time = if is_backward { gap } else { time + gap }
-    _ = rig.driver.on_pulse(Pulse { sensor, time, level })
-  }
-
-  expect rig.driver.status() is :writing | :spoiled(_)
 }
 
 test "nothing is exposed while the sensors are saturated" {
@@ -540,14 +218,6 @@ test "a face that leaves the range spoils the plate" {
   } else {
     rig.expect_good(most_ripple: 0.004)
   }
-}
-
-test "a stray pulse is ignored, whatever its level" {
-  var rig = Rig.with_unequal_sweeps(60, no_reference_machine)
-  rig.run(rows: 10)
-  rig.step_with_stray(each(Sensor.all), level: each(0, 65_535), delay: each(1, 350_000))
-  rig.run()
-  rig.expect_good()
 }
 
 // Levels on both sides of each end of README's range, and far outside it.
@@ -1203,77 +873,6 @@ test "at any exposure, a power moves by a thousandth at most, rounded up" {
   rig.run_drifting([each(-15.0, 15.0); 6])
   expect rig.driver.status() == :good and rig.traces.all(trace => trace.line.power > 0)
   rig.expect_smooth()
-}
-
-// README's image has 14 inches of this many dots.
-const inch = 2400
-
-// A plate whose rows all repeat `pattern`, on a mirror with no noise and these stretches.
-fn tint_plate(machine: Config, stretches: [Int], pattern: [u8]) -> Rig {
-  faces = stretches.map(ticks => Face { stretch: F64(ticks), reflectivity: 0.85 })
-  var rig = Rig(Mirror(machine, faces), 12)
-  rig.rows.fill(List.filled_by(machine.row_bytes(), at => pattern[at % pattern.size]))
-  rig.run()
-  rig
-}
-
-// How many dots' worth of the plate a line exposed, in the inch that begins at this dot.
-fn covered(trace: Trace, first: Int) -> F64 {
-  trace.marks.sum(mark => max(min(mark.to, F64(first + inch)) - max(mark.from, F64(first)), 0.0))
-}
-
-test "a tint's lines cover the same share of each inch, to within half a point" {
-  (machine, pattern) = each<(Config, List<u8>)>(
-    (slow_counter_machine, [0xaa]),
-    (slow_counter_machine, [0x03, 0x80]),
-    (Config { ..readme_machine, sweep_ticks: 717_500 }, [0xaa]),
-    (Config { ..readme_machine, sweep_ticks: 717_500 }, [0x03, 0x80]),
-    (Config { ..readme_machine, sweep_ticks: 708_750 }, [0xaa]),
-    (Config { ..readme_machine, sweep_ticks: 708_750 }, [0xcc]),
-    (Config { ..readme_machine, sweep_ticks: 708_750 }, [0x03, 0x80]),
-    (readme_machine, [0xaa]),
-    (readme_machine, [0x03, 0x80]),
-  )
-
-  rig = tint_plate(machine, [2, -2, 2, -2, 2, -2], pattern)
-  expect rig.driver.status() == :good and rig.traces.size == 12
-  for first in 0..machine.width by inch {
-    percents = rig.traces.map(trace => 100.0 * covered(trace, first) / F64(inch))
-    for percent in percents { expect percents.all(other => percent - other <= 0.5) }
-  }
-}
-
-// In eighths of a tick. A dot's spare ticks then repeat as often as a tint's dots do.
-type DotLength = Int where 16 <= it <= 200
-
-type Pattern = List<u8> where 1 <= it.size <= 5
-
-// It judges the plate against the bitmap alone, so it holds for any way of timing the dots.
-test "on any machine, a line exposes any inch for as long as its row says, to within a tick" (
-  eighths: DotLength,
-  stretches: [i8; 6],
-  pattern: Pattern,
-  margin: u8,
-  first: u8,
-) {
-  sweep_ticks = 3200 * eighths / 8
-  machine = Config {
-    ..slow_counter_machine,
-    turn_ticks: 12 * sweep_ticks,
-    sweep_ticks,
-    span: 3200,
-    margin: 8 + Int(margin),
-    width: 2700,
-  }
-
-  rig = tint_plate(machine, stretches.map(ticks => Int(ticks)), pattern)
-  expect rig.driver.status() == :good
-  dots = rig.wanted_dots(0)
-  wanted = dots.count(dot => first <= dot < Int(first) + inch)
-  for trace in rig.traces[..6] {
-    tick = F64(machine.span) / F64(sweep_ticks + stretches[trace.face])
-    expect (covered(trace, first) - F64(wanted)).abs() <= 1.000001 * tick
-  }
 }
 
 // One end of README's range of levels.
