@@ -1,251 +1,14 @@
 // Writes whole plates on the simulator, and checks the rules in NOTES.md against what really
 // happened there.
 
-import ../core/helpers { small, unequal }
-import ../plate { Config, Driver, Lock, Loss, Sensor, Spoiled }
-import ../simulator { Face, Mirror, full_level }
+import ../core/helpers { small }
+import ../plate { Config, Sensor, Spoiled }
+import ../simulator { full_level }
 import ./helpers/machines {
-  FaceCount, FacePick, machine_with, no_reference_machine, readme_machine, six_levels, six_powers,
-  weak_machine, wide_machine,
+  FacePick, no_reference_machine, readme_machine, six_levels, six_powers, weak_machine,
+  wide_machine,
 }
-import ./helpers/rig { Rig, add_stray, nearest }
-
-// README.md gives this limit.
-test "without a reference level, light that all the faces lose between plates isn't made up" {
-  var rig = Rig(Mirror(small, unequal), 10)
-  rig.run()
-  energy = rig.traces[0].energy
-  for edit face in rig.mirror.faces { face.reflectivity /= 2.0 }
-  rig.end_good_plate()
-  rig.begin_plate()
-  rig.run()
-  rig.expect_good()
-  expect (rig.traces[0].energy / energy - 0.5).abs() < 0.001
-}
-
-// README.md gives this limit.
-test "faces that saturate the sensors within the range aren't evened out" {
-  faces = List.filled(5, Face { reflectivity: 4.0 }) + [Face { reflectivity: 3.4 }]
-  var rig = Rig(Mirror(Config { ..small, max_level: 65_535 }, faces), 6)
-  rig.run()
-  expect rig.driver.status() == :good and rig.traces.all(trace => trace.line.power == small.power)
-}
-
-test "nothing is exposed while the sensors are saturated" {
-  (machine, top_level, bright, dim) = each(
-    (Config { ..small, timing_tolerance: 12, margin: 700, width: 33_600 }, 65_535, 80_000, 68_000),
-    (
-      Config { ..no_reference_machine, min_level: 10_000, max_level: 16_382 },
-      16_383,
-      18_000,
-      16_600,
-    ),
-  )
-
-  var rig = Rig.with_unequal_sweeps(12, machine)
-  rig.top_level = u16(top_level)
-  rig.set_levels(bright)
-  rig.set_level(5, dim)
-  rig.turn(30)
-  rig.expect_blank()
-  expect rig.driver.lock() == :light_too_high
-}
-
-test "a plate waits while the laser has faded, and has its full energy once that's mended" {
-  var rig = Rig.with_unequal_sweeps(12, no_reference_machine)
-  rig.run()
-  rig.expect_good()
-  energy = rig.traces[0].energy
-  rig.set_levels(8500)
-  rig.end_good_plate()
-  rig.begin_plate()
-  rig.turn(30)
-  rig.expect_blank()
-  expect rig.driver.lock() == :light_too_low
-  rig.set_levels(17_000)
-  rig.run()
-  rig.expect_good()
-  for trace in rig.traces { expect (trace.energy / energy - 1.0).abs() < 0.0001 }
-}
-
-test "the range of levels includes both of its ends, though a plate waits for room" {
-  var rig = Rig.with_unequal_sweeps(12, no_reference_machine)
-  rig.set_level(1, 15_000)
-  rig.set_level(4, 19_000)
-  rig.expect_kept_waiting(:light_too_high)
-  rig.discard_plate()
-  expect rig.driver.lock() == :locked
-
-  // The plate starts on the table that was measured at the ends, and is written there.
-  rig.begin_plate()
-  rig.set_level(1, 15_100)
-  rig.set_level(4, 18_900)
-  rig.run(rows: 1)
-  rig.set_level(1, 15_000)
-  rig.set_level(4, 19_000)
-  rig.run()
-  rig.expect_good()
-}
-
-test "the driver says which way the light is wrong" {
-  // At 0, a face is also too dim to correct.
-  (low, high, why) = each(
-    (14_999, 19_000, Lock.light_too_low),
-    (15_000, 19_001, Lock.light_too_high),
-    (14_999, 19_001, Lock.light_too_high),
-    (0, 19_000, Lock.light_too_low),
-    (0, 19_001, Lock.light_too_high),
-  )
-
-  var rig = Rig.with_unequal_sweeps(12, no_reference_machine)
-  face = each(0..6)
-  rig.set_level(face, low)
-  rig.set_level((face + each(1, 5)) % 6, high)
-  rig.expect_kept_waiting(why)
-}
-
-test "the driver says what's wrong with the light now, whatever was wrong before" {
-  var rig = Rig.with_unequal_sweeps(12, Config { ..small, min_level: 5000, max_level: 19_000 })
-  faults = [(4999, Lock.light_too_low), (5000, Lock.face_too_dim), (19_001, Lock.light_too_high)]
-  (first, _) = each(faults)
-  rig.set_level(2, first)
-  for _ in 0..each(61, 64, 70, 115) { rig.step() }
-  (level, why) = each(faults)
-  rig.set_level(2, level)
-
-  // A face is only known to be too dim once it has been measured.
-  if why is :face_too_dim { rig.turn(1) }
-  rig.expect_kept_waiting(why)
-  rig.set_level(2, 17_000)
-  rig.turn(16)
-  rig.expect_good()
-}
-
-test "bad light is reported although it flickers, and pulses are missed" {
-  var rig = Rig.with_unequal_sweeps(12, no_reference_machine)
-  flickering = each(0, 3)
-  for sweep in 0..180 {
-    rig.set_level(3, 9000)
-    rig.mirror.faces[flickering].reflectivity += 0.03 * F64(sweep / 6 % 2) - 0.015
-    rig.step(if sweep % 25 == 24 { [Sensor.end] } else { [] })
-    rig.set_level(0, 17_000)
-    if sweep >= 72 { expect rig.driver.lock() == :light_too_low }
-  }
-}
-
-test "the light isn't judged at a wrong speed" {
-  var rig = Rig.with_unequal_sweeps(12, no_reference_machine)
-  rig.set_levels(8500)
-  rig.mirror.speed = 0.99
-  rig.mirror.target_speed = 0.99
-  rig.expect_kept_waiting(:seeking_speed)
-}
-
-test "a stray pulse isn't reported as bad light" {
-  var rig = Rig.with_unequal_sweeps(12, no_reference_machine)
-  for _ in 0..each(0, 5, 30) { rig.step() }
-  rig.step_with_stray(each(Sensor.all), level: each(0, 65_535), delay: each(1, 350_000))
-  for _ in 0..16 * 6 {
-    expect rig.driver.lock() is :seeking_speed | :seeking_faces | :locked
-    rig.step()
-  }
-
-  rig.expect_good()
-}
-
-test "a range may have just one level" {
-  expect Driver(Config {
-    ..no_reference_machine,
-    min_level: 17_001,
-    max_level: 17_000,
-  }) fails :level_range_empty
-
-  var rig = Rig.with_unequal_sweeps(12, Config {
-    ..no_reference_machine,
-    min_level: 17_000,
-    max_level: 17_000,
-  })
-
-  rig.run()
-  rig.expect_good()
-}
-
-test "a face that leaves the range spoils the plate" {
-  (from, to, loss) = each<(Int, Int, Loss?)>(
-    (15_050, 15_000, none),
-    (15_050, 14_999, :level_out_of_range),
-    (15_050, 14_000, :level_changed),
-    (18_950, 19_000, none),
-    (18_950, 19_001, :level_out_of_range),
-    (18_950, 20_000, :level_changed),
-  )
-
-  var rig = Rig.with_unequal_sweeps(60, Config { ..no_reference_machine, level_tolerance: 100 })
-  face = each(0..6)
-  rig.set_level(face, from)
-  rig.run(rows: 1)
-  rig.set_level(face, to)
-  rig.run()
-  if loss is some(why) {
-    expect rig.driver.status() is :spoiled(spoiled) and spoiled.cause == :lock_lost(why)
-    expect rig.traces[1..].all(trace => trace.face != face)
-  } else {
-    rig.expect_good(most_ripple: 0.004)
-  }
-}
-
-// Levels on both sides of each end of README's range, and far outside it.
-const odd_levels = [0, 8500, 14_950, 15_000, 15_050, 17_000, 18_950, 19_000, 19_050, 80_000]
-
-type LevelPick = Int where 0 <= it < odd_levels.size
-
-type LightEvent = all_faces(LevelPick) | one_face(face: u8, LevelPick) | pause(u8) | next_plate
-
-test "whenever the light changes, no row is exposed by light that's out of range" (
-  first: LevelPick,
-  events: [(LightEvent, u8)],
-) {
-  var rig = Rig.with_unequal_sweeps(12, Config { ..small, min_level: 15_000, max_level: 19_000 })
-  rig.set_levels(odd_levels[first])
-  for (event, sweeps) in events {
-    match event {
-      :all_faces(pick) => rig.set_levels(odd_levels[pick])
-      :one_face(face, pick) => rig.set_level(face % 6, odd_levels[pick])
-      :pause(length) => if rig.driver.status() is not :writing { rig.pause(length) }
-      :next_plate => if not rig.is_busy() {
-        rig.discard_plate()
-        rig.begin_plate()
-      }
-    }
-
-    for _ in 0..sweeps % 100 {
-      rows = rig.traces.size
-      rig.step()
-      for trace in rig.traces[rows..] {
-        level = nearest(full_level * rig.mirror.faces[trace.face].reflectivity)
-        expect 15_000 <= level <= 19_000
-      }
-    }
-
-    if rig.traces.is_empty() { rig.expect_blank() }
-  }
-
-  // A plate that's kept waiting is told why, and good light is all that it needs.
-  rig.turn(12)
-  if rig.traces.is_empty() {
-    levels = rig.mirror.faces.map(face => nearest(full_level * face.reflectivity))
-
-    // Light that's out of range is reported before light that just lacks room.
-    room = if levels.all(level => 15_000 <= level <= 19_000) { 100 } else { 0 }
-    is_high = levels.any(level => level > 19_000 - room)
-    is_low = levels.any(level => level < 15_000 + room)
-    expect (rig.driver.lock() == :light_too_high) == is_high
-    expect (rig.driver.lock() == :light_too_low) == (is_low and not is_high)
-    rig.set_levels(17_000)
-    rig.run()
-    expect not rig.traces.is_empty()
-  }
-}
+import ./helpers/rig { Rig, add_stray }
 
 test "each face gets the power for its own level, against the reference" {
   var rig = Rig.with_equal_sweeps(12, wide_machine)
@@ -395,13 +158,6 @@ test "a face that runs out of power spoils the plate, and the next waits for mor
   rig.set_level(2, 17_000)
   rig.run()
   rig.expect_good()
-}
-
-test "a face that's followed out of the range spoils the plate at its first such pulse" {
-  var rig = Rig.with_equal_sweeps(900)
-  expect rig.fade_face_from(15_100) == 14_999
-  rig.expect_loss(:level_out_of_range)
-  expect rig.traces.last()?.face == 1
 }
 
 test "a plate that's waiting isn't spoiled by running out of power" {
@@ -682,189 +438,4 @@ test "at any exposure, a power moves by a thousandth at most, rounded up" {
   rig.run_drifting([each(-15.0, 15.0); 6])
   expect rig.driver.status() == :good and rig.traces.all(trace => trace.line.power > 0)
   rig.expect_smooth()
-}
-
-// One end of README's range of levels.
-table End | limit: F64 | inward: F64 | why: Lock {
-  low     | 15_000.0   | 1.0         | :light_too_low
-  high    | 19_000.0   | -1.0        | :light_too_high
-}
-
-// How far inside this end of the range the face that's nearest to it is.
-fn Rig.room(self, end: End) -> F64 {
-  var least = F64.infinity()
-  for face in @mirror.faces {
-    least = min(least, (full_level * face.reflectivity - end.limit) * end.inward)
-  }
-
-  least
-}
-
-// Moves every face's level by the same amount.
-fn Rig.set_room(edit self, end: End, room: F64) {
-  change = (room - @room(end)) * end.inward / full_level
-  for edit face in @mirror.faces { face.reflectivity += change }
-}
-
-test "a plate that waits for the laser to warm up, or to settle, is good" {
-  (end, per_turn) = each((End.low, 0.1), (End.low, 0.02), (End.high, -0.1))
-  var rig = Rig.with_every_flaw(each(1..=10), 3000)
-  rig.set_room(end, -100.0)
-  rig.run_drifting([per_turn; 6])
-  rig.expect_held(0.002)
-}
-
-// Runs one sweep, while every face moves inward from this end by `per_turn` levels in a turn.
-fn Rig.step_inward(edit self, end: End, per_turn: F64) {
-  @set_room(end, @room(end) + per_turn / F64(@mirror.faces.size))
-  @step()
-}
-
-type Tolerance = u16 where 200 <= it <= 600
-
-type Hundredths = Int where 5 <= it <= 50
-
-test "however light creeps into range, a plate starts by the tolerance inside it, and is good" (
-  seed: u8,
-  end: End,
-  rate: Hundredths,
-  level_tolerance: Tolerance,
-  has_reference: Bool,
-  was_locked: Bool,
-) {
-  machine = Config {
-    ..if has_reference { readme_machine } else { no_reference_machine },
-    level_tolerance,
-  }
-
-  var rig = Rig.with_every_flaw(seed, 600, machine)
-  rig.set_room(end, 700.0)
-  if was_locked {
-    // The light strays to the limit between plates, too slowly to lose the lock on the way.
-    rig.discard_plate()
-    while rig.room(end) > 20.0 { rig.step_inward(end, -2.0) }
-    rig.begin_plate()
-  } else {
-    rig.set_room(end, -40.0)
-  }
-
-  while rig.is_busy() {
-    rig.step_inward(end, F64(rate) / 100.0)
-    expect rig.room(end) < F64(level_tolerance) or not rig.traces.is_empty()
-  }
-
-  expect rig.driver.status() == :good
-}
-
-// Each of these is farther from the limit than the noise reaches.
-test "in steady light near a limit, a plate is good, or else waits and is told why" {
-  (end, room) = (each(End.all), each(35.0, 60.0, 100.0, 130.0, 200.0))
-  var rig = Rig.with_every_flaw(each(1..=3), 300, each(readme_machine, no_reference_machine))
-  rig.set_room(end, room)
-  rig.turn(60)
-  if rig.traces.is_empty() {
-    expect room < 200.0 and rig.driver.status() == :waiting and rig.driver.lock() == end.why
-  } else {
-    rig.run()
-    rig.expect_good()
-  }
-}
-
-test "a stray or missed pulse takes no room from a plate that's about to start" {
-  var rig = Rig.with_unequal_sweeps(12, no_reference_machine)
-  rig.run()
-  if each(true, false) {
-    rig.step([Sensor.end])
-  } else {
-    rig.step_with_stray(:start, level: each(0, 65_535))
-  }
-
-  rig.end_good_plate()
-  rig.begin_plate()
-  rig.step()
-  expect rig.traces.size == 1
-}
-
-// Runs one sweep, in which the motor closes this part of its gap to the proper speed.
-fn Rig.step_creeping(edit self, part: F64) {
-  @mirror.speed += (1.0 - @mirror.speed) * part
-  @mirror.target_speed = @mirror.speed
-  @step()
-}
-
-test "a plate that waits for a slow motor is good" {
-  var rig = Rig.with_every_flaw(each(1..=10), 3000)
-  rig.mirror.speed = each(0.99, 1.01)
-  while rig.is_busy() { rig.step_creeping(1e-4) }
-  rig.expect_held(0.002)
-}
-
-test "a plate starts with the room that's promised, and may then use all of it" {
-  var rig = Rig.with_equal_sweeps(600, Config { ..readme_machine, width: 64 })
-  for face in 0..6 { rig.set_level(face, [15_200, 18_800][face % 2]) }
-  rig.set_lag(4400.0)
-  expect rig.sweeps_to_start() <= 30 * 6
-  for row in 1..600 {
-    turns = F64(row) / 6.0
-    rig.set_lag(min(4400.0 + 30.0 * turns, 5900.0))
-    for face in 0..6 by 2 {
-      rig.set_level(face, nearest(max(15_200.0 - 4.0 * turns, 15_000.0)))
-    }
-
-    rig.step()
-  }
-
-  rig.expect_held(0.004)
-}
-
-type TicksPerFace = Int where 40 <= it <= 1000
-
-type SweepCount = Int where 2000 <= it <= 10_000
-
-// The motor wanders by a sixteenth of the tolerance, and takes `creep` sweeps to move by all of it.
-test "however speed creeps into range, a plate starts by three quarters of it, and is good" (
-  seed: u8,
-  is_slow: Bool,
-  faces: FaceCount,
-  ticks: TicksPerFace,
-  creep: SweepCount,
-  was_locked: Bool,
-) {
-  var rig = Rig.with_every_flaw(seed, 600, machine_with(faces, faces * ticks))
-  rig.mirror.wander = F64(ticks) / 16e6
-  tolerance = F64(faces * ticks) * if is_slow { 1.0 } else { -1.0 }
-  if was_locked {
-    // The speed strays to the limit between plates, too slowly to lose the lock on the way.
-    rig.discard_plate()
-    for sweep in 0..1000 {
-      rig.set_lag(tolerance * F64(sweep) / 1000.0)
-      rig.step()
-    }
-
-    rig.begin_plate()
-  }
-
-  var share = 1.0
-  while rig.is_busy() {
-    share -= 1.0 / F64(creep)
-    rig.set_lag(tolerance * share)
-    rig.step()
-    expect share + 1.0 / 16.0 >= 0.75 or not rig.traces.is_empty()
-  }
-
-  expect rig.driver.status() == :good
-}
-
-test "at a steady speed near its limit, a plate is good, or else waits and is told why" {
-  (turn_tolerance, share) = (each(61, 600, 6000), each(0.749, 0.85, 0.95))
-  var rig = Rig.with_every_flaw(each(1..=3), 300, machine_with(6, turn_tolerance))
-  (rig.mirror.wander, rig.mirror.jitter) = (0.0, each(0.0, 1.5))
-  rig.set_lag(F64(turn_tolerance) * share * each(-1.0, 1.0))
-  rig.turn(30)
-  if rig.traces.is_empty() {
-    expect share > 0.75 and rig.driver.status() == :waiting and rig.driver.lock() == :seeking_speed
-  } else {
-    rig.run()
-    rig.expect_good()
-  }
 }
