@@ -1,6 +1,7 @@
 // Lines with the same row cover the same share of each inch (rule 6 of NOTES.md).
 
-import ../plate { Config }
+import ../core/helpers { pulses_of }
+import ../plate { Config, Driver, Stroke }
 import ../simulator { Face, Mirror, Trace }
 import ./helpers/machines { readme_machine, slow_counter_machine }
 import ./helpers/rig { Rig }
@@ -74,4 +75,27 @@ test "on any machine, a line exposes any inch for as long as its row says, to wi
     tick = F64(machine.span) / F64(sweep_ticks + stretches[trace.face])
     expect (covered(trace, first) - F64(wanted)).abs() <= 1.000001 * tick
   }
+}
+
+test "dots of two and a half ticks share out the spare ticks, among the lit ones too" {
+  machine = slow_counter_machine
+  var driver = Driver(machine), mirror = Mirror(machine, [Face { reflectivity: 0.85 }; 6])
+  var strokes = List.filled(machine.width, Stroke {})
+  driver.begin_plate(1)
+  driver.load_row(List.filled(machine.row_bytes(), u8(0xaa)))
+  for pulse in pulses_of(edit mirror, 12 * 6) {
+    if driver.on_pulse(pulse) is not none {
+      strokes.truncate(driver.next_strokes(pulse.time, edit strokes))
+    }
+  }
+
+  expect driver.status() == :good and strokes.size == 16_800
+  expect strokes[..4] == [
+    Stroke { on: 1750, off: 1753 },
+    Stroke { on: 1755, off: 1757 },
+    Stroke { on: 1760, off: 1763 },
+    Stroke { on: 1765, off: 1767 },
+  ]
+
+  expect strokes.last() == Stroke { on: 85_745, off: 85_747 }
 }

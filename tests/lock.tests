@@ -1,8 +1,9 @@
 // Nothing is exposed until the speed and the faces are locked (rule 4 of NOTES.md).
 
 import ../core/helpers { small }
-import ../plate { Sensor }
+import ../plate { Config, Sensor }
 import ../simulator { Mirror }
+import ./helpers/machines { readme_machine }
 import ./helpers/rig { Rig }
 
 test "nothing is exposed while the speed is wrong" {
@@ -51,4 +52,50 @@ test "a second plate waits for the lock after a pause, whichever call ends the p
   expect rig.traces.is_empty() and rig.driver.status() == :waiting
   rig.run()
   rig.expect_good()
+}
+
+test "a plate waits for its first row with the mirror locked, and starts as soon as it has one" {
+  var rig = Rig.with_equal_sweeps(12)
+  rig.discard_plate()
+  rig.turn(30)
+  rig.begin_plate()
+  for _ in 0..1000 * 6 {
+    rig.play(rig.mirror.next_sweep())
+    expect rig.driver.status() == :waiting and rig.driver.lock() == :locked
+  }
+
+  expect rig.sweeps_to_start() == 1
+  rig.run()
+  rig.expect_good()
+}
+
+test "nothing is exposed while one face gives no pulses, and the plate is written once it does" {
+  var rig = Rig.with_equal_sweeps(12)
+  silent = each(0..6)
+  for sweep in 0..100 * 6 {
+    if sweep % 6 == silent { rig.step(missed: Sensor.all) } else { rig.step() }
+    expect rig.driver.status() == :waiting and rig.driver.lock() == :seeking_speed
+  }
+
+  expect rig.sweeps_to_start() <= 12 * 6
+  rig.run()
+  rig.expect_good()
+}
+
+// README.md gives this limit.
+test "a face that was too dim is still reported while a sensor is dead" {
+  var rig = Rig.with_equal_sweeps(12, Config { ..readme_machine, min_level: 10_000 })
+  rig.discard_plate()
+  face = each(0..6)
+  rig.set_level(face, 12_000)
+  rig.turn(30)
+  expect rig.driver.lock() == :face_too_dim
+  rig.set_level(face, 17_000)
+  for _ in 0..100 * 6 {
+    rig.step([Sensor.end])
+    expect rig.driver.lock() == :face_too_dim
+  }
+
+  rig.turn(13)
+  expect rig.driver.lock() == :locked
 }

@@ -109,3 +109,13 @@ test "a stray pulse is ignored, whatever its level" {
   rig.run()
   rig.expect_good()
 }
+
+test "during a plate, a pulse from before the last one is just a stray" {
+  var rig = Rig.with_equal_sweeps(60)
+  rig.run(rows: 9)
+  rig.step_with_backdated_pulse()
+  expect rig.traces.last()?.line.row == 9 and rig.driver.lock() == :locked
+  rig.run()
+  rig.expect_good()
+  rig.expect_powers([30_000; 6])
+}

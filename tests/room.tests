@@ -189,3 +189,25 @@ test "a plate starts with the room that's promised, and may then use all of it" 
 
   rig.expect_held(0.004)
 }
+
+test "a waiting plate is told of the power, then the speed, then the light, until it's ended" {
+  (lag, exposure, why) = each(
+    (5000.0, 120, Lock.face_too_dim),
+    (5000.0, 100, Lock.seeking_speed),
+    (0.0, 100, Lock.light_too_low),
+  )
+
+  var rig = Rig.with_equal_sweeps(12)
+  rig.set_level(each(0..6), 15_050)
+  rig.set_lag(lag)
+  rig.discard_plate()
+  rig.begin_plate(exposure)
+  rig.turn(29)
+  for _ in 0..11 * 6 {
+    rig.step()
+    expect rig.driver.status() == :waiting and rig.driver.lock() == why
+  }
+
+  rig.discard_plate()
+  expect rig.driver.lock() == :locked
+}

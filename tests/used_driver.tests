@@ -94,6 +94,19 @@ test "after the counter is set back between plates, a used driver starts as a ne
   rig.expect_good()
 }
 
+test "between plates, a pulse from before the last one has the faces measured again" {
+  var rig = Rig.with_equal_sweeps(12)
+  rig.discard_plate()
+  rig.turn(29)
+  for _ in 0..each(0..66) { rig.step() }
+  rig.step_with_backdated_pulse()
+  expect rig.driver.lock() == :seeking_speed and rig.driver.correction(0) is none
+  rig.begin_plate()
+  expect 10 * 6 < rig.sweeps_to_start() <= 12 * 6
+  rig.run()
+  rig.expect_good()
+}
+
 // There's no noise, so a new driver's wait isn't a matter of luck, even with the least tolerance.
 test "whatever a driver has been through, it starts a plate where a new one does" (
   tolerance: TolerancePick,

@@ -122,6 +122,14 @@ pub fn Rig.step_with_stray(edit self, sensor: Sensor, level: u16, delay: Int = 3
   @play(sweep)
 }
 
+// The end pulse is passed on again, with a time that's 1,000 ticks earlier.
+pub fn Rig.step_with_backdated_pulse(edit self) {
+  var sweep = @next_sweep()
+  end = sweep.pulses[1]
+  sweep.pulses.push(Pulse { ..end, time: end.time - 1000 })
+  @play(sweep)
+}
+
 // Adds a stray pulse between the sweep's two, this many ticks after the first.
 pub fn add_stray(edit sweep: Sweep, sensor: Sensor, level: u16, delay: Int = 350_000) {
   sweep.pulses.insert(1, Pulse { sensor, time: sweep.pulses[0].time + delay, level })
