@@ -1,4 +1,5 @@
 import ./core/helpers { pulses_of, small, unequal }
+import ./core/scanner { Event, Sweep }
 import ./simulator { Mirror }
 
 // The first and last of the 100 dots.
@@ -138,25 +139,15 @@ test "a plate isn't good until a pulse has come on time after its last row began
 }
 
 // No pulses lead here, since the scanner doesn't bridge two in a row. The verdict shouldn't depend
-// on that, so the event is made up.
+// on that, so a sweep that was really seen is passed off as a bridged one.
 test "a bridged start pulse doesn't vouch for the last row" {
-  var (driver, next) = unconfirmed()
-  sweep = scanner.Sweep {
-    face: 2,
-    start: next.time,
-    ticks: 700_000,
-    is_seen: false,
-    is_table_young: true,
-  }
-
-  expect apply(
-    :began(sweep),
-    driver.scanner,
-    edit driver.job,
-    edit driver.active,
-    edit driver.history,
-  ) is none
-  expect driver.status() == :writing
+  (driver, next) = unconfirmed()
+  var Driver { scanner, job, active, history, .. } = take driver
+  :began(sweep) = scanner.on_pulse(next, holds_table: true) else panic("the lock was lost")
+  is_seen = each(false, true)
+  event = Event.began(Sweep { ..sweep, is_seen })
+  expect apply(event, scanner, edit job, edit active, edit history) is none
+  expect job?.phase == if is_seen { :good } else { :between_rows }
 }
 
 test "a plate that has had no line isn't spoiled by a sweep that's already over" {

@@ -107,8 +107,10 @@ test "a mirror that slows gently is followed until it leaves its range" {
 
 test "a pulse that's out of range and shows a wrong speed is lost for the speed" {
   var bench = Bench()
-  bench.tracker.turn_ticks = 6_006_000
-  pulse = Pulse { ..bench.pulses[0], time: bench.pulses[0].time + 10 }
+
+  // The mirror is as slow as it may be, so a pulse that's a little late makes it too slow.
+  bench.tracker = Tracker(small, bench.table, 0, bench.tracker.time, 6_006_000)
+  pulse = Pulse { ..bench.pulses[0], time: bench.tracker.due + 10 }
   config = Config { ..small, max_level: pulse.level - 1 }
   expect bench.tracker.on_pulse(config, bench.table, pulse) == :lost(:off_speed)
 }
