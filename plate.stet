@@ -391,16 +391,9 @@ fn Driver.take_pulse(edit self, sensed: Pulse) -> Line? {
         or @scanner.table.expects(@scanner.config, tracker.number, sensed.level))
   }
 
-  // Only a plate that's being written has to have its exposure kept up.
-  exposure = if @job is some(plate) and plate.is_moving() {
-    plate.exposure
-  } else {
-    normal_exposure
-  }
-
-  event = @scanner.on_pulse(sensed, holds_table: @status() is :writing, exposure: exposure)
-  proof if (old self).status() is :writing {
-    goes_on_smoothly(old @scanner, @scanner, event, exposure, @history.powers())
+  event = @scanner.on_pulse(sensed, @duty())
+  proof if @job is some(plate) and plate.is_moving() {
+    goes_on_smoothly(old @scanner, @scanner, event, plate.exposure, @history.powers())
   } else if event is :began(sweep) and @job is some(plate) {
     starts_smoothly(@scanner, sweep, plate.exposure)
   }
@@ -430,6 +423,10 @@ fn Driver.take_pulse(edit self, sensed: Pulse) -> Line? {
   }
 
   begun
+}
+
+fn Driver.duty(self) -> scanner.Duty {
+  if @job is some(plate) and plate.is_moving() { :writing(plate.exposure) } else { :idle }
 }
 
 // Returns the line to expose, if one begins although its start pulse was missed. An early or extra

@@ -143,7 +143,7 @@ test "a plate isn't good until a pulse has come on time after its last row began
 test "a bridged start pulse doesn't vouch for the last row" {
   (driver, next) = unconfirmed()
   var Driver { scanner, job, active, history, .. } = take driver
-  :began(sweep) = scanner.on_pulse(next, holds_table: true) else panic("the lock was lost")
+  :began(sweep) = scanner.on_pulse(next, :writing(100)) else panic("the lock was lost")
   is_seen = each(false, true)
   event = Event.began(Sweep { ..sweep, is_seen })
   expect apply(event, scanner, edit job, edit active, edit history) is none

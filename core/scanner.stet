@@ -34,6 +34,15 @@ pub data Sweep { face: Size, start: Int, ticks: Int, is_seen: Bool, is_table_you
 // Sweeps are only reported while the scanner is locked, and then each one is.
 pub type Event = began(Sweep) | ended(is_seen: Bool) | lost(Loss) | nothing
 
+// What the mirror is being used for. A plate that's only waiting leaves it idle.
+pub type Duty =
+  // The faces are measured again with each full survey, so that the table follows a machine that's
+  // warming up, and after the counter is set back.
+  | idle
+  // A plate is being written, so the faces are never measured again, and each of them has to keep
+  // enough power for the plate's exposure.
+  | writing(Exposure)
+
 // A face's row of the correction table. `sweep_ticks` is for the proper speed.
 pub data Correction { sweep_ticks: Int, power: u16 }
 
@@ -136,23 +145,17 @@ pub fn Scanner.is_overdue(self, now: Time) -> Bool {
   @deadline() is some(deadline) and deadline <= now
 }
 
-// Call `on_deadline` first, if the deadline has come. Unless `holds_table` is set, the faces are
-// measured again with each full survey, so that the table follows a machine that's warming up.
-// With a reference level, a locked table's levels and powers also follow each accepted pulse, for
-// as long as there's enough power for `exposure`.
-pub fn Scanner.on_pulse(
-  edit self,
-  pulse: Pulse,
-  holds_table: Bool = false,
-  exposure: Exposure = normal_exposure,
-) -> Event {
+// Call `on_deadline` first, if the deadline has come.
+pub fn Scanner.on_pulse(edit self, pulse: Pulse, duty: Duty = :idle) -> Event {
   claim if result is :began(sweep) { @lock() == :locked and @is_under_way(sweep) }
 
-  claim if (old self).lock() == :locked and holds_table { @lock() == :locked or result is :lost(_) }
-  claim if (old self).lock() == :locked and holds_table { @has_moved_on(old self, result) }
+  // While a plate is being written, neither a sweep nor the loss of the lock goes unreported.
+  spec is_writing = (old self).lock() == :locked and duty is :writing(_)
+  claim if is_writing { @lock() == :locked or result is :lost(_) }
+  claim if is_writing { @has_moved_on(old self, result) }
 
   // The lock isn't kept once a face has run out of power for the exposure.
-  claim if (old self).lock() == :locked and holds_table and @lock() == :locked {
+  claim if (old self).lock() == :locked and duty is :writing(exposure) and @lock() == :locked {
     not (old @table).can_give(@config, exposure) or @table.can_give(@config, exposure)
   }
 
@@ -186,7 +189,7 @@ pub fn Scanner.on_pulse(
       and now.is_confirmed()
       and @table.has_followed(old @table, now.number))
 
-  claim if FaceTable.measure called { not (holds_table and old @tracker is not none) }
+  claim if FaceTable.measure called { duty is :idle or old @tracker is none }
 
   // With a reference level, an accepted pulse also fits the level that the power is now set for.
   claim if Tracker.on_pulse returned :seen and @tracker is some(now) and now.is_confirmed() {
@@ -201,35 +204,14 @@ pub fn Scanner.on_pulse(
         and @was_missed == (old @was_missed).with_item_at(now.number, false))
   }
 
-  edit tracker = @tracker else {
-    @survey.add(@config, pulse)
-    @last_turn.add(pulse.time, pulse.level)
+  if @tracker is none {
     @seek(pulse)
     return :nothing
   }
 
-  // The counter was set back, and the tracker would ignore every pulse until it had caught up.
-  if pulse.time < tracker.time and not holds_table { return @report(:lost(:pulse_moved)) }
-
-  step = tracker.on_pulse(@config, @table, pulse)
-  @survey.add(@config, pulse, is_accepted: step is :seen)
-  if step is :seen {
-    @was_missed[tracker.number] = false
-    @last_turn.add(pulse.time, pulse.level)
-  }
-
-  is_followed = step is :seen and tracker.is_confirmed() and @config.reference_level is not none
-  if is_followed and not @table.follow(@config, tracker.number, pulse.level, exposure) {
-    return @report(:lost(:out_of_power))
-  }
-
-  if step is :seen and @survey.is_full() and not @survey.has_bad_light and not holds_table {
-    number = tracker.number
-    @measure(number / 2)
-
-    // This pulse was judged by the old level, and a plate may start at it with the new power.
-    is_off = @table.level_error(number, pulse) > @config.level_tolerance
-    if is_followed and @table.is_measured and is_off { return @report(:lost(:level_changed)) }
+  step = match duty {
+    :idle => @track_while_idle(pulse)
+    :writing(exposure) => @track(pulse, exposure)
   }
 
   @report(step)
@@ -266,8 +248,9 @@ pub fn Scanner.on_deadline(edit self) -> Event {
 // measured, which takes a full survey.
 fn Scanner.seek(edit self, pulse: Pulse) {
   proved require @tracker is none
-  proved require if @survey.run().last() is some(last) { last == pulse }
 
+  @survey.add(@config, pulse)
+  @last_turn.add(pulse.time, pulse.level)
   if not @survey.is_steady(@config) { return }
   @light = @survey.light(@config)
   if @survey.has_bad_light { return }
@@ -280,6 +263,52 @@ fn Scanner.seek(edit self, pulse: Pulse) {
       @was_recognized = true
     }
   }
+}
+
+// Gives the pulse to the tracker. With a reference level, a locked table's levels and powers follow
+// it too, for as long as there's enough power for `exposure`.
+fn Scanner.track(edit self, pulse: Pulse, exposure: Exposure) -> Step {
+  proved require @tracker is not none
+
+  edit tracker = @tracker else panic("only called while tracking")
+  step = tracker.on_pulse(@config, @table, pulse)
+  @survey.add(@config, pulse, is_accepted: step is :seen)
+  if step is not :seen { return step }
+
+  @was_missed[tracker.number] = false
+  @last_turn.add(pulse.time, pulse.level)
+  if not follows_light(@config, tracker) { return :seen }
+  has_power = @table.follow(@config, tracker.number, pulse.level, exposure)
+  if has_power { :seen } else { :lost(:out_of_power) }
+}
+
+// As `track`, but the table may be thrown away or replaced, since no plate depends on it.
+fn Scanner.track_while_idle(edit self, pulse: Pulse) -> Step {
+  proved require @tracker is not none
+
+  // The counter was set back, and the tracker would ignore every pulse until it had caught up.
+  if @tracker is some(tracker) and pulse.time < tracker.time { return :lost(:pulse_moved) }
+
+  step = @track(pulse, normal_exposure)
+  can_measure = step is :seen and @survey.is_full() and not @survey.has_bad_light
+  if can_measure { @measure_again(pulse) } else { step }
+}
+
+// Replaces the table at the accepted pulse that filled the survey. That pulse was judged by the old
+// level, and a plate may start at it with the new power, so it has to fit the new level too.
+fn Scanner.measure_again(edit self, pulse: Pulse) -> Step {
+  proved require @survey.is_full(), not @survey.has_bad_light
+  proved require if @tracker is some(tracker) { tracker.number % 2 == 0 }
+
+  if @tracker is some(tracker) { @measure(tracker.number / 2) }
+  is_off = @tracker is some(tracker)
+    and follows_light(@config, tracker)
+    and @table.level_error(tracker.number, pulse) > @config.level_tolerance
+  if is_off { :lost(:level_changed) } else { :seen }
+}
+
+fn follows_light(config: Config, tracker: Tracker) -> Bool {
+  config.reference_level is not none and tracker.is_confirmed()
 }
 
 // The survey is full, and its last pulse was the start of this face.

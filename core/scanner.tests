@@ -222,7 +222,7 @@ test "faces are recognized by the levels that they were followed to" {
   _ = scanner.wait(edit mirror)
   for _ in 0..600 {
     mirror.faces[0].reflectivity -= 5e-5
-    for pulse in mirror.next_sweep().pulses { _ = scanner.on_pulse(pulse, holds_table: true) }
+    for pulse in mirror.next_sweep().pulses { _ = scanner.on_pulse(pulse, :writing(100)) }
   }
 
   _ = mirror.next_sweep()
@@ -237,7 +237,7 @@ test "a loss that the tracker finds wins over running out of power" {
   // At this level, the faces have just enough power.
   for _ in 0..1200 {
     for edit face in mirror.faces { face.reflectivity = max(face.reflectivity - 2e-5, 0.891) }
-    for pulse in mirror.next_sweep().pulses { _ = scanner.on_pulse(pulse, holds_table: true) }
+    for pulse in mirror.next_sweep().pulses { _ = scanner.on_pulse(pulse, :writing(100)) }
   }
 
   expect scanner.correction(0)?.power == 30_303
@@ -273,7 +273,7 @@ test "a fading face runs out of power sooner at a high exposure, and no later at
     mirror.faces[2].reflectivity -= 2e-5
     for pulse in mirror.next_sweep().pulses {
       power = scanner.correction(2)?.power else 0
-      if scanner.on_pulse(pulse, holds_table: true, exposure: exposure) is :lost(loss) {
+      if scanner.on_pulse(pulse, :writing(exposure)) is :lost(loss) {
         expect loss == :out_of_power and last_power - 3 <= power <= last_power
         return
       }
