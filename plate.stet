@@ -19,7 +19,8 @@ import ./core/history { History, is_small_step, is_smooth }
 import ./core/job
 import ./core/pulse
 import ./core/row_buffer
-import ./core/scanner
+import ./core/scanner { Duty, Event, Scanner, Sweep }
+import ./core/start { may_start, reason_to_wait }
 import ./core/tracker { Tracker }
 
 pub type Config = config.Config
@@ -67,7 +68,7 @@ Refusal is Shown {
 type ActiveLine { line: Line, clock: DotClock, is_sent: Bool = false }
 
 pub type Driver {
-  scanner: scanner.Scanner,
+  scanner: Scanner,
   // Row r goes through buffer r % 2.
   buffers: [row_buffer.RowBuffer; 2],
   job: job.Job? = none,
@@ -183,7 +184,7 @@ pub fn Driver.new(machine: Config) -> Driver fails ConfigError {
 
   if machine.error() is some(error) { fail error }
   Driver {
-    scanner: scanner.Scanner(machine),
+    scanner: Scanner(machine),
     buffers: [row_buffer.RowBuffer(machine.width), row_buffer.RowBuffer(machine.width)],
   }
 }
@@ -347,7 +348,8 @@ fn Driver.take_pulse(edit self, sensed: Pulse) -> Line? {
     sensed.sensor is :start
       and line.start == sensed.time
       and old @active is none
-      and (line.row > 0 or @scanner.table.is_young(@scanner.config, line.start))
+      and (line.row > 0
+        or 0 <= line.start - @scanner.table.measured_at <= 20 * @scanner.config.turn_ticks)
   }
 
   claim if result is some(line) and line.row == 0 { @scanner.last_turn.has_room(@scanner.config) }
@@ -404,7 +406,7 @@ fn Driver.take_pulse(edit self, sensed: Pulse) -> Line? {
       and sweep.face == (last.line.face + 1) % @scanner.config.faces
   }
 
-  begun = apply(event, @scanner, edit @job, edit @active, edit @history)
+  begun = advance_plate(event, @scanner, edit @job, edit @active, edit @history)
 
   // It's also the next in the history.
   prove if begun is some(line) {
@@ -425,7 +427,7 @@ fn Driver.take_pulse(edit self, sensed: Pulse) -> Line? {
   begun
 }
 
-fn Driver.duty(self) -> scanner.Duty {
+fn Driver.duty(self) -> Duty {
   if @job is some(plate) and plate.is_moving() { :writing(plate.exposure) } else { :idle }
 }
 
@@ -472,7 +474,7 @@ fn Driver.on_deadline(edit self) -> Line? {
     goes_on_smoothly(old @scanner, @scanner, event, plate.exposure, @history.powers())
   }
 
-  apply(event, @scanner, edit @job, edit @active, edit @history)
+  advance_plate(event, @scanner, edit @job, edit @active, edit @history)
 }
 
 // Writes the line's next strokes to `out`, and returns how many. For each line, call it until it
@@ -520,30 +522,29 @@ pub fn Driver.next_strokes(edit self, now: Time, edit out: [Stroke]) -> Size {
 
 // Brings the plate up to date with the scanner. The driver's claims don't hold until that's done,
 // so this takes just the fields that it needs.
-fn apply(
-  event: scanner.Event,
-  mirror: scanner.Scanner,
+fn advance_plate(
+  event: Event,
+  scanner: Scanner,
   edit current: job.Job?,
   edit active: ActiveLine?,
   edit history: ProofOnly<History>,
 ) -> Line? {
   proved require if event is :began(sweep) {
-    current?.phase != :exposing and mirror.is_under_way(sweep) and sweep.ticks <= max_sweep_ticks
+    current?.phase != :exposing and scanner.is_under_way(sweep) and sweep.ticks <= max_sweep_ticks
   }
 
   proved require if event is :began(_) and current is some(plate) and plate.is_moving() {
-    mirror.table.can_give(mirror.config, plate.exposure)
+    scanner.table.can_give(scanner.config, plate.exposure)
   }
 
   edit plate = try current
   match event {
     :began(sweep) => {
-      is_ready = sweep.is_table_young and reason_to_wait(plate, mirror) is none
-      if not plate.begin_sweep(sweep.is_seen, is_ready) { return none }
-      power = mirror.table.power_at(mirror.config, sweep.face, plate.exposure)
+      if not plate.begin_sweep(sweep.is_seen, may_start(plate, scanner, sweep)) { return none }
+      power = scanner.table.power_at(scanner.config, sweep.face, plate.exposure)
         else panic("a plate only moves while every face has enough power")
       line = Line { row: plate.row, face: sweep.face, start: sweep.start, power }
-      clock = DotClock(sweep.ticks, mirror.config.span)
+      clock = DotClock(sweep.ticks, scanner.config.span)
       active = ActiveLine { line, clock }
       history = proof_only(history.with_line(line, clock))
       return line
@@ -554,22 +555,6 @@ fn apply(
   }
 
   none
-}
-
-// What keeps a plate from starting, besides the lock and the table's age.
-fn reason_to_wait(plate: job.Job, mirror: scanner.Scanner) -> Lock? {
-  claim if plate.phase is :waiting and mirror.lock() is :locked and result is none {
-    mirror.last_turn.has_room(mirror.config)
-  }
-
-  if plate.phase is not :waiting { return none }
-
-  // A line can have neither more than `max_power` nor less than its exposure.
-  if mirror.lock() is :locked and not mirror.table.has_power_for(mirror.config, plate.exposure) {
-    return :face_too_dim
-  }
-
-  mirror.lack_of_room()
 }
 
 fn spoil(cause: Cause, edit current: job.Job?, edit active: ActiveLine?) {

@@ -1,5 +1,4 @@
 import ./core/helpers { pulses_of, small, unequal }
-import ./core/scanner { Event, Sweep }
 import ./simulator { Mirror }
 
 // The first and last of the 100 dots.
@@ -146,7 +145,7 @@ test "a bridged start pulse doesn't vouch for the last row" {
   :began(sweep) = scanner.on_pulse(next, :writing(100)) else panic("the lock was lost")
   is_seen = each(false, true)
   event = Event.began(Sweep { ..sweep, is_seen })
-  expect apply(event, scanner, edit job, edit active, edit history) is none
+  expect advance_plate(event, scanner, edit job, edit active, edit history) is none
   expect job?.phase == if is_seen { :good } else { :between_rows }
 }
 

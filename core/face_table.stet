@@ -27,9 +27,6 @@ type Dose = Int where 0 <= it <= 2 * 0xffff * one_level * whole_turn
 // The first and last half turns of a survey only serve to give the speed.
 const measured_turns = survey.turns - 1
 
-// A plate doesn't start on a table that's older than this many turns.
-const max_age_turns = 20
-
 // One of a turn's pulses, and the time from it to the next.
 type Mark { level: Level = 0, share: Share = 0 }
 
@@ -174,11 +171,6 @@ spec fn is_one_pulse_apart(dose: Int, next_dose: Int) -> Bool {
 }
 
 pub fn FaceTable.forget(edit self) { @is_measured = false }
-
-// A time before the measuring means that the counter was set back, so the age isn't known.
-pub fn FaceTable.is_young(self, config: Config, now: Int) -> Bool {
-  @measured_at <= now <= @measured_at + max_age_turns * config.turn_ticks
-}
 
 pub fn FaceTable.power(self, face: Int) -> u16 {
   require 0 <= face < @powers.size

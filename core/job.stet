@@ -61,19 +61,18 @@ pub fn Job.note_loaded(edit self) {
   @loaded += 1
 }
 
-// Returns whether this sweep exposes `row`.
-pub fn Job.begin_sweep(edit self, is_seen: Bool, is_ready: Bool) -> Bool {
-  require @phase is not :exposing
+// Returns whether this sweep exposes `row`. `may_start` only matters to a plate that's waiting, and
+// start.stet decides it.
+pub fn Job.begin_sweep(edit self, is_seen: Bool, may_start: Bool) -> Bool {
+  require @phase is not :exposing, @loaded > 0 or not may_start
   claim result == (@phase is :exposing) and @row == old @row
-
-  // A plate that's ready starts at the first start pulse that's seen, if the mirror is too.
-  claim if old @phase is :waiting { result == (@loaded > 0 and is_seen and is_ready) }
+  claim if old @phase is :waiting { result == may_start }
 
   // No sweep is skipped in the middle of a plate that isn't spoiled.
   claim if old @phase is :between_rows and @row < @height { result or @phase is :spoiled(_) }
 
   match @phase {
-    :waiting if @loaded > 0 and is_seen and is_ready => @phase = :exposing
+    :waiting if may_start => @phase = :exposing
     // The last row's end pulse was missed, so this pulse vouches for it instead.
     :between_rows if @row == @height => if is_seen { @phase = :good }
     :between_rows => if @row < @loaded { @phase = :exposing } else { @spoil(:row_late) }

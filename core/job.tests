@@ -10,21 +10,21 @@ test "a buffer is free again when its row's sweep ends" {
   expect job.wanted_row() == 2
 }
 
-test "a plate waits for its first row, unharmed by a lost lock" {
+test "a plate that's waiting is unharmed by a lost lock" {
   var job = Job(1)
-  expect not job.begin_sweep(true, true)
+  expect not job.begin_sweep(true, may_start: false)
   job.spoil(:lock_lost(:off_speed))
   job.load_all_wanted()
-  expect not job.begin_sweep(false, true) and job.phase == :waiting and job.begin_sweep(true, true)
+  expect job.phase == :waiting and job.begin_sweep(true, may_start: true)
 }
 
-test "an old table holds back a plate's first row, and no other" {
+test "the conditions for starting hold back a plate's first row, and no other" {
   var job = Job(2)
   job.load_all_wanted()
-  expect not job.begin_sweep(true, is_ready: false) and job.phase == :waiting
-  expect job.begin_sweep(true, is_ready: true)
+  expect not job.begin_sweep(true, may_start: false) and job.phase == :waiting
+  expect job.begin_sweep(true, may_start: true)
   job.end_sweep(is_seen: true, is_sent: true)
-  expect job.begin_sweep(true, is_ready: false)
+  expect job.begin_sweep(true, may_start: false)
 }
 
 test "a plate isn't good until a pulse has come after its last row" {

@@ -28,8 +28,8 @@ pub type Lock =
   | locked
 
 // One face's pass over the plate. `is_seen` is false if its start pulse was missed, so that `start`
-// is a prediction. `is_table_young` says whether the table is recent enough to start a plate on.
-pub data Sweep { face: Size, start: Int, ticks: Int, is_seen: Bool, is_table_young: Bool }
+// is a prediction.
+pub data Sweep { face: Size, start: Int, ticks: Int, is_seen: Bool }
 
 // Sweeps are only reported while the scanner is locked, and then each one is.
 pub type Event = began(Sweep) | ended(is_seen: Bool) | lost(Loss) | nothing
@@ -74,7 +74,6 @@ pub spec fn Scanner.is_under_way(self, sweep: Sweep) -> Bool {
     and sweep.start == tracker.time
     and sweep.ticks == @table.ticks_after(2 * sweep.face, tracker.turn_ticks)
     and sweep.ticks >= @config.span
-    and sweep.is_table_young == (0 <= sweep.start - @table.measured_at <= 20 * @config.turn_ticks)
 }
 
 // Whether the event tells the whole of how a locked scanner has moved on from `before`.
@@ -115,20 +114,6 @@ pub fn Scanner.lock(self) -> Lock {
   if @light is :too_low { return :light_too_low }
   if @is_too_dim { return :face_too_dim }
   if @survey.is_steady(@config) { :seeking_faces } else { :seeking_speed }
-}
-
-// The limit that the mirror is too near for a plate to start, if any. Nothing is known of that
-// until the speed is steady.
-pub fn Scanner.lack_of_room(self) -> Lock? {
-  claim if @lock() == :locked { (result is none) == @last_turn.has_room(@config) }
-
-  if @lock() is not :seeking_faces | :locked { return none }
-  if not @last_turn.is_well_at_speed(@config) { return :seeking_speed }
-  match @last_turn.light(@config) {
-    :too_high => :light_too_high
-    :too_low => :light_too_low
-    :proper => none
-  }
 }
 
 pub fn Scanner.correction(self, face: Int) -> Correction? {
@@ -347,8 +332,7 @@ fn Scanner.report(edit self, step: Step) -> Event {
   face = tracker.number / 2
   proof sweep_has_room(@table, @config, face, tracker.turn_ticks)
   ticks = tracker.due - tracker.time
-  is_table_young = @table.is_young(@config, tracker.time)
-  :began(Sweep { face, start: tracker.time, ticks, is_seen, is_table_young })
+  :began(Sweep { face, start: tracker.time, ticks, is_seen })
 }
 
 fn Scanner.lose(edit self, loss: Loss) {

@@ -42,16 +42,16 @@ spec fn Driver.is_at_last_line(self, plate: job.Job) -> Bool {
 
 // These are the powers of a plate's lines so far. The face under the beam still has its latest
 // line's power, and each of the others has had at most its end pulse since its own.
-spec fn can_go_on_smoothly(mirror: scanner.Scanner, exposure: Int, powers: [Int]) -> Bool {
+spec fn can_go_on_smoothly(scanner: Scanner, exposure: Int, powers: [Int]) -> Bool {
   opaque
 
-  tracker = mirror.tracker else return false
-  every face in 0..mirror.config.faces {
-    if latest_power(powers, mirror.config.faces, tracker.number / 2, face) is some(power) {
+  tracker = scanner.tracker else return false
+  every face in 0..scanner.config.faces {
+    if latest_power(powers, scanner.config.faces, tracker.number / 2, face) is some(power) {
       if tracker.number == 2 * face {
-        power == mirror.table.need(mirror.config, face, exposure)
+        power == scanner.table.need(scanner.config, face, exposure)
       } else {
-        mirror.table.just_had(mirror.config, face, exposure, power)
+        scanner.table.just_had(scanner.config, face, exposure, power)
       }
     } else {
       true
@@ -64,17 +64,17 @@ spec fn latest_power(powers: [Int], faces: Int, last_face: Int, face: Int) -> In
   powers.get(powers.size - 1 - lines_ago)
 }
 
-proof fn starts_smoothly(mirror: scanner.Scanner, sweep: scanner.Sweep, exposure: Exposure) {
-  require mirror.is_under_way(sweep)
+proof fn starts_smoothly(scanner: Scanner, sweep: Sweep, exposure: Exposure) {
+  require scanner.is_under_way(sweep)
 
-  spec power = mirror.table.need(mirror.config, sweep.face, exposure)
-  claim can_go_on_smoothly(mirror, exposure, [power]) and is_smooth([power], mirror.config.faces)
+  spec power = scanner.table.need(scanner.config, sweep.face, exposure)
+  claim can_go_on_smoothly(scanner, exposure, [power]) and is_smooth([power], scanner.config.faces)
 }
 
 proof fn goes_on_smoothly(
-  before: scanner.Scanner,
-  after: scanner.Scanner,
-  event: scanner.Event,
+  before: Scanner,
+  after: Scanner,
+  event: Event,
   exposure: Exposure,
   powers: [Int],
 ) {
