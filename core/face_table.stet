@@ -18,7 +18,7 @@ const whole_turn = 1 << 32
 type Share = Int where 0 <= it <= whole_turn
 
 // The sum of a face's two levels.
-type Light = Int where 0 <= it <= 2 * 0xffff * one_level
+type LevelSum = Int where 0 <= it <= 2 * 0xffff * one_level
 
 // The energy that a face gives a dot for each unit of power, on an arbitrary scale. A face gives
 // more if it's brighter, and if it sweeps more slowly.
@@ -189,7 +189,7 @@ pub fn FaceTable.power_at(self, config: Config, face: Int, exposure: Exposure) -
   }
 
   proof need_is_in_proportion(config, @exact_dose(face), @standard_dose, exposure)
-  needed_power(config, @dose(face, @light(face)), @standard_dose, exposure)
+  needed_power(config, @dose(face, @level_sum(face)), @standard_dose, exposure)
 }
 
 // Whether every face of a measured table can be given this exposure.
@@ -248,8 +248,8 @@ pub fn FaceTable.follow(
 
   // The level does move, unless the power for it would be over the limit, to the nearest number.
   spec was = (old @marks)[number].level
-  spec moved = followed(was, sensed, (old self).light(number / 2))
-  spec dose = ((old self).light(number / 2) - was + moved) * (old @marks)[number / 2 * 2].share
+  spec moved = followed(was, sensed, (old self).level_sum(number / 2))
+  spec dose = ((old self).level_sum(number / 2) - was + moved) * (old @marks)[number / 2 * 2].share
   claim if result {
     @marks[number].level == moved
   } else {
@@ -260,9 +260,9 @@ pub fn FaceTable.follow(
   }
 
   face = number / 2
-  level = followed(@marks[number].level, sensed, @light(face))
-  light = @light(face) - @marks[number].level + level
-  next_dose = @dose(face, light)
+  level = followed(@marks[number].level, sensed, @level_sum(face))
+  level_sum = @level_sum(face) - @marks[number].level + level
+  next_dose = @dose(face, level_sum)
   if exposure > normal_exposure
       and needed_power(config, next_dose, @standard_dose, exposure) is none {
     return false
@@ -305,7 +305,7 @@ pub fn FaceTable.measure(edit self, config: Config, run: [Pulse], first_face: Si
         and 100 * @powers[done] <= 99 * config.max_power
     }
 
-    @powers[face] = needed_power(config, @dose(face, @light(face)), @standard_dose) else return
+    @powers[face] = needed_power(config, @dose(face, @level_sum(face)), @standard_dose) else return
     if not has_headroom(config, @powers[face]) { return }
   }
 
@@ -377,16 +377,16 @@ fn turn_around(run: [Pulse], at: Int, faces: Int) -> Int {
   run[at + faces].time - run[at - faces].time
 }
 
-fn FaceTable.light(self, face: Int) -> Light {
+fn FaceTable.level_sum(self, face: Int) -> LevelSum {
   require 0 <= face < @powers.size
 
   @marks[2 * face].level + @marks[2 * face + 1].level
 }
 
-fn FaceTable.dose(self, face: Int, light: Light) -> Dose {
+fn FaceTable.dose(self, face: Int, level_sum: LevelSum) -> Dose {
   require 0 <= face < @powers.size
 
-  light * @marks[2 * face].share
+  level_sum * @marks[2 * face].share
 }
 
 // The faces' average dose. With a reference level, it's as if they all had that level.
@@ -404,7 +404,7 @@ fn FaceTable.find_standard_dose(self, config: Config) -> Dose {
 
     levels = match config.reference_level {
       some(reference) => 2 * Int(reference)
-      none => @light(face) / one_level
+      none => @level_sum(face) / one_level
     }
 
     total += levels * @marks[2 * face].share

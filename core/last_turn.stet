@@ -5,7 +5,7 @@
 must not panic
 
 import ./config { Config }
-import ./survey { Light }
+import ./light { Light, judge_light }
 
 // A missed pulse counts as coming when it was due, which can be after the counter's last reading.
 type PulseTime = Int where 0 <= it <= (1 << 62) + (1 << 31)
@@ -56,17 +56,10 @@ pub fn LastTurn.is_well_at_speed(self, config: Config) -> Bool {
   config.turn_ticks - most_error <= @ticks <= config.turn_ticks + most_error
 }
 
-// How the levels lie against the range, less the room that a plate needs at each end. No level can
-// pass 0 or 65,535, so those ends need none.
+// How the levels lie against the range, less the room that a plate needs at each end.
 pub fn LastTurn.light(self, config: Config) -> Light {
-  room = min(Int(config.level_tolerance) / 2, (Int(config.max_level) - config.min_level) / 4)
-  if config.max_level < 0xffff and @levels.any(level => level > config.max_level - room) {
-    return :too_high
-  }
+  require config.min_level <= config.max_level
 
-  if config.min_level > 0 and @levels.any(level => level < config.min_level + room) {
-    return :too_low
-  }
-
-  :proper
+  room = min(config.level_tolerance / 2, (config.max_level - config.min_level) / 4)
+  judge_light(config, @levels, level => level, room)
 }

@@ -1,6 +1,6 @@
 const usual = 17_000 * one_level
 
-test "a pulse closes an eighth of the gap, up to a 2,048th of the face's light" {
+test "a pulse closes an eighth of the gap, up to a 2,048th of the face's two levels" {
   (gap, step) = each((0, 0), (8, one_level), (128, 16 * one_level), (2000, 68_000))
   sign = each(-1, 1)
   expect followed(usual, u16(17_000 + sign * gap), 2 * usual) == usual + sign * step

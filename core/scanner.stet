@@ -6,8 +6,9 @@ import ./config { Config }
 import ./exposure { Exposure, normal_exposure }
 import ./face_table { FaceTable, sweep_has_room }
 import ./last_turn { LastTurn }
+import ./light { Light }
 import ./pulse { Pulse, Time, sensor_of }
-import ./survey { Light, Survey }
+import ./survey { Survey }
 import ./tracker { Loss, Step, Tracker }
 
 pub type Lock =

@@ -6,12 +6,11 @@
 must not panic
 
 import ./config { Config }
+import ./light { Light, judge_light }
 import ./pulse { Pulse, sensor_of }
 
 // A full run has this many turns. Averaging over them takes out most of the sensors' noise.
 pub const turns = 10
-
-pub type Light = proper | too_low | too_high
 
 // The run is `pulses[..size]`. It begins with a start pulse, and a full one ends with one.
 pub type Survey {
@@ -75,9 +74,7 @@ pub fn Survey.light(self, config: Config) -> Light {
   require @size > 0
 
   if not @has_bad_light { return :proper }
-  pulses = @run()[1..]
-  if pulses.any(pulse => pulse.level > config.max_level) { return :too_high }
-  if pulses.any(pulse => pulse.level < config.min_level) { :too_low } else { :proper }
+  judge_light(config, @run()[1..], pulse => pulse.level)
 }
 
 pub fn Survey.clear(edit self) {
