@@ -1,7 +1,38 @@
-// Why a face's power is in proportion to the exposure, and two pulses move it by at most a
-// thousandth.
+// Why a face's power is in proportion to the exposure, two pulses move it by at most a thousandth,
+// and its sweep has a tick for each dot.
 
 part of face_table
+
+// This is a step of the proof, and `has_right_powers` is the promise. It ties the table's powers to
+// the formula that a line's power comes from, with a reference level or without, so that the lemmas
+// below can compare one exposure with another.
+spec fn FaceTable.has_needed_powers(self, config: Config) -> Bool {
+  opaque
+
+  every face, power in @powers { @exact_dose(face) > 0 and power == @need(config, face, 100) }
+}
+
+// The power that a face needs at this exposure, whether or not the laser has that much.
+pub spec fn FaceTable.need(self, config: Config, face: Int, exposure: Int) -> Int {
+  need_of(config, @exact_dose(face), @standard_dose, exposure)
+}
+
+// The formula of `needed_power`, with no limit on its numbers.
+spec fn need_of(config: Config, dose: Int, standard_dose: Int, exposure: Int) -> Int {
+  opaque
+
+  if dose <= 0 { return 0 }
+  nearest = (standard_dose * config.power * exposure + 50 * dose) / (100 * dose)
+  if config.power > 0 and config.reference_level is not none { max(nearest, 1) } else { nearest }
+}
+
+// An exposure is like another setting of `power`, in hundredths.
+proof fn need_keeps_the_promise(config: Config, dose: Int, standard_dose: Int, exposure: Exposure) {
+  require config.reference_level is not none, dose > 0, standard_dose >= 0
+
+  spec need = need_of(config, dose, standard_dose, exposure)
+  claim is_right_power(Int(config.power) * exposure, need, 100 * dose, standard_dose)
+}
 
 proof fn need_is_in_proportion(config: Config, dose: Int, standard_dose: Int, exposure: Exposure) {
   require dose > 0, standard_dose >= 0
@@ -88,7 +119,6 @@ pub proof fn pulse_is_gentle(
   }
 }
 
-// An exposure is like another setting of `power`, in hundredths.
 proof fn need_moves_gently(
   config: Config,
   standard_dose: Int,
@@ -104,6 +134,9 @@ proof fn need_moves_gently(
   spec last_power = need_of(config, last, standard_dose, exposure)
   claim is_small_step(first_power, last_power)
 
+  // These let the promise's own terms stand in for the formula.
+  need_keeps_the_promise(config, first, standard_dose, exposure)
+  need_keeps_the_promise(config, last, standard_dose, exposure)
   two_pulses_are_gentle(
     Int(config.power) * exposure,
     standard_dose,
@@ -152,4 +185,16 @@ proof fn rise_is_small(
 
   // Both powers are the same energy over their doses, give or take a half.
   prove (2 * next_power - 1) * next_dose < (2 * power + 1) * dose
+}
+
+pub proof fn sweep_has_room(table: FaceTable, config: Config, face: Int, turn_ticks: Int) {
+  require config.is_workable(), table.suits(config), table.is_measured
+  require 0 <= face < config.faces, config.is_at_speed(turn_ticks)
+  claim table.ticks_after(2 * face, turn_ticks) >= config.span
+}
+
+// A dot has 2 ticks at the proper speed, which leaves room for a short sweep in a long turn.
+proof fn share_is_enough(config: Config, ticks: Int, turn_ticks: Int) {
+  require config.is_workable(), config.is_at_speed(turn_ticks), 8 * ticks >= 7 * config.sweep_ticks
+  claim ticks * whole_turn / turn_ticks >= least_share(config)
 }
