@@ -6,9 +6,10 @@ must not panic
 
 import ./config { Config }
 import ./light { Light, judge_light }
+import ./pulse { max_bridged_time }
 
-// A missed pulse counts as coming when it was due, which can be after the counter's last reading.
-type PulseTime = Int where 0 <= it <= (1 << 62) + (1 << 31)
+// A missed pulse counts as coming when it was due.
+type PulseTime = Int where 0 <= it <= max_bridged_time
 
 // The lists are rings, with a place for each pulse of a turn. The next pulse goes at `oldest`.
 pub type LastTurn {

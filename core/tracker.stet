@@ -8,7 +8,7 @@ must not panic
 
 import ./config { Config }
 import ./face_table { FaceTable }
-import ./pulse { Pulse, Sensor, Time, sensor_of }
+import ./pulse { Pulse, Sensor, Time, max_bridged_time, max_time, sensor_of, turn_limit }
 
 // Why the mirror can't be followed any longer.
 pub type Loss =
@@ -64,13 +64,13 @@ pub spec fn Tracker.follows(self, config: Config, table: FaceTable) -> Bool {
     and @due == @time + table.ticks_after(@number, @turn_ticks)
 }
 
-// Only a bridged pulse can be after the counter's last reading, and then by less than a turn.
+// Only a bridged pulse can be after the counter's last reading.
 pub spec fn Tracker.is_in_range(self, config: Config) -> Bool {
   config.is_workable()
     and @number < 2 * config.faces
     and config.is_at_speed(@turn_ticks)
     and @unconfirmed <= pulses_to_confirm(config)
-    and 0 <= @time <= (1 << 62) + if @has_just_bridged() { 1 << 31 } else { 0 }
+    and 0 <= @time <= if @has_just_bridged() { max_bridged_time } else { max_time }
 }
 
 pub spec fn Tracker.has_just_bridged(self) -> Bool { @conduct[@number % 2] is :missed }
@@ -104,7 +104,8 @@ pub fn Tracker.is_confirmed(self) -> Bool {
 
 // The first moment at which the next pulse counts as missed.
 pub fn Tracker.deadline(self, config: Config) -> Int {
-  proved require @due <= (1 << 62) + (1 << 32)
+  // The latest pulse may have been bridged, and the next is due less than a turn after that.
+  proved require @due <= max_bridged_time + turn_limit
 
   @due + config.timing_tolerance + 1
 }
@@ -233,7 +234,7 @@ pub fn Tracker.adopt(edit self, table: FaceTable) {
 fn Tracker.next_number(self, config: Config) -> Size { (@number + 1) % config.pulses_per_turn() }
 
 pub spec fn Tracker.can_pass(self, table: FaceTable, number: Int, time: Int) -> Bool {
-  number < 2 * table.faces() and 0 <= @turn_ticks < 1 << 31 and time <= (1 << 62) + (1 << 31)
+  number < 2 * table.faces() and 0 <= @turn_ticks < turn_limit and time <= max_bridged_time
 }
 
 fn Tracker.pass(edit self, table: FaceTable, number: Size, time: Int) {
