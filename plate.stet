@@ -16,9 +16,9 @@ import ./core/dot_clock { DotClock, max_sweep_ticks }
 import ./core/exposure { Exposure, is_percent_of, normal_exposure }
 import ./core/face_table { FaceTable, pulse_is_gentle }
 import ./core/history { History, is_small_step, is_smooth }
-import ./core/job
+import ./core/job { Job }
 import ./core/pulse
-import ./core/row_buffer
+import ./core/row_buffer { RowBuffer }
 import ./core/scanner { Duty, Event, Scanner, Sweep }
 import ./core/start { may_start, reason_to_wait }
 import ./core/tracker { Tracker }
@@ -70,8 +70,8 @@ type ActiveLine { line: Line, clock: DotClock, is_sent: Bool = false }
 pub type Driver {
   scanner: Scanner,
   // Row r goes through buffer r % 2.
-  buffers: [row_buffer.RowBuffer; 2],
-  job: job.Job? = none,
+  buffers: [RowBuffer; 2],
+  job: Job? = none,
   active: ActiveLine? = none,
   // Each method's claims say that this is just what it took from the host, or returned.
   history: ProofOnly<History> = proof_only(History {}),
@@ -81,7 +81,9 @@ pub type Driver {
     @job is some(plate) and @history.is_true_plate(@scanner.config, plate.height)
   }
 
-  claim if @job is some(plate) and plate.phase is not :spoiled(_) { @is_on_course(plate) }
+  // Until then, it's on course to be.
+  claim has_true_rows(@scanner.config, @buffers, @job, @active, @history)
+  claim is_in_step(@scanner, @job, @history)
   claim @is_sound()
 
   // On any plate, good or not, no face's power moves by more than a thousandth in a turn.
@@ -109,7 +111,7 @@ pub type Driver {
 
   // The table's timing doesn't change from a plate's first line to its last. Without a reference
   // level, nothing in it does.
-  claim every pub method {
+  claim every method {
     if (old self).status() is :writing and @status() is :writing | :good {
       @scanner.table.has_timing_of((old self).scanner.table)
         and (@scanner.config.reference_level is not none
@@ -131,7 +133,7 @@ pub type Driver {
   }
 
   // A verdict stands until the caller ends the plate, and so hears it.
-  claim every pub method except [end_plate] {
+  claim every method except [end_plate] {
     if (old self).status() is :good | :spoiled(_) { @status() == (old self).status() }
   }
 
@@ -177,6 +179,12 @@ spec fn Driver.has_noted(self, before: History, returned: Line?) -> Bool {
     and @history == before.with_line(line, active.clock)
 }
 
+// The table is at most twenty turns old, and neither the speed nor the light is right at a limit.
+spec fn Driver.is_fit_to_start(self, line: Line) -> Bool {
+  0 <= line.start - @scanner.table.measured_at <= 20 * @scanner.config.turn_ticks
+    and @scanner.last_turn.has_room(@scanner.config)
+}
+
 // This is the only call that allocates.
 pub fn Driver.new(machine: Config) -> Driver fails ConfigError {
   claim fails == (machine.error() is not none)
@@ -185,7 +193,7 @@ pub fn Driver.new(machine: Config) -> Driver fails ConfigError {
   if machine.error() is some(error) { fail error }
   Driver {
     scanner: Scanner(machine),
-    buffers: [row_buffer.RowBuffer(machine.width), row_buffer.RowBuffer(machine.width)],
+    buffers: [RowBuffer(machine.width), RowBuffer(machine.width)],
   }
 }
 
@@ -245,7 +253,7 @@ pub fn Driver.begin_plate(edit self, height: Height, exposure: Int = normal_expo
 
   if @job is not none { fail :plate_not_ended }
   percent = Exposure.of(exposure) else fail :exposure_out_of_range
-  @job = job.Job(height, percent)
+  @job = Job(height, percent)
   @history = proof_only(History {})
 }
 
@@ -316,19 +324,11 @@ pub fn Driver.on_pulse(edit self, sensed: Pulse) -> Line? {
 
   // A plate only starts, or becomes good, at a pulse that the tracker took as the one that was due.
   claim if @status() != (old self).status() and @status() is :writing | :good {
-    @scanner.tracker is some(tracker)
-      and tracker.time == sensed.time
-      and not tracker.has_just_bridged()
-      and @scanner.config.min_level <= sensed.level <= @scanner.config.max_level
+    @scanner.has_accepted(sensed)
   }
 
-  // No plate starts on a table that's more than twenty turns old.
-  claim if result is some(line) and line.row == 0 {
-    0 <= line.start - @scanner.table.measured_at <= 20 * @scanner.config.turn_ticks
-  }
-
-  // Nor does one start right at a limit of the speed or the light.
-  claim if result is some(line) and line.row == 0 { @scanner.last_turn.has_room(@scanner.config) }
+  // It only starts on a young table, and with room inside the limits.
+  claim if result is some(line) and line.row == 0 { @is_fit_to_start(line) }
 
   // A plate that has had no line is never spoiled, and starts with the first that's returned.
   claim if (old self).status() is :waiting {
@@ -343,36 +343,8 @@ pub fn Driver.on_pulse(edit self, sensed: Pulse) -> Line? {
 // Handles the pulse itself, once the deadlines before it have been.
 fn Driver.take_pulse(edit self, sensed: Pulse) -> Line? {
   // With these, the proof of `on_pulse` needn't look inside this method.
-  claim @has_noted(old @history, result)
-  claim if result is some(line) {
-    sensed.sensor is :start
-      and line.start == sensed.time
-      and old @active is none
-      and (line.row > 0
-        or 0 <= line.start - @scanner.table.measured_at <= 20 * @scanner.config.turn_ticks)
-  }
-
-  claim if result is some(line) and line.row == 0 { @scanner.last_turn.has_room(@scanner.config) }
-  claim if (old self).status() is :waiting and result is none { @status() is :waiting }
-  claim if (old self).status() is :good | :spoiled(_) { @status() == (old self).status() }
-  claim if (old self).status() is :writing and @status() is :writing | :good {
-    @scanner.table.has_timing_of((old self).scanner.table)
-      and (@scanner.config.reference_level is not none
-        or identical(@scanner.table, (old self).scanner.table))
-  }
-
-  // Unless a line begins, the one under the beam goes on, or ends. It can't end well unsent.
-  claim if result is none and @active is not none {
-    @active == old @active and @history == old @history
-  }
-
-  claim if (old @active)?.is_sent == false and @active is none { @status() is :spoiled(_) }
-  claim if @status() != (old self).status() and @status() is :writing | :good {
-    @scanner.tracker is some(tracker)
-      and tracker.time == sensed.time
-      and not tracker.has_just_bridged()
-      and @scanner.config.min_level <= sensed.level <= @scanner.config.max_level
-  }
+  claim @has_noted(old @history, result) and @has_kept_line_or_begun(old self, sensed, result)
+  claim @has_earned_status(old self, sensed, result)
 
   // A face's power is only moved by measuring, or by a pulse that's accepted as its own.
   spec table_before = (old self).scanner.table
@@ -387,44 +359,12 @@ fn Driver.take_pulse(edit self, sensed: Pulse) -> Line? {
   claim if Tracker.on_pulse returned :seen
       and @status() is :writing | :good
       and @lock() == :locked {
-    @scanner.tracker is some(tracker)
-      and table_before.expects(@scanner.config, tracker.number, sensed.level)
-      and (@scanner.config.reference_level is none
-        or @scanner.table.expects(@scanner.config, tracker.number, sensed.level))
+    @scanner.expects_before_and_after(table_before, sensed.level)
   }
 
   event = @scanner.on_pulse(sensed, @duty())
-  proof if @job is some(plate) and plate.is_moving() {
-    goes_on_smoothly(old @scanner, @scanner, event, plate.exposure, @history.powers())
-  } else if event is :began(sweep) and @job is some(plate) {
-    starts_smoothly(@scanner, sweep, plate.exposure)
-  }
-
-  // A line that begins here is on the face after the last line's.
-  prove if (old self).status() is :writing and event is :began(sweep) {
-    @history.lines.last() is some(last)
-      and sweep.face == (last.line.face + 1) % @scanner.config.faces
-  }
-
-  begun = advance_plate(event, @scanner, edit @job, edit @active, edit @history)
-
-  // It's also the next in the history.
-  prove if begun is some(line) {
-    line.row == (old @history).lines.size
-      and (line.row == 0
-        or line.face == ((old @history).lines[line.row - 1].line.face + 1) % @scanner.config.faces)
-  }
-
-  // The plate is still on course. Taken together, these are beyond the prover's usual search.
-  proof if @job is some(plate) and plate.phase is not :spoiled(_) {
-    prove @history.is_in_order(@scanner.config) by { cases begun }
-    prove @history.has_exposed(@scanner.config, plate.row)
-    prove plate.row >= plate.loaded or @has_in_buffer(plate.row)
-    prove plate.row + 1 >= plate.loaded or @has_in_buffer(plate.row + 1)
-    prove not plate.is_moving() or @is_at_last_line(plate)
-  }
-
-  begun
+  proof powers_stay_smooth(old self, @scanner, event)
+  advance_plate(event, @scanner, edit @job, edit @active, edit @history)
 }
 
 fn Driver.duty(self) -> Duty {
@@ -455,7 +395,6 @@ fn Driver.catch_up(edit self, now: Time) -> Line? {
     line.start == (old self).scanner.tracker?.due and line.row > 0 and @active?.is_sent == false
   }
 
-  claim if (old self).status() is :good | :spoiled(_) { @status() == (old self).status() }
   claim if @status() is :writing { identical(@scanner.table, (old self).scanner.table) }
   claim @scanner.table.has_light_of((old self).scanner.table)
 
@@ -470,10 +409,7 @@ fn Driver.catch_up(edit self, now: Time) -> Line? {
 
 fn Driver.on_deadline(edit self) -> Line? {
   event = @scanner.on_deadline()
-  proof if @job is some(plate) and plate.is_moving() {
-    goes_on_smoothly(old @scanner, @scanner, event, plate.exposure, @history.powers())
-  }
-
+  proof powers_stay_smooth(old self, @scanner, event)
   advance_plate(event, @scanner, edit @job, edit @active, edit @history)
 }
 
@@ -525,7 +461,7 @@ pub fn Driver.next_strokes(edit self, now: Time, edit out: [Stroke]) -> Size {
 fn advance_plate(
   event: Event,
   scanner: Scanner,
-  edit current: job.Job?,
+  edit current: Job?,
   edit active: ActiveLine?,
   edit history: ProofOnly<History>,
 ) -> Line? {
@@ -535,6 +471,20 @@ fn advance_plate(
 
   proved require if event is :began(_) and current is some(plate) and plate.is_moving() {
     scanner.table.can_give(scanner.config, plate.exposure)
+  }
+
+  // A plate that was on course stays so.
+  claim every buffers: [RowBuffer; 2] {
+    if has_true_rows(scanner.config, buffers, old current, old active, old history) {
+      has_true_rows(scanner.config, buffers, current, active, history)
+    }
+  }
+
+  claim every before: Scanner {
+    if is_in_step(before, old current, old history)
+        and leads_on(before, scanner, event, old current) {
+      is_in_step(scanner, current, history)
+    }
   }
 
   edit plate = try current
@@ -557,7 +507,7 @@ fn advance_plate(
   none
 }
 
-fn spoil(cause: Cause, edit current: job.Job?, edit active: ActiveLine?) {
+fn spoil(cause: Cause, edit current: Job?, edit active: ActiveLine?) {
   if edit current is some(plate) { plate.spoil(cause) }
   active = none
 }

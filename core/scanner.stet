@@ -77,6 +77,22 @@ pub spec fn Scanner.is_under_way(self, sweep: Sweep) -> Bool {
     and sweep.ticks >= @config.span
 }
 
+// Whether the tracker has just taken this pulse as the one that was due, with its light in range.
+pub spec fn Scanner.has_accepted(self, pulse: Pulse) -> Bool {
+  @tracker is some(tracker)
+    and tracker.time == pulse.time
+    and not tracker.has_just_bridged()
+    and @config.min_level <= pulse.level <= @config.max_level
+}
+
+// Whether the latest pulse's level was within the tolerance of the table as it was, and with a
+// reference level, as it is now too.
+pub spec fn Scanner.expects_before_and_after(self, before: FaceTable, level: Int) -> Bool {
+  @tracker is some(tracker)
+    and before.expects(@config, tracker.number, level)
+    and (@config.reference_level is none or @table.expects(@config, tracker.number, level))
+}
+
 // Whether the event tells the whole of how a locked scanner has moved on from `before`.
 pub spec fn Scanner.has_moved_on(self, before: Scanner, event: Event) -> Bool {
   was = before.tracker else return false
@@ -86,7 +102,9 @@ pub spec fn Scanner.has_moved_on(self, before: Scanner, event: Event) -> Bool {
     and not now.has_just_bridged()
     and @table.has_followed(before.table, now.number)
   (identical(@table, before.table) or is_followed) and now.is_confirmed() and match event {
-    :began(sweep) => was.number % 2 == 1 and sweep.face == (was.number / 2 + 1) % @config.faces
+    :began(sweep) => was.number % 2 == 1
+      and sweep.face == (was.number / 2 + 1) % @config.faces
+      and (sweep.is_seen or not was.has_just_bridged())
     :ended(is_seen) =>
       was.number % 2 == 0 and now.number == was.number + 1 and now.has_just_bridged() == not is_seen
     :nothing => now.number == was.number
@@ -134,6 +152,8 @@ pub fn Scanner.is_overdue(self, now: Time) -> Bool {
 // Call `on_deadline` first, if the deadline has come.
 pub fn Scanner.on_pulse(edit self, pulse: Pulse, duty: Duty = :idle) -> Event {
   claim if result is :began(sweep) { @lock() == :locked and @is_under_way(sweep) }
+  claim if result is :began(_) { pulse.sensor is :start }
+  claim if result is :began(_) | :ended(_) { @has_accepted(pulse) }
 
   // While a plate is being written, neither a sweep nor the loss of the lock goes unreported.
   spec is_writing = (old self).lock() == :locked and duty is :writing(_)
@@ -179,8 +199,7 @@ pub fn Scanner.on_pulse(edit self, pulse: Pulse, duty: Duty = :idle) -> Event {
 
   // With a reference level, an accepted pulse also fits the level that the power is now set for.
   claim if Tracker.on_pulse returned :seen and @tracker is some(now) and now.is_confirmed() {
-    (old @table).expects(@config, now.number, pulse.level)
-      and (@config.reference_level is none or @table.expects(@config, now.number, pulse.level))
+    @expects_before_and_after(old @table, pulse.level)
   }
 
   // A miss is only forgotten when that very pulse is accepted.
@@ -255,6 +274,7 @@ fn Scanner.seek(edit self, pulse: Pulse) {
 // it too, for as long as there's enough power for `exposure`.
 fn Scanner.track(edit self, pulse: Pulse, exposure: Exposure) -> Step {
   proved require @tracker is not none
+  claim result is :seen or identical(@table, old @table)
 
   edit tracker = @tracker else panic("only called while tracking")
   step = tracker.on_pulse(@config, @table, pulse)
@@ -321,6 +341,13 @@ fn Scanner.start_tracking(edit self, face: Size) {
 }
 
 fn Scanner.report(edit self, step: Step) -> Event {
+  claim @table.has_light_of(old @table)
+  claim if step is :lost(loss) {
+    result == :lost(loss) and @tracker is none
+  } else {
+    identical(self, old self)
+  }
+
   if step is :lost(loss) {
     @lose(loss)
     return :lost(loss)

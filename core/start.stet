@@ -42,6 +42,7 @@ fn is_young(config: Config, table: FaceTable, now: Int) -> Bool {
 pub fn reason_to_wait(plate: Job, scanner: Scanner) -> Lock? {
   spec machine = scanner.config
 
+  claim plate.phase is :waiting or result is none
   claim if plate.phase is :waiting and scanner.lock() is :locked {
     (result is none)
       == (scanner.table.can_give(machine, plate.exposure) and scanner.last_turn.has_room(machine))

@@ -2,42 +2,109 @@
 
 part of plate
 
-// The rows before the current one have been exposed truly, and the rest of those that were loaded
-// are in their buffers.
-spec fn Driver.is_on_course(self, plate: job.Job) -> Bool {
-  @history.rows.size == plate.loaded
-    and @history.lines.size == plate.row + Int(plate.phase is :exposing)
-    and @history.is_in_order(@scanner.config)
-    and @history.has_exposed(@scanner.config, plate.row)
-    and (plate.row >= plate.loaded or @has_in_buffer(plate.row))
-    and (plate.row + 1 >= plate.loaded or @has_in_buffer(plate.row + 1))
-    and (not plate.is_moving() or @is_at_last_line(plate))
+// Unless the plate is spoiled, the rows before the current one have been exposed truly, and the
+// rest of those that were loaded are in their buffers.
+spec fn has_true_rows(
+  machine: Config,
+  buffers: [RowBuffer; 2],
+  current: Job?,
+  active: ActiveLine?,
+  history: History,
+) -> Bool {
+  plate = current else return true
+  if plate.phase is :spoiled(_) { return true }
+  history.rows.size == plate.loaded
+    and history.lines.size == plate.row + Int(plate.phase is :exposing)
+    and history.has_exposed(machine, plate.row)
+    and (plate.row >= plate.loaded or is_in_buffer(machine, buffers, active, history, plate.row))
+    and (plate.row + 1 >= plate.loaded
+      or is_in_buffer(machine, buffers, active, history, plate.row + 1))
 }
 
 // The row's buffer holds it, and has just those of its strokes left that haven't been returned.
-spec fn Driver.has_in_buffer(self, number: Int) -> Bool {
-  row = @history.rows.get(number) else return false
-  buffer = @buffers[number % 2]
-  given = @history.lines.get(number)
+spec fn is_in_buffer(
+  machine: Config,
+  buffers: [RowBuffer; 2],
+  active: ActiveLine?,
+  history: History,
+  number: Int,
+) -> Bool {
+  row = history.rows.get(number) else return false
+  buffer = buffers[number % 2]
+  given = history.lines.get(number)
     else return buffer.row == row and 2 * buffer.strokes_left == row.edges().size
 
   buffer.row == row
     and 2 * (given.strokes.size + buffer.strokes_left) == row.edges().size
-    and row.starts_with(given.strokes, given.clock, @scanner.config.margin)
-    and @active is some(active)
-    and active.line == given.line
-    and active.clock == given.clock
-    and (not active.is_sent
-      or row.is_exposed_by(given.strokes, given.clock, @scanner.config.margin))
+    and row.starts_with(given.strokes, given.clock, machine.margin)
+    and active is some(under_beam)
+    and under_beam.line == given.line
+    and under_beam.clock == given.clock
+    and (not under_beam.is_sent or row.is_exposed_by(given.strokes, given.clock, machine.margin))
 }
 
-// No sweep has begun since the last line's. A finished plate only moves on if its end pulse was
-// missed.
-spec fn Driver.is_at_last_line(self, plate: job.Job) -> Bool {
-  @history.lines.last() is some(last)
-    and @scanner.tracker is some(tracker)
-    and tracker.number == 2 * last.line.face + Int(plate.phase is :between_rows)
-    and (plate.row < plate.height or tracker.has_just_bridged())
+// Unless the plate is spoiled, its lines have been on one face after another, and no sweep has
+// begun since the last one's. A finished plate only moves on if its end pulse was missed.
+spec fn is_in_step(scanner: Scanner, current: Job?, history: History) -> Bool {
+  plate = current else return true
+  if plate.phase is :spoiled(_) { return true }
+  history.is_in_order(scanner.config)
+    and history.lines.size == plate.row + Int(plate.phase is :exposing)
+    and (not plate.is_moving()
+      or (history.lines.last() is some(last)
+        and scanner.tracker is some(tracker)
+        and tracker.number == 2 * last.line.face + Int(plate.phase is :between_rows)
+        and (plate.row < plate.height or tracker.has_just_bridged())))
+}
+
+// Whether the event tells the plate all that it needs of how the scanner has moved on.
+spec fn leads_on(before: Scanner, scanner: Scanner, event: Event, current: Job?) -> Bool {
+  scanner.config == before.config
+    and (current?.is_moving() != true or scanner.has_moved_on(before, event))
+}
+
+// A line only begins at its own start pulse. Otherwise the one under the beam goes on, or ends, and
+// it can't end well unsent.
+spec fn Driver.has_kept_line_or_begun(self, before: Driver, sensed: Pulse, begun: Line?) -> Bool {
+  if begun is some(line) {
+    sensed.sensor is :start and line.start == sensed.time and before.active is none
+  } else if @active is not none {
+    @active == before.active and @history == before.history
+  } else {
+    before.active?.is_sent != false or @status() is :spoiled(_)
+  }
+}
+
+// A plate only starts or becomes good at an accepted pulse, and only stops waiting with a first
+// line that it's fit for.
+spec fn Driver.has_earned_status(self, before: Driver, sensed: Pulse, begun: Line?) -> Bool {
+  (@status() == before.status() or @status() is :spoiled(_) or @scanner.has_accepted(sensed))
+    and if begun is some(line) {
+      line.row > 0 or @is_fit_to_start(line)
+    } else {
+      before.status() is not :waiting or @status() is :waiting
+    }
+}
+
+// The driver's scanner has moved on to `scanner`. If that begins a line, its power is a small step
+// from that face's last.
+proof fn powers_stay_smooth(driver: Driver, scanner: Scanner, event: Event) {
+  require leads_on(driver.scanner, scanner, event, driver.job)
+  require if event is :began(sweep) { scanner.is_under_way(sweep) }
+  claim if driver.job is some(plate) and plate.is_moving() {
+    is_smooth_after(scanner, event, plate.exposure, driver.history.powers())
+  }
+
+  claim if driver.job is some(plate) and plate.phase is :waiting and event is :began(_) {
+    is_smooth_after(scanner, event, plate.exposure, driver.history.powers())
+  }
+
+  plate = driver.job else return
+  if plate.is_moving() {
+    goes_on_smoothly(driver.scanner, scanner, event, plate.exposure, driver.history.powers())
+  } else if event is :began(sweep) {
+    starts_smoothly(scanner, sweep, plate.exposure)
+  }
 }
 
 // These are the powers of a plate's lines so far. The face under the beam still has its latest
@@ -64,6 +131,18 @@ spec fn latest_power(powers: [Int], faces: Int, last_face: Int, face: Int) -> In
   powers.get(powers.size - 1 - lines_ago)
 }
 
+// Whether a plate with these powers so far is still smooth, once it has any line that's begun.
+spec fn is_smooth_after(scanner: Scanner, event: Event, exposure: Int, powers: [Int]) -> Bool {
+  match event {
+    :began(sweep) => {
+      longer = powers + [scanner.table.need(scanner.config, sweep.face, exposure)]
+      can_go_on_smoothly(scanner, exposure, longer) and is_smooth(longer, scanner.config.faces)
+    }
+    :ended(_) | :nothing => can_go_on_smoothly(scanner, exposure, powers)
+    :lost(_) => true
+  }
+}
+
 proof fn starts_smoothly(scanner: Scanner, sweep: Sweep, exposure: Exposure) {
   require scanner.is_under_way(sweep)
 
@@ -81,14 +160,7 @@ proof fn goes_on_smoothly(
   require after.config == before.config, after.has_moved_on(before, event)
   require if event is :began(sweep) { after.is_under_way(sweep) }
   require can_go_on_smoothly(before, exposure, powers), is_smooth(powers, before.config.faces)
-  claim match event {
-    :began(sweep) => {
-      longer = powers + [after.table.need(after.config, sweep.face, exposure)]
-      can_go_on_smoothly(after, exposure, longer) and is_smooth(longer, before.config.faces)
-    }
-    :ended(_) | :nothing => can_go_on_smoothly(after, exposure, powers)
-    :lost(_) => true
-  }
+  claim is_smooth_after(after, event, exposure, powers)
 
   was = before.tracker else return
   now = after.tracker else return
