@@ -99,11 +99,8 @@ proof fn powers_stay_smooth(driver: Driver, scanner: Scanner, event: Event) {
     is_smooth_after(scanner, event, plate.exposure, driver.history.powers())
   }
 
-  plate = driver.job else return
-  if plate.is_moving() {
+  if driver.job is some(plate) and plate.is_moving() {
     goes_on_smoothly(driver.scanner, scanner, event, plate.exposure, driver.history.powers())
-  } else if event is :began(sweep) {
-    starts_smoothly(scanner, sweep, plate.exposure)
   }
 }
 
@@ -141,13 +138,6 @@ spec fn is_smooth_after(scanner: Scanner, event: Event, exposure: Int, powers: [
     :ended(_) | :nothing => can_go_on_smoothly(scanner, exposure, powers)
     :lost(_) => true
   }
-}
-
-proof fn starts_smoothly(scanner: Scanner, sweep: Sweep, exposure: Exposure) {
-  require scanner.is_under_way(sweep)
-
-  spec power = scanner.table.need(scanner.config, sweep.face, exposure)
-  claim can_go_on_smoothly(scanner, exposure, [power]) and is_smooth([power], scanner.config.faces)
 }
 
 proof fn goes_on_smoothly(
